@@ -1,0 +1,113 @@
+// Rounds integers to the evenly spaced points that a block's codes stand for.
+//
+// Everything here is in working units. The caller chooses a power of two as the unit for each
+// block, so that the block's range takes about `range_bits` bits.
+import ./packed { Bits }
+
+pub const range_bits = 44
+pub const max_end = 1 << range_bits
+
+// Two 16-bit levels and two multipliers of this width have a product that fits in a Value.
+const multiplier_bits = 15
+pub const max_value = 1 << 62
+
+// With at least this shift, the points and the ties between them are all even. An odd Value can
+// then stand for any number between its even neighbors, since all of those round alike.
+const min_shift = 2
+pub const min_step_bits = multiplier_bits - 1 + min_shift
+
+// A reciprocal with this many bits after the point divides any 31-bit number exactly.
+const reciprocal_bits = 31 + multiplier_bits
+
+pub type Value = Int where -max_value <= it <= max_value
+pub type Code = Int where 0 <= it <= 0xffff
+pub type Multiplier = Int where 1 << (multiplier_bits - 1) < it <= 1 << multiplier_bits
+type Shift = Int where min_shift <= it <= range_bits - multiplier_bits
+
+// A range that includes zero.
+pub data Span { low: Int, high: Int } where -max_end <= low <= 0 and 0 <= high <= max_end
+
+// Code c stands for (c - zero_point) * multiplier * 2^shift.
+pub type Grid {
+  pub readonly multiplier: Multiplier,
+  pub readonly shift: Shift,
+  pub readonly zero_point: Code,
+  pub readonly top_code: Code,
+} where zero_point <= top_code
+
+// Returns the finest grid that's as long as the span. It's slid by up to half a step, to put a
+// point on zero.
+pub fn Grid.covering(span: Span, bits: Bits) -> Grid {
+  claim result.top_code == (1 << bits) - 1
+  claim not result.clips(span.low) and not result.clips(span.high)
+
+  top_code = (1 << bits) - 1
+  too_fine = max((span.high - span.low - 1) / top_code, 1 << min_step_bits)
+  shift = too_fine.bit_width() - multiplier_bits
+  multiplier = (too_fine >> shift) + 1
+  step = multiplier << shift
+  Grid { multiplier, shift, zero_point: (step / 2 - span.low) / step, top_code }
+}
+
+pub inline fn Grid.step(self) -> Int { @multiplier << @shift }
+
+pub inline fn Grid.point(self, code: Code) -> Int { (code - @zero_point) * @step() }
+
+pub inline fn Grid.low(self) -> Int { @point(0) }
+
+pub inline fn Grid.high(self) -> Int { @point(@top_code) }
+
+// A value is clipped if it's further past an end than rounding could account for.
+pub inline fn Grid.clips(self, value: Value) -> Bool {
+  value < @low() - @step() / 2 or value > @high() + @step() / 2
+}
+
+// Returns the code of the nearest point. A tie goes to the point that's an even number of steps
+// from zero, so that repeated sums don't drift.
+pub inline fn Grid.code(self, value: Value) -> Code {
+  claim result <= @top_code
+  claim if value == 0 { @point(result) == 0 }
+  claim if value <= @low() { result == 0 }
+  claim if value >= @high() { result == @top_code }
+  claim @clips(value) == (2 * (value - @point(result)).abs() > @step())
+
+  // Whatever the range is, a number never comes back with the opposite sign.
+  claim if value > 0 { @point(result) >= 0 } else { @point(result) <= 0 }
+
+  raised = min(max(value, @low()), @high()) - @low() + @step() / 2
+  code = divide(u32(raised >> @shift), @multiplier)
+  is_tie = code * @step() == raised
+  if is_tie and ((code - @zero_point) & 1) == 1 { code - 1 } else { code }
+}
+
+// How far a value is moved by storing it.
+pub inline fn Grid.error(self, value: Value) -> Int { (value - @point(@code(value))).abs() }
+
+// In a loop over a block, the reciprocal is worked out once, which leaves a multiply and a shift.
+inline fn divide(number: u32, multiplier: Multiplier) -> Int {
+  require number < 1 << 31
+  claim result * multiplier <= number < (result + 1) * multiplier
+
+  reciprocal = u32((1 << reciprocal_bits) / multiplier + 1)
+  (Int(number) * Int(reciprocal)) >> reciprocal_bits
+}
+
+// What was lost by storing some values.
+pub data Loss { largest_error: Int, clipped: Size }
+
+pub simd fn Grid.encode(self, values: [Value], edit codes: [u16]) -> Loss {
+  require codes.size == values.size
+  claim every i, value in values { codes[i] == @code(value) }
+  claim every value in values { @error(value) <= result.largest_error }
+  claim result.clipped == values.count(value => @clips(value))
+
+  var largest_error = 0, clipped = 0
+  for i, value in values {
+    code = @code(value)
+    codes[i] = u16(code)
+    largest_error = max(largest_error, (value - @point(code)).abs())
+    clipped += Int(@clips(value))
+  }
+
+  Loss { largest_error, clipped }
+}
