@@ -1,0 +1,19 @@
+// What a vector stores for each block, beside the codes.
+
+// Code c stands for exactly (c - zero_point) * multiplier * 2^exponent.
+pub data Block {
+  multiplier: u16,
+  exponent: i16,
+  zero_point: u16,
+
+  // No entry of the block is further than this from its true value.
+  error_bound: F64,
+} where 1 << 14 < multiplier <= 1 << 15
+
+// The distance between the values of two neighboring codes.
+pub inline fn Block.scale(self) -> F64 { F64(@multiplier).ldexp(@exponent) }
+
+// How many steps a code is from zero.
+pub inline fn Block.level(self, code: u16) -> i32 { i32(code) - i32(@zero_point) }
+
+pub inline fn Block.value(self, code: u16) -> F64 { F64(@level(code)) * @scale() }

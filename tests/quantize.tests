@@ -1,0 +1,58 @@
+import quantized { Format, NotFinite, quantize }
+import random
+import ./rules { exactly, expect_bounded, expect_stored }
+import ./samples { any_floats, any_format }
+
+const bytes = Format { bits: 8, block_size: 4 }
+
+test "quantizing keeps the rules" (seed: u32, size: u8) {
+  var rng = random.new(seed)
+  floats = any_floats(edit rng, size % 64)
+  vector = quantize(floats, any_format(edit rng))
+  expect_stored(vector, exactly(floats))
+  expect_bounded(vector, exactly(floats))
+}
+
+test "any floats are either stored or refused" (floats: List<F64>, format: Format) {
+  if floats.find_where(float => not float.is_finite()) is some(index) {
+    expect quantize(floats, format) fails NotFinite { index }
+  } else {
+    expect_stored(quantize(floats, format), exactly(floats))
+    expect_bounded(quantize(floats, format), exactly(floats))
+  }
+}
+
+test "each block gets its own scale and zero point" {
+  floats = [0.0, 17.0, 255.0, 3.0, -25.0, 38.75, 0.25]
+  vector = quantize(floats, bytes)
+  expect vector.blocks.map(block => (block.scale(), Int(block.zero_point)))
+    == [(1.0, 0), (0.25, 100)]
+  expect vector.to_floats() == floats and vector.error_bound() == 0.0
+  expect vector.get(-1) is none and vector.get(7) is none
+}
+
+test "an empty vector has no blocks and no error" {
+  vector = quantize([], bytes)
+  expect vector.to_floats() == [] and vector.blocks.is_empty() and vector.error_bound() == 0.0
+}
+
+test "the largest floats saturate and are counted" {
+  floats = [F64.max_value(), 0.0, -F64.max_value()]
+  vector = quantize(floats, Format { bits: each(2..=16), block_size: each(1, 3, Int.max_value()) })
+  expect vector.clipped == 2
+  expect_stored(vector, exactly(floats))
+  expect_bounded(vector, exactly(floats))
+}
+
+test "the smallest float rounds to zero, and the bound says so" {
+  vector = quantize([F64.from_bits(1)], bytes)
+  expect vector.get(0) == 0.0 and vector.error_bound() > 0.0
+}
+
+test "4-bit entries take half a byte each, and a block takes 16 bytes" {
+  vector = quantize(List.filled(1024, 1.0), Format { bits: 4, block_size: 128 })
+  expect vector.byte_size() == 512 + 4 + 8 * 16
+}
+
+expect quantize([1.0, F64.nan()], bytes) fails NotFinite { index: 1 }
+expect "{NotFinite { index: 3 }}" == "the number at index 3 isn't finite"

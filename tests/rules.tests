@@ -1,0 +1,41 @@
+// The rules of NOTES.md, checked in exact arithmetic against what a caller can see of a vector.
+import quantized { Vector }
+import ./exact { Exact }
+
+// `wanted` has the numbers that the vector's last operation had to store.
+pub fn expect_stored(vector: Vector, wanted: [Exact]) {
+  floats = vector.to_floats()
+  expect vector.size() == wanted.size and floats.size == wanted.size
+  expect vector.blocks.size == wanted.size.ceil_div(vector.format.block_size)
+
+  var clipped = 0
+  for i, number in wanted {
+    block = vector.blocks[i / vector.format.block_size]
+    level = Int(vector.code(i)) - block.zero_point
+    stored = Exact(floats[i])
+    expect vector.get(i) == floats[i]
+    expect stored.compare(Exact(F64(level)).times(Exact(block.scale()))) == 0
+    if number.is_zero() { expect floats[i] == 0.0 }
+
+    versus_half_step = number.distance(stored).times(Exact(2.0)).compare(Exact(block.scale()))
+    end = if number.compare(stored) > 0 { (1 << vector.format.bits) - 1 } else { 0 }
+    if versus_half_step == 0 { expect level % 2 == 0 or vector.code(i) == end }
+    if versus_half_step > 0 {
+      expect vector.code(i) == end
+      expect not number.is_within(2.0.powi(1022), 0.0)
+      clipped += 1
+    }
+  }
+
+  expect vector.clipped == clipped
+}
+
+// `truth` has what exact arithmetic on the first floats would have given.
+pub fn expect_bounded(vector: Vector, truth: [Exact]) {
+  for i, float in vector.to_floats() {
+    bound = vector.blocks[i / vector.format.block_size].error_bound
+    expect truth[i].is_within(bound, float) and bound <= vector.error_bound()
+  }
+}
+
+pub fn exactly(floats: [F64]) -> List<Exact> { floats.map(float => Exact(float)) }

@@ -1,0 +1,35 @@
+// Random inputs that lean toward what's hard: ties, zeros, outliers and the ends of F64's range.
+import quantized { Format }
+import random { Rng }
+
+pub fn any_format(edit rng: Rng) -> Format {
+  bits = if rng.chance(0.5) { 2 << rng.below(4) } else { 2 + rng.below(15) }
+  Format { bits, block_size: 1 + rng.below(if rng.chance(0.5) { 5 } else { 50 }) }
+}
+
+pub fn any_floats(edit rng: Rng, size: Size) -> List<F64> {
+  exponent = any_exponent(edit rng)
+  shape = rng.below(6)
+  List.filled_by(size, _ => {
+    if rng.chance(0.15) { return 0.0 }
+    match shape {
+      0 => (F64(rng.below(31) - 15) / 2.0).ldexp(exponent)
+      1 => rng.float().ldexp(exponent)
+      2 => (-1.0 - rng.float()).ldexp(exponent)
+      3 => (rng.float() * 2.0 - 1.0).powi(9).ldexp(exponent)
+      4 => (rng.float() * 15.8 - 7.9).ldexp(any_exponent(edit rng))
+      else => (rng.float() - rng.float()).ldexp(exponent)
+    }
+  })
+}
+
+// A float under 8 stays finite when it's scaled by any of these.
+fn any_exponent(edit rng: Rng) -> Int {
+  match rng.below(10) {
+    0 => 1021 - rng.below(4)
+    1 => rng.below(60) - 1074
+    2 => rng.below(2000) - 1000
+    3..=5 => rng.below(80) - 40
+    else => rng.below(5) - 2
+  }
+}
