@@ -19,6 +19,15 @@ pub type BlockSize = formats.BlockSize
 // How a vector is stored, as in `Format { bits: 8, block_size: 64 }`.
 pub type Format = formats.Format
 
+// How each block's range is chosen. A range always includes zero.
+// - `:fit` reaches from the block's lowest entry to its highest.
+// - `:fixed(range)` gives every block the same range, and clips what's outside it.
+pub type Scaling = formats.Scaling
+
+// Two finite floats with `low < high`. It's widened to include zero, and then its ends may move by
+// about half a step, so that zero has a code.
+pub type Range = formats.Range
+
 // One block's `scale()`, `zero_point` and `error_bound`.
 pub type Block = block.Block
 

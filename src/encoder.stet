@@ -1,7 +1,7 @@
 // Builds a vector a block at a time. It's the only code that chooses scales or rounds entries.
 import ./block { Block }
-import ./format { Format }
-import ./grid { Grid, Span, Value, max_end }
+import ./format { Format, Range }
+import ./grid { Grid, Span, Value, max_end, max_value }
 import ./units
 import ./upper
 
@@ -19,10 +19,26 @@ pub fn Encoder.new(format: Format) -> Encoder { Encoder { format } }
 
 // Adds a block of finite floats.
 pub fn Encoder.push_floats(edit self, floats: [F64]) {
-  unit = units.for_peak(units.peak_exponent(floats))
+  peak_exponent = units.peak_exponent(floats)
+  unit = @unit_for(peak_exponent)
   @resize_values(floats.size)
   units.from_floats(floats, unit, edit @values)
-  @push_values(unit)
+  @push_values(unit, peak_exponent)
+}
+
+// A fixed range ignores the block's peak, or one huge entry would cost the others their precision.
+fn Encoder.unit_for(self, peak_exponent: Int) -> Int {
+  units.for_peak(match @format.scaling {
+    :fit => peak_exponent
+    :fixed(range) => units.peak_exponent([range.low, range.high])
+  })
+}
+
+fn Encoder.choose_grid(self, unit: Int) -> Grid {
+  match @format.scaling {
+    :fit => Grid.covering(span_of(@values), @format.bits)
+    :fixed(range) => Grid.covering(span_of_range(range, unit), @format.bits)
+  }
 }
 
 fn Encoder.resize_values(edit self, size: Size) {
@@ -30,21 +46,32 @@ fn Encoder.resize_values(edit self, size: Size) {
   @values.grow_to(size, 0)
 }
 
-fn Encoder.push_values(edit self, unit: Int) {
-  grid = Grid.covering(span_of(@values), @format.bits)
+// Stores the current block, whose numbers are all smaller than 2^peak_exponent.
+fn Encoder.push_values(edit self, unit: Int, peak_exponent: Int) {
+  grid = @choose_grid(unit)
   start = @codes.size
   @codes.grow_by(@values.size, 0)
   loss = grid.encode(@values, edit @codes[start..])
   @clipped += loss.clipped
-
-  // An odd error comes from a value that was rounded, so the real one may be up to a unit larger.
-  error_bound = upper.scaled(loss.largest_error.round_up(2), unit)
   @blocks.push(Block {
     multiplier: u16(grid.multiplier),
     exponent: i16(unit + grid.shift),
     zero_point: u16(grid.zero_point),
-    error_bound,
+    error_bound: error_bound(loss.largest_error, unit, peak_exponent),
   })
+}
+
+// Allows for what the numbers lost on their way to working units.
+fn error_bound(largest_error: Int, unit: Int, peak_exponent: Int) -> F64 {
+  // Such a value may have saturated. But clipping moves a number toward zero, so its peak will do.
+  if largest_error > max_value / 2 { return upper.scaled(1, peak_exponent) }
+
+  // An odd error comes from a value that may have been rounded, by less than a unit.
+  upper.scaled(largest_error.round_up(2), unit)
+}
+
+fn span_of_range(range: Range, unit: Int) -> Span {
+  span_of([units.from_float(range.low, unit), units.from_float(range.high, unit)])
 }
 
 // Only a number of over 2^1022 is past max_end. It's left outside the span, so it saturates.

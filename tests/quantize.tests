@@ -1,4 +1,4 @@
-import quantized { Format, NotFinite, quantize }
+import quantized { Format, NotFinite, Range, quantize }
 import random
 import ./rules { exactly, expect_bounded, expect_stored }
 import ./samples { any_floats, any_format }
@@ -42,6 +42,20 @@ test "the largest floats saturate and are counted" {
   expect vector.clipped == 2
   expect_stored(vector, exactly(floats))
   expect_bounded(vector, exactly(floats))
+}
+
+test "a fixed range clips a spike of any size, and leaves its neighbors alone" {
+  spike = each(300.0, 1e6, 1e9, 1e300)
+  floats = [spike, 7.0, -spike, 255.4]
+  vector = quantize(floats, Format { ..bytes, scaling: :fixed(Range { low: 0.0, high: 255.0 }) })
+  expect vector.to_floats() == [255.0, 7.0, 0.0, 255.0] and vector.clipped == 2
+  expect spike <= vector.error_bound() <= 2.0 * spike
+}
+
+test "a fixed range is widened to include zero" {
+  format = Format { ..bytes, scaling: :fixed(Range { low: -255.0, high: -100.0 }) }
+  vector = quantize([0.0, -50.0, -255.0], format)
+  expect vector.to_floats() == [0.0, -50.0, -255.0] and vector.clipped == 0
 }
 
 test "the smallest float rounds to zero, and the bound says so" {

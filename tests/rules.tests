@@ -1,5 +1,5 @@
 // The rules of NOTES.md, checked in exact arithmetic against what a caller can see of a vector.
-import quantized { Vector }
+import quantized { Scaling, Vector }
 import ./exact { Exact }
 
 // `wanted` has the numbers that the vector's last operation had to store.
@@ -22,12 +22,20 @@ pub fn expect_stored(vector: Vector, wanted: [Exact]) {
     if versus_half_step == 0 { expect level % 2 == 0 or vector.code(i) == end }
     if versus_half_step > 0 {
       expect vector.code(i) == end
-      expect not number.is_within(2.0.powi(1022), 0.0)
+      expect may_clip(vector.format.scaling, number)
       clipped += 1
     }
   }
 
   expect vector.clipped == clipped
+}
+
+fn may_clip(scaling: Scaling, number: Exact) -> Bool {
+  if not number.is_within(2.0.powi(1022), 0.0) { return true }
+  match scaling {
+    :fit => false
+    :fixed(range) => number.compare(Exact(range.low)) < 0 or number.compare(Exact(range.high)) > 0
+  }
 }
 
 // `truth` has what exact arithmetic on the first floats would have given.

@@ -1,10 +1,16 @@
 // Random inputs that lean toward what's hard: ties, zeros, outliers and the ends of F64's range.
-import quantized { Format }
+import quantized { Format, Range, Scaling }
 import random { Rng }
 
 pub fn any_format(edit rng: Rng) -> Format {
   bits = if rng.chance(0.5) { 2 << rng.below(4) } else { 2 + rng.below(15) }
-  Format { bits, block_size: 1 + rng.below(if rng.chance(0.5) { 5 } else { 50 }) }
+  block_size = 1 + rng.below(if rng.chance(0.5) { 5 } else { 50 })
+  Format { bits, block_size, scaling: any_scaling(edit rng) }
+}
+
+fn any_scaling(edit rng: Rng) -> Scaling {
+  ends = any_floats(edit rng, 2)
+  if ends[0] < ends[1] { :fixed(Range { low: ends[0], high: ends[1] }) } else { :fit }
 }
 
 pub fn any_floats(edit rng: Rng, size: Size) -> List<F64> {
