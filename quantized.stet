@@ -21,6 +21,7 @@ pub type Format = formats.Format
 
 // How each block's range is chosen. A range always includes zero.
 // - `:fit` reaches from the block's lowest entry to its highest.
+// - `:clip_outliers` narrows that range, but only where it lowers the block's squared error.
 // - `:fixed(range)` gives every block the same range, and clips what's outside it.
 pub type Scaling = formats.Scaling
 

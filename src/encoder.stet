@@ -1,5 +1,6 @@
 // Builds a vector a block at a time. It's the only code that chooses scales or rounds entries.
 import ./block { Block }
+import ./clipping
 import ./format { Format, Range }
 import ./grid { Grid, Span, Value, max_end, max_value }
 import ./units
@@ -29,14 +30,17 @@ pub fn Encoder.push_floats(edit self, floats: [F64]) {
 // A fixed range ignores the block's peak, or one huge entry would cost the others their precision.
 fn Encoder.unit_for(self, peak_exponent: Int) -> Int {
   units.for_peak(match @format.scaling {
-    :fit => peak_exponent
+    :fit | :clip_outliers => peak_exponent
     :fixed(range) => units.peak_exponent([range.low, range.high])
   })
 }
 
-fn Encoder.choose_grid(self, unit: Int) -> Grid {
+fn Encoder.choose_grid(self, unit: Int, peak_exponent: Int) -> Grid {
   match @format.scaling {
-    :fit => Grid.covering(span_of(@values), @format.bits)
+    // The errors of numbers that no range can hold aren't known well enough to compare.
+    :clip_outliers if peak_exponent <= units.max_peak_exponent =>
+      clipping.best_grid(@values, span_of(@values), @format.bits)
+    :fit | :clip_outliers => Grid.covering(span_of(@values), @format.bits)
     :fixed(range) => Grid.covering(span_of_range(range, unit), @format.bits)
   }
 }
@@ -48,7 +52,7 @@ fn Encoder.resize_values(edit self, size: Size) {
 
 // Stores the current block, whose numbers are all smaller than 2^peak_exponent.
 fn Encoder.push_values(edit self, unit: Int, peak_exponent: Int) {
-  grid = @choose_grid(unit)
+  grid = @choose_grid(unit, peak_exponent)
   start = @codes.size
   @codes.grow_by(@values.size, 0)
   loss = grid.encode(@values, edit @codes[start..])

@@ -6,7 +6,7 @@ pub type BlockSize = Int where it >= 1
 pub data Range { low: F64, high: F64 } where low.is_finite() and high.is_finite() and low < high
 
 // How each block's scale and zero point are chosen.
-pub type Scaling = fit | fixed(Range)
+pub type Scaling = fit | clip_outliers | fixed(Range)
 
 pub data Format {
   bits: Bits,

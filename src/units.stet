@@ -8,10 +8,12 @@ import ./grid { Value, max_value, min_step_bits, range_bits }
 const fraction_bits = 52
 pub const min_float_exponent = -1074
 
-// Between these units, each point of a grid is exactly a finite float. A grid may end some way past
-// its span, so spans stop at 2^1022.
+// A grid may end some way past its span, so spans stop short of the largest float.
+pub const max_peak_exponent = 1022
+
+// Between these units, each point of a grid is exactly a finite float.
 const min_unit = -1060 - min_step_bits
-const max_unit = 1022 - range_bits
+const max_unit = max_peak_exponent - range_bits
 
 // Returns the unit for a range whose ends are smaller than 2^peak_exponent.
 pub fn for_peak(peak_exponent: Int) -> Int {

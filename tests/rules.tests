@@ -34,6 +34,7 @@ fn may_clip(scaling: Scaling, number: Exact) -> Bool {
   if not number.is_within(2.0.powi(1022), 0.0) { return true }
   match scaling {
     :fit => false
+    :clip_outliers => true
     :fixed(range) => number.compare(Exact(range.low)) < 0 or number.compare(Exact(range.high)) > 0
   }
 }
@@ -44,6 +45,28 @@ pub fn expect_bounded(vector: Vector, truth: [Exact]) {
     bound = vector.blocks[i / vector.format.block_size].error_bound
     expect truth[i].is_within(bound, float) and bound <= vector.error_bound()
   }
+}
+
+// The two vectors store the same numbers, with `:clip_outliers` and with `:fit`.
+pub fn expect_clipping_pays(clipped: Vector, fitted: Vector, wanted: [Exact]) {
+  after = clipped.to_floats()
+  before = fitted.to_floats()
+  for start in 0..wanted.size by fitted.format.block_size {
+    end = min(start + fitted.format.block_size, wanted.size)
+    if after[start..end] == before[start..end] { continue }
+    error_after = squared_error(after[start..end], wanted[start..end])
+    expect error_after.compare(squared_error(before[start..end], wanted[start..end])) < 0
+  }
+}
+
+fn squared_error(stored: [F64], wanted: [Exact]) -> Exact {
+  var total = Exact(0.0)
+  for i, number in wanted {
+    error = number.minus(Exact(stored[i]))
+    total = total.plus(error.times(error))
+  }
+
+  total
 }
 
 pub fn exactly(floats: [F64]) -> List<Exact> { floats.map(float => Exact(float)) }

@@ -9,6 +9,7 @@ pub fn any_format(edit rng: Rng) -> Format {
 }
 
 fn any_scaling(edit rng: Rng) -> Scaling {
+  if rng.chance(0.3) { return :clip_outliers }
   ends = any_floats(edit rng, 2)
   if ends[0] < ends[1] { :fixed(Range { low: ends[0], high: ends[1] }) } else { :fit }
 }

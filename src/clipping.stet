@@ -1,0 +1,104 @@
+// Trades a block's outliers for a finer step, where that lowers its squared error.
+//
+// A quick search on estimates proposes a grid, and an exact comparison decides.
+import ./grid { Grid, Span, Value }
+import ./packed { Bits }
+
+// Each round of moving the ends uses half the stride of the one before.
+const adjusting_rounds = 4
+
+// Returns the grid that covers `span`, unless it finds one with less squared error. The span has to
+// include all the values.
+pub fn best_grid(values: [Value], span: Span, bits: Bits) -> Grid {
+  spec unclipped = Grid.covering(span, bits)
+
+  claim result == unclipped or squared_error(values, result) < squared_error(values, unclipped)
+
+  fitted = Grid.covering(span, bits)
+  proposed = Grid.covering(search(values, span, bits), bits)
+  if proposed != fitted and is_surely_better(values, proposed, fitted) { proposed } else { fitted }
+}
+
+spec fn squared_error(values: [Value], grid: Grid) -> Int {
+  values.sum(value => grid.error(value) * grid.error(value))
+}
+
+// An odd value may be up to a unit from the number that it stands for. That's counted against the
+// proposed grid and for the fitted one, so that the answer holds for the real numbers too.
+fn is_surely_better(values: [Value], proposed: Grid, fitted: Grid) -> Bool {
+  claim if result {
+    squared_error(values, proposed) < squared_error(values, fitted)
+  }
+
+  var gain: i128 = 0
+  for value in values {
+    doubt = value & 1
+    gain += square(fitted.error(value) - doubt) - square(proposed.error(value) + doubt)
+  }
+
+  gain > 0
+}
+
+inline fn square(number: Int) -> i128 { i128(number) * number }
+
+// The best span so far. Errors lose their lowest `dropped_bits`, so that their squares add up in an
+// Int.
+type Search { values: [Value], bits: Bits, dropped_bits: Int, span: Span, estimate: Int }
+
+fn search(values: [Value], span: Span, bits: Bits) -> Span {
+  fitted = Grid.covering(span, bits)
+  peak = max(-span.low, span.high)
+
+  // No error is larger than the peak, since zero is on every grid.
+  dropped_bits = max(peak.bit_width() - (63 - values.size.bit_width()) / 2, 0)
+  estimate = estimate_squared_error(values, fitted, dropped_bits)
+  var best = Search { values, bits, dropped_bits, span, estimate }
+  best.cut_down(span, peak)
+
+  // If an end moved further than this, its entry alone would cost more than all the rounding does.
+  var stride = min(Grid.covering(best.span, bits).step() / 2 * values.size.isqrt(), peak)
+  for _ in 0..adjusting_rounds {
+    stride /= 2
+    best.adjust_ends(span, stride / 2)
+  }
+
+  best.span
+}
+
+// Tries ever tighter limits. A block may gain nothing until its outliers are cut far down, so this
+// only stops once clipping the peak would cost more than the best span does.
+fn Search.cut_down(edit self, whole: Span, peak: Int) {
+  var limit = peak * 3 / 4
+  while limit > 0 and square((peak - limit) >> @dropped_bits) < @estimate {
+    @consider(Span { low: max(whole.low, -limit), high: min(whole.high, limit) })
+    limit = limit * 3 / 4
+  }
+}
+
+fn Search.adjust_ends(edit self, whole: Span, stride: Int) {
+  for inward in [stride, -stride] {
+    @consider(Span { low: @span.low, high: (@span.high - inward).clamp(0, whole.high) })
+    @consider(Span { low: (@span.low + inward).clamp(whole.low, 0), high: @span.high })
+  }
+}
+
+fn Search.consider(edit self, span: Span) {
+  if span == @span { return }
+  estimate = estimate_squared_error(@values, Grid.covering(span, @bits), @dropped_bits)
+  if estimate < @estimate {
+    @span = span
+    @estimate = estimate
+  }
+}
+
+simd fn estimate_squared_error(values: [Value], grid: Grid, dropped_bits: Int) -> Int {
+  require 0 <= dropped_bits < 64
+
+  var total = 0
+  for value in values {
+    error = u32(grid.error(value) >> dropped_bits)
+    total += Int(error) * Int(error)
+  }
+
+  total
+}

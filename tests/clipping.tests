@@ -1,0 +1,45 @@
+import math
+import quantized { Format, Vector, quantize }
+import random
+import ./rules { exactly, expect_clipping_pays }
+import ./samples { any_floats }
+
+test "a block only changes if that lowers its squared error" (seed: u32, size: u8) {
+  var rng = random.new(seed)
+  floats = any_floats(edit rng, size)
+  format = Format { bits: 2 + rng.below(4), block_size: 1 + rng.below(128) }
+  clipped = quantize(floats, Format { ..format, scaling: :clip_outliers })
+  expect_clipping_pays(clipped, quantize(floats, format), exactly(floats))
+}
+
+// Returns the vector with outliers clipped, and its squared error as a share of a fitted one's.
+fn clip_as_one_block(floats: [F64], bits: Int) -> (Vector, F64) {
+  fitted = quantize(floats, Format { bits, block_size: floats.size })
+  clipped = quantize(floats, Format { ..fitted.format, scaling: :clip_outliers })
+  (clipped, squared_error(clipped, floats) / squared_error(fitted, floats))
+}
+
+fn squared_error(vector: Vector, floats: [F64]) -> F64 {
+  math.sum_of_pairs(vector.to_floats(), floats, (stored, float) => (stored - float).powi(2))
+}
+
+test "an outlier of either sign is clipped when many small entries gain by it" {
+  var floats = List.filled_by(2000, i => F64(i).sin())
+  floats[7] = each(12.0, -12.0)
+  (vector, share) = clip_as_one_block(floats, 4)
+  expect vector.clipped >= 1 and vector.to_floats()[7].abs() < 10.0
+  expect share < 0.75  // An exhaustive search gets 0.744.
+}
+
+test "the search gets past limits that gain nothing" {
+  var floats = List.filled_by(8000, i => if i % 2 == 0 { 1.0 } else { -1.0 })
+  floats[0] = 40.0
+  (vector, share) = clip_as_one_block(floats, 2)
+  expect vector.clipped == 1 and share < 0.25
+}
+
+test "an outlier is kept when clipping it would cost more than it saves" {
+  floats = [0.0, 1.0, 2.0, 255.0]
+  vector = quantize(floats, Format { bits: 8, block_size: 4, scaling: :clip_outliers })
+  expect vector.to_floats() == floats and vector.clipped == 0
+}
