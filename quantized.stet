@@ -9,6 +9,8 @@ import ./src/block
 import ./src/encoder { Encoder }
 import ./src/format as formats
 import ./src/packed { Packed }
+import ./src/reader { Reader }
+import ./src/wide { WideBlock }
 
 // 2 to 16.
 pub type Bits = packed.Bits
@@ -83,12 +85,13 @@ pub fn Vector.get(self, index: Int) -> F64? {
 
 // Returns all the stored values. Each one is exactly a float, so this adds no error.
 pub simd fn Vector.to_floats(self) -> List<F64> {
-  var floats = List<F64>(), codes = List.filled(min(@size(), @format.block_size), u16(0))
+  var floats = List<F64>(), entries = @reader()
   floats.reserve(@size())
-  for block in @blocks {
-    codes.truncate(@size() - floats.size)
-    @codes.unpack(floats.size, edit codes)
-    for code in codes { floats.push(block.value(code)) }
+  while floats.size < @size() {
+    size = entries.available()
+    run = entries.peek(size)
+    for code in run.codes { floats.push(run.block.value(code)) }
+    entries.skip(size)
   }
 
   floats
@@ -106,3 +109,28 @@ const bytes_per_block = 16
 
 // The memory that the codes and blocks take.
 pub fn Vector.byte_size(self) -> Int { @codes.byte_size() + @blocks.size * bytes_per_block }
+
+// Stores the same numbers with another width, block size or scaling.
+pub fn Vector.rescale(self, format: Format) -> Vector {
+  var entries = @reader()
+  compute(@size(), format, (edit wide, room) => {
+    size = min(room, entries.available())
+    wide.push_run(entries.peek(size))
+    entries.skip(size)
+  })
+}
+
+// Builds a vector of `size` entries. Each call of `push_more` adds from 1 to `room` of them.
+fn compute(size: Size, format: Format, push_more: fn(edit WideBlock, Size)) -> Vector {
+  var encoder = Encoder(format), wide = WideBlock()
+  for start in 0..size by format.block_size {
+    block_size = min(format.block_size, size - start)
+    wide.clear()
+    while wide.size() < block_size { push_more(edit wide, block_size - wide.size()) }
+    encoder.push_wide(wide)
+  }
+
+  finish(encoder)
+}
+
+inline fn Vector.reader(self) -> Reader { Reader(@codes, @blocks, @format.block_size) }

@@ -16,4 +16,7 @@ pub inline fn Block.scale(self) -> F64 { F64(@multiplier).ldexp(@exponent) }
 // How many steps a code is from zero.
 pub inline fn Block.level(self, code: u16) -> i32 { i32(code) - i32(@zero_point) }
 
+// A code's value in units of 2^exponent.
+pub inline fn Block.mantissa(self, code: u16) -> i32 { @level(code) * i32(@multiplier) }
+
 pub inline fn Block.value(self, code: u16) -> F64 { F64(@level(code)) * @scale() }

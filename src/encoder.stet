@@ -5,6 +5,7 @@ import ./format { Format, Range }
 import ./grid { Grid, Span, Value, max_end, max_value }
 import ./units
 import ./upper
+import ./wide { WideBlock }
 
 pub type Encoder {
   pub readonly format: Format,
@@ -24,7 +25,15 @@ pub fn Encoder.push_floats(edit self, floats: [F64]) {
   unit = @unit_for(peak_exponent)
   @resize_values(floats.size)
   units.from_floats(floats, unit, edit @values)
-  @push_values(unit, peak_exponent)
+  @push_values(unit, peak_exponent, 0.0)
+}
+
+pub fn Encoder.push_wide(edit self, wide: WideBlock) {
+  peak_exponent = wide.peak_exponent()
+  unit = @unit_for(peak_exponent)
+  @resize_values(wide.size())
+  wide.to_units(unit, edit @values)
+  @push_values(unit, peak_exponent, wide.error_bound)
 }
 
 // A fixed range ignores the block's peak, or one huge entry would cost the others their precision.
@@ -51,7 +60,7 @@ fn Encoder.resize_values(edit self, size: Size) {
 }
 
 // Stores the current block, whose numbers are all smaller than 2^peak_exponent.
-fn Encoder.push_values(edit self, unit: Int, peak_exponent: Int) {
+fn Encoder.push_values(edit self, unit: Int, peak_exponent: Int, earlier_error: F64) {
   grid = @choose_grid(unit, peak_exponent)
   start = @codes.size
   @codes.grow_by(@values.size, 0)
@@ -61,7 +70,7 @@ fn Encoder.push_values(edit self, unit: Int, peak_exponent: Int) {
     multiplier: u16(grid.multiplier),
     exponent: i16(unit + grid.shift),
     zero_point: u16(grid.zero_point),
-    error_bound: error_bound(loss.largest_error, unit, peak_exponent),
+    error_bound: upper.sum(earlier_error, error_bound(loss.largest_error, unit, peak_exponent)),
   })
 }
 

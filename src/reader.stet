@@ -1,0 +1,53 @@
+// Reads a vector from start to end, in runs of entries that share a block.
+import ./block { Block }
+import ./format { BlockSize }
+import ./packed { Packed }
+
+// Codes are unpacked this many at a time, so no run is longer.
+pub const max_run = 512
+
+pub data Run { block: Block, codes: [u16] }
+
+pub type Reader {
+  codes: read Packed,
+  blocks: [Block],
+  block_size: BlockSize,
+  position: Size = 0,
+  block_index: Size = 0,
+  left_in_block: Int,
+  unpacked: [u16; max_run] = [0; max_run],
+}
+
+pub inline fn Reader.new(codes: Packed, blocks: [Block], block_size: BlockSize) -> Reader {
+  var reader = Reader { codes, blocks, block_size, left_in_block: block_size }
+  reader.unpack_more()
+  reader
+}
+
+// The size of the longest run that could be read next. It's 0 at the end.
+pub inline fn Reader.available(self) -> Int {
+  min(min(@left_in_block, @codes.size - @position), max_run - @position % max_run)
+}
+
+pub inline fn Reader.peek(self, size: Size) -> Run {
+  require size <= @available()
+
+  Run { block: @blocks[@block_index], codes: @unpacked[@position % max_run..][..size] }
+}
+
+pub inline fn Reader.skip(edit self, size: Size) {
+  require size <= @available()
+
+  @position += size
+  @left_in_block -= size
+  if @left_in_block == 0 {
+    @block_index += 1
+    @left_in_block = @block_size
+  }
+
+  if @position % max_run == 0 { @unpack_more() }
+}
+
+inline fn Reader.unpack_more(edit self) {
+  @codes.unpack(@position, edit @unpacked[..min(max_run, @codes.size - @position)])
+}
