@@ -9,7 +9,7 @@ import ./src/block
 import ./src/encoder { Encoder }
 import ./src/format as formats
 import ./src/packed { Packed }
-import ./src/reader { Reader }
+import ./src/reader { Reader, Run, read_pair }
 import ./src/wide { WideBlock }
 
 // 2 to 16.
@@ -39,6 +39,13 @@ pub data NotFinite { index: Size }
 
 pub NotFinite is Shown {
   fn text(self) -> Text { "the number at index {@index} isn't finite" }
+}
+
+// Two vectors can't be combined, since they have these different numbers of entries.
+pub data SizeMismatch { left: Size, right: Size }
+
+pub SizeMismatch is Shown {
+  fn text(self) -> Text { "the vectors have different sizes, {@left} and {@right}" }
 }
 
 pub type Vector {
@@ -117,6 +124,31 @@ pub fn Vector.rescale(self, format: Format) -> Vector {
     size = min(room, entries.available())
     wide.push_run(entries.peek(size))
     entries.skip(size)
+  })
+}
+
+// Adds entry by entry. The two vectors may have any formats. The result has this vector's, unless
+// another is given.
+pub fn Vector.add(self, other: Vector, format: Format? = none) -> Vector fails SizeMismatch {
+  claim fails == (@size() != other.size())
+
+  @combine(other, format else @format, (edit wide, a, b) => wide.push_sums(a, b))
+}
+
+fn Vector.check_size(self, other: Vector) {
+  if @size() != other.size() { fail SizeMismatch { left: @size(), right: other.size() } }
+}
+
+fn Vector.combine(
+  self,
+  other: Vector,
+  format: Format,
+  push: fn(edit WideBlock, Run, Run),
+) -> Vector {
+  @check_size(other)
+  var left = @reader(), right = other.reader()
+  compute(@size(), format, (edit wide, room) => {
+    read_pair(edit left, edit right, room, (a, b) => push(edit wide, a, b))
   })
 }
 

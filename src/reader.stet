@@ -51,3 +51,11 @@ pub inline fn Reader.skip(edit self, size: Size) {
 inline fn Reader.unpack_more(edit self) {
   @codes.unpack(@position, edit @unpacked[..min(max_run, @codes.size - @position)])
 }
+
+// Reads the longest run, of at most `limit` entries, that's within one block of each vector.
+pub inline fn read_pair(edit left: Reader, edit right: Reader, limit: Size, visit: fn(Run, Run)) {
+  size = min(limit, min(left.available(), right.available()))
+  visit(left.peek(size), right.peek(size))
+  left.skip(size)
+  right.skip(size)
+}

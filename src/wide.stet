@@ -2,6 +2,10 @@
 import ./grid { Value }
 import ./reader { Run }
 import ./units
+import ./upper
+
+// A stored mantissa has 31 bits, so after this shift it can still be added to another in a Value.
+const max_alignment = 30
 
 // The values from `start` up to `end` are in units of 2^exponent.
 type Part { start: Size, end: Size, exponent: Int }
@@ -28,6 +32,44 @@ pub fn WideBlock.clear(edit self) {
 pub simd fn WideBlock.push_run(edit self, run: Run) {
   for code in run.codes { @values.push(run.block.mantissa(code)) }
   @end_part(run.block.exponent, run.block.error_bound)
+}
+
+pub fn WideBlock.push_sums(edit self, a: Run, b: Run) {
+  (coarse, fine) = if a.block.exponent >= b.block.exponent { (a, b) } else { (b, a) }
+  gap = Int(coarse.block.exponent) - fine.block.exponent
+  error_bound = upper.sum(a.block.error_bound, b.block.error_bound)
+  if gap <= max_alignment {
+    @push_aligned_sums(coarse, fine, gap)
+    @end_part(fine.block.exponent, error_bound)
+  } else {
+    @push_distant_sums(coarse, fine, error_bound)
+  }
+}
+
+simd fn WideBlock.push_aligned_sums(edit self, coarse: Run, fine: Run, gap: Int) {
+  require coarse.codes.size == fine.codes.size, 0 <= gap <= max_alignment
+
+  for i, code in coarse.codes {
+    @values.push((Int(coarse.block.mantissa(code)) << gap) + fine.block.mantissa(fine.codes[i]))
+  }
+}
+
+// Adds runs whose scales are too far apart for an exact sum to fit. The fine entry is rounded as
+// working units are, and the sum keeps more bits than those do, so it still gets the right code.
+fn WideBlock.push_distant_sums(edit self, coarse: Run, fine: Run, error_bound: F64) {
+  exponent = Int(coarse.block.exponent) - max_alignment
+  rounded_error_bound = upper.sum(error_bound, upper.scaled(1, exponent))
+  for i, code in coarse.codes {
+    large = Int(coarse.block.mantissa(code)) << max_alignment
+    small = fine.block.mantissa(fine.codes[i])
+    if large == 0 {
+      @values.push(small)
+      @end_part(fine.block.exponent, error_bound)
+    } else {
+      @values.push(large + units.shifted(small, fine.block.exponent - exponent))
+      @end_part(exponent, if small == 0 { error_bound } else { rounded_error_bound })
+    }
+  }
 }
 
 // Describes the values that were pushed since the last part.

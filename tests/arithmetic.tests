@@ -1,6 +1,7 @@
-import quantized { Format, Range, quantize }
+import quantized { Format, Range, SizeMismatch, quantize }
 import random
-import ./rules { exactly, expect_bounded, expect_stored }
+import ./exact { sums }
+import ./rules { exactly, expect_bounded, expect_clipping_pays, expect_stored }
 import ./samples { any_floats, any_format }
 
 const bytes = Format { bits: 8, block_size: 4 }
@@ -23,3 +24,58 @@ test "an earlier clip stays in the error bound, but isn't counted again" {
   expect first.clipped == 1 and second.clipped == 0
   expect second.to_floats() == [127.0, 5.0] and second.error_bound() == 73.0
 }
+
+test "adding keeps the rules" (seed: u32, size: u8) {
+  var rng = random.new(seed)
+  xs = any_floats(edit rng, size % 64)
+  ys = any_floats(edit rng, xs.size)
+  a = quantize(xs, any_format(edit rng))
+  b = quantize(ys, any_format(edit rng))
+  sum = a.add(b, any_format(edit rng))
+  wanted = sums(exactly(a.to_floats()), exactly(b.to_floats()))
+  expect_stored(sum, wanted)
+  expect_bounded(sum, sums(exactly(xs), exactly(ys)))
+
+  clipped = a.add(b, Format { ..sum.format, scaling: :clip_outliers })
+  expect_clipping_pays(clipped, a.add(b, Format { ..sum.format, scaling: :fit }), wanted)
+}
+
+test "a sum saturates in a fixed range, and gets a new scale in a fitted one" {
+  a = quantize([100.0, -100.0, 127.0, -128.0], signed_bytes)
+  b = quantize([100.0, 100.0, 0.0, -1.0], signed_bytes)
+  expect a.add(b).to_floats() == [127.0, 0.0, 127.0, -128.0]
+  expect a.add(b).clipped == 2 and a.add(b).error_bound() == 73.0
+  expect a.add(a, bytes).to_floats() == [200.0, -200.0, 254.0, -256.0]
+}
+
+test "a tiny addend breaks a tie" {
+  halves = quantize([2.5, 2.5, 2.5, 127.5], bytes)
+  tiny = 2.0.powi(-each(20, 24, 25, 40, 900))
+  sum = halves.add(quantize([tiny, 0.0, -tiny, 0.0], bytes), signed_bytes)
+  expect sum.to_floats() == [3.0, 2.0, 2.0, 127.0]
+}
+
+test "a small sum survives beside a huge one that's clipped" {
+  huge = quantize([1e200, 0.0], bytes)
+  expect quantize([0.0, 5.0], signed_bytes).add(huge).to_floats() == [127.0, 5.0]
+}
+
+test "a small sum survives beside huge entries that cancel" {
+  singles = Format { ..bytes, block_size: 1 }
+  sum = quantize([1e200, 255.0], singles).add(quantize([-1e200, 0.0], singles), bytes)
+  expect sum.to_floats() == [0.0, 255.0]
+}
+
+test "the widest codes add up at every distance between scales" {
+  words = Format { bits: 16, block_size: 3 }
+  a = quantize([65535.0, 1.0, 0.0, -65535.0], words)
+  gap = each(0..70)
+  b = quantize([65535.0, 0.0, 1.0, -65535.0].map(float => float.ldexp(gap)), words)
+  wanted = sums(exactly(a.to_floats()), exactly(b.to_floats()))
+  sum = a.add(b, Format { ..words, block_size: 1 })
+  expect_stored(sum, wanted)
+  expect_bounded(sum, wanted)
+}
+
+expect quantize([1.0], bytes).add(quantize([], bytes)) fails SizeMismatch { left: 1, right: 0 }
+expect "{SizeMismatch { left: 1, right: 0 }}" == "the vectors have different sizes, 1 and 0"

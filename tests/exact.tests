@@ -36,3 +36,5 @@ pub fn Exact.is_zero(self) -> Bool { @mantissa.is_zero() }
 pub fn Exact.is_within(self, bound: F64, float: F64) -> Bool {
   bound == F64.infinity() or @distance(Exact(float)).compare(Exact(bound)) <= 0
 }
+
+pub fn sums(a: [Exact], b: [Exact]) -> List<Exact> { List.filled_by(a.size, i => a[i].plus(b[i])) }
