@@ -135,6 +135,13 @@ pub fn Vector.add(self, other: Vector, format: Format? = none) -> Vector fails S
   @combine(other, format else @format, (edit wide, a, b) => wide.push_sums(a, b))
 }
 
+// Multiplies entry by entry. The result's format is chosen as in `add`.
+pub fn Vector.multiply(self, other: Vector, format: Format? = none) -> Vector fails SizeMismatch {
+  claim fails == (@size() != other.size())
+
+  @combine(other, format else @format, (edit wide, a, b) => wide.push_products(a, b))
+}
+
 fn Vector.check_size(self, other: Vector) {
   if @size() != other.size() { fail SizeMismatch { left: @size(), right: other.size() } }
 }

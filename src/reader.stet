@@ -8,6 +8,13 @@ pub const max_run = 512
 
 pub data Run { block: Block, codes: [u16] }
 
+// The largest magnitude among the run's values.
+pub inline fn Run.peak(self) -> F64 {
+  var peak: u32 = 0
+  for code in @codes { peak = max(peak, @block.level(code).abs()) }
+  F64(peak) * @block.scale()
+}
+
 pub type Reader {
   codes: read Packed,
   blocks: [Block],

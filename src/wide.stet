@@ -72,6 +72,17 @@ fn WideBlock.push_distant_sums(edit self, coarse: Run, fine: Run, error_bound: F
   }
 }
 
+pub simd fn WideBlock.push_products(edit self, a: Run, b: Run) {
+  require a.codes.size == b.codes.size
+
+  for i, code in a.codes {
+    @values.push(Int(a.block.mantissa(code)) * b.block.mantissa(b.codes[i]))
+  }
+
+  error_bound = upper.product_error(a.peak(), a.block.error_bound, b.peak(), b.block.error_bound)
+  @end_part(Int(a.block.exponent) + b.block.exponent, error_bound)
+}
+
 // Describes the values that were pushed since the last part.
 fn WideBlock.end_part(edit self, exponent: Int, error_bound: F64) {
   @parts.push(Part { start: @parts.last()?.end else 0, end: @values.size, exponent })

@@ -1,6 +1,6 @@
-import quantized { Format, Range, SizeMismatch, quantize }
+import quantized { Format, Range, SizeMismatch, Vector, quantize }
 import random
-import ./exact { sums }
+import ./exact { Exact, products, sums }
 import ./rules { exactly, expect_bounded, expect_clipping_pays, expect_stored }
 import ./samples { any_floats, any_format }
 
@@ -77,5 +77,71 @@ test "the widest codes add up at every distance between scales" {
   expect_bounded(sum, wanted)
 }
 
+type Step = add | multiply | rescale
+
+test "a chain of operations keeps the rules at each step" (seed: u32, steps: [Step; 4]) {
+  var rng = random.new(seed)
+  start = any_floats(edit rng, rng.below(24))
+  var vector = quantize(start, any_format(edit rng)), truth = exactly(start)
+  for step in steps {
+    floats = any_floats(edit rng, start.size)
+    other = quantize(floats, any_format(edit rng))
+    wanted = step.exact(exactly(vector.to_floats()), exactly(other.to_floats()))
+    truth = step.exact(truth, exactly(floats))
+    vector = step.apply(vector, other, any_format(edit rng))
+    expect_stored(vector, wanted)
+    expect_bounded(vector, truth)
+  }
+}
+
+fn Step.exact(self, a: [Exact], b: [Exact]) -> List<Exact> {
+  match self {
+    :add => sums(a, b)
+    :multiply => products(a, b)
+    :rescale => copy a
+  }
+}
+
+fn Step.apply(self, a: Vector, b: Vector, format: Format) -> Vector {
+  match self {
+    :add => a.add(b, format)
+    :multiply => a.multiply(b, format)
+    :rescale => a.rescale(format)
+  }
+}
+
+test "long vectors keep the rules when their blocks don't line up" {
+  step = each(Step.all)
+  xs = List.filled_by(1100, i => F64(i) * F64(i).sin())
+  ys = List.filled_by(1100, i => F64(i).cos())
+  a = quantize(xs, Format { bits: 4, block_size: 700 })
+  b = quantize(ys, Format { bits: 11, block_size: 37 })
+  outcome = step.apply(a, b, Format { bits: 16, block_size: 1030 })
+  expect_stored(outcome, step.exact(exactly(a.to_floats()), exactly(b.to_floats())))
+  expect_bounded(outcome, step.exact(exactly(xs), exactly(ys)))
+}
+
+test "a product saturates at both ends of a fixed range" {
+  a = quantize([-128.0, 16.0, -7.0, 0.0], signed_bytes)
+  product = a.multiply(quantize([-1.0, -16.0, 9.0, 127.0], signed_bytes))
+  expect product.to_floats() == [127.0, -128.0, -63.0, 0.0] and product.clipped == 2
+}
+
+test "a product that's too large for a float saturates, and zero times it is still zero" {
+  huge = quantize([1e300, 0.0], Format { ..bytes, scaling: each(:fit, :clip_outliers) })
+  square = huge.multiply(huge)
+  expect 4e307 < square.to_floats()[0] < 5e307 and square.get(1) == 0.0
+  expect square.clipped == 1 and square.error_bound() == F64.infinity()
+
+  zeros = square.multiply(quantize([0.0, 0.0], bytes))
+  expect zeros.to_floats() == [0.0, 0.0] and zeros.error_bound() == 0.0
+}
+
+test "the widest codes and multipliers don't overflow" {
+  widest = quantize([65535.0, -65535.0], Format { bits: 16, block_size: 1 })
+  expect_stored(widest.multiply(widest), exactly([4294836225.0, 4294836225.0]))
+}
+
+expect quantize([], bytes).multiply(quantize([1.0], bytes)) fails SizeMismatch { left: 0, right: 1 }
 expect quantize([1.0], bytes).add(quantize([], bytes)) fails SizeMismatch { left: 1, right: 0 }
 expect "{SizeMismatch { left: 1, right: 0 }}" == "the vectors have different sizes, 1 and 0"

@@ -38,3 +38,7 @@ pub fn Exact.is_within(self, bound: F64, float: F64) -> Bool {
 }
 
 pub fn sums(a: [Exact], b: [Exact]) -> List<Exact> { List.filled_by(a.size, i => a[i].plus(b[i])) }
+
+pub fn products(a: [Exact], b: [Exact]) -> List<Exact> {
+  List.filled_by(a.size, i => a[i].times(b[i]))
+}
