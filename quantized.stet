@@ -6,6 +6,7 @@
 pub module
 
 import ./src/block
+import ./src/dot_product
 import ./src/encoder { Encoder }
 import ./src/format as formats
 import ./src/packed { Packed }
@@ -33,6 +34,9 @@ pub type Range = formats.Range
 
 // One block's `scale()`, `zero_point` and `error_bound`.
 pub type Block = block.Block
+
+// A dot product's `value`, `error_bound` and `clipped`.
+pub type Dot = dot_product.Dot
 
 // The float at this index is NaN or infinite.
 pub data NotFinite { index: Size }
@@ -140,6 +144,15 @@ pub fn Vector.multiply(self, other: Vector, format: Format? = none) -> Vector fa
   claim fails == (@size() != other.size())
 
   @combine(other, format else @format, (edit wide, a, b) => wide.push_products(a, b))
+}
+
+// Adds up the products of the entries exactly, in integers, and rounds the total to a float.
+pub fn Vector.dot(self, other: Vector) -> Dot fails SizeMismatch {
+  claim fails == (@size() != other.size())
+
+  @check_size(other)
+  var left = @reader(), right = other.reader()
+  dot_product.compute(edit left, edit right)
 }
 
 fn Vector.check_size(self, other: Vector) {

@@ -1,0 +1,68 @@
+// Works out a dot product in integers, a run at a time.
+import ./reader { Reader, Run, max_run, read_pair }
+import ./total { Total }
+import ./upper
+
+pub data Dot {
+  // The dot product of the stored values, rounded once to the nearest float.
+  value: F64,
+
+  // How far that may be from the dot product of the true values.
+  error_bound: F64,
+
+  // 1 if the value was too large for a float, and so is the largest one of its sign. Otherwise 0.
+  clipped: Size,
+}
+
+// The two vectors must have the same size.
+pub simd fn compute(edit left: Reader, edit right: Reader) -> Dot {
+  var total = Total(), error_bound = 0.0
+  while left.available() > 0 {
+    read_pair(edit left, edit right, max_run, (a, b) => {
+      sums = level_sums(a, b)
+      multiplier = Int(a.block.multiplier) * b.block.multiplier
+      total.add(i128(sums.products) * multiplier, Int(a.block.exponent) + b.block.exponent)
+      error_bound = upper.sum(error_bound, run_error(a, b, sums))
+    })
+  }
+
+  rounded(total, error_bound)
+}
+
+// The sum of the products of two runs' levels, and the sums of their magnitudes.
+data LevelSums { products: Int, a_magnitudes: Int, b_magnitudes: Int }
+
+inline fn level_sums(a: Run, b: Run) -> LevelSums {
+  require a.codes.size == b.codes.size, a.codes.size <= max_run
+
+  var products = 0, a_magnitudes: u32 = 0, b_magnitudes: u32 = 0
+  for i, code in a.codes {
+    a_level = a.block.level(code)
+    b_level = b.block.level(b.codes[i])
+    products += Int(a_level) * b_level
+    a_magnitudes += a_level.abs()
+    b_magnitudes += b_level.abs()
+  }
+
+  LevelSums { products, a_magnitudes, b_magnitudes }
+}
+
+inline fn run_error(a: Run, b: Run, sums: LevelSums) -> F64 {
+  a_total = upper.product(F64(sums.a_magnitudes), a.block.scale())
+  b_total = upper.product(F64(sums.b_magnitudes), b.block.scale())
+  upper.product_error(a_total, a.block.error_bound, b_total, b.block.error_bound, a.codes.size)
+}
+
+fn rounded(total: Total, earlier_error: F64) -> Dot {
+  if total.is_zero() {
+    return Dot { value: 0.0, error_bound: earlier_error, clipped: 0 }
+  }
+
+  value = total.to_float()
+  if not value.is_finite() {
+    return Dot { value: F64.max_value().copysign(value), error_bound: F64.infinity(), clipped: 1 }
+  }
+
+  rounding = upper.product(max(value.abs(), F64.smallest_normal()), F64.epsilon() / 2.0)
+  Dot { value, error_bound: upper.sum(earlier_error, rounding), clipped: 0 }
+}
