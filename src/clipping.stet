@@ -23,27 +23,38 @@ spec fn squared_error(values: [Value], grid: Grid) -> Int {
   values.sum(value => grid.error(value) * grid.error(value))
 }
 
-// An odd value may be up to a unit from the number that it stands for. That's counted against the
-// proposed grid and for the fitted one, so that the answer holds for the real numbers too.
 fn is_surely_better(values: [Value], proposed: Grid, fitted: Grid) -> Bool {
   claim if result {
     squared_error(values, proposed) < squared_error(values, fitted)
   }
 
   var gain: i128 = 0
-  for value in values {
-    doubt = value & 1
-    gain += square(fitted.error(value) - doubt) - square(proposed.error(value) + doubt)
+  for i, value in values {
+    invariant gain <= squared_error(values[..i], fitted) - squared_error(values[..i], proposed)
+
+    gain += least_gain(fitted.error(value), proposed.error(value), (value & 1) == 1)
   }
 
   gain > 0
 }
 
+// A rounded value may be up to a unit from the number that it stands for. That's counted against
+// the change, so that a gain holds for the real number too.
+inline fn least_gain(error_before: Int, error_after: Int, may_be_rounded: Bool) -> i128 {
+  require error_before >= 0, error_after >= 0
+  claim result <= error_before * error_before - error_after * error_after
+
+  doubt = Int(may_be_rounded)
+  square(max(error_before - doubt, 0)) - square(error_after + doubt)
+}
+
 inline fn square(number: Int) -> i128 { i128(number) * number }
+
+type DroppedBits = Int where 0 <= it < 64
 
 // The best span so far. Errors lose their lowest `dropped_bits`, so that their squares add up in an
 // Int.
-type Search { values: [Value], bits: Bits, dropped_bits: Int, span: Span, estimate: Int }
+type Search { values: [Value], bits: Bits, dropped_bits: DroppedBits, span: Span, estimate: Int }
 
 fn search(values: [Value], span: Span, bits: Bits) -> Span {
   fitted = Grid.covering(span, bits)
@@ -66,10 +77,10 @@ fn search(values: [Value], span: Span, bits: Bits) -> Span {
 }
 
 // Tries ever tighter limits. A block may gain nothing until its outliers are cut far down, so this
-// only stops once clipping the peak would cost more than the best span does.
+// goes on for as long as what's cut off costs less than the best span does.
 fn Search.cut_down(edit self, whole: Span, peak: Int) {
   var limit = peak * 3 / 4
-  while limit > 0 and square((peak - limit) >> @dropped_bits) < @estimate {
+  while limit > 0 and estimate_cut(@values, limit, @dropped_bits) < @estimate {
     @consider(Span { low: max(whole.low, -limit), high: min(whole.high, limit) })
     limit = limit * 3 / 4
   }
@@ -91,14 +102,25 @@ fn Search.consider(edit self, span: Span) {
   }
 }
 
-simd fn estimate_squared_error(values: [Value], grid: Grid, dropped_bits: Int) -> Int {
-  require 0 <= dropped_bits < 64
+simd fn estimate_squared_error(values: [Value], grid: Grid, dropped_bits: DroppedBits) -> Int {
+  sum_of_squares(values, dropped_bits, value => grid.error(value))
+}
 
-  var total = 0
+simd fn estimate_cut(values: [Value], limit: Size, dropped_bits: DroppedBits) -> Int {
+  sum_of_squares(values, dropped_bits, value => max(value.abs() - limit, 0))
+}
+
+// The search drops enough bits that nothing wraps here. Guards would keep it from being vectorized.
+inline fn sum_of_squares(
+  values: [Value],
+  dropped_bits: DroppedBits,
+  error: fn(Value) -> Int,
+) -> Int {
+  var total: u64 = 0
   for value in values {
-    error = u32(grid.error(value) >> dropped_bits)
-    total += Int(error) * Int(error)
+    rough = u32.wrap(u64(error(value)) >> dropped_bits)
+    total +%= u64(rough) * rough
   }
 
-  total
+  Int(total)
 }

@@ -64,7 +64,7 @@ pub inline fn Grid.clips(self, value: Value) -> Bool {
 
 // Returns the code of the nearest point. A tie goes to the point that's an even number of steps
 // from zero, so that repeated sums don't drift.
-pub inline fn Grid.code(self, value: Value) -> Code {
+pub inline fn Grid.code(self, value: Value) -> u16 {
   claim result <= @top_code
   claim if value == 0 { @point(result) == 0 }
   claim if value <= @low() { result == 0 }
@@ -74,22 +74,45 @@ pub inline fn Grid.code(self, value: Value) -> Code {
   // Whatever the range is, a number never comes back with the opposite sign.
   claim if value > 0 { @point(result) >= 0 } else { @point(result) <= 0 }
 
-  raised = min(max(value, @low()), @high()) - @low() + @step() / 2
-  code = divide(u32(raised >> @shift), @multiplier)
-  is_tie = code * @step() == raised
-  if is_tie and ((code - @zero_point) & 1) == 1 { code - 1 } else { code }
+  code = @code_with_ties_up(value)
+  is_tie = @excess(@saturate(value), code) == -(@step() / 2)
+  oddness = (u64(code) ^ u64(@zero_point)) & 1
+
+  // The claims show that this never wraps, and a guard here would double the cost of `encode`.
+  u16.wrap(u64(code) -% (if is_tie { oddness } else { 0 }))
 }
 
-// How far a value is moved by storing it.
-pub inline fn Grid.error(self, value: Value) -> Int { (value - @point(@code(value))).abs() }
+// How far a value is moved by storing it. That's the same whichever way a tie goes.
+pub inline fn Grid.error(self, value: Value) -> Int {
+  claim result == (value - @point(@code(value))).abs()
+
+  @excess(value, @code_with_ties_up(value)).abs()
+}
+
+// This avoids `point`, in order to multiply only 32-bit numbers. AVX2 has no wider multiply.
+inline fn Grid.excess(self, value: Value, code: u32) -> Int {
+  proved require code <= @top_code
+  claim result == value - @point(code)
+
+  value - @low() - Int((u64(code) * u32(@multiplier)) << @shift)
+}
+
+inline fn Grid.code_with_ties_up(self, value: Value) -> u32 {
+  claim result <= @top_code
+
+  raised = u64(@saturate(value) - @low() + @step() / 2)
+  divide(u32(raised >> @shift), @multiplier)
+}
+
+inline fn Grid.saturate(self, value: Value) -> Value { min(max(value, @low()), @high()) }
 
 // In a loop over a block, the reciprocal is worked out once, which leaves a multiply and a shift.
-inline fn divide(number: u32, multiplier: Multiplier) -> Int {
+inline fn divide(number: u32, multiplier: Multiplier) -> u32 {
   require number < 1 << 31
   claim result * multiplier <= number < (result + 1) * multiplier
 
   reciprocal = u32((1 << reciprocal_bits) / multiplier + 1)
-  (Int(number) * Int(reciprocal)) >> reciprocal_bits
+  u32((u64(number) * reciprocal) >> reciprocal_bits)
 }
 
 // What was lost by storing some values.
@@ -101,13 +124,12 @@ pub simd fn Grid.encode(self, values: [Value], edit codes: [u16]) -> Loss {
   claim every value in values { @error(value) <= result.largest_error }
   claim result.clipped == values.count(value => @clips(value))
 
-  var largest_error = 0, clipped = 0
+  var largest_error = 0
   for i, value in values {
-    code = @code(value)
-    codes[i] = u16(code)
-    largest_error = max(largest_error, (value - @point(code)).abs())
-    clipped += Int(@clips(value))
+    codes[i] = @code(value)
+    largest_error = max(largest_error, @error(value))
   }
 
+  clipped = if largest_error > @step() / 2 { values.count(value => @clips(value)) } else { 0 }
   Loss { largest_error, clipped }
 }

@@ -62,8 +62,7 @@ pub simd fn from_floats(floats: [F64], unit: Int, edit values: [Value]) {
 
 // Returns the least n for which these finite floats are all smaller than 2^n, or 0 if all are zero.
 pub simd fn peak_exponent(floats: [F64]) -> Int {
-  // Magnitudes are in the same order as their bits, and a maximum of integers can be vectorized.
-  var peak: u64 = 0
-  for float in floats { peak = max(peak, float.abs().bits()) }
-  F64.from_bits(peak).frexp().1
+  var peak = 0.0
+  for float in floats { peak = max(peak, float.abs()) }
+  peak.frexp().1
 }
