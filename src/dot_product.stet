@@ -3,6 +3,9 @@ import ./reader { Reader, Run, max_run, read_pair }
 import ./total { Total }
 import ./upper
 
+// Up to this width, a whole run's products add up in an i32.
+const max_narrow_bits = (32 - max_run.bit_width()) / 2
+
 pub data Dot {
   // The dot product of the stored values, rounded once to the nearest float.
   value: F64,
@@ -17,9 +20,10 @@ pub data Dot {
 // The two vectors must have the same size.
 pub simd fn compute(edit left: Reader, edit right: Reader) -> Dot {
   var total = Total(), error_bound = 0.0
+  is_narrow = max(left.bits(), right.bits()) <= max_narrow_bits
   while left.available() > 0 {
     read_pair(edit left, edit right, max_run, (a, b) => {
-      sums = level_sums(a, b)
+      sums = if is_narrow { narrow_level_sums(a, b) } else { level_sums(a, b) }
       multiplier = Int(a.block.multiplier) * b.block.multiplier
       total.add(i128(sums.products) * multiplier, Int(a.block.exponent) + b.block.exponent)
       error_bound = upper.sum(error_bound, run_error(a, b, sums))
@@ -42,6 +46,22 @@ inline fn level_sums(a: Run, b: Run) -> LevelSums {
     products += Int(a_level) * b_level
     a_magnitudes += a_level.abs()
     b_magnitudes += b_level.abs()
+  }
+
+  LevelSums { products, a_magnitudes, b_magnitudes }
+}
+
+// The same in 16-bit vector lanes. Nothing wraps, since no code is wider than max_narrow_bits.
+inline fn narrow_level_sums(a: Run, b: Run) -> LevelSums {
+  require a.codes.size == b.codes.size, a.codes.size <= max_run
+
+  var products: i32 = 0, a_magnitudes: u32 = 0, b_magnitudes: u32 = 0
+  for i, code in a.codes {
+    a_level = i16.wrap(code -% a.block.zero_point)
+    b_level = i16.wrap(b.codes[i] -% b.block.zero_point)
+    products +%= i32(a_level) * b_level
+    a_magnitudes +%= u32(a_level.abs())
+    b_magnitudes +%= u32(b_level.abs())
   }
 
   LevelSums { products, a_magnitudes, b_magnitudes }

@@ -3,8 +3,8 @@
 // One bit isn't enough for a block that has zero and both signs.
 pub type Bits = Int where 2 <= it <= 16
 
-// With these spare bytes, the last codes can be loaded and stored four bytes at a time too.
-const padding = 4
+// With these spare bytes, the last codes can be loaded and stored a word at a time too.
+const padding = 8
 
 // Code i starts at bit i * bits, counting from the lowest bit of the first byte.
 pub type Packed { pub readonly bits: Bits, pub readonly size: Size, bytes: List<u8> }
@@ -55,18 +55,35 @@ pub inline fn Packed.at(self, index: Size) -> u16 {
 pub simd fn Packed.unpack(self, start: Size, edit codes: [u16]) {
   require start + codes.size <= @size
 
+  // The fast loops take four codes at a time, from the start of a byte.
+  in_groups = if start % 8 == 0 { codes.size - codes.size % 4 } else { 0 }
+  bytes = @bytes[start / 8 * @bits..]
   match @bits {
-    4 if start % 2 == 0 and codes.size % 2 == 0 => {
-      for i, byte in @bytes[start / 2..][..codes.size / 2] {
-        codes[2 * i] = byte & 15
-        codes[2 * i + 1] = byte >> 4
-      }
+    2 => unpack_from_bytes<4>(bytes, edit codes[..in_groups])
+    4 => unpack_from_bytes<2>(bytes, edit codes[..in_groups])
+    8 => unpack_from_bytes<1>(bytes, edit codes[..in_groups])
+    16 => for i in 0..in_groups { codes[i] = bytes.load_le16(2 * i) }
+    else => unpack_from_words(bytes, @bits, edit codes[..in_groups])
+  }
+
+  for i in in_groups..codes.size { codes[i] = @at(start + i) }
+}
+
+inline fn unpack_from_bytes<per_byte>(bytes: [u8], edit codes: [u16]) {
+  bits = 8 / per_byte
+  for i, byte in bytes[..codes.size / per_byte] {
+    for k in 0..per_byte {
+      codes[per_byte * i + k] = (u16(byte) >> (k * bits)) & ((u16(1) << bits) - 1)
     }
-    8 => for i, byte in @bytes[start..][..codes.size] { codes[i] = byte }
-    16 => {
-      bytes = @bytes[2 * start..][..2 * codes.size]
-      for i in 0..codes.size { codes[i] = bytes.load_le16(2 * i) }
-    }
-    else => for i in 0..codes.size { codes[i] = @at(start + i) }
+  }
+}
+
+// Four codes start at most half a byte in, so they're always within one 64-bit word.
+inline fn unpack_from_words(bytes: [u8], bits: Bits, edit codes: [u16]) {
+  mask = u16((1 << bits) - 1)
+  for i in 0..codes.size / 4 {
+    bit = 4 * i * bits
+    word = bytes.load_le64(bit >> 3) >> (bit & 7)
+    for k in 0..4 { codes[4 * i + k] = u16.wrap(word >> (k * bits)) & mask }
   }
 }

@@ -1,7 +1,7 @@
 // Reads a vector from start to end, in runs of entries that share a block.
 import ./block { Block }
 import ./format { BlockSize }
-import ./packed { Packed }
+import ./packed { Bits, Packed }
 
 // Codes are unpacked this many at a time, so no run is longer.
 pub const max_run = 512
@@ -30,6 +30,8 @@ pub inline fn Reader.new(codes: Packed, blocks: [Block], block_size: BlockSize) 
   reader.unpack_more()
   reader
 }
+
+pub inline fn Reader.bits(self) -> Bits { @codes.bits }
 
 // The size of the longest run that could be read next. It's 0 at the end.
 pub inline fn Reader.available(self) -> Int {

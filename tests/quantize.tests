@@ -65,7 +65,7 @@ test "the smallest float rounds to zero, and the bound says so" {
 
 test "4-bit entries take half a byte each, and a block takes 16 bytes" {
   vector = quantize(List.filled(1024, 1.0), Format { bits: 4, block_size: 128 })
-  expect vector.byte_size() == 512 + 4 + 8 * 16
+  expect vector.byte_size() == 512 + 8 + 8 * 16
 }
 
 expect quantize([1.0, F64.nan()], bytes) fails NotFinite { index: 1 }
