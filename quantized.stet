@@ -10,7 +10,7 @@ import ./src/dot_product
 import ./src/encoder { Encoder }
 import ./src/format as formats
 import ./src/packed { Packed }
-import ./src/reader { Reader, Run, read_pair }
+import ./src/reader { Reader, Run, RunSize, read_pair }
 import ./src/wide { WideBlock }
 
 // 2 to 16.
@@ -128,6 +128,7 @@ pub fn Vector.rescale(self, format: Format) -> Vector {
     size = min(room, entries.available())
     wide.push_run(entries.peek(size))
     entries.skip(size)
+    size
   })
 }
 
@@ -152,7 +153,7 @@ pub fn Vector.dot(self, other: Vector) -> Dot fails SizeMismatch {
 
   @check_size(other)
   var left = @reader(), right = other.reader()
-  dot_product.compute(edit left, edit right)
+  dot_product.compute(edit left, edit right, @size())
 }
 
 fn Vector.check_size(self, other: Vector) {
@@ -172,13 +173,14 @@ fn Vector.combine(
   })
 }
 
-// Builds a vector of `size` entries. Each call of `push_more` adds from 1 to `room` of them.
-fn compute(size: Size, format: Format, push_more: fn(edit WideBlock, Size)) -> Vector {
+// Builds a vector of `size` entries. Each call of `push_more` adds at most `room` of them, and
+// returns how many.
+fn compute(size: Size, format: Format, push_more: fn(edit WideBlock, Size) -> RunSize) -> Vector {
   var encoder = Encoder(format), wide = WideBlock()
   for start in 0..size by format.block_size {
-    block_size = min(format.block_size, size - start)
+    var room = min(format.block_size, size - start)
     wide.clear()
-    while wide.size() < block_size { push_more(edit wide, block_size - wide.size()) }
+    while room > 0 { room -= push_more(edit wide, room) }
     encoder.push_wide(wide)
   }
 

@@ -17,12 +17,12 @@ pub data Dot {
   clipped: Size,
 }
 
-// The two vectors must have the same size.
-pub simd fn compute(edit left: Reader, edit right: Reader) -> Dot {
-  var total = Total(), error_bound = 0.0
+// Each vector must have `size` entries.
+pub simd fn compute(edit left: Reader, edit right: Reader, size: Size) -> Dot {
+  var total = Total(), error_bound = 0.0, remaining = size
   is_narrow = max(left.bits(), right.bits()) <= max_narrow_bits
-  while left.available() > 0 {
-    read_pair(edit left, edit right, max_run, (a, b) => {
+  while remaining > 0 {
+    remaining -= read_pair(edit left, edit right, remaining, (a, b) => {
       sums = if is_narrow { narrow_level_sums(a, b) } else { level_sums(a, b) }
       multiplier = Int(a.block.multiplier) * b.block.multiplier
       total.add(i128(sums.products) * multiplier, Int(a.block.exponent) + b.block.exponent)

@@ -6,6 +6,8 @@ import ./packed { Bits, Packed }
 // Codes are unpacked this many at a time, so no run is longer.
 pub const max_run = 512
 
+pub type RunSize = Int where 1 <= it <= max_run
+
 pub data Run { block: Block, codes: [u16] }
 
 // The largest magnitude among the run's values.
@@ -33,19 +35,21 @@ pub inline fn Reader.new(codes: Packed, blocks: [Block], block_size: BlockSize) 
 
 pub inline fn Reader.bits(self) -> Bits { @codes.bits }
 
-// The size of the longest run that could be read next. It's 0 at the end.
-pub inline fn Reader.available(self) -> Int {
+// The size of the longest run that could be read next.
+pub inline fn Reader.available(self) -> RunSize {
+  require @position < @codes.size
+
   min(min(@left_in_block, @codes.size - @position), max_run - @position % max_run)
 }
 
 pub inline fn Reader.peek(self, size: Size) -> Run {
-  require size <= @available()
+  require @position < @codes.size, size <= @available()
 
   Run { block: @blocks[@block_index], codes: @unpacked[@position % max_run..][..size] }
 }
 
 pub inline fn Reader.skip(edit self, size: Size) {
-  require size <= @available()
+  require @position < @codes.size, size <= @available()
 
   @position += size
   @left_in_block -= size
@@ -62,9 +66,18 @@ inline fn Reader.unpack_more(edit self) {
 }
 
 // Reads the longest run, of at most `limit` entries, that's within one block of each vector.
-pub inline fn read_pair(edit left: Reader, edit right: Reader, limit: Size, visit: fn(Run, Run)) {
+// Returns its size.
+pub inline fn read_pair(
+  edit left: Reader,
+  edit right: Reader,
+  limit: Size,
+  visit: fn(Run, Run),
+) -> RunSize {
+  require limit >= 1
+
   size = min(limit, min(left.available(), right.available()))
   visit(left.peek(size), right.peek(size))
   left.skip(size)
   right.skip(size)
+  size
 }
