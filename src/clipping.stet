@@ -4,14 +4,12 @@
 import ./grid { Grid, Span, Value }
 import ./packed { Bits }
 
-// Each round of moving the ends uses half the stride of the one before.
-const adjusting_rounds = 4
-
 // Returns the grid that covers `span`, unless it finds one with less squared error. The span has to
 // include all the values.
 pub fn best_grid(values: [Value], span: Span, bits: Bits) -> Grid {
   spec unclipped = Grid.covering(span, bits)
 
+  claim result.top_code == unclipped.top_code
   claim result == unclipped or squared_error(values, result) < squared_error(values, unclipped)
 
   fitted = Grid.covering(span, bits)
@@ -67,12 +65,8 @@ fn search(values: [Value], span: Span, bits: Bits) -> Span {
   best.cut_down(span, peak)
 
   // If an end moved further than this, its entry alone would cost more than all the rounding does.
-  var stride = min(Grid.covering(best.span, bits).step() / 2 * values.size.isqrt(), peak)
-  for _ in 0..adjusting_rounds {
-    stride /= 2
-    best.adjust_ends(span, stride / 2)
-  }
-
+  reach = min(Grid.covering(best.span, bits).step() / 2 * values.size.isqrt(), peak)
+  for divisor in [4, 8, 16, 32] { best.adjust_ends(span, reach / divisor) }
   best.span
 }
 
