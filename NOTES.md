@@ -16,3 +16,19 @@
 5. No result is further than its error bound from what exact arithmetic on my floats would give,
    however many operations it took.
 6. An entry that isn't clipped is off by at most half a step of its block's scale.
+
+## Other rules
+- A sum or a product is rounded once, from the exact result for the stored values. `:clip_outliers`
+  measures its squared error against that result too.
+- A tie goes to the value that's an even number of steps from zero.
+- Negative zero comes back as zero.
+- A range reaches no further than about 2^1022 (4.5e307). Larger numbers saturate and are counted,
+  with any scaling.
+- The smallest step is about 2^-1060 (8e-320). What's under half of that rounds to zero.
+- A dot product that's too large for a float is the largest float of its sign, and counts 1 as
+  clipped.
+- An error bound is a worst case, and is worked out in floats that round up. It's infinite if it's
+  too large for a float, and it's never NaN.
+- `:clip_outliers` may miss the best range. It may also choose a better scale that clips nothing. It
+  does no search in a block that has a number of 2^1022 or more.
+- A vector may be empty, and its last block may be short.
