@@ -27,6 +27,7 @@ simd fn pack_bytes(codes: [u16], edit bytes: [u8]) {
 fn pack_any_width(codes: [u16], bits: Bits, edit bytes: [u8]) {
   var pending: u64 = 0, pending_bits = 0, at = 0
   for code in codes {
+    // This leaves room in `pending` for one more code.
     invariant 0 <= pending_bits < 32
 
     pending |= u64(code) << pending_bits
