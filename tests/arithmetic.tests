@@ -13,8 +13,9 @@ test "rescaling keeps the rules" (seed: u32, size: u8) {
   var rng = random.new(seed)
   floats = any_floats(edit rng, size % 64)
   vector = quantize(floats, any_format(edit rng))
-  rescaled = vector.rescale(any_format(edit rng))
-  expect_stored(rescaled, exactly(vector.to_floats()))
+  format = any_format(edit rng)
+  rescaled = vector.rescale(format)
+  expect_stored(rescaled, format, exactly(vector.to_floats()))
   expect_bounded(rescaled, exactly(floats))
 }
 
@@ -31,13 +32,23 @@ test "adding keeps the rules" (seed: u32, size: u8) {
   ys = any_floats(edit rng, xs.size)
   a = quantize(xs, any_format(edit rng))
   b = quantize(ys, any_format(edit rng))
-  sum = a.add(b, any_format(edit rng))
+  format = any_format(edit rng)
+  sum = a.add(b, format)
   wanted = sums(exactly(a.to_floats()), exactly(b.to_floats()))
-  expect_stored(sum, wanted)
+  expect_stored(sum, format, wanted)
   expect_bounded(sum, sums(exactly(xs), exactly(ys)))
 
   clipped = a.add(b, Format { ..sum.format, scaling: :clip_outliers })
   expect_clipping_pays(clipped, a.add(b, Format { ..sum.format, scaling: :fit }), wanted)
+}
+
+test "a sum or a product has the left vector's format, unless it's given another" {
+  other_format = Format { bits: 5, block_size: 1, scaling: :clip_outliers }
+  a = quantize([1.0, -2.0], signed_bytes)
+  b = quantize([3.0, 4.0], other_format)
+  expect a.add(b).format == signed_bytes and a.multiply(b).format == signed_bytes
+  expect b.add(a).format == other_format and b.multiply(a).format == other_format
+  expect a.add(b, bytes).format == bytes and a.multiply(b, bytes).format == bytes
 }
 
 test "a sum saturates in a fixed range, and gets a new scale in a fitted one" {
@@ -72,8 +83,9 @@ test "the widest codes add up at every distance between scales" {
   gap = each(0..70)
   b = quantize([65535.0, 0.0, 1.0, -65535.0].map(float => float.ldexp(gap)), words)
   wanted = sums(exactly(a.to_floats()), exactly(b.to_floats()))
-  sum = a.add(b, Format { ..words, block_size: 1 })
-  expect_stored(sum, wanted)
+  singles = Format { ..words, block_size: 1 }
+  sum = a.add(b, singles)
+  expect_stored(sum, singles, wanted)
   expect_bounded(sum, wanted)
 }
 
@@ -88,8 +100,9 @@ test "a chain of operations keeps the rules at each step" (seed: u32, steps: [St
     other = quantize(floats, any_format(edit rng))
     wanted = step.exact(exactly(vector.to_floats()), exactly(other.to_floats()))
     truth = step.exact(truth, exactly(floats))
-    vector = step.apply(vector, other, any_format(edit rng))
-    expect_stored(vector, wanted)
+    format = any_format(edit rng)
+    vector = step.apply(vector, other, format)
+    expect_stored(vector, format, wanted)
     expect_bounded(vector, truth)
   }
 }
@@ -116,8 +129,9 @@ test "long vectors keep the rules when their blocks don't line up" {
   ys = List.filled_by(1100, i => F64(i).cos())
   a = quantize(xs, Format { bits: 4, block_size: 700 })
   b = quantize(ys, Format { bits: 11, block_size: 37 })
-  outcome = step.apply(a, b, Format { bits: 16, block_size: 1030 })
-  expect_stored(outcome, step.exact(exactly(a.to_floats()), exactly(b.to_floats())))
+  format = Format { bits: 16, block_size: 1030 }
+  outcome = step.apply(a, b, format)
+  expect_stored(outcome, format, step.exact(exactly(a.to_floats()), exactly(b.to_floats())))
   expect_bounded(outcome, step.exact(exactly(xs), exactly(ys)))
 }
 
@@ -138,8 +152,9 @@ test "a product that's too large for a float saturates, and zero times it is sti
 }
 
 test "the widest codes and multipliers don't overflow" {
-  widest = quantize([65535.0, -65535.0], Format { bits: 16, block_size: 1 })
-  expect_stored(widest.multiply(widest), exactly([4294836225.0, 4294836225.0]))
+  format = Format { bits: 16, block_size: 1 }
+  widest = quantize([65535.0, -65535.0], format)
+  expect_stored(widest.multiply(widest), format, exactly([4294836225.0, 4294836225.0]))
 }
 
 expect quantize([], bytes).multiply(quantize([1.0], bytes)) fails SizeMismatch { left: 0, right: 1 }

@@ -31,6 +31,14 @@ pub fn Exact.distance(self, other: Exact) -> Exact {
 
 pub fn Exact.compare(self, other: Exact) -> Int { @minus(other).mantissa.sign() }
 
+pub fn Exact.min(self, other: Exact) -> Exact {
+  if @compare(other) <= 0 { self } else { other }
+}
+
+pub fn Exact.max(self, other: Exact) -> Exact {
+  if @compare(other) >= 0 { self } else { other }
+}
+
 pub fn Exact.is_zero(self) -> Bool { @mantissa.is_zero() }
 
 pub fn Exact.is_within(self, bound: F64, float: F64) -> Bool {

@@ -8,8 +8,9 @@ const bytes = Format { bits: 8, block_size: 4 }
 test "quantizing keeps the rules" (seed: u32, size: u8) {
   var rng = random.new(seed)
   floats = any_floats(edit rng, size % 64)
-  vector = quantize(floats, any_format(edit rng))
-  expect_stored(vector, exactly(floats))
+  format = any_format(edit rng)
+  vector = quantize(floats, format)
+  expect_stored(vector, format, exactly(floats))
   expect_bounded(vector, exactly(floats))
 }
 
@@ -17,7 +18,7 @@ test "any floats are either stored or refused" (floats: List<F64>, format: Forma
   if floats.find_where(float => not float.is_finite()) is some(index) {
     expect quantize(floats, format) fails NotFinite { index }
   } else {
-    expect_stored(quantize(floats, format), exactly(floats))
+    expect_stored(quantize(floats, format), format, exactly(floats))
     expect_bounded(quantize(floats, format), exactly(floats))
   }
 }
@@ -38,9 +39,10 @@ test "an empty vector has no blocks and no error" {
 
 test "the largest floats saturate and are counted" {
   floats = [F64.max_value(), 0.0, -F64.max_value()]
-  vector = quantize(floats, Format { bits: each(2..=16), block_size: each(1, 3, Int.max_value()) })
+  format = Format { bits: each(2..=16), block_size: each(1, 3, Int.max_value()) }
+  vector = quantize(floats, format)
   expect vector.clipped == 2
-  expect_stored(vector, exactly(floats))
+  expect_stored(vector, format, exactly(floats))
   expect_bounded(vector, exactly(floats))
 }
 

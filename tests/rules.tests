@@ -1,12 +1,58 @@
 // The rules of NOTES.md, checked in exact arithmetic against what a caller can see of a vector.
-import quantized { Scaling, Vector }
+import quantized { Block, Format, Scaling, Vector }
 import ./exact { Exact }
 
-// `wanted` has the numbers that the vector's last operation had to store.
-pub fn expect_stored(vector: Vector, wanted: [Exact]) {
+const max_reach = 1.0.ldexp(1022)
+const min_step = 1.0.ldexp(-1060)
+
+// `wanted` has the numbers that the vector's last operation had to store in `format`.
+pub fn expect_stored(vector: Vector, format: Format, wanted: [Exact]) {
+  expect vector.format == format and vector.size() == wanted.size
+  expect vector.blocks.size == wanted.size.ceil_div(format.block_size)
+  for i, numbers in wanted.chunks(format.block_size).list() {
+    expect_range(vector.blocks[i], format, numbers)
+  }
+
+  expect_rounded(vector, wanted)
+}
+
+// A block's range is the one that its scaling asks for. Without this, a huge step would keep every
+// rule that's measured in steps.
+fn expect_range(block: Block, format: Format, numbers: [Exact]) {
+  (low, high) = match format.scaling {
+    :fit | :clip_outliers => ends(numbers)
+    :fixed(range) => ends(exactly([range.low, range.high]))
+  }
+
+  // The next finer scale would be too fine to reach from one end to the other. Only zeros are
+  // exact at any scale.
+  top_code = (1 << format.bits) - 1
+  finer_scale = F64(block.multiplier - 1).ldexp(block.exponent)
+  finer_length = Exact(finer_scale).times(Exact(F64(top_code)))
+  length = high.minus(low)
+  expect finer_length.compare(length) < 0 or finer_scale == min_step or length.is_zero()
+
+  if format.scaling is not :clip_outliers {
+    step = Exact(block.scale())
+    expect step.times(Exact(-0.5 - F64(block.zero_point))).compare(low) <= 0
+    expect step.times(Exact(F64(top_code - block.zero_point) + 0.5)).compare(high) >= 0
+  }
+}
+
+// The ends of the shortest range that has zero and these numbers, as far as any range reaches.
+fn ends(numbers: [Exact]) -> (Exact, Exact) {
+  var low = Exact(0.0), high = Exact(0.0)
+  for number in numbers {
+    low = low.min(number)
+    high = high.max(number)
+  }
+
+  (low.max(Exact(-max_reach)), high.min(Exact(max_reach)))
+}
+
+fn expect_rounded(vector: Vector, wanted: [Exact]) {
   floats = vector.to_floats()
-  expect vector.size() == wanted.size and floats.size == wanted.size
-  expect vector.blocks.size == wanted.size.ceil_div(vector.format.block_size)
+  expect floats.size == wanted.size
 
   var clipped = 0
   for i, number in wanted {
@@ -31,7 +77,7 @@ pub fn expect_stored(vector: Vector, wanted: [Exact]) {
 }
 
 fn may_clip(scaling: Scaling, number: Exact) -> Bool {
-  if not number.is_within(2.0.powi(1022), 0.0) { return true }
+  if not number.is_within(max_reach, 0.0) { return true }
   match scaling {
     :fit => false
     :clip_outliers => true
