@@ -101,6 +101,10 @@ test "a chain of operations keeps the rules at each step" (seed: u32, steps: [St
     wanted = step.exact(exactly(vector.to_floats()), exactly(other.to_floats()))
     truth = step.exact(truth, exactly(floats))
     format = any_format(edit rng)
+    clipped = step.apply(vector, other, Format { ..format, scaling: :clip_outliers })
+    fitted = step.apply(vector, other, Format { ..format, scaling: :fit })
+    expect_clipping_pays(clipped, fitted, wanted)
+
     vector = step.apply(vector, other, format)
     expect_stored(vector, format, wanted)
     expect_bounded(vector, truth)
@@ -133,6 +137,24 @@ test "long vectors keep the rules when their blocks don't line up" {
   outcome = step.apply(a, b, format)
   expect_stored(outcome, format, step.exact(exactly(a.to_floats()), exactly(b.to_floats())))
   expect_bounded(outcome, step.exact(exactly(xs), exactly(ys)))
+}
+
+test "a sum, a product or a rescale clips an outlier just as quantizing does" {
+  step = each(Step.all)
+  var xs = List.filled_by(2000, i => (5.0 * F64(i).sin()).round())
+  xs[7] = each(60.0, -60.0)
+  ys = List.filled_by(2000, i => F64(1 + i % 2))
+  floats = List.filled_by(2000, i => match step {
+    :add => xs[i] + ys[i]
+    :multiply => xs[i] * ys[i]
+    :rescale => xs[i]
+  })
+
+  format = Format { bits: 3, block_size: 2000, scaling: :clip_outliers }
+  outcome = step.apply(quantize(xs, signed_bytes), quantize(ys, signed_bytes), format)
+  expect outcome.clipped >= 1 and outcome.to_floats()[7].abs() < floats[7].abs() / 2.0
+  expect outcome.to_floats() == quantize(floats, format).to_floats()
+  expect_stored(outcome, format, exactly(floats))
 }
 
 test "a product saturates at both ends of a fixed range" {
