@@ -66,6 +66,17 @@ test "a tiny addend breaks a tie" {
   expect sum.to_floats() == [3.0, 2.0, 2.0, 127.0]
 }
 
+test "a clipped sum's bound covers the rounding of a far smaller addend" {
+  sign = each(1.0, -1.0)
+  xs = [sign * 1020.0]
+  ys = [each(255.0, -255.0).ldexp(-each(30, 40, 50, 900))]
+  (a, b) = (quantize(xs, bytes), quantize(ys, bytes))
+
+  // Any error in the operands would hide the sum's own.
+  expect a.error_bound() == 0.0 and b.error_bound() == 0.0
+  expect_bounded(a.add(b, signed_bytes), sums(exactly(xs), exactly(ys)))
+}
+
 test "a small sum survives beside a huge one that's clipped" {
   huge = quantize([1e200, 0.0], bytes)
   expect quantize([0.0, 5.0], signed_bytes).add(huge).to_floats() == [127.0, 5.0]
