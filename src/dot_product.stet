@@ -67,10 +67,14 @@ inline fn narrow_level_sums(a: Run, b: Run) -> LevelSums {
   LevelSums { products, a_magnitudes, b_magnitudes }
 }
 
+// Adds up `upper.product_error` over a run. It multiplies by the counts last, since the sum of the
+// entries' magnitudes may be too large for a float when the error isn't.
 inline fn run_error(a: Run, b: Run, sums: LevelSums) -> F64 {
-  a_total = upper.product(F64(sums.a_magnitudes), a.block.scale())
-  b_total = upper.product(F64(sums.b_magnitudes), b.block.scale())
-  upper.product_error(a_total, a.block.error_bound, b_total, b.block.error_bound, a.codes.size)
+  (a_error, b_error) = (a.block.error_bound, b.block.error_bound)
+  from_a = upper.product(F64(sums.b_magnitudes), upper.product(b.block.scale(), a_error))
+  from_b = upper.product(F64(sums.a_magnitudes), upper.product(a.block.scale(), b_error))
+  from_both = upper.product(F64(a.codes.size), upper.product(a_error, b_error))
+  upper.sum(upper.sum(from_a, from_b), from_both)
 }
 
 fn rounded(total: Total, earlier_error: F64) -> Dot {

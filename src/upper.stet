@@ -11,11 +11,10 @@ pub inline fn product(a: F64, b: F64) -> F64 {
   if a == 0.0 or b == 0.0 { 0.0 } else { next_float(a * b) }
 }
 
-// How far a product can move if factors of these magnitudes move by these errors. For a sum of
-// `count` products, pass the sums of the magnitudes.
-pub inline fn product_error(a: F64, a_error: F64, b: F64, b_error: F64, count: Size = 1) -> F64 {
-  true_b = sum(b, product(F64(count), b_error))
-  sum(product(a, b_error), product(true_b, a_error))
+// How far a product can move if factors of these magnitudes move by these errors. It's multiplied
+// out, since `b + b_error` may be too large for a float when the answer isn't.
+pub inline fn product_error(a: F64, a_error: F64, b: F64, b_error: F64) -> F64 {
+  sum(sum(product(a, b_error), product(b, a_error)), product(a_error, b_error))
 }
 
 // Returns at least count * 2^exponent.

@@ -7,6 +7,6 @@ expect product(0.0, F64.infinity()) == 0.0
 expect scaled(3, -1) == 1.5 and scaled(0, -2000) == 0.0
 expect scaled(1, -2000) > 0.0 and scaled((1 << 53) + 1, -53) > 1.0
 
-// That's 11 * 22 - 10 * 20, and then the same for three such products.
+// That's 11 * 22 - 10 * 20.
 expect 42.0 <= product_error(10.0, 1.0, 20.0, 2.0) < 42.001
-expect 126.0 <= product_error(30.0, 1.0, 60.0, 2.0, 3) < 126.001
+expect product_error(0.0, 1e-300, 6e307, 1.4e308) < 2.1e8

@@ -39,7 +39,8 @@ fn bound_at(vector: Vector, index: Size) -> F64 {
 
 // How far a product can move, if factors of these magnitudes move by these errors.
 fn product_error(x: F64, x_error: F64, y: F64, y_error: F64) -> F64 {
-  x * y_error + (y + y_error + least_margin) * x_error
+  if max(x_error, y_error) == F64.infinity() { return F64.infinity() }
+  x * y_error + y * x_error + x_error * y_error
 }
 
 fn any_vector(edit rng: Rng, size: Size) -> Vector {
@@ -88,4 +89,29 @@ test "a sum's or a product's bound is its real error, when both operands were ro
   (a, b) = (quantize([10.25], format), quantize([20.5], format))
   expect 0.75 <= a.add(b).error_bound() < 0.75 + 1e-12
   expect 10.125 <= a.multiply(b).error_bound() < 10.125 + 1e-12
+}
+
+test "a dot product's bound is tight" (seed: u32, size: u8) {
+  var rng = random.new(seed)
+  a = any_vector(edit rng, size % 64)
+  b = any_vector(edit rng, a.size())
+  (xs, ys) = (a.to_floats(), b.to_floats())
+  dot = a.dot(b)
+  var limit = dot.value.abs() * (F64.epsilon() / 2.0) + least_margin
+  for i, x in xs {
+    limit += product_error(x.abs(), bound_at(a, i), ys[i].abs(), bound_at(b, i))
+
+    // A step's error is rounded up, and an entry may be 2^16 steps from zero.
+    limit += least_margin.ldexp(16)
+  }
+
+  expect dot.error_bound <= limit * margin or dot.clipped == 1
+}
+
+test "a dot product's bound is finite when only the sum of its huge entries isn't" {
+  format = Format { bits: 8, block_size: 8 }
+  (huge, tiny) = (quantize([4e307; 8], format), quantize([1e-300; 8], format))
+  for dot in [huge.dot(tiny), tiny.dot(huge)] {
+    expect (dot.value - 3.2e8).abs() <= dot.error_bound < 1e5
+  }
 }
