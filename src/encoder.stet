@@ -16,6 +16,7 @@ pub type Encoder {
   // The current block, in working units. It's kept here so that its memory is reused.
   values: List<Value> = [],
 }
+  claim every code in @codes { code < 1 << @format.bits }
 
 pub fn Encoder.new(format: Format) -> Encoder { Encoder { format } }
 
@@ -45,6 +46,8 @@ fn Encoder.unit_for(self, peak_exponent: Int) -> Int {
 }
 
 fn Encoder.choose_grid(self, unit: Int, peak_exponent: Int) -> Grid {
+  claim result.top_code == (1 << @format.bits) - 1
+
   match @format.scaling {
     // The errors of numbers that no range can hold aren't known well enough to compare.
     :clip_outliers if peak_exponent <= units.max_peak_exponent =>

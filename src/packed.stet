@@ -1,4 +1,7 @@
 // Stores small unsigned integers end to end, with no bits between them.
+part proofs/packed
+
+import cursor/low_bits { number_at }
 
 // One bit isn't enough for a block that has zero and both signs.
 pub type Bits = Int where 2 <= it <= 16
@@ -8,10 +11,23 @@ const padding = 8
 
 // Code i starts at bit i * bits, counting from the lowest bit of the first byte.
 pub type Packed { pub readonly bits: Bits, pub readonly size: Size, bytes: List<u8> }
+  where size * bits <= 8 * (bytes.size - padding)
 
-// Each code has to fit in `bits` bits.
+pub spec fn Packed.code(self, index: Int) -> Int { code_at(@bytes, @bits, index) }
+
+spec fn code_at(bytes: [u8], bits: Bits, index: Int) -> Int {
+  opaque
+
+  claim 0 <= result < 1 << bits
+
+  pow2_is_shift(bits)
+  number_at(bytes, index * bits, bits)
+}
+
 pub fn Packed.new(codes: [u16], bits: Bits) -> Packed {
+  proved require every code in codes { code < 1 << bits }
   claim result.size == codes.size and result.bits == bits
+  claim every i, code in codes { result.code(i) == code }
 
   var bytes = List.filled((codes.size * bits).ceil_div(8) + padding, u8(0))
   if bits == 8 { pack_bytes(codes, edit bytes) } else { pack_any_width(codes, bits, edit bytes) }
@@ -20,41 +36,61 @@ pub fn Packed.new(codes: [u16], bits: Bits) -> Packed {
 
 simd fn pack_bytes(codes: [u16], edit bytes: [u8]) {
   require codes.size <= bytes.size
+  claim every i, code in codes { code_at(bytes, 8, i) == code }
 
   for i, code in codes { bytes[i] = u8(code) }
+  prove every i in 0..codes.size { code_at(bytes, 8, i) == bytes[i] } by {
+    low_bits.byte_is_number(bytes, i)
+  }
 }
 
 fn pack_any_width(codes: [u16], bits: Bits, edit bytes: [u8]) {
+  proved require every code in codes { code < 1 << bits }
+  require codes.size * bits <= 8 * (bytes.size - padding)
+  claim every i, code in codes { code_at(bytes, bits, i) == code }
+
   var pending: u64 = 0, pending_bits = 0, at = 0
-  for code in codes {
+  for done, code in codes {
     // This leaves room in `pending` for one more code.
     invariant 0 <= pending_bits < 32
+    invariant 8 * at + pending_bits == done * bits and at >= 0
+    invariant low_bits.is_clean_word(pending, pending_bits)
+    invariant is_written(codes[..done], bits, bytes, at, pending)
 
+    proof appending_writes(codes[..done + 1], bits, bytes, at, pending, pending_bits)
     pending |= u64(code) << pending_bits
     pending_bits += bits
     if pending_bits >= 32 {
+      spec before = bytes
       bytes.store_le32(at, u32.wrap(pending))
+      proof flushing_keeps(codes[..done + 1], bits, before, bytes, at, pending, pending_bits)
       pending >>= 32
       pending_bits -= 32
       at += 4
     }
   }
 
+  spec before = bytes
   bytes.store_le32(at, u32(pending))
+  proof flushing_keeps(codes, bits, before, bytes, at, pending, pending_bits)
+  proof flushed_codes_read_back(codes, bits, bytes, at + 4, pending >> 32)
 }
 
 pub fn Packed.byte_size(self) -> Size { @bytes.size }
 
 pub inline fn Packed.at(self, index: Size) -> u16 {
   require index < @size
+  claim result == @code(index)
 
   bit = index * @bits
+  proof code_is_in_u32(@bytes, @bits, index)
   u16((@bytes.load_le32(bit >> 3) >> (bit & 7)) & ((u32(1) << @bits) - 1))
 }
 
 // Fills `codes` with the codes from `start` on.
 pub simd fn Packed.unpack(self, start: Size, edit codes: [u16]) {
   require start + codes.size <= @size
+  claim every i, code in codes { code == @code(start + i) }
 
   // The fast loops take four codes at a time, from the start of a byte.
   in_groups = if start % 8 == 0 { codes.size - codes.size % 4 } else { 0 }
@@ -63,28 +99,62 @@ pub simd fn Packed.unpack(self, start: Size, edit codes: [u16]) {
     2 => unpack_from_bytes<4>(bytes, edit codes[..in_groups])
     4 => unpack_from_bytes<2>(bytes, edit codes[..in_groups])
     8 => unpack_from_bytes<1>(bytes, edit codes[..in_groups])
-    16 => for i in 0..in_groups { codes[i] = bytes.load_le16(2 * i) }
+    16 => unpack_from_pairs(bytes, edit codes[..in_groups])
     else => unpack_from_words(bytes, @bits, edit codes[..in_groups])
+  }
+
+  prove every i in 0..in_groups { codes[i] == @code(start + i) } by {
+    tail_has_same_codes(@bytes, @bits, start, i)
   }
 
   for i in in_groups..codes.size { codes[i] = @at(start + i) }
 }
 
 inline fn unpack_from_bytes<per_byte>(bytes: [u8], edit codes: [u16]) {
+  proved require codes.size % 4 == 0
+  claim every i, code in codes { code == code_at(bytes, 8 / per_byte, i) }
+
   bits = 8 / per_byte
   for i, byte in bytes[..codes.size / per_byte] {
+    invariant every j in 0..per_byte * i { codes[j] == code_at(bytes, bits, j) }
+
     for k in 0..per_byte {
+      invariant every j in 0..per_byte * i + k { codes[j] == code_at(bytes, bits, j) }
+
+      proof code_is_in_byte(bytes, bits, per_byte * i + k, i, k * bits)
       codes[per_byte * i + k] = (u16(byte) >> (k * bits)) & ((u16(1) << bits) - 1)
     }
   }
 }
 
+inline fn unpack_from_pairs(bytes: [u8], edit codes: [u16]) {
+  proved require 2 * codes.size <= bytes.size - padding
+  claim every i, code in codes { code == code_at(bytes, 16, i) }
+
+  for i in 0..codes.size {
+    invariant every j in 0..i { codes[j] == code_at(bytes, 16, j) }
+
+    proof code_is_pair(bytes, i)
+    codes[i] = bytes.load_le16(2 * i)
+  }
+}
+
 // Four codes start at most half a byte in, so they're always within one 64-bit word.
 inline fn unpack_from_words(bytes: [u8], bits: Bits, edit codes: [u16]) {
+  proved require codes.size % 4 == 0, codes.size * bits <= 8 * (bytes.size - padding)
+  claim every i, code in codes { code == code_at(bytes, bits, i) }
+
   mask = u16((1 << bits) - 1)
   for i in 0..codes.size / 4 {
+    invariant every j in 0..4 * i { codes[j] == code_at(bytes, bits, j) }
+
     bit = 4 * i * bits
     word = bytes.load_le64(bit >> 3) >> (bit & 7)
-    for k in 0..4 { codes[4 * i + k] = u16.wrap(word >> (k * bits)) & mask }
+    for k in 0..4 {
+      invariant every j in 0..4 * i + k { codes[j] == code_at(bytes, bits, j) }
+
+      proof code_is_in_word(bytes, bits, 4 * i + k, bit, k * bits)
+      codes[4 * i + k] = u16.wrap(word >> (k * bits)) & mask
+    }
   }
 }
