@@ -4,15 +4,18 @@
 import ./grid { Grid, Span, Value }
 import ./packed { Bits }
 
-// Returns the grid that covers `span`, unless it finds one with less squared error. The span has to
-// include all the values.
+// Returns the grid that covers `span`, unless it finds one with less squared error.
 pub fn best_grid(values: [Value], span: Span, bits: Bits) -> Grid {
   spec unclipped = Grid.covering(span, bits)
 
+  proved require span.is_at_limit() or span.includes(values)
   claim result.top_code == unclipped.top_code
   claim result == unclipped or squared_error(values, result) < squared_error(values, unclipped)
 
   fitted = Grid.covering(span, bits)
+
+  // The errors of numbers that no range can hold aren't known well enough to compare.
+  if span.is_at_limit() { return fitted }
   proposed = Grid.covering(search(values, span, bits), bits)
   if proposed != fitted and is_surely_better(values, proposed, fitted) { proposed } else { fitted }
 }
@@ -48,18 +51,34 @@ inline fn least_gain(error_before: Int, error_after: Int, may_be_rounded: Bool) 
 
 inline fn square(number: Int) -> i128 { i128(number) * number }
 
+spec fn squared(number: Int) -> Int { number * number }
+
+proof fn squares_keep_order(small: Int, large: Int) {
+  require 0 <= small <= large
+  claim squared(small) <= squared(large)
+}
+
 type DroppedBits = Int where 0 <= it < 64
 
-// The best span so far. Errors lose their lowest `dropped_bits`, so that their squares add up in an
-// Int.
+// The squares of `count` numbers of this width add up in an Int.
+fn kept_bits(count: Size) -> Int { (63 - count.bit_width()) / 2 }
+
+spec fn is_small_enough(error: Int, dropped_bits: DroppedBits, count: Size) -> Bool {
+  0 <= error >> dropped_bits < 1 << kept_bits(count)
+}
+
+// The best span so far. Errors lose their lowest `dropped_bits`, to leave no more than `kept_bits`.
 type Search { values: [Value], bits: Bits, dropped_bits: DroppedBits, span: Span, estimate: Int }
+  claim every value in @values { is_small_enough(value.abs(), @dropped_bits, @values.size) }
 
 fn search(values: [Value], span: Span, bits: Bits) -> Span {
+  proved require span.includes(values)
+
   fitted = Grid.covering(span, bits)
   peak = max(-span.low, span.high)
 
   // No error is larger than the peak, since zero is on every grid.
-  dropped_bits = max(peak.bit_width() - (63 - values.size.bit_width()) / 2, 0)
+  dropped_bits = max(peak.bit_width() - kept_bits(values.size), 0)
   estimate = estimate_squared_error(values, fitted, dropped_bits)
   var best = Search { values, bits, dropped_bits, span, estimate }
   best.cut_down(span, peak)
@@ -97,22 +116,36 @@ fn Search.consider(edit self, span: Span) {
 }
 
 simd fn estimate_squared_error(values: [Value], grid: Grid, dropped_bits: DroppedBits) -> Int {
+  proved require every value in values { is_small_enough(value.abs(), dropped_bits, values.size) }
+
   sum_of_squares(values, dropped_bits, value => grid.error(value))
 }
 
 simd fn estimate_cut(values: [Value], limit: Size, dropped_bits: DroppedBits) -> Int {
+  proved require every value in values { is_small_enough(value.abs(), dropped_bits, values.size) }
+
   sum_of_squares(values, dropped_bits, value => max(value.abs() - limit, 0))
 }
 
-// The search drops enough bits that nothing wraps here. Guards would keep it from being vectorized.
+// The claim shows that nothing wraps here. Guards would keep it from being vectorized.
 inline fn sum_of_squares(
   values: [Value],
   dropped_bits: DroppedBits,
   error: fn(Value) -> Int,
 ) -> Int {
+  proved require every value in values { is_small_enough(error(value), dropped_bits, values.size) }
+  claim result == values.sum(value => squared(error(value) >> dropped_bits))
+
+  spec largest_square = squared(1 << kept_bits(values.size))
+  prove values.size * largest_square < 1 << 63
   var total: u64 = 0
-  for value in values {
+  for i, value in values {
+    invariant total == values[..i].sum(done => squared(error(done) >> dropped_bits))
+    invariant total <= i * largest_square
+
     rough = u32.wrap(u64(error(value)) >> dropped_bits)
+    prove rough == error(value) >> dropped_bits
+    proof squares_keep_order(rough, 1 << kept_bits(values.size))
     total +%= u64(rough) * rough
   }
 

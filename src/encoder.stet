@@ -45,14 +45,12 @@ fn Encoder.unit_for(self, peak_exponent: Int) -> Int {
   })
 }
 
-fn Encoder.choose_grid(self, unit: Int, peak_exponent: Int) -> Grid {
+fn Encoder.choose_grid(self, unit: Int) -> Grid {
   claim result.top_code == (1 << @format.bits) - 1
 
   match @format.scaling {
-    // The errors of numbers that no range can hold aren't known well enough to compare.
-    :clip_outliers if peak_exponent <= units.max_peak_exponent =>
-      clipping.best_grid(@values, span_of(@values), @format.bits)
-    :fit | :clip_outliers => Grid.covering(span_of(@values), @format.bits)
+    :fit => Grid.covering(span_of(@values), @format.bits)
+    :clip_outliers => clipping.best_grid(@values, span_of(@values), @format.bits)
     :fixed(range) => Grid.covering(span_of_range(range, unit), @format.bits)
   }
 }
@@ -64,7 +62,7 @@ fn Encoder.resize_values(edit self, size: Size) {
 
 // Stores the current block, whose numbers are all smaller than 2^peak_exponent.
 fn Encoder.push_values(edit self, unit: Int, peak_exponent: Int, earlier_error: F64) {
-  grid = @choose_grid(unit, peak_exponent)
+  grid = @choose_grid(unit)
   start = @codes.size
   @codes.grow_by(@values.size, 0)
   loss = grid.encode(@values, edit @codes[start..])
@@ -92,6 +90,8 @@ fn span_of_range(range: Range, unit: Int) -> Span {
 
 // Only a number of over 2^1022 is past max_end. It's left outside the span, so it saturates.
 simd fn span_of(values: [Value]) -> Span {
+  claim result.is_at_limit() or result.includes(values)
+
   var low = 0, high = 0
   for value in values {
     low = min(low, value)

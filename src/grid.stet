@@ -27,6 +27,13 @@ type Shift = Int where min_shift <= it <= range_bits - multiplier_bits
 // A range that includes zero.
 pub data Span { low: Int, high: Int } where -max_end <= low <= 0 and 0 <= high <= max_end
 
+// Such a span may have been cut short of its values.
+pub fn Span.is_at_limit(self) -> Bool { @low == -max_end or @high == max_end }
+
+pub spec fn Span.includes(self, values: [Int]) -> Bool {
+  every value in values { @low <= value <= @high }
+}
+
 // Code c stands for (c - zero_point) * multiplier * 2^shift.
 pub type Grid {
   pub readonly multiplier: Multiplier,
@@ -85,6 +92,7 @@ pub inline fn Grid.code(self, value: Value) -> u16 {
 // How far a value is moved by storing it. That's the same whichever way a tie goes.
 pub inline fn Grid.error(self, value: Value) -> Int {
   claim result == (value - @point(@code(value))).abs()
+  claim result <= value.abs()
 
   @excess(value, @code_with_ties_up(value)).abs()
 }
