@@ -9,8 +9,9 @@ import ./src/block
 import ./src/dot_product
 import ./src/encoder { Encoder }
 import ./src/format as formats
+import ./src/operation { Operation }
 import ./src/packed { Packed }
-import ./src/reader { Reader, Run, RunSize, read_pair }
+import ./src/reader { Reader }
 import ./src/wide { WideBlock }
 
 // 2 to 16.
@@ -123,13 +124,7 @@ pub fn Vector.byte_size(self) -> Int { @codes.byte_size() + @blocks.size * bytes
 
 // Stores the same numbers with another width, block size or scaling.
 pub fn Vector.rescale(self, format: Format) -> Vector {
-  var entries = @reader()
-  compute(@size(), format, (edit wide, room) => {
-    size = min(room, entries.available())
-    wide.push_run(entries.peek(size))
-    entries.skip(size)
-    size
-  })
+  compute(:rescale(@reader()), @size(), format)
 }
 
 // Adds entry by entry. The two vectors may have any formats. The result has this vector's, unless
@@ -137,14 +132,16 @@ pub fn Vector.rescale(self, format: Format) -> Vector {
 pub fn Vector.add(self, other: Vector, format: Format? = none) -> Vector fails SizeMismatch {
   claim fails == (@size() != other.size())
 
-  @combine(other, format else @format, (edit wide, a, b) => wide.push_sums(a, b))
+  @check_size(other)
+  compute(:add(@reader(), other.reader()), @size(), format else @format)
 }
 
 // Multiplies entry by entry. The result's format is chosen as in `add`.
 pub fn Vector.multiply(self, other: Vector, format: Format? = none) -> Vector fails SizeMismatch {
   claim fails == (@size() != other.size())
 
-  @combine(other, format else @format, (edit wide, a, b) => wide.push_products(a, b))
+  @check_size(other)
+  compute(:multiply(@reader(), other.reader()), @size(), format else @format)
 }
 
 // Adds up the products of the entries exactly, in integers, and rounds the total to a float.
@@ -160,27 +157,13 @@ fn Vector.check_size(self, other: Vector) {
   if @size() != other.size() { fail SizeMismatch { left: @size(), right: other.size() } }
 }
 
-fn Vector.combine(
-  self,
-  other: Vector,
-  format: Format,
-  push: fn(edit WideBlock, Run, Run),
-) -> Vector {
-  @check_size(other)
-  var left = @reader(), right = other.reader()
-  compute(@size(), format, (edit wide, room) => {
-    read_pair(edit left, edit right, room, (a, b) => push(edit wide, a, b))
-  })
-}
-
-// Builds a vector of `size` entries. Each call of `push_more` adds at most `room` of them, and
-// returns how many.
-fn compute(size: Size, format: Format, push_more: fn(edit WideBlock, Size) -> RunSize) -> Vector {
+// Builds the result of an operation on vectors of `size` entries.
+fn compute(take operation: Operation, size: Size, format: Format) -> Vector {
   var encoder = Encoder(format), wide = WideBlock()
   for start in 0..size by format.block_size {
     var room = min(format.block_size, size - start)
     wide.clear()
-    while room > 0 { room -= push_more(edit wide, room) }
+    while room > 0 { room -= operation.push_more(edit wide, room) }
     encoder.push_wide(wide)
   }
 

@@ -1,0 +1,20 @@
+// Works out a result's entries from its operands', a run at a time.
+import ./reader { Reader, RunSize, read_pair }
+import ./wide { WideBlock }
+
+pub type Operation = rescale(Reader) | add(Reader, Reader) | multiply(Reader, Reader)
+
+// Adds at most `room` more of the result's entries to `wide`, and returns how many.
+pub inline fn Operation.push_more(edit self, edit wide: WideBlock, room: Size) -> RunSize {
+  match edit self {
+    :rescale(entries) => {
+      size = min(room, entries.available())
+      wide.push_run(entries.peek(size))
+      entries.skip(size)
+      size
+    }
+    :add(left, right) => read_pair(edit left, edit right, room, (a, b) => wide.push_sums(a, b))
+    :multiply(left, right) =>
+      read_pair(edit left, edit right, room, (a, b) => wide.push_products(a, b))
+  }
+}
