@@ -11,7 +11,7 @@ import ./src/encoder { Encoder }
 import ./src/format as formats
 import ./src/operation { Operation }
 import ./src/packed { Packed }
-import ./src/reader { Reader }
+import ./src/reader { Reader, have_blocks, stored_numbers }
 import ./src/wide { WideBlock }
 
 // 2 to 16.
@@ -63,7 +63,11 @@ pub type Vector {
   // a step past an end of their block's range, and were stored as that end.
   pub readonly clipped: Size,
   codes: Packed,
-}
+} where codes.size <= blocks.size * format.block_size
+  claim have_blocks(@codes, @blocks, @format.block_size)
+
+// The stored values, as exact numbers.
+pub spec fn Vector.numbers(self) -> [Int] { stored_numbers(@codes, @blocks, @format.block_size) }
 
 // Rounds each float to the nearest value that its block can hold.
 pub fn quantize(floats: [F64], format: Format) -> Vector fails NotFinite {
@@ -163,7 +167,12 @@ fn compute(take operation: Operation, size: Size, format: Format) -> Vector {
   for start in 0..size by format.block_size {
     var room = min(format.block_size, size - start)
     wide.clear()
-    while room > 0 { room -= operation.push_more(edit wide, room) }
+    while room > 0 {
+      invariant wide.size() + room <= format.block_size and room >= 0
+
+      room -= operation.push_more(edit wide, room)
+    }
+
     encoder.push_wide(wide)
   }
 

@@ -1,4 +1,5 @@
 // What a vector stores for each block, beside the codes.
+import ./exact { min_float_exponent, two_to }
 
 // Code c stands for exactly (c - zero_point) * multiplier * 2^exponent.
 pub data Block {
@@ -8,7 +9,7 @@ pub data Block {
 
   // No entry of the block is further than this from its true value.
   error_bound: F64,
-} where 1 << 14 < multiplier <= 1 << 15
+} where 1 << 14 < multiplier <= 1 << 15 and exponent >= min_float_exponent
 
 // The distance between the values of two neighboring codes.
 pub inline fn Block.scale(self) -> F64 { F64(@multiplier).ldexp(@exponent) }
@@ -20,3 +21,8 @@ pub inline fn Block.level(self, code: u16) -> i32 { i32(code) - i32(@zero_point)
 pub inline fn Block.mantissa(self, code: u16) -> i32 { @level(code) * i32(@multiplier) }
 
 pub inline fn Block.value(self, code: u16) -> F64 { F64(@level(code)) * @scale() }
+
+// `scale` and `value`, as exact numbers.
+pub spec fn Block.step(self) -> Int { @multiplier * two_to(@exponent) }
+
+pub spec fn Block.number(self, code: Int) -> Int { (code - @zero_point) * @step() }

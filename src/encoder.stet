@@ -3,7 +3,7 @@ import ./block { Block }
 import ./clipping
 import ./format { Format, Range }
 import ./grid { Grid, Span, Value, max_end, max_value }
-import ./units
+import ./units { Unit }
 import ./upper
 import ./wide { WideBlock }
 
@@ -17,11 +17,15 @@ pub type Encoder {
   values: List<Value> = [],
 }
   claim every code in @codes { code < 1 << @format.bits }
+  claim every block in @blocks { block.zero_point < 1 << @format.bits }
+  claim @codes.size <= @blocks.size * @format.block_size
 
 pub fn Encoder.new(format: Format) -> Encoder { Encoder { format } }
 
 // Adds a block of finite floats.
 pub fn Encoder.push_floats(edit self, floats: [F64]) {
+  proved require floats.size <= @format.block_size
+
   peak_exponent = units.peak_exponent(floats)
   unit = @unit_for(peak_exponent)
   @resize_values(floats.size)
@@ -30,6 +34,8 @@ pub fn Encoder.push_floats(edit self, floats: [F64]) {
 }
 
 pub fn Encoder.push_wide(edit self, wide: WideBlock) {
+  proved require wide.size() <= @format.block_size
+
   peak_exponent = wide.peak_exponent()
   unit = @unit_for(peak_exponent)
   @resize_values(wide.size())
@@ -38,14 +44,14 @@ pub fn Encoder.push_wide(edit self, wide: WideBlock) {
 }
 
 // A fixed range ignores the block's peak, or one huge entry would cost the others their precision.
-fn Encoder.unit_for(self, peak_exponent: Int) -> Int {
+fn Encoder.unit_for(self, peak_exponent: Int) -> Unit {
   units.for_peak(match @format.scaling {
     :fit | :clip_outliers => peak_exponent
     :fixed(range) => units.peak_exponent([range.low, range.high])
   })
 }
 
-fn Encoder.choose_grid(self, unit: Int) -> Grid {
+fn Encoder.choose_grid(self, unit: Unit) -> Grid {
   claim result.top_code == (1 << @format.bits) - 1
 
   match @format.scaling {
@@ -56,12 +62,16 @@ fn Encoder.choose_grid(self, unit: Int) -> Grid {
 }
 
 fn Encoder.resize_values(edit self, size: Size) {
+  claim @values.size == size
+
   @values.truncate(size)
   @values.grow_to(size, 0)
 }
 
 // Stores the current block, whose numbers are all smaller than 2^peak_exponent.
-fn Encoder.push_values(edit self, unit: Int, peak_exponent: Int, earlier_error: F64) {
+fn Encoder.push_values(edit self, unit: Unit, peak_exponent: Int, earlier_error: F64) {
+  proved require @values.size <= @format.block_size
+
   grid = @choose_grid(unit)
   start = @codes.size
   @codes.grow_by(@values.size, 0)
@@ -76,7 +86,7 @@ fn Encoder.push_values(edit self, unit: Int, peak_exponent: Int, earlier_error: 
 }
 
 // Allows for what the numbers lost on their way to working units.
-fn error_bound(largest_error: Int, unit: Int, peak_exponent: Int) -> F64 {
+fn error_bound(largest_error: Int, unit: Unit, peak_exponent: Int) -> F64 {
   // Such a value may have saturated. But clipping moves a number toward zero, so its peak will do.
   if largest_error > max_value / 2 { return upper.scaled(1, peak_exponent) }
 
@@ -84,7 +94,7 @@ fn error_bound(largest_error: Int, unit: Int, peak_exponent: Int) -> F64 {
   upper.scaled(largest_error.round_up(2), unit)
 }
 
-fn span_of_range(range: Range, unit: Int) -> Span {
+fn span_of_range(range: Range, unit: Unit) -> Span {
   span_of([units.from_float(range.low, unit), units.from_float(range.high, unit)])
 }
 

@@ -10,11 +10,40 @@ pub type RunSize = Int where 1 <= it <= max_run
 
 pub data Run { block: Block, codes: [u16] }
 
+pub spec fn Run.numbers(self) -> [Int] { @codes.map(code => @block.number(code)) }
+
+pub spec fn Run.level(self, index: Int) -> Int {
+  require 0 <= index < @codes.size
+
+  @codes[index] - @block.zero_point
+}
+
+pub spec fn Run.fits(self, bits: Bits) -> Bool {
+  @block.zero_point < 1 << bits and every code in @codes { code < 1 << bits }
+}
+
 // The largest magnitude among the run's values.
 pub inline fn Run.peak(self) -> F64 {
   var peak: u32 = 0
   for code in @codes { peak = max(peak, @block.level(code).abs()) }
   F64(peak) * @block.scale()
+}
+
+// Every code has a block, whose zero point is a code too.
+pub spec fn have_blocks(codes: Packed, blocks: [Block], block_size: BlockSize) -> Bool {
+  codes.size <= blocks.size * block_size
+    and every block in blocks { block.zero_point < 1 << codes.bits }
+}
+
+// The exact numbers that the codes stand for.
+pub spec fn stored_numbers(codes: Packed, blocks: [Block], block_size: BlockSize) -> [Int] {
+  opaque
+
+  require codes.size <= blocks.size * block_size
+  claim result.size == codes.size
+  claim every i, number in result { number == blocks[i / block_size].number(codes.code(i)) }
+
+  range_list(0, codes.size).map(i => blocks[i / block_size].number(codes.code(i)))
 }
 
 pub type Reader {
@@ -23,13 +52,29 @@ pub type Reader {
   block_size: BlockSize,
   position: Size = 0,
   block_index: Size = 0,
-  left_in_block: Int,
+  left_in_block: BlockSize,
   unpacked: [u16; max_run] = [0; max_run],
+} where position <= codes.size
+  claim have_blocks(@codes, @blocks, @block_size)
+  claim @left_in_block <= @block_size
+  claim @position + @left_in_block == (@block_index + 1) * @block_size
+  claim is_unpacked(@codes, @position - @position % max_run, @unpacked)
+
+spec fn is_unpacked(codes: Packed, start: Int, unpacked: [u16; max_run]) -> Bool {
+  every i in 0..min(max_run, codes.size - start) { unpacked[i] == codes.code(start + i) }
+}
+
+// The exact numbers that haven't been read yet.
+pub spec fn Reader.remaining(self) -> [Int] {
+  stored_numbers(@codes, @blocks, @block_size)[@position..]
 }
 
 pub inline fn Reader.new(codes: Packed, blocks: [Block], block_size: BlockSize) -> Reader {
+  proved require have_blocks(codes, blocks, block_size)
+  claim result.remaining() == stored_numbers(codes, blocks, block_size)
+
   var reader = Reader { codes, blocks, block_size, left_in_block: block_size }
-  reader.unpack_more()
+  unpack(codes, 0, edit reader.unpacked)
   reader
 }
 
@@ -44,25 +89,33 @@ pub inline fn Reader.available(self) -> RunSize {
 
 pub inline fn Reader.peek(self, size: Size) -> Run {
   require @position < @codes.size, size <= @available()
+  claim result.numbers() == @remaining()[..size]
+  claim result.codes.size == size and result.fits(@bits())
 
+  prove every i in @position..@position + size { i / @block_size == @block_index }
   Run { block: @blocks[@block_index], codes: @unpacked[@position % max_run..][..size] }
 }
 
 pub inline fn Reader.skip(edit self, size: Size) {
   require @position < @codes.size, size <= @available()
+  claim @remaining() == (old self).remaining()[size..] and @bits() == (old self).bits()
 
   @position += size
-  @left_in_block -= size
-  if @left_in_block == 0 {
+  if size < @left_in_block {
+    @left_in_block -= size
+  } else {
     @block_index += 1
     @left_in_block = @block_size
   }
 
-  if @position % max_run == 0 { @unpack_more() }
+  if @position % max_run == 0 { unpack(@codes, @position, edit @unpacked) }
 }
 
-inline fn Reader.unpack_more(edit self) {
-  @codes.unpack(@position, edit @unpacked[..min(max_run, @codes.size - @position)])
+inline fn unpack(codes: Packed, start: Size, edit unpacked: [u16; max_run]) {
+  require start <= codes.size
+  claim is_unpacked(codes, start, unpacked)
+
+  codes.unpack(start, edit unpacked[..min(max_run, codes.size - start)])
 }
 
 // Reads the longest run, of at most `limit` entries, that's within one block of each vector.

@@ -1,21 +1,21 @@
 // Adds up integers with different exponents exactly, and rounds once at the end.
 import big { Integer }
-import ./units { min_float_exponent }
-
-// No product of two stored values has a lower exponent.
-const min_exponent = 2 * min_float_exponent
+import ./exact { min_exponent, min_float_exponent, two_to }
 
 // A term of this size can be shifted across the whole window, and added to a sum that isn't full.
 const max_term = i128(1) << 72
 const window_bits = 52
 const full = i128(1) << 126
 
+// The sum of two blocks' exponents.
+type Exponent = Int where min_exponent <= it <= 2 * Int(i16.max_value())
+
 // Terms with similar exponents are added in an i128, which is nearly always enough. When a term's
 // exponent is outside its window, that sum moves to a big integer and a new window is opened.
 pub type Total {
   // In units of 2^window_start.
   recent: i128 = 0,
-  window_start: Int = 0,
+  window_start: Exponent = 0,
 
   // In units of 2^min_exponent.
   earlier: Integer? = none,
@@ -23,19 +23,29 @@ pub type Total {
 
 pub inline fn Total.new() -> Total { Total {} }
 
+// The sum, as an exact number.
+pub spec fn Total.number(self) -> Int {
+  @recent * two_to(@window_start) + if @earlier is some(earlier) { earlier.value() } else { 0 }
+}
+
 // Adds term * 2^exponent.
-pub inline fn Total.add(edit self, term: i128, exponent: Int) {
-  require -max_term <= term <= max_term, exponent >= min_exponent
+pub inline fn Total.add(edit self, term: i128, exponent: Exponent) {
+  require -max_term <= term <= max_term
+  claim @number() == (old self).number() + term * two_to(exponent)
 
   if term == 0 { return }
   if not (0 <= exponent - @window_start <= window_bits and -full < @recent < full) {
     @open_window(exponent)
   }
 
+  proof exact.exponent_rises(@window_start, exponent - @window_start)
   @recent += term * (1 << (exponent - @window_start))
 }
 
-fn Total.open_window(edit self, exponent: Int) {
+fn Total.open_window(edit self, exponent: Exponent) {
+  claim @number() == (old self).number()
+  claim @recent == 0 and 0 <= exponent - @window_start <= window_bits
+
   if @recent != 0 { @earlier = @whole() }
   @recent = 0
   @window_start = max(exponent - window_bits / 2, min_exponent)
@@ -43,9 +53,14 @@ fn Total.open_window(edit self, exponent: Int) {
 
 // The sum, in units of 2^min_exponent.
 fn Total.whole(self) -> Integer {
+  claim result.value() == @number()
+
+  proof powers_agree(@window_start - min_exponent)
   recent = Integer.from_i128(@recent).shl(@window_start - min_exponent)
   if @earlier is some(earlier) { earlier.add(recent) } else { recent }
 }
+
+proof fn powers_agree(exponent: Int) { claim big.power(2, exponent) == pow2(exponent) }
 
 pub fn Total.is_zero(self) -> Bool {
   if @earlier is none { @recent == 0 } else { @whole().is_zero() }

@@ -3,10 +3,10 @@
 //
 // A number that isn't a whole count of units becomes the odd count beside it. That keeps it on the
 // right side of each of a grid's ties, so it gets the same code as it would with no rounding here.
+import ./exact { min_float_exponent }
 import ./grid { Value, max_value, min_step_bits, range_bits }
 
 const fraction_bits = 52
-pub const min_float_exponent = -1074
 
 // A grid may end some way past its span, so spans stop short of the largest float.
 pub const max_peak_exponent = 1022
@@ -15,8 +15,10 @@ pub const max_peak_exponent = 1022
 const min_unit = -1060 - min_step_bits
 const max_unit = max_peak_exponent - range_bits
 
+pub type Unit = Int where min_unit <= it <= max_unit
+
 // Returns the unit for a range whose ends are smaller than 2^peak_exponent.
-pub fn for_peak(peak_exponent: Int) -> Int {
+pub fn for_peak(peak_exponent: Int) -> Unit {
   (peak_exponent - range_bits).clamp(min_unit, max_unit)
 }
 
@@ -49,12 +51,12 @@ inline fn split(float: F64) -> (Value, Int) {
   )
 }
 
-pub inline fn from_float(float: F64, unit: Int) -> Value {
+pub inline fn from_float(float: F64, unit: Unit) -> Value {
   (mantissa, exponent) = split(float)
   shifted(mantissa, exponent - unit)
 }
 
-pub simd fn from_floats(floats: [F64], unit: Int, edit values: [Value]) {
+pub simd fn from_floats(floats: [F64], unit: Unit, edit values: [Value]) {
   require values.size == floats.size
 
   for i, float in floats { values[i] = from_float(float, unit) }

@@ -1,6 +1,6 @@
 // Arithmetic for error bounds. It rounds up, so that a bound is never smaller than it should be.
 // No argument is negative or NaN, and a bound that's too large for a float becomes infinite.
-import ./units { min_float_exponent }
+import ./exact { min_float_exponent }
 
 pub inline fn sum(a: F64, b: F64) -> F64 {
   if a == 0.0 or b == 0.0 { a + b } else { next_float(a + b) }

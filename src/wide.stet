@@ -1,7 +1,7 @@
 // Holds one block of a result in wide integers, before it's rounded to codes.
 import ./grid { Value }
 import ./reader { Run }
-import ./units
+import ./units { Unit }
 import ./upper
 
 // A stored mantissa has 31 bits, so after this shift it can still be added to another in a Value.
@@ -102,7 +102,7 @@ pub simd fn WideBlock.peak_exponent(self) -> Int {
   peak else 0
 }
 
-pub simd fn WideBlock.to_units(self, unit: Int, edit values: [Value]) {
+pub simd fn WideBlock.to_units(self, unit: Unit, edit values: [Value]) {
   require values.size == @values.size
 
   for part in @parts {

@@ -1,0 +1,52 @@
+// Numbers with no rounding and no limits, which claims are stated in. None of this is ever run.
+//
+// An *exact number* is an Int that counts in units of 2^min_exponent.
+
+pub const min_float_exponent = -1074
+
+// Every float is a whole number of these, and so is every product of two floats.
+pub const min_exponent = 2 * min_float_exponent
+
+// The exact number 2^exponent.
+pub spec fn two_to(exponent: Int) -> Int {
+  opaque
+
+  claim result >= 1
+
+  pow2(exponent - min_exponent)
+}
+
+// This is exact if the two numbers are floats.
+pub spec fn product(a: Int, b: Int) -> Int {
+  opaque
+  a * b / two_to(0)
+}
+
+pub spec fn products(a: [Int], b: [Int]) -> [Int] {
+  opaque
+
+  claim result.size == min(a.size, b.size)
+  claim every i, number in result { number == product(a[i], b[i]) }
+
+  range_list(0, min(a.size, b.size)).map(i => product(a[i], b[i]))
+}
+
+pub proof fn exponent_rises(exponent: Int, rise: Int) {
+  require exponent >= min_exponent, rise >= 0
+  claim two_to(exponent + rise) == (1 << rise) * two_to(exponent)
+
+  pow2_of_sum(exponent - min_exponent, rise)
+  pow2_is_shift(rise)
+}
+
+pub proof fn product_adds_exponents(a: Int, a_exponent: Int, b: Int, b_exponent: Int) {
+  require a_exponent >= min_float_exponent, b_exponent >= min_float_exponent
+  claim product(a * two_to(a_exponent), b * two_to(b_exponent))
+    == a * b * two_to(a_exponent + b_exponent)
+
+  pow2_of_sum(a_exponent - min_exponent, b_exponent - min_exponent)
+  pow2_of_sum(a_exponent + b_exponent - min_exponent, -min_exponent)
+  prove two_to(a_exponent) * two_to(b_exponent) == two_to(a_exponent + b_exponent) * two_to(0)
+  prove a * two_to(a_exponent) * (b * two_to(b_exponent))
+    == a * b * two_to(a_exponent + b_exponent) * two_to(0)
+}
