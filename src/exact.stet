@@ -16,6 +16,25 @@ pub spec fn two_to(exponent: Int) -> Int {
   pow2(exponent - min_exponent)
 }
 
+// A finite float's value, as IEEE 754 defines it from its bits.
+pub spec fn of_float(float: F64) -> Int {
+  opaque
+
+  claim if float == 0.0 { result == 0 }
+
+  bits = Int(float.bits() & 0x7fff_ffff_ffff_ffff)
+  (biased_exponent, fraction) = (bits >> 52, bits & 0xf_ffff_ffff_ffff)
+  magnitude = if biased_exponent == 0 {
+    fraction * two_to(-1022 - 52)
+  } else {
+    ((1 << 52) + fraction) * two_to(biased_exponent - 1023 - 52)
+  }
+
+  if float < 0.0 { -magnitude } else { magnitude }
+}
+
+pub spec fn of_floats(floats: [F64]) -> [Int] { floats.map(float => of_float(float)) }
+
 // This is exact if the two numbers are floats.
 pub spec fn product(a: Int, b: Int) -> Int {
   opaque

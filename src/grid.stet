@@ -7,6 +7,9 @@ import ./packed { Bits }
 pub const range_bits = 44
 pub const max_end = 1 << range_bits
 
+// A grid may end some way past its span, but it clips every number that's this large.
+pub const max_reach = 2 * max_end
+
 // Two 16-bit levels and two multipliers of this width have a product that fits in a Value.
 const multiplier_bits = 15
 pub const max_value = 1 << 62

@@ -3,8 +3,10 @@
 //
 // A number that isn't a whole count of units becomes the odd count beside it. That keeps it on the
 // right side of each of a grid's ties, so it gets the same code as it would with no rounding here.
-import ./exact { min_float_exponent }
-import ./grid { Value, max_value, min_step_bits, range_bits }
+part proofs/units
+
+import ./exact { min_exponent, min_float_exponent, two_to }
+import ./grid { Value, max_reach, max_value, min_step_bits, range_bits }
 
 const fraction_bits = 52
 
@@ -22,17 +24,55 @@ pub fn for_peak(peak_exponent: Int) -> Unit {
   (peak_exponent - range_bits).clamp(min_unit, max_unit)
 }
 
+// An even value is exactly the number, in units of `unit_size`. An odd one is less than a unit off.
+pub spec fn is_rounded(value: Int, unit_size: Int, number: Int) -> Bool {
+  if value % 2 == 0 {
+    number == value * unit_size
+  } else {
+    (value - 1) * unit_size < number < (value + 1) * unit_size
+  }
+}
+
+// A grid can go by `value` in place of the exact number. Either it's rounded, or both are past the
+// same end of every grid.
+pub spec fn stands_for(value: Int, unit: Int, number: Int) -> Bool {
+  opaque
+  reach = max_reach * two_to(unit)
+  is_rounded(value, two_to(unit), number)
+    or (value >= max_reach and number >= reach)
+    or (value <= -max_reach and number <= -reach)
+}
+
+pub spec fn stand_for(values: [Int], unit: Int, numbers: [Int]) -> Bool {
+  values.size == numbers.size and every i, value in values { stands_for(value, unit, numbers[i]) }
+}
+
+// The exact number is value * 2^exponent, or was rounded to more bits than any range has.
+pub spec fn is_precise(value: Int, exponent: Int, number: Int) -> Bool {
+  opaque
+  exponent >= min_exponent
+    and (number == value * two_to(exponent)
+      or (value.abs() >= 1 << range_bits and is_rounded(value, two_to(exponent), number)))
+}
+
 // Returns value * 2^shift. It saturates at max_value, which is far past the end of any grid.
 pub inline fn shifted(value: Value, shift: Int) -> Value {
   claim result.sign() == value.sign()
+  claim if shift >= 0 {
+    result == min(max(value * (1 << shift), -max_value), max_value)
+  }
+
+  claim if shift < 0 { is_rounded(result, 1 << -shift, value) }
 
   magnitude = u64(value.abs())
   moved = if shift >= 0 {
     left = min(shift, 63)
+    proof left_shift_saturates(magnitude, shift)
     if magnitude > u64(max_value) >> left { u64(max_value) } else { magnitude << left }
   } else {
     right = -max(shift, -63)
     kept = magnitude >> right
+    proof right_shift_rounds(magnitude, -shift)
     kept | u64(kept << right != magnitude)
   }
 
@@ -41,6 +81,9 @@ pub inline fn shifted(value: Value, shift: Int) -> Value {
 
 // Returns the mantissa and exponent of a finite float, which is exactly mantissa * 2^exponent.
 inline fn split(float: F64) -> (Value, Int) {
+  claim exact.of_float(float) == result.0 * two_to(result.1)
+  claim min_float_exponent <= result.1 <= 1024
+
   bits = float.bits()
   biased_exponent = Int((bits >> fraction_bits) & 0x7ff)
   fraction = Int(bits & ((1 << fraction_bits) - 1))
@@ -52,12 +95,16 @@ inline fn split(float: F64) -> (Value, Int) {
 }
 
 pub inline fn from_float(float: F64, unit: Unit) -> Value {
+  claim stands_for(result, unit, exact.of_float(float))
+
   (mantissa, exponent) = split(float)
+  proof shifted_stands_for(mantissa, exponent, unit, exact.of_float(float))
   shifted(mantissa, exponent - unit)
 }
 
 pub simd fn from_floats(floats: [F64], unit: Unit, edit values: [Value]) {
   require values.size == floats.size
+  claim stand_for(values, unit, exact.of_floats(floats))
 
   for i, float in floats { values[i] = from_float(float, unit) }
 }

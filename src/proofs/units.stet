@@ -1,0 +1,70 @@
+// Why a shifted value stands for the same number.
+part of units
+
+proof fn long_shift_is_huge(count: Int) {
+  require count >= 63
+  claim 1 << count >= 1 << 63
+
+  shift_of_sum(63, count - 63)
+}
+
+proof fn left_shift_saturates(magnitude: u64, count: Int) {
+  spec left = min(count, 63)
+
+  require count >= 0
+
+  claim if magnitude > u64(max_value) >> left {
+    magnitude * (1 << count) > max_value
+  } else {
+    magnitude << left == magnitude * (1 << count) and magnitude << left <= max_value
+  }
+
+  if count >= 63 { long_shift_is_huge(count) } else { cases count }
+}
+
+proof fn right_shift_rounds(magnitude: u64, count: Int) {
+  spec right = min(count, 63)
+  spec kept = magnitude >> right
+
+  require count > 0, magnitude <= max_value
+
+  claim is_rounded(kept | u64(kept << right != magnitude), 1 << count, magnitude)
+
+  prove kept | 1 == if kept % 2 == 0 { kept + 1 } else { kept }
+  if count >= 63 { long_shift_is_huge(count) } else { cases count }
+}
+
+// Rounding to an odd value twice is the same as doing it once.
+proof fn rounding_again(coarse: Int, half_ratio: Int, fine: Int, unit_size: Int, number: Int) {
+  require half_ratio >= 1, unit_size >= 1
+  require is_rounded(coarse, 2 * half_ratio, fine), is_rounded(fine, unit_size, number)
+  claim is_rounded(coarse, 2 * half_ratio * unit_size, number)
+}
+
+pub proof fn shifted_stands_for(value: Value, exponent: Int, unit: Unit, number: Int) {
+  require is_precise(value, exponent, number), exponent <= 1 << 16
+  claim stands_for(shifted(value, exponent - unit), unit, number)
+
+  moved = shifted(value, exponent - unit)
+  if exponent < unit {
+    exact.exponent_rises(exponent, unit - exponent)
+    shift_of_sum(1, unit - exponent - 1)
+    rounding_again(moved, 1 << (unit - exponent - 1), value, two_to(exponent), number)
+  } else if exponent > unit {
+    exact.exponent_rises(unit, exponent - unit)
+    shift_of_sum(1, exponent - unit - 1)
+    scaled_up_stands_for(value, 1 << (exponent - unit), unit, number)
+  }
+}
+
+proof fn scaled_up_stands_for(value: Int, ratio: Int, unit: Int, number: Int) {
+  spec size = ratio * two_to(unit)
+
+  require ratio >= 2
+  require number == value * size
+    or (value.abs() >= 1 << range_bits and is_rounded(value, size, number))
+
+  claim stands_for(min(max(value * ratio, -max_value), max_value), unit, number)
+
+  cases number == value * size, value > 0
+}
