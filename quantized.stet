@@ -163,12 +163,19 @@ fn Vector.check_size(self, other: Vector) {
 
 // Builds the result of an operation on vectors of `size` entries.
 fn compute(take operation: Operation, size: Size, format: Format) -> Vector {
+  proved require operation.remaining().size == size
+
+  spec numbers = operation.remaining()
   var encoder = Encoder(format), wide = WideBlock()
   for start in 0..size by format.block_size {
+    invariant operation.remaining() == numbers[start..]
+
     var room = min(format.block_size, size - start)
+    spec end = start + room
     wide.clear()
     while room > 0 {
-      invariant wide.size() + room <= format.block_size and room >= 0
+      invariant 0 <= room <= end - start and operation.remaining() == numbers[end - room..]
+      invariant wide.holds(numbers[start..end - room])
 
       room -= operation.push_more(edit wide, room)
     }

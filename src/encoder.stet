@@ -34,7 +34,7 @@ pub fn Encoder.push_floats(edit self, floats: [F64]) {
 }
 
 pub fn Encoder.push_wide(edit self, wide: WideBlock) {
-  proved require wide.size() <= @format.block_size
+  proved require wide.is_complete(), wide.size() <= @format.block_size
 
   peak_exponent = wide.peak_exponent()
   unit = @unit_for(peak_exponent)

@@ -7,6 +7,14 @@ pub const min_float_exponent = -1074
 // Every float is a whole number of these, and so is every product of two floats.
 pub const min_exponent = 2 * min_float_exponent
 
+// A block's exponent, or the sum of two.
+pub type Exponent = Int where min_exponent <= it <= 2 * Int(i16.max_value())
+
+// A ProofOnly list's Ints would have only 64 bits, so exact numbers are kept in this.
+pub spec data Numbers { list: List<Int> }
+
+pub spec fn Numbers.new(list: [Int]) -> Numbers { Numbers { list } }
+
 // The exact number 2^exponent.
 pub spec fn two_to(exponent: Int) -> Int {
   opaque
@@ -34,6 +42,15 @@ pub spec fn of_float(float: F64) -> Int {
 }
 
 pub spec fn of_floats(floats: [F64]) -> [Int] { floats.map(float => of_float(float)) }
+
+pub spec fn sums(a: [Int], b: [Int]) -> [Int] {
+  opaque
+
+  claim result.size == min(a.size, b.size)
+  claim every i, number in result { number == a[i] + b[i] }
+
+  range_list(0, min(a.size, b.size)).map(i => a[i] + b[i])
+}
 
 // This is exact if the two numbers are floats.
 pub spec fn product(a: Int, b: Int) -> Int {

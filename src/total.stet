@@ -1,14 +1,11 @@
 // Adds up integers with different exponents exactly, and rounds once at the end.
 import big { Integer }
-import ./exact { min_exponent, min_float_exponent, two_to }
+import ./exact { Exponent, min_exponent, min_float_exponent, two_to }
 
 // A term of this size can be shifted across the whole window, and added to a sum that isn't full.
 const max_term = i128(1) << 72
 const window_bits = 52
 const full = i128(1) << 126
-
-// The sum of two blocks' exponents.
-type Exponent = Int where min_exponent <= it <= 2 * Int(i16.max_value())
 
 // Terms with similar exponents are added in an i128, which is nearly always enough. When a term's
 // exponent is outside its window, that sum moves to a big integer and a new window is opened.

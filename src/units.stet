@@ -5,7 +5,7 @@
 // right side of each of a grid's ties, so it gets the same code as it would with no rounding here.
 part proofs/units
 
-import ./exact { min_exponent, min_float_exponent, two_to }
+import ./exact { Exponent, min_float_exponent, two_to }
 import ./grid { Value, max_reach, max_value, min_step_bits, range_bits }
 
 const fraction_bits = 52
@@ -50,9 +50,8 @@ pub spec fn stand_for(values: [Int], unit: Int, numbers: [Int]) -> Bool {
 // The exact number is value * 2^exponent, or was rounded to more bits than any range has.
 pub spec fn is_precise(value: Int, exponent: Int, number: Int) -> Bool {
   opaque
-  exponent >= min_exponent
-    and (number == value * two_to(exponent)
-      or (value.abs() >= 1 << range_bits and is_rounded(value, two_to(exponent), number)))
+  (number == value * two_to(exponent)
+    or (value.abs() >= 1 << range_bits and is_rounded(value, two_to(exponent), number)))
 }
 
 // Returns value * 2^shift. It saturates at max_value, which is far past the end of any grid.

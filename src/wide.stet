@@ -1,14 +1,15 @@
 // Holds one block of a result in wide integers, before it's rounded to codes.
+import ./exact { Exponent, Numbers, two_to }
 import ./grid { Value }
 import ./reader { Run }
-import ./units { Unit }
+import ./units { Unit, is_precise }
 import ./upper
 
 // A stored mantissa has 31 bits, so after this shift it can still be added to another in a Value.
 const max_alignment = 30
 
 // The values from `start` up to `end` are in units of 2^exponent.
-type Part { start: Size, end: Size, exponent: Int }
+type Part { start: Size, end: Size, exponent: Exponent }
 
 // Each part has its own exponent, since a result's block may span many of its operands' blocks.
 pub type WideBlock {
@@ -17,6 +18,27 @@ pub type WideBlock {
 
   // How far these numbers may already be from their true values.
   pub readonly error_bound: F64 = 0.0,
+
+  // The exact numbers that the parts stand for.
+  pub readonly numbers: ProofOnly<Numbers> = proof_only(Numbers([])),
+}
+  claim @numbers.list.size <= @values.size and @numbers.list.size == (@parts.last()?.end else 0)
+  claim every i in 0..@numbers.list.size {
+    any part in @parts { part.start <= i < part.end }
+  }
+  claim every part in @parts { part.describes(@values, @numbers.list) }
+
+spec fn Part.describes(self, values: [Int], numbers: [Int]) -> Bool {
+  @start <= @end <= min(values.size, numbers.size)
+    and every i in @start..@end { is_precise(values[i], @exponent, numbers[i]) }
+}
+
+// Every value belongs to a part. That's only false partway through a push.
+pub spec fn WideBlock.is_complete(self) -> Bool { @values.size == @numbers.list.size }
+
+// It has a value for each of these exact numbers, and no others.
+pub spec fn WideBlock.holds(self, numbers: [Int]) -> Bool {
+  @numbers.list == numbers and @is_complete()
 }
 
 pub fn WideBlock.new() -> WideBlock { WideBlock {} }
@@ -24,67 +46,149 @@ pub fn WideBlock.new() -> WideBlock { WideBlock {} }
 pub fn WideBlock.size(self) -> Size { @values.size }
 
 pub fn WideBlock.clear(edit self) {
+  claim @holds([])
+
   @values.clear()
   @parts.clear()
+  @numbers = proof_only(Numbers([]))
   @error_bound = 0.0
 }
 
 pub simd fn WideBlock.push_run(edit self, run: Run) {
+  proved require @is_complete()
+  claim @holds(old @numbers.list + run.numbers())
+
   for code in run.codes { @values.push(run.block.mantissa(code)) }
-  @end_part(run.block.exponent, run.block.error_bound)
+  @end_part(proof_only(Numbers(run.numbers())), run.block.exponent, run.block.error_bound)
 }
 
 pub fn WideBlock.push_sums(edit self, a: Run, b: Run) {
+  require a.codes.size == b.codes.size
+  proved require @is_complete()
+  claim @holds(old @numbers.list + exact.sums(a.numbers(), b.numbers()))
+
   (coarse, fine) = if a.block.exponent >= b.block.exponent { (a, b) } else { (b, a) }
   gap = Int(coarse.block.exponent) - fine.block.exponent
   error_bound = upper.sum(a.block.error_bound, b.block.error_bound)
   if gap <= max_alignment {
-    @push_aligned_sums(coarse, fine, gap)
-    @end_part(fine.block.exponent, error_bound)
+    @push_aligned_sums(coarse, fine, gap, error_bound)
   } else {
     @push_distant_sums(coarse, fine, error_bound)
   }
 }
 
-simd fn WideBlock.push_aligned_sums(edit self, coarse: Run, fine: Run, gap: Int) {
-  require coarse.codes.size == fine.codes.size, 0 <= gap <= max_alignment
+simd fn WideBlock.push_aligned_sums(edit self, coarse: Run, fine: Run, gap: Int, error_bound: F64) {
+  spec sums = exact.sums(coarse.numbers(), fine.numbers())
 
+  require coarse.codes.size == fine.codes.size, 0 <= gap <= max_alignment
+  proved require @is_complete(), gap == coarse.block.exponent - fine.block.exponent
+  claim @holds(old @numbers.list + sums)
+
+  proof exact.exponent_rises(fine.block.exponent, gap)
   for i, code in coarse.codes {
+    invariant @has_pending(old @numbers.list, sums[..i], fine.block.exponent)
+
     @values.push((Int(coarse.block.mantissa(code)) << gap) + fine.block.mantissa(fine.codes[i]))
   }
+
+  @end_part(proof_only(Numbers(sums)), fine.block.exponent, error_bound)
 }
 
 // Adds runs whose scales are too far apart for an exact sum to fit. The fine entry is rounded as
 // working units are, and the sum keeps more bits than those do, so it still gets the right code.
 fn WideBlock.push_distant_sums(edit self, coarse: Run, fine: Run, error_bound: F64) {
+  spec sums = exact.sums(coarse.numbers(), fine.numbers())
+
+  require coarse.codes.size == fine.codes.size
+  require coarse.block.exponent - fine.block.exponent > max_alignment
+  proved require @is_complete()
+  claim @holds(old @numbers.list + sums)
+
   exponent = Int(coarse.block.exponent) - max_alignment
   rounded_error_bound = upper.sum(error_bound, upper.scaled(1, exponent))
   for i, code in coarse.codes {
+    invariant @holds(old @numbers.list + sums[..i])
+
+    spec sum = Numbers([sums[i]])
     large = Int(coarse.block.mantissa(code)) << max_alignment
     small = fine.block.mantissa(fine.codes[i])
     if large == 0 {
       @values.push(small)
-      @end_part(fine.block.exponent, error_bound)
+      @end_part(proof_only(sum), fine.block.exponent, error_bound)
     } else {
       @values.push(large + units.shifted(small, fine.block.exponent - exponent))
-      @end_part(exponent, if small == 0 { error_bound } else { rounded_error_bound })
+      proof distant_sum_is_precise(
+        coarse.block.mantissa(code),
+        exponent,
+        small,
+        fine.block.exponent,
+      )
+      @end_part(
+        proof_only(sum),
+        exponent,
+        if small == 0 { error_bound } else { rounded_error_bound },
+      )
     }
   }
 }
 
 pub simd fn WideBlock.push_products(edit self, a: Run, b: Run) {
-  require a.codes.size == b.codes.size
+  spec products = exact.products(a.numbers(), b.numbers())
 
+  require a.codes.size == b.codes.size
+  proved require @is_complete()
+  claim @holds(old @numbers.list + products)
+
+  exponent = Int(a.block.exponent) + b.block.exponent
   for i, code in a.codes {
+    invariant @has_pending(old @numbers.list, products[..i], exponent)
+
+    proof exact.product_adds_exponents(
+      a.block.mantissa(code),
+      a.block.exponent,
+      b.block.mantissa(b.codes[i]),
+      b.block.exponent,
+    )
     @values.push(Int(a.block.mantissa(code)) * b.block.mantissa(b.codes[i]))
   }
 
   error_bound = upper.product_error(a.peak(), a.block.error_bound, b.peak(), b.block.error_bound)
-  @end_part(Int(a.block.exponent) + b.block.exponent, error_bound)
+  @end_part(proof_only(Numbers(products)), exponent, error_bound)
+}
+
+// The parts stand for `done`, and the values that were pushed after them stand for `more`.
+spec fn WideBlock.has_pending(self, done: [Int], more: [Int], exponent: Int) -> Bool {
+  @numbers.list == done
+    and @values.size == done.size + more.size
+    and every i, number in more { is_precise(@values[done.size + i], exponent, number) }
+}
+
+proof fn distant_sum_is_precise(
+  mantissa: i32,
+  exponent: Exponent,
+  small: i32,
+  small_exponent: Exponent,
+) {
+  spec rounded = units.shifted(small, small_exponent - exponent)
+  spec sum = mantissa * two_to(exponent + max_alignment) + small * two_to(small_exponent)
+
+  require mantissa.abs() > 1 << 14, small_exponent < exponent
+
+  claim rounded.abs() <= 1 << 30
+  claim is_precise((Int(mantissa) << max_alignment) + rounded, exponent, sum)
+
+  exact.exponent_rises(exponent, max_alignment)
+  exact.exponent_rises(small_exponent, exponent - small_exponent)
+  shift_of_sum(1, exponent - small_exponent - 1)
+  prove units.is_rounded(rounded, two_to(exponent), small * two_to(small_exponent))
 }
 
 // Describes the values that were pushed since the last part.
-fn WideBlock.end_part(edit self, exponent: Int, error_bound: F64) {
+fn WideBlock.end_part(edit self, more: ProofOnly<Numbers>, exponent: Exponent, error_bound: F64) {
+  proved require @has_pending(@numbers.list, more.list, exponent)
+  claim @holds(old @numbers.list + more.list)
+
+  @numbers = proof_only(Numbers(@numbers.list + more.list))
   @parts.push(Part { start: @parts.last()?.end else 0, end: @values.size, exponent })
   @error_bound = max(@error_bound, error_bound)
 }
@@ -104,10 +208,21 @@ pub simd fn WideBlock.peak_exponent(self) -> Int {
 
 pub simd fn WideBlock.to_units(self, unit: Unit, edit values: [Value]) {
   require values.size == @values.size
+  proved require @is_complete()
+  claim units.stand_for(values, unit, @numbers.list)
 
-  for part in @parts {
+  for done, part in @parts {
+    invariant every earlier in @parts[..done] {
+      every i in earlier.start..earlier.end { units.stands_for(values[i], unit, @numbers.list[i]) }
+    }
+
     shift = part.exponent - unit
     edit converted = values[part.start..part.end]
     for i, value in @values[part.start..part.end] { converted[i] = units.shifted(value, shift) }
+    prove every i in part.start..part.end {
+      units.stands_for(values[i], unit, @numbers.list[i])
+    } by {
+      units.shifted_stands_for(@values[i], part.exponent, unit, @numbers.list[i])
+    }
   }
 }

@@ -41,8 +41,8 @@ proof fn rounding_again(coarse: Int, half_ratio: Int, fine: Int, unit_size: Int,
   claim is_rounded(coarse, 2 * half_ratio * unit_size, number)
 }
 
-pub proof fn shifted_stands_for(value: Value, exponent: Int, unit: Unit, number: Int) {
-  require is_precise(value, exponent, number), exponent <= 1 << 16
+pub proof fn shifted_stands_for(value: Value, exponent: Exponent, unit: Unit, number: Int) {
+  require is_precise(value, exponent, number)
   claim stands_for(shifted(value, exponent - unit), unit, number)
 
   moved = shifted(value, exponent - unit)
