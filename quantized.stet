@@ -8,10 +8,12 @@ pub module
 import ./src/block
 import ./src/dot_product
 import ./src/encoder { Encoder }
+import ./src/exact
 import ./src/format as formats
 import ./src/operation { Operation }
 import ./src/packed { Packed }
 import ./src/reader { Reader, have_blocks, stored_numbers }
+import ./src/rules
 import ./src/wide { WideBlock }
 
 // 2 to 16.
@@ -69,18 +71,33 @@ pub type Vector {
 // The stored values, as exact numbers.
 pub spec fn Vector.numbers(self) -> [Int] { stored_numbers(@codes, @blocks, @format.block_size) }
 
+// The vector has this format, and stores these exact numbers as src/rules.stet says that it must.
+pub spec fn Vector.stores(self, numbers: [Int], format: Format) -> Bool {
+  identical(@format, format) and rules.are_stored(numbers, @codes.list(), @blocks, format, @clipped)
+}
+
 // Rounds each float to the nearest value that its block can hold.
 pub fn quantize(floats: [F64], format: Format) -> Vector fails NotFinite {
   claim fails == floats.any(float => not float.is_finite())
+  claim if succeeds { result.stores(exact.of_floats(floats), format) }
 
   if floats.find_where(float => not float.is_finite()) is some(index) { fail NotFinite { index } }
   var encoder = Encoder(format)
-  for part in floats.chunks(format.block_size) { encoder.push_floats(part) }
+  for start in 0..floats.size by format.block_size {
+    invariant start == encoder.blocks.size * format.block_size
+    invariant encoder.numbers.list == exact.of_floats(floats[..start])
+
+    encoder.push_floats(floats[start..].first_items(format.block_size))
+  }
+
   finish(encoder)
 }
 
 fn finish(take encoder: Encoder) -> Vector {
+  claim result.stores(encoder.numbers.list, encoder.format)
+
   codes = Packed(encoder.codes, encoder.format.bits)
+  prove codes.list() == encoder.codes
   Vector { format: encoder.format, clipped: encoder.clipped, blocks: encoder.blocks, codes }
 }
 
@@ -128,6 +145,8 @@ pub fn Vector.byte_size(self) -> Int { @codes.byte_size() + @blocks.size * bytes
 
 // Stores the same numbers with another width, block size or scaling.
 pub fn Vector.rescale(self, format: Format) -> Vector {
+  claim result.stores(@numbers(), format)
+
   compute(:rescale(@reader()), @size(), format)
 }
 
@@ -135,6 +154,9 @@ pub fn Vector.rescale(self, format: Format) -> Vector {
 // another is given.
 pub fn Vector.add(self, other: Vector, format: Format? = none) -> Vector fails SizeMismatch {
   claim fails == (@size() != other.size())
+  claim if succeeds {
+    result.stores(exact.sums(@numbers(), other.numbers()), format else @format)
+  }
 
   @check_size(other)
   compute(:add(@reader(), other.reader()), @size(), format else @format)
@@ -143,6 +165,9 @@ pub fn Vector.add(self, other: Vector, format: Format? = none) -> Vector fails S
 // Multiplies entry by entry. The result's format is chosen as in `add`.
 pub fn Vector.multiply(self, other: Vector, format: Format? = none) -> Vector fails SizeMismatch {
   claim fails == (@size() != other.size())
+  claim if succeeds {
+    result.stores(exact.products(@numbers(), other.numbers()), format else @format)
+  }
 
   @check_size(other)
   compute(:multiply(@reader(), other.reader()), @size(), format else @format)
@@ -164,11 +189,13 @@ fn Vector.check_size(self, other: Vector) {
 // Builds the result of an operation on vectors of `size` entries.
 fn compute(take operation: Operation, size: Size, format: Format) -> Vector {
   proved require operation.remaining().size == size
+  claim result.stores(operation.remaining(), format)
 
   spec numbers = operation.remaining()
   var encoder = Encoder(format), wide = WideBlock()
   for start in 0..size by format.block_size {
-    invariant operation.remaining() == numbers[start..]
+    invariant operation.remaining() == numbers[start..] and encoder.numbers.list == numbers[..start]
+    invariant start == encoder.blocks.size * format.block_size
 
     var room = min(format.block_size, size - start)
     spec end = start + room

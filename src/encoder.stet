@@ -1,8 +1,12 @@
 // Builds a vector a block at a time. It's the only code that chooses scales or rounds entries.
+part proofs/encoder
+
 import ./block { Block }
 import ./clipping
+import ./exact { Numbers, two_to }
 import ./format { Format, Range }
 import ./grid { Grid, Span, Value, max_end, max_value }
+import ./rules { Points, points_for }
 import ./units { Unit }
 import ./upper
 import ./wide { WideBlock }
@@ -15,32 +19,43 @@ pub type Encoder {
 
   // The current block, in working units. It's kept here so that its memory is reused.
   values: List<Value> = [],
+
+  // The exact numbers that it has been given.
+  pub readonly numbers: ProofOnly<Numbers> = proof_only(Numbers([])),
 }
   claim every code in @codes { code < 1 << @format.bits }
   claim every block in @blocks { block.zero_point < 1 << @format.bits }
   claim @codes.size <= @blocks.size * @format.block_size
+  claim rules.are_stored(@numbers.list, @codes, @blocks, @format, @clipped)
+
+// Only the last block may be short.
+spec fn Encoder.accepts(self, size: Int) -> Bool {
+  1 <= size <= @format.block_size and @codes.size == @blocks.size * @format.block_size
+}
 
 pub fn Encoder.new(format: Format) -> Encoder { Encoder { format } }
 
 // Adds a block of finite floats.
 pub fn Encoder.push_floats(edit self, floats: [F64]) {
-  proved require floats.size <= @format.block_size
+  proved require @accepts(floats.size)
+  claim @numbers.list == old @numbers.list + exact.of_floats(floats)
 
   peak_exponent = units.peak_exponent(floats)
   unit = @unit_for(peak_exponent)
   @resize_values(floats.size)
   units.from_floats(floats, unit, edit @values)
-  @push_values(unit, peak_exponent, 0.0)
+  @push_values(proof_only(Numbers(exact.of_floats(floats))), unit, peak_exponent, 0.0)
 }
 
 pub fn Encoder.push_wide(edit self, wide: WideBlock) {
-  proved require wide.is_complete(), wide.size() <= @format.block_size
+  proved require wide.is_complete(), @accepts(wide.size())
+  claim @numbers.list == old @numbers.list + wide.numbers.list
 
   peak_exponent = wide.peak_exponent()
   unit = @unit_for(peak_exponent)
   @resize_values(wide.size())
   wide.to_units(unit, edit @values)
-  @push_values(unit, peak_exponent, wide.error_bound)
+  @push_values(wide.numbers, unit, peak_exponent, wide.error_bound)
 }
 
 // A fixed range ignores the block's peak, or one huge entry would cost the others their precision.
@@ -69,8 +84,15 @@ fn Encoder.resize_values(edit self, size: Size) {
 }
 
 // Stores the current block, whose numbers are all smaller than 2^peak_exponent.
-fn Encoder.push_values(edit self, unit: Unit, peak_exponent: Int, earlier_error: F64) {
-  proved require @values.size <= @format.block_size
+fn Encoder.push_values(
+  edit self,
+  more: ProofOnly<Numbers>,
+  unit: Unit,
+  peak_exponent: Int,
+  earlier_error: F64,
+) {
+  proved require @accepts(@values.size), units.stand_for(@values, unit, more.list)
+  claim @numbers.list == old @numbers.list + more.list and @blocks.size == old @blocks.size + 1
 
   grid = @choose_grid(unit)
   start = @codes.size
@@ -83,6 +105,25 @@ fn Encoder.push_values(edit self, unit: Unit, peak_exponent: Int, earlier_error:
     zero_point: u16(grid.zero_point),
     error_bound: upper.sum(earlier_error, error_bound(loss.largest_error, unit, peak_exponent)),
   })
+
+  @numbers = proof_only(Numbers(@numbers.list + more.list))
+  proof {
+    block = @blocks[@blocks.size - 1]
+    exact.exponent_rises(unit, grid.shift)
+    prove Points.of_block(block, @format.bits) == grid.points(unit)
+    block_is_stored(grid, unit, @values, more.list)
+    one_more_block_is_stored(
+      old @numbers.list,
+      old @codes,
+      old @blocks,
+      @format,
+      old @clipped,
+      more.list,
+      @codes[start..],
+      block,
+    )
+    prove @codes == old @codes + @codes[start..]
+  }
 }
 
 // Allows for what the numbers lost on their way to working units.

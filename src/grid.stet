@@ -2,7 +2,9 @@
 //
 // Everything here is in working units. The caller chooses a power of two as the unit for each
 // block, so that the block's range takes about `range_bits` bits.
+import ./exact { two_to }
 import ./packed { Bits }
+import ./rules { Points }
 
 pub const range_bits = 44
 pub const max_end = 1 << range_bits
@@ -44,6 +46,8 @@ pub type Grid {
   pub readonly zero_point: Code,
   pub readonly top_code: Code,
 } where zero_point <= top_code
+  claim (2 * max(@zero_point, @top_code - @zero_point) + 1) * (@multiplier << @shift)
+    < 2 * max_reach
 
 // Returns the finest grid that's as long as the span. It's slid by up to half a step, to put a
 // point on zero.
@@ -66,6 +70,18 @@ pub inline fn Grid.point(self, code: Code) -> Int { (code - @zero_point) * @step
 pub inline fn Grid.low(self) -> Int { @point(0) }
 
 pub inline fn Grid.high(self) -> Int { @point(@top_code) }
+
+// The points as exact numbers, if the working unit is 2^unit.
+pub spec fn Grid.points(self, unit: Int) -> Points {
+  Points { step: @step() * two_to(unit), zero_point: @zero_point, top_code: @top_code }
+}
+
+// A point and the ties on each side of it are all even, and within max_reach.
+pub proof fn Grid.marks_are_even(self, code: Code) {
+  require code <= @top_code
+  claim @step() % 4 == 0 and @point(code) % 2 == 0
+  claim @point(code).abs() + @step() / 2 < max_reach
+}
 
 // A value is clipped if it's further past an end than rounding could account for.
 pub inline fn Grid.clips(self, value: Value) -> Bool {

@@ -15,6 +15,8 @@ pub type Packed { pub readonly bits: Bits, pub readonly size: Size, bytes: List<
 
 pub spec fn Packed.code(self, index: Int) -> Int { code_at(@bytes, @bits, index) }
 
+pub spec fn Packed.list(self) -> [Int] { range_list(0, @size).map(index => @code(index)) }
+
 spec fn code_at(bytes: [u8], bits: Bits, index: Int) -> Int {
   opaque
 

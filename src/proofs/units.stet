@@ -68,3 +68,10 @@ proof fn scaled_up_stands_for(value: Int, ratio: Int, unit: Int, number: Int) {
 
   cases number == value * size, value > 0
 }
+
+// A value compares with an even mark just as its number does.
+pub proof fn is_on_same_side(value: Int, unit: Int, number: Int, mark: Int) {
+  require stands_for(value, unit, number), mark % 2 == 0, mark.abs() < max_reach
+  claim (number < mark * two_to(unit)) == (value < mark)
+  claim (number > mark * two_to(unit)) == (value > mark)
+}

@@ -1,0 +1,87 @@
+// Why what's true of one block in working units is true of the whole vector in exact numbers.
+part of encoder
+
+proof fn code_is_allowed(grid: Grid, unit: Unit, value: Value, number: Int) {
+  spec points = grid.points(unit)
+
+  require units.stands_for(value, unit, number)
+
+  claim points.allow(grid.code(value), number)
+  claim points.clip(number) == grid.clips(value)
+
+  code = grid.code(value)
+  half_step = grid.step() / 2
+  grid.marks_are_even(code)
+  grid.marks_are_even(0)
+  grid.marks_are_even(grid.top_code)
+  prove points.step == 2 * half_step * two_to(unit)
+  prove points.at(code) == grid.point(code) * two_to(unit)
+  prove points.at(0) == grid.low() * two_to(unit)
+  prove points.at(grid.top_code) == grid.high() * two_to(unit)
+  prove points.clip(number) == grid.clips(value) by {
+    units.is_on_same_side(value, unit, number, grid.low() - half_step)
+    units.is_on_same_side(value, unit, number, grid.high() + half_step)
+  }
+
+  prove (2 * (number - points.at(code)).abs() > points.step) == grid.clips(value) by {
+    units.is_on_same_side(value, unit, number, grid.point(code) - half_step)
+    units.is_on_same_side(value, unit, number, grid.point(code) + half_step)
+  }
+
+  units.is_on_same_side(value, unit, number, 0)
+  units.is_on_same_side(value, unit, number, grid.low())
+  units.is_on_same_side(value, unit, number, grid.high())
+}
+
+proof fn block_is_stored(grid: Grid, unit: Unit, values: [Value], numbers: [Int]) {
+  spec points = grid.points(unit)
+
+  require units.stand_for(values, unit, numbers)
+
+  claim every i, number in numbers { points.allow(grid.code(values[i]), number) }
+  claim values.count(value => grid.clips(value)) == numbers.count(number => points.clip(number))
+
+  prove every i, number in numbers {
+    points.allow(grid.code(values[i]), number) and points.clip(number) == grid.clips(values[i])
+  } by {
+    code_is_allowed(grid, unit, values[i], number)
+  }
+}
+
+proof fn one_more_block_is_stored(
+  numbers: [Int],
+  codes: [Int],
+  blocks: [Block],
+  format: Format,
+  clipped: Int,
+  more: [Int],
+  more_codes: [Int],
+  block: Block,
+) {
+  spec points = Points.of_block(block, format.bits)
+
+  require rules.are_stored(numbers, codes, blocks, format, clipped)
+  require numbers.size == blocks.size * format.block_size,
+    more.size == more_codes.size,
+    more.size <= format.block_size
+  require every i, number in more { points.allow(more_codes[i], number) }
+
+  claim rules.are_stored(
+    numbers + more,
+    codes + more_codes,
+    blocks + [block],
+    format,
+    clipped + more.count(number => points.clip(number)),
+  )
+
+  all = numbers + more
+  grown = blocks + [block]
+  prove every i in 0..numbers.size {
+    points_for(i, grown, format) == points_for(i, blocks, format)
+  }
+
+  prove every i in numbers.size..all.size { points_for(i, grown, format) == points }
+  prove range_list(0, numbers.size).count(i => points_for(i, grown, format).clip(all[i])) == clipped
+  prove range_list(numbers.size, all.size).count(i => points_for(i, grown, format).clip(all[i]))
+    == more.count(number => points.clip(number))
+}
