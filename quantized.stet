@@ -5,6 +5,9 @@
 
 pub module
 
+must not panic
+must terminate
+
 import ./src/block
 import ./src/dot_product
 import ./src/encoder { Encoder }
@@ -176,10 +179,14 @@ pub fn Vector.multiply(self, other: Vector, format: Format? = none) -> Vector fa
 // Adds up the products of the entries exactly, in integers, and rounds the total to a float.
 pub fn Vector.dot(self, other: Vector) -> Dot fails SizeMismatch {
   claim fails == (@size() != other.size())
+  claim before dot_product.rounded(sum, _) {
+    sum.number() == exact.products(@numbers(), other.numbers()).sum()
+  }
 
   @check_size(other)
   var left = @reader(), right = other.reader()
-  dot_product.compute(edit left, edit right, @size())
+  (total, error_bound) = dot_product.add_up(edit left, edit right, @size())
+  dot_product.rounded(total, error_bound)
 }
 
 fn Vector.check_size(self, other: Vector) {

@@ -1,7 +1,7 @@
 // Trades a block's outliers for a finer step, where that lowers its squared error.
 //
 // A quick search on estimates proposes a grid, and an exact comparison decides.
-import ./grid { Grid, Span, Value }
+import ./grid { Grid, Span, Value, max_end }
 import ./packed { Bits }
 
 // Returns the grid that covers `span`, unless it finds one with less squared error.
@@ -33,7 +33,10 @@ fn is_surely_better(values: [Value], proposed: Grid, fitted: Grid) -> Bool {
   for i, value in values {
     invariant gain <= squared_error(values[..i], fitted) - squared_error(values[..i], proposed)
 
-    gain += least_gain(fitted.error(value), proposed.error(value), (value & 1) == 1)
+    more = least_gain(fitted.error(value), proposed.error(value), (value & 1) == 1)
+
+    // This takes a block of over 2^38 entries, and then the fitted grid is the safe choice.
+    gain = gain.checked_add(more) else return false
   }
 
   gain > 0
@@ -58,6 +61,7 @@ proof fn squares_keep_order(small: Int, large: Int) {
   claim squared(small) <= squared(large)
 }
 
+type Distance = Int where 0 <= it <= max_end
 type DroppedBits = Int where 0 <= it < 64
 
 // The squares of `count` numbers of this width add up in an Int.
@@ -84,22 +88,23 @@ fn search(values: [Value], span: Span, bits: Bits) -> Span {
   best.cut_down(span, peak)
 
   // If an end moved further than this, its entry alone would cost more than all the rounding does.
-  reach = min(Grid.covering(best.span, bits).step() / 2 * values.size.isqrt(), peak)
+  half_step = Grid.covering(best.span, bits).step() / 2
+  reach = Int(min(i128(half_step) * values.size.isqrt(), peak))
   for divisor in [4, 8, 16, 32] { best.adjust_ends(span, reach / divisor) }
   best.span
 }
 
 // Tries ever tighter limits. A block may gain nothing until its outliers are cut far down, so this
 // goes on for as long as what's cut off costs less than the best span does.
-fn Search.cut_down(edit self, whole: Span, peak: Int) {
-  var limit = peak * 3 / 4
+fn Search.cut_down(edit self, whole: Span, peak: Distance) {
+  var limit: Distance = peak * 3 / 4
   while limit > 0 and estimate_cut(@values, limit, @dropped_bits) < @estimate {
     @consider(Span { low: max(whole.low, -limit), high: min(whole.high, limit) })
     limit = limit * 3 / 4
   }
 }
 
-fn Search.adjust_ends(edit self, whole: Span, stride: Int) {
+fn Search.adjust_ends(edit self, whole: Span, stride: Distance) {
   for inward in [stride, -stride] {
     @consider(Span { low: @span.low, high: (@span.high - inward).clamp(0, whole.high) })
     @consider(Span { low: (@span.low + inward).clamp(whole.low, 0), high: @span.high })

@@ -19,13 +19,14 @@ pub data Dot {
   clipped: Size,
 }
 
-pub simd fn compute(edit left: Reader, edit right: Reader, size: Size) -> Dot {
+// Returns the dot product of the stored values, and how far it may be from that of the true values.
+pub simd fn add_up(edit left: Reader, edit right: Reader, size: Size) -> (Total, F64) {
   spec xs = (old left).remaining()
   spec ys = (old right).remaining()
   spec products = exact.products(xs, ys)
 
-  proved require xs.size == size and ys.size == size
-  claim before rounded(sum, _) { sum.number() == products.sum() }
+  require left.unread() == size, right.unread() == size
+  claim result.0.number() == products.sum()
 
   var total = Total(), error_bound = 0.0, remaining = size
   is_narrow = max(left.bits(), right.bits()) <= max_narrow_bits
@@ -34,6 +35,7 @@ pub simd fn compute(edit left: Reader, edit right: Reader, size: Size) -> Dot {
 
     invariant 0 <= done <= size and total.number() == products[..done].sum()
     invariant left.remaining() == xs[done..] and right.remaining() == ys[done..]
+    invariant left.unread() == remaining and right.unread() == remaining
     invariant is_narrow == (max(left.bits(), right.bits()) <= max_narrow_bits)
 
     remaining -= read_pair(edit left, edit right, remaining, (a, b) => {
@@ -41,12 +43,13 @@ pub simd fn compute(edit left: Reader, edit right: Reader, size: Size) -> Dot {
       multiplier = Int(a.block.multiplier) * b.block.multiplier
       proof run_products_add_up(a, b)
       prove exact.products(a.numbers(), b.numbers()) == products[done..done + a.codes.size]
+      prove (sums.products * multiplier).abs() <= max_run << 62
       total.add(i128(sums.products) * multiplier, Int(a.block.exponent) + b.block.exponent)
       error_bound = upper.sum(error_bound, run_error(a, b, sums))
     })
   }
 
-  rounded(total, error_bound)
+  (total, error_bound)
 }
 
 // The sum of the products of two runs' levels, and the sums of their magnitudes.
@@ -115,6 +118,7 @@ inline fn narrow_level_sums(a: Run, b: Run) -> LevelSums {
   require a.codes.size == b.codes.size, a.codes.size <= max_run
   proved require a.fits(max_narrow_bits) and b.fits(max_narrow_bits)
   claim are_sums(result.products, result.a_magnitudes, result.b_magnitudes, a, b, a.codes.size)
+  claim result.products.abs() <= max_run << 32
 
   var products: i32 = 0, a_magnitudes: u32 = 0, b_magnitudes: u32 = 0
   for i, code in a.codes {
@@ -144,7 +148,7 @@ inline fn run_error(a: Run, b: Run, sums: LevelSums) -> F64 {
   upper.sum(upper.sum(from_a, from_b), from_both)
 }
 
-fn rounded(total: Total, earlier_error: F64) -> Dot {
+pub fn rounded(total: Total, earlier_error: F64) -> Dot {
   if total.is_zero() {
     return Dot { value: 0.0, error_bound: earlier_error, clipped: 0 }
   }

@@ -37,6 +37,7 @@ pub fn Packed.new(codes: [u16], bits: Bits) -> Packed {
 }
 
 simd fn pack_bytes(codes: [u16], edit bytes: [u8]) {
+  proved require every code in codes { code < 1 << 8 }
   require codes.size <= bytes.size
   claim every i, code in codes { code_at(bytes, 8, i) == code }
 

@@ -80,6 +80,8 @@ pub inline fn Reader.new(codes: Packed, blocks: [Block], block_size: BlockSize) 
 
 pub inline fn Reader.bits(self) -> Bits { @codes.bits }
 
+pub inline fn Reader.unread(self) -> Size { @codes.size - @position }
+
 // The size of the longest run that could be read next.
 pub inline fn Reader.available(self) -> RunSize {
   require @position < @codes.size
@@ -126,7 +128,7 @@ pub inline fn read_pair(
   limit: Size,
   visit: fn(Run, Run),
 ) -> RunSize {
-  require limit >= 1
+  require 1 <= limit <= min(left.unread(), right.unread())
 
   size = min(limit, min(left.available(), right.available()))
   visit(left.peek(size), right.peek(size))

@@ -11,7 +11,7 @@ import ./grid { Value, max_reach, max_value, min_step_bits, range_bits }
 const fraction_bits = 52
 
 // A grid may end some way past its span, so spans stop short of the largest float.
-pub const max_peak_exponent = 1022
+const max_peak_exponent = 1022
 
 // Between these units, each point of a grid is exactly a finite float.
 const min_unit = -1060 - min_step_bits
@@ -21,7 +21,7 @@ pub type Unit = Int where min_unit <= it <= max_unit
 
 // Returns the unit for a range whose ends are smaller than 2^peak_exponent.
 pub fn for_peak(peak_exponent: Int) -> Unit {
-  (peak_exponent - range_bits).clamp(min_unit, max_unit)
+  peak_exponent.clamp(min_unit + range_bits, max_peak_exponent) - range_bits
 }
 
 // An even value is exactly the number, in units of `unit_size`. An odd one is less than a unit off.
