@@ -37,7 +37,7 @@ pub fn Encoder.new(format: Format) -> Encoder { Encoder { format } }
 
 // Adds a block of finite floats.
 pub fn Encoder.push_floats(edit self, floats: [F64]) {
-  proved require @accepts(floats.size)
+  proved require @accepts(floats.size), every float in floats { float.is_finite() }
   claim @numbers.list == old @numbers.list + exact.of_floats(floats)
 
   peak_exponent = units.peak_exponent(floats)

@@ -1,6 +1,7 @@
 // Numbers with no rounding and no limits, which claims are stated in. None of this is ever run.
 //
 // An *exact number* is an Int that counts in units of 2^min_exponent.
+import big
 
 pub const min_float_exponent = -1074
 
@@ -67,6 +68,34 @@ pub spec fn products(a: [Int], b: [Int]) -> [Int] {
   range_list(0, min(a.size, b.size)).map(i => product(a[i], b[i]))
 }
 
+// The highest of zero and these.
+pub spec fn highest(numbers: [Int]) -> Int {
+  claim result >= 0 and every number in numbers { number <= result }
+  claim result == 0 or any number in numbers { number == result }
+
+  last = numbers.last() else return 0
+  max(highest(numbers[..numbers.size - 1]), last)
+}
+
+// The lowest of zero and these.
+pub spec fn lowest(numbers: [Int]) -> Int { -highest(numbers.map(number => -number)) }
+
+// How many bits a number's magnitude has.
+pub spec fn width(number: Int) -> Int {
+  opaque
+
+  claim result >= 0 and (result == 0) == (number == 0)
+
+  big.bit_size(number.abs())
+}
+
+// The least n for which the numbers are all smaller than 2^n, or 0 if all are zero.
+pub spec fn peak_exponent(numbers: [Int]) -> Int {
+  opaque
+  widest = highest(numbers.map(number => width(number)))
+  if widest == 0 { 0 } else { widest + min_exponent }
+}
+
 pub proof fn exponent_rises(exponent: Int, rise: Int) {
   require exponent >= min_exponent, rise >= 0
   claim two_to(exponent + rise) == (1 << rise) * two_to(exponent)
@@ -86,3 +115,11 @@ pub proof fn product_adds_exponents(a: Int, a_exponent: Int, b: Int, b_exponent:
   prove a * two_to(a_exponent) * (b * two_to(b_exponent))
     == a * b * two_to(a_exponent + b_exponent) * two_to(0)
 }
+
+pub proof fn is_big_power(exponent: Int) {
+  claim two_to(exponent) == big.power(2, exponent - min_exponent)
+
+  powers_agree(exponent - min_exponent)
+}
+
+proof fn powers_agree(count: Int) { claim big.power(2, count) == pow2(count) }

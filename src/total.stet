@@ -52,12 +52,10 @@ fn Total.open_window(edit self, exponent: Exponent) {
 fn Total.whole(self) -> Integer {
   claim result.value() == @number()
 
-  proof powers_agree(@window_start - min_exponent)
+  proof exact.is_big_power(@window_start)
   recent = Integer.from_i128(@recent).shl(@window_start - min_exponent)
   if @earlier is some(earlier) { earlier.add(recent) } else { recent }
 }
-
-proof fn powers_agree(exponent: Int) { claim big.power(2, exponent) == pow2(exponent) }
 
 pub fn Total.is_zero(self) -> Bool {
   if @earlier is none { @recent == 0 } else { @whole().is_zero() }

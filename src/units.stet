@@ -5,7 +5,7 @@
 // right side of each of a grid's ties, so it gets the same code as it would with no rounding here.
 part proofs/units
 
-import ./exact { Exponent, min_float_exponent, two_to }
+import ./exact { Exponent, min_exponent, min_float_exponent, two_to }
 import ./grid { Value, max_reach, max_value, min_step_bits, range_bits }
 
 const fraction_bits = 52
@@ -14,8 +14,8 @@ const fraction_bits = 52
 const max_peak_exponent = 1022
 
 // Between these units, each point of a grid is exactly a finite float.
-const min_unit = -1060 - min_step_bits
-const max_unit = max_peak_exponent - range_bits
+pub const min_unit = -1060 - min_step_bits
+pub const max_unit = max_peak_exponent - range_bits
 
 pub type Unit = Int where min_unit <= it <= max_unit
 
@@ -31,6 +31,22 @@ pub spec fn is_rounded(value: Int, unit_size: Int, number: Int) -> Bool {
   } else {
     (value - 1) * unit_size < number < (value + 1) * unit_size
   }
+}
+
+// An exact number in working units.
+pub spec fn in_units(number: Int, unit: Int) -> Int {
+  opaque
+
+  claim is_rounded(result, two_to(unit), number)
+
+  whole = number.abs() / two_to(unit)
+  magnitude = if whole % 2 == 0 and whole * two_to(unit) != number.abs() {
+    whole + 1
+  } else {
+    whole
+  }
+
+  if number < 0 { -magnitude } else { magnitude }
 }
 
 // A grid can go by `value` in place of the exact number. Either it's rounded, or both are past the
@@ -110,7 +126,22 @@ pub simd fn from_floats(floats: [F64], unit: Unit, edit values: [Value]) {
 
 // Returns the least n for which these finite floats are all smaller than 2^n, or 0 if all are zero.
 pub simd fn peak_exponent(floats: [F64]) -> Int {
+  proved require every float in floats { float.is_finite() }
+  claim result == exact.peak_exponent(exact.of_floats(floats))
+
   var peak = 0.0
-  for float in floats { peak = max(peak, float.abs()) }
-  peak.frexp().1
+  for i, float in floats {
+    invariant peak >= 0.0 and every done in floats[..i] { done.abs() <= peak }
+    invariant peak == 0.0 or any done in floats[..i] { done.abs() == peak }
+
+    peak = max(peak, float.abs())
+  }
+
+  (mantissa, exponent) = split(peak)
+  proof {
+    width_follows(mantissa, exponent, exact.of_float(peak))
+    peak_is_widest(floats, peak)
+  }
+
+  if mantissa == 0 { 0 } else { mantissa.abs().bit_width() + exponent }
 }

@@ -195,15 +195,54 @@ fn WideBlock.end_part(edit self, more: ProofOnly<Numbers>, exponent: Exponent, e
 
 // Returns the least n for which the numbers are all smaller than 2^n, or 0 if all are zero.
 pub simd fn WideBlock.peak_exponent(self) -> Int {
+  claim result == exact.peak_exponent(@numbers.list)
+
+  spec widths = @numbers.list.map(number => exact.width(number))
   var peak: Int? = none
-  for part in @parts {
-    var used_bits: u64 = 0
-    for value in @values[part.start..part.end] { used_bits |= u64(value.abs()) }
-    exponent = used_bits.bit_width() + part.exponent
-    if used_bits != 0 { peak = max(exponent, peak else exponent) }
+  for done, part in @parts {
+    spec widest = if peak is some(found) { found - exact.min_exponent } else { 0 }
+
+    invariant peak is none or (widest > 0 and widest <= exact.highest(widths))
+    invariant every earlier in @parts[..done] {
+      every i in earlier.start..earlier.end { widths[i] <= widest }
+    }
+
+    prove every i in part.start..part.end {
+      widths[i]
+        == if @values[i] == 0 {
+          0
+        } else {
+          @values[i].abs().bit_width() + part.exponent - exact.min_exponent
+        }
+    } by {
+      units.width_follows(@values[i], part.exponent, @numbers.list[i])
+    }
+
+    bits = peak_bits(@values[part.start..part.end])
+    exponent = bits + part.exponent
+    if bits != 0 { peak = max(exponent, peak else exponent) }
   }
 
   peak else 0
+}
+
+// How many bits the largest magnitude has.
+inline fn peak_bits(values: [Value]) -> Int {
+  claim 0 <= result <= 64 and every value in values { value.abs().bit_width() <= result }
+  claim result == 0 or any value in values { value.abs().bit_width() == result }
+
+  var used_bits: u64 = 0
+  for i, value in values {
+    invariant every done in values[..i] { done.abs().bit_width() <= used_bits.bit_width() }
+    invariant used_bits == 0
+      or any done in values[..i] { done.abs().bit_width() == used_bits.bit_width() }
+
+    prove (used_bits | u64(value.abs())).bit_width()
+      == max(used_bits.bit_width(), value.abs().bit_width())
+    used_bits |= u64(value.abs())
+  }
+
+  used_bits.bit_width()
 }
 
 pub simd fn WideBlock.to_units(self, unit: Unit, edit values: [Value]) {

@@ -1,6 +1,8 @@
 // Why a shifted value stands for the same number.
 part of units
 
+import big
+
 proof fn long_shift_is_huge(count: Int) {
   require count >= 63
   claim 1 << count >= 1 << 63
@@ -74,4 +76,58 @@ pub proof fn is_on_same_side(value: Int, unit: Int, number: Int, mark: Int) {
   require stands_for(value, unit, number), mark % 2 == 0, mark.abs() < max_reach
   claim (number < mark * two_to(unit)) == (value < mark)
   claim (number > mark * two_to(unit)) == (value > mark)
+}
+
+// Rounding doesn't change how many bits a number has.
+pub proof fn width_follows(value: Value, exponent: Exponent, number: Int) {
+  spec bits = value.abs().bit_width()
+
+  require is_precise(value, exponent, number)
+
+  claim exact.width(number) == if value == 0 { 0 } else { bits + exponent - min_exponent }
+
+  if value == 0 { return }
+  prove 1 << (bits - 1) <= value.abs() < 1 << bits
+  prove (1 << (bits - 1)) * two_to(exponent) <= number.abs() < (1 << bits) * two_to(exponent) by {
+    cases bits
+  }
+
+  exact.exponent_rises(exponent, bits)
+  exact.exponent_rises(exponent, bits - 1)
+  exact.is_big_power(exponent + bits)
+  exact.is_big_power(exponent + bits - 1)
+  big.bit_size_from_bounds(number.abs(), bits + exponent - min_exponent)
+}
+
+// Any value that stands for a number gives a span the same end as `in_units` does.
+pub proof fn is_same_end(value: Int, unit: Int, number: Int) {
+  require stands_for(value, unit, number)
+  claim min(max(value, -max_reach), max_reach)
+    == min(max(in_units(number, unit), -max_reach), max_reach)
+}
+
+proof fn larger_float_is_wider(small: F64, large: F64) {
+  require small.abs() <= large.abs()
+  claim exact.width(exact.of_float(small)) <= exact.width(exact.of_float(large))
+
+  width_follows(split(small).0, split(small).1, exact.of_float(small))
+  width_follows(split(large).0, split(large).1, exact.of_float(large))
+  prove small.bits() & 0x7fff_ffff_ffff_ffff <= large.bits() & 0x7fff_ffff_ffff_ffff
+}
+
+proof fn peak_is_widest(floats: [F64], peak: F64) {
+  spec widest = exact.width(exact.of_float(peak))
+
+  require peak >= 0.0, every float in floats { float.abs() <= peak }
+  require peak == 0.0 or any float in floats { float.abs() == peak }
+
+  claim exact.highest(exact.of_floats(floats).map(number => exact.width(number))) == widest
+
+  prove every float in floats { exact.width(exact.of_float(float)) <= widest } by {
+    larger_float_is_wider(float, peak)
+  }
+
+  if floats.find_where(float => float.abs() == peak) is some(i) {
+    larger_float_is_wider(peak, floats[i])
+  }
 }
