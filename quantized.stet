@@ -76,7 +76,9 @@ pub spec fn Vector.numbers(self) -> [Int] { stored_numbers(@codes, @blocks, @for
 
 // The vector has this format, and stores these exact numbers as src/rules.stet says that it must.
 pub spec fn Vector.stores(self, numbers: [Int], format: Format) -> Bool {
-  identical(@format, format) and rules.are_stored(numbers, @codes.list(), @blocks, format, @clipped)
+  identical(@format, format)
+    and rules.are_scaled(numbers, @blocks, format)
+    and rules.are_stored(numbers, @codes.list(), @blocks, format, @clipped)
 }
 
 // Rounds each float to the nearest value that its block can hold.

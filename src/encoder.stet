@@ -26,6 +26,7 @@ pub type Encoder {
   claim every code in @codes { code < 1 << @format.bits }
   claim every block in @blocks { block.zero_point < 1 << @format.bits }
   claim @codes.size <= @blocks.size * @format.block_size
+  claim rules.are_scaled(@numbers.list, @blocks, @format)
   claim rules.are_stored(@numbers.list, @codes, @blocks, @format, @clipped)
 
 // Only the last block may be short.
@@ -58,6 +59,17 @@ pub fn Encoder.push_wide(edit self, wide: WideBlock) {
   @push_values(wide.numbers, unit, peak_exponent, wide.error_bound)
 }
 
+// The working unit and the current values are the right ones for a block of these numbers.
+spec fn Encoder.is_ready(self, numbers: [Int], unit: Int) -> Bool {
+  ends = if @format.scaling is :fixed(range) {
+    exact.of_floats([range.low, range.high])
+  } else {
+    numbers
+  }
+
+  unit == rules.fitted_unit(ends) and units.stand_for(@values, unit, numbers)
+}
+
 // A fixed range ignores the block's peak, or one huge entry would cost the others their precision.
 fn Encoder.unit_for(self, peak_exponent: Int) -> Unit {
   units.for_peak(match @format.scaling {
@@ -66,9 +78,12 @@ fn Encoder.unit_for(self, peak_exponent: Int) -> Unit {
   })
 }
 
-fn Encoder.choose_grid(self, unit: Unit) -> Grid {
+fn Encoder.choose_grid(self, numbers: ProofOnly<Numbers>, unit: Unit) -> Grid {
+  proved require @is_ready(numbers.list, unit)
+  claim result.points(unit).suit(numbers.list, @format)
   claim result.top_code == (1 << @format.bits) - 1
 
+  proof span_is_fitted(@values, unit, numbers.list)
   match @format.scaling {
     :fit => Grid.covering(span_of(@values), @format.bits)
     :clip_outliers => clipping.best_grid(@values, span_of(@values), @format.bits)
@@ -91,10 +106,10 @@ fn Encoder.push_values(
   peak_exponent: Int,
   earlier_error: F64,
 ) {
-  proved require @accepts(@values.size), units.stand_for(@values, unit, more.list)
+  proved require @accepts(@values.size), @is_ready(more.list, unit)
   claim @numbers.list == old @numbers.list + more.list and @blocks.size == old @blocks.size + 1
 
-  grid = @choose_grid(unit)
+  grid = @choose_grid(more, unit)
   start = @codes.size
   @codes.grow_by(@values.size, 0)
   loss = grid.encode(@values, edit @codes[start..])
@@ -111,6 +126,7 @@ fn Encoder.push_values(
     block = @blocks[@blocks.size - 1]
     exact.exponent_rises(unit, grid.shift)
     prove Points.of_block(block, @format.bits) == grid.points(unit)
+    one_more_block_is_scaled(old @numbers.list, old @blocks, @format, more.list, block)
     block_is_stored(grid, unit, @values, more.list)
     one_more_block_is_stored(
       old @numbers.list,
@@ -136,11 +152,18 @@ fn error_bound(largest_error: Int, unit: Unit, peak_exponent: Int) -> F64 {
 }
 
 fn span_of_range(range: Range, unit: Unit) -> Span {
-  span_of([units.from_float(range.low, unit), units.from_float(range.high, unit)])
+  spec numbers = exact.of_floats([range.low, range.high])
+
+  claim result == rules.fitted_span(numbers.map(number => units.in_units(number, unit)))
+
+  ends: [Value; 2] = [units.from_float(range.low, unit), units.from_float(range.high, unit)]
+  proof span_is_fitted(ends, unit, numbers)
+  span_of(ends)
 }
 
 // Only a number of over 2^1022 is past max_end. It's left outside the span, so it saturates.
 simd fn span_of(values: [Value]) -> Span {
+  claim result == rules.fitted_span(values)
   claim result.is_at_limit() or result.includes(values)
 
   var low = 0, high = 0

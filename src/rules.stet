@@ -1,7 +1,10 @@
 // The rules of SPEC.md, as the package's claims state them. All the numbers here are exact.
 import ./block { Block }
+import ./exact
 import ./format { Format }
+import ./grid { Grid, Span, max_end, range_bits }
 import ./packed { Bits }
+import ./units
 
 // The numbers that a block's codes stand for.
 pub spec data Points { step: Int, zero_point: Int, top_code: Int }
@@ -31,6 +34,41 @@ pub spec fn Points.allow(self, code: Int, number: Int) -> Bool {
     and saturates
     and keeps_its_sign
     and is_far_only_if_clipped
+}
+
+// The points that `:fit` chooses for a block of these numbers.
+pub spec fn fitted(numbers: [Int], bits: Bits) -> Points {
+  opaque
+  unit = fitted_unit(numbers)
+  Grid.covering(fitted_span(numbers.map(number => units.in_units(number, unit))), bits).points(unit)
+}
+
+pub spec fn fitted_unit(numbers: [Int]) -> Int {
+  min(max(exact.peak_exponent(numbers) - range_bits, units.min_unit), units.max_unit)
+}
+
+pub spec fn fitted_span(values: [Int]) -> Span {
+  Span { low: max(exact.lowest(values), -max_end), high: min(exact.highest(values), max_end) }
+}
+
+// The format allows these points for a block of these numbers.
+pub spec fn Points.suit(self, numbers: [Int], format: Format) -> Bool {
+  opaque
+  match format.scaling {
+    :fit => self == fitted(numbers, format.bits)
+    :clip_outliers => true
+    :fixed(range) => self == fitted(exact.of_floats([range.low, range.high]), format.bits)
+  }
+}
+
+// There are just enough blocks, and each has points that suit its share of the numbers.
+pub spec fn are_scaled(numbers: [Int], blocks: [Block], format: Format) -> Bool {
+  opaque
+  every i, block in blocks {
+    start = i * format.block_size
+    end = min(start + format.block_size, numbers.size)
+    start < end and Points.of_block(block, format.bits).suit(numbers[start..end], format)
+  }
 }
 
 // The points of the block that an entry belongs to.

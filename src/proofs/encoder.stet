@@ -85,3 +85,36 @@ proof fn one_more_block_is_stored(
   prove range_list(numbers.size, all.size).count(i => points_for(i, grown, format).clip(all[i]))
     == more.count(number => points.clip(number))
 }
+
+proof fn span_is_fitted(values: [Int], unit: Int, numbers: [Int]) {
+  spec rounded = numbers.map(number => units.in_units(number, unit))
+
+  require units.stand_for(values, unit, numbers)
+
+  claim rules.fitted_span(values) == rules.fitted_span(rounded)
+
+  prove every i, value in values {
+    min(max(value, -max_end), max_end) == min(max(rounded[i], -max_end), max_end)
+  } by {
+    units.is_same_end(value, unit, numbers[i])
+  }
+}
+
+proof fn one_more_block_is_scaled(
+  numbers: [Int],
+  blocks: [Block],
+  format: Format,
+  more: [Int],
+  block: Block,
+) {
+  require rules.are_scaled(numbers, blocks, format)
+  require numbers.size == blocks.size * format.block_size, 1 <= more.size <= format.block_size
+  require Points.of_block(block, format.bits).suit(more, format)
+  claim rules.are_scaled(numbers + more, blocks + [block], format)
+
+  size = format.block_size
+  prove every i in 0..blocks.size {
+    i * size + size <= numbers.size
+      and (numbers + more)[i * size..i * size + size] == numbers[i * size..i * size + size]
+  }
+}
