@@ -1,6 +1,7 @@
 // Trades a block's outliers for a finer step, where that lowers its squared error.
 //
 // A quick search on estimates proposes a grid, and an exact comparison decides.
+import ./exact { squared }
 import ./grid { Grid, Span, Value, max_end }
 import ./packed { Bits }
 
@@ -10,7 +11,9 @@ pub fn best_grid(values: [Value], span: Span, bits: Bits) -> Grid {
 
   proved require span.is_at_limit() or span.includes(values)
   claim result.top_code == unclipped.top_code
-  claim result == unclipped or squared_error(values, result) < squared_error(values, unclipped)
+  claim result == unclipped
+    or (span.includes(values)
+      and most_squared_error(values, result) < least_squared_error(values, unclipped))
 
   fitted = Grid.covering(span, bits)
 
@@ -20,18 +23,24 @@ pub fn best_grid(values: [Value], span: Span, bits: Bits) -> Grid {
   if proposed != fitted and is_surely_better(values, proposed, fitted) { proposed } else { fitted }
 }
 
-spec fn squared_error(values: [Value], grid: Grid) -> Int {
-  values.sum(value => grid.error(value) * grid.error(value))
+// The squared error of the numbers that the values stand for is between these two.
+pub spec fn least_squared_error(values: [Value], grid: Grid) -> Int {
+  values.sum(value => squared(max(grid.error(value) - (value & 1), 0)))
+}
+
+pub spec fn most_squared_error(values: [Value], grid: Grid) -> Int {
+  values.sum(value => squared(grid.error(value) + (value & 1)))
 }
 
 fn is_surely_better(values: [Value], proposed: Grid, fitted: Grid) -> Bool {
   claim if result {
-    squared_error(values, proposed) < squared_error(values, fitted)
+    most_squared_error(values, proposed) < least_squared_error(values, fitted)
   }
 
   var gain: i128 = 0
   for i, value in values {
-    invariant gain <= squared_error(values[..i], fitted) - squared_error(values[..i], proposed)
+    invariant gain
+      <= least_squared_error(values[..i], fitted) - most_squared_error(values[..i], proposed)
 
     more = least_gain(fitted.error(value), proposed.error(value), (value & 1) == 1)
 
@@ -53,13 +62,6 @@ inline fn least_gain(error_before: Int, error_after: Int, may_be_rounded: Bool) 
 }
 
 inline fn square(number: Int) -> i128 { i128(number) * number }
-
-spec fn squared(number: Int) -> Int { number * number }
-
-proof fn squares_keep_order(small: Int, large: Int) {
-  require 0 <= small <= large
-  claim squared(small) <= squared(large)
-}
 
 type Distance = Int where 0 <= it <= max_end
 type DroppedBits = Int where 0 <= it < 64
@@ -150,7 +152,7 @@ inline fn sum_of_squares(
 
     rough = u32.wrap(u64(error(value)) >> dropped_bits)
     prove rough == error(value) >> dropped_bits
-    proof squares_keep_order(rough, 1 << kept_bits(values.size))
+    proof exact.squares_keep_order(rough, 1 << kept_bits(values.size))
     total +%= u64(rough) * rough
   }
 

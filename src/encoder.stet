@@ -3,7 +3,7 @@ part proofs/encoder
 
 import ./block { Block }
 import ./clipping
-import ./exact { Numbers, two_to }
+import ./exact { Numbers, squared, two_to }
 import ./format { Format, Range }
 import ./grid { Grid, Span, Value, max_end, max_value }
 import ./rules { Points, points_for }
@@ -86,7 +86,17 @@ fn Encoder.choose_grid(self, numbers: ProofOnly<Numbers>, unit: Unit) -> Grid {
   proof span_is_fitted(@values, unit, numbers.list)
   match @format.scaling {
     :fit => Grid.covering(span_of(@values), @format.bits)
-    :clip_outliers => clipping.best_grid(@values, span_of(@values), @format.bits)
+    :clip_outliers => {
+      best = clipping.best_grid(@values, span_of(@values), @format.bits)
+      proof squared_error_is_between(best, unit, @values, numbers.list)
+      proof squared_error_is_between(
+        Grid.covering(span_of(@values), @format.bits),
+        unit,
+        @values,
+        numbers.list,
+      )
+      best
+    }
     :fixed(range) => Grid.covering(span_of_range(range, unit), @format.bits)
   }
 }

@@ -68,6 +68,8 @@ pub spec fn products(a: [Int], b: [Int]) -> [Int] {
   range_list(0, min(a.size, b.size)).map(i => product(a[i], b[i]))
 }
 
+pub spec fn squared(number: Int) -> Int { number * number }
+
 // The highest of zero and these.
 pub spec fn highest(numbers: [Int]) -> Int {
   claim result >= 0 and every number in numbers { number <= result }
@@ -79,6 +81,15 @@ pub spec fn highest(numbers: [Int]) -> Int {
 
 // The lowest of zero and these.
 pub spec fn lowest(numbers: [Int]) -> Int { -highest(numbers.map(number => -number)) }
+
+// The least of these, or zero if there are none.
+pub spec fn least(numbers: [Int]) -> Int {
+  claim every number in numbers { result <= number }
+  claim numbers.size == 0 or any number in numbers { number == result }
+
+  last = numbers.last() else return 0
+  if numbers.size == 1 { last } else { min(least(numbers[..numbers.size - 1]), last) }
+}
 
 // How many bits a number's magnitude has.
 pub spec fn width(number: Int) -> Int {
@@ -94,6 +105,11 @@ pub spec fn peak_exponent(numbers: [Int]) -> Int {
   opaque
   widest = highest(numbers.map(number => width(number)))
   if widest == 0 { 0 } else { widest + min_exponent }
+}
+
+pub proof fn squares_keep_order(small: Int, large: Int) {
+  require 0 <= small <= large
+  claim squared(small) <= squared(large)
 }
 
 pub proof fn exponent_rises(exponent: Int, rise: Int) {

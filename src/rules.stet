@@ -21,15 +21,27 @@ pub spec fn Points.clip(self, number: Int) -> Bool {
   2 * (@at(0) - number) > @step or 2 * (number - @at(@top_code)) > @step
 }
 
+// How far a number is from the nearest point.
+pub spec fn Points.error(self, number: Int) -> Int {
+  opaque
+  exact.least(range_list(0, @top_code + 1).map(code => (number - @at(code)).abs()))
+}
+
+pub spec fn Points.squared_error(self, numbers: [Int]) -> Int {
+  numbers.sum(number => exact.squared(@error(number)))
+}
+
 // It's right to store this code for this number.
 pub spec fn Points.allow(self, code: Int, number: Int) -> Bool {
   opaque
   stored = @at(code)
+  is_nearest = (number - stored).abs() == @error(number)
   is_zero_exact = number != 0 or stored == 0
   saturates = (number > @at(0) or code == 0) and (number < @at(@top_code) or code == @top_code)
   keeps_its_sign = if number > 0 { stored >= 0 } else { stored <= 0 }
   is_far_only_if_clipped = (2 * (number - stored).abs() > @step) == @clip(number)
   0 <= code <= @top_code
+    and is_nearest
     and is_zero_exact
     and saturates
     and keeps_its_sign
@@ -56,7 +68,10 @@ pub spec fn Points.suit(self, numbers: [Int], format: Format) -> Bool {
   opaque
   match format.scaling {
     :fit => self == fitted(numbers, format.bits)
-    :clip_outliers => true
+    :clip_outliers => {
+      unclipped = fitted(numbers, format.bits)
+      self == unclipped or @squared_error(numbers) < unclipped.squared_error(numbers)
+    }
     :fixed(range) => self == fitted(exact.of_floats([range.low, range.high]), format.bits)
   }
 }

@@ -31,6 +31,57 @@ proof fn code_is_allowed(grid: Grid, unit: Unit, value: Value, number: Int) {
   units.is_on_same_side(value, unit, number, 0)
   units.is_on_same_side(value, unit, number, grid.low())
   units.is_on_same_side(value, unit, number, grid.high())
+  close_point_is_nearest(points, code, number)
+}
+
+// The number is within half a step of the code's point, or is past the end that the code is at.
+proof fn close_point_is_nearest(points: Points, code: Int, number: Int) {
+  spec excess = number - points.at(code)
+
+  require points.step > 0, 0 <= code <= points.top_code
+  require 2 * excess <= points.step or code == points.top_code
+  require -2 * excess <= points.step or code == 0
+
+  claim excess.abs() == points.error(number)
+
+  errors = range_list(0, points.top_code + 1).map(other => (number - points.at(other)).abs())
+  prove errors[code] == excess.abs()
+  prove every other in 0..points.top_code + 1 { errors[other] >= excess.abs() }
+}
+
+// An error in working units is exact for an even value, and within a unit for an odd one.
+proof fn error_is_between(grid: Grid, unit: Unit, value: Value, number: Int) {
+  spec error = grid.points(unit).error(number)
+  spec least = max(grid.error(value) - (value & 1), 0)
+  spec most = grid.error(value) + (value & 1)
+
+  require units.stands_for(value, unit, number), value.abs() <= max_end
+
+  claim squared(least) * squared(two_to(unit)) <= squared(error)
+  claim squared(error) <= squared(most) * squared(two_to(unit))
+
+  code_is_allowed(grid, unit, value, number)
+  prove error == (number - grid.point(grid.code(value)) * two_to(unit)).abs()
+  prove (number - value * two_to(unit)).abs() <= (value & 1) * two_to(unit)
+  exact.squares_keep_order(least * two_to(unit), error)
+  exact.squares_keep_order(error, most * two_to(unit))
+}
+
+proof fn squared_error_is_between(grid: Grid, unit: Unit, values: [Value], numbers: [Int]) {
+  spec error = grid.points(unit).squared_error(numbers)
+
+  require units.stand_for(values, unit, numbers)
+
+  claim if every value in values { value.abs() <= max_end } {
+    clipping.least_squared_error(values, grid) * squared(two_to(unit)) <= error
+      and error <= clipping.most_squared_error(values, grid) * squared(two_to(unit))
+  }
+
+  last = values.size - 1
+  if last >= 0 and values[last].abs() <= max_end {
+    squared_error_is_between(grid, unit, values[..last], numbers[..last])
+    error_is_between(grid, unit, values[last], numbers[last])
+  }
 }
 
 proof fn block_is_stored(grid: Grid, unit: Unit, values: [Value], numbers: [Int]) {
