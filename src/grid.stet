@@ -52,8 +52,11 @@ pub type Grid {
 // Returns the finest grid that's as long as the span. It's slid by up to half a step, to put a
 // point on zero.
 pub fn Grid.covering(span: Span, bits: Bits) -> Grid {
+  spec finer_step = (result.multiplier - 1) << result.shift
+
   claim result.top_code == (1 << bits) - 1
   claim not result.clips(span.low) and not result.clips(span.high)
+  claim finer_step * result.top_code < span.high - span.low or finer_step == 1 << min_step_bits
 
   top_code = (1 << bits) - 1
   too_fine = max((span.high - span.low - 1) / top_code, 1 << min_step_bits)

@@ -1,6 +1,9 @@
 // The rules of SPEC.md, as the package's claims state them. All the numbers here are exact.
+part proofs/rules
+
+import big
 import ./block { Block }
-import ./exact
+import ./exact { two_to }
 import ./format { Format }
 import ./grid { Grid, Span, max_end, range_bits }
 import ./packed { Bits }

@@ -1,54 +1,6 @@
 // Why what's true of one block in working units is true of the whole vector in exact numbers.
 part of encoder
 
-proof fn code_is_allowed(grid: Grid, unit: Unit, value: Value, number: Int) {
-  spec points = grid.points(unit)
-
-  require units.stands_for(value, unit, number)
-
-  claim points.allow(grid.code(value), number)
-  claim points.clip(number) == grid.clips(value)
-
-  code = grid.code(value)
-  half_step = grid.step() / 2
-  grid.marks_are_even(code)
-  grid.marks_are_even(0)
-  grid.marks_are_even(grid.top_code)
-  prove points.step == 2 * half_step * two_to(unit)
-  prove points.at(code) == grid.point(code) * two_to(unit)
-  prove points.at(0) == grid.low() * two_to(unit)
-  prove points.at(grid.top_code) == grid.high() * two_to(unit)
-  prove points.clip(number) == grid.clips(value) by {
-    units.is_on_same_side(value, unit, number, grid.low() - half_step)
-    units.is_on_same_side(value, unit, number, grid.high() + half_step)
-  }
-
-  prove (2 * (number - points.at(code)).abs() > points.step) == grid.clips(value) by {
-    units.is_on_same_side(value, unit, number, grid.point(code) - half_step)
-    units.is_on_same_side(value, unit, number, grid.point(code) + half_step)
-  }
-
-  units.is_on_same_side(value, unit, number, 0)
-  units.is_on_same_side(value, unit, number, grid.low())
-  units.is_on_same_side(value, unit, number, grid.high())
-  close_point_is_nearest(points, code, number)
-}
-
-// The number is within half a step of the code's point, or is past the end that the code is at.
-proof fn close_point_is_nearest(points: Points, code: Int, number: Int) {
-  spec excess = number - points.at(code)
-
-  require points.step > 0, 0 <= code <= points.top_code
-  require 2 * excess <= points.step or code == points.top_code
-  require -2 * excess <= points.step or code == 0
-
-  claim excess.abs() == points.error(number)
-
-  errors = range_list(0, points.top_code + 1).map(other => (number - points.at(other)).abs())
-  prove errors[code] == excess.abs()
-  prove every other in 0..points.top_code + 1 { errors[other] >= excess.abs() }
-}
-
 // An error in working units is exact for an even value, and within a unit for an odd one.
 proof fn error_is_between(grid: Grid, unit: Unit, value: Value, number: Int) {
   spec error = grid.points(unit).error(number)
@@ -60,7 +12,7 @@ proof fn error_is_between(grid: Grid, unit: Unit, value: Value, number: Int) {
   claim squared(least) * squared(two_to(unit)) <= squared(error)
   claim squared(error) <= squared(most) * squared(two_to(unit))
 
-  code_is_allowed(grid, unit, value, number)
+  rules.code_is_allowed(grid, unit, value, number)
   prove error == (number - grid.point(grid.code(value)) * two_to(unit)).abs()
   prove (number - value * two_to(unit)).abs() <= (value & 1) * two_to(unit)
   exact.squares_keep_order(least * two_to(unit), error)
@@ -95,7 +47,7 @@ proof fn block_is_stored(grid: Grid, unit: Unit, values: [Value], numbers: [Int]
   prove every i, number in numbers {
     points.allow(grid.code(values[i]), number) and points.clip(number) == grid.clips(values[i])
   } by {
-    code_is_allowed(grid, unit, values[i], number)
+    rules.code_is_allowed(grid, unit, values[i], number)
   }
 }
 

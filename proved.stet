@@ -1,0 +1,120 @@
+// What a caller can rely on, and what must never happen to their numbers. Each of these is about a
+// vector that `stores` some exact numbers, as every operation claims that its result does.
+import ./quantized { Format, Vector, quantize }
+import ./src/exact { squared, two_to }
+import ./src/rules { points_for }
+
+pub proof fn zero_is_exact(floats: [F64], format: Format, index: Size) {
+  require index < floats.size, floats[index] == 0.0
+  claim if quantize(floats, format) returns vector {
+    vector.code(index) == vector.blocks[index / format.block_size].zero_point
+  }
+}
+
+pub proof fn zero_stays_zero(vector: Vector, numbers: [Int], index: Size) {
+  require vector.stores(numbers, vector.format), index < numbers.size, numbers[index] == 0
+  claim vector.numbers()[index] == 0
+}
+
+// An entry that wrapped would end up on the wrong side of another in its block, or of zero.
+pub proof fn nothing_wraps(vector: Vector, numbers: [Int], i: Size, j: Size) {
+  spec stored = vector.numbers()
+
+  require vector.stores(numbers, vector.format), i < numbers.size, j < numbers.size
+
+  claim if numbers[i] > 0 { stored[i] >= 0 } else { stored[i] <= 0 }
+  claim if i / vector.format.block_size == j / vector.format.block_size
+      and numbers[i] < numbers[j] {
+    stored[i] <= stored[j]
+  }
+
+  entry_is_allowed(vector, numbers, i)
+  entry_is_allowed(vector, numbers, j)
+}
+
+pub proof fn clipped_counts_all_that_moved_over_half_a_step(vector: Vector, numbers: [Int]) {
+  spec stored = vector.numbers()
+
+  require vector.stores(numbers, vector.format)
+
+  claim vector.clipped == range_list(0, numbers.size).count(i => {
+    2 * (stored[i] - numbers[i]).abs() > vector.blocks[i / vector.format.block_size].step()
+  })
+
+  prove every i, number in numbers {
+    (2 * (stored[i] - number).abs() > vector.blocks[i / vector.format.block_size].step())
+      == points_for(i, vector.blocks, vector.format).clip(number)
+  } by {
+    entry_is_allowed(vector, numbers, i)
+  }
+}
+
+pub proof fn fitting_clips_nothing(vector: Vector, numbers: [Int]) {
+  require vector.stores(numbers, vector.format), vector.format.scaling is :fit
+  require every number in numbers { number.abs() < two_to(1022) }
+  claim vector.clipped == 0
+
+  size = vector.format.block_size
+  prove every i, number in numbers {
+    not points_for(i, vector.blocks, vector.format).clip(number)
+  } by {
+    start = i / size * size
+    rules.fitted_points_reach(
+      numbers[start..min(start + size, numbers.size)],
+      vector.format.bits,
+      i - start,
+    )
+  }
+}
+
+// A block either has the scale and zero point that `:fit` gives it, or has less squared error.
+pub proof fn clipping_outliers_only_helps(
+  clipped: Vector,
+  fitted: Vector,
+  numbers: [Int],
+  format: Format,
+  block: Size,
+) {
+  spec start = block * format.block_size
+  spec end = min(start + format.block_size, numbers.size)
+
+  require clipped.stores(numbers, Format { ..format, scaling: :clip_outliers })
+  require fitted.stores(numbers, Format { ..format, scaling: :fit }), start < numbers.size
+
+  claim (clipped.blocks[block].step() == fitted.blocks[block].step()
+      and clipped.blocks[block].zero_point == fitted.blocks[block].zero_point)
+    or squared_error(clipped, numbers, start, end) < squared_error(fitted, numbers, start, end)
+
+  error_is_that_of_the_points(clipped, numbers, block)
+  error_is_that_of_the_points(fitted, numbers, block)
+}
+
+proof fn entry_is_allowed(vector: Vector, numbers: [Int], index: Size) {
+  spec points = points_for(index, vector.blocks, vector.format)
+
+  require vector.stores(numbers, vector.format), index < numbers.size
+
+  claim points.allow(vector.code(index), numbers[index])
+  claim vector.numbers()[index] == points.at(vector.code(index))
+}
+
+spec fn squared_error(vector: Vector, numbers: [Int], start: Int, end: Int) -> Int {
+  require 0 <= start <= end <= min(numbers.size, vector.size())
+
+  range_list(start, end).sum(i => squared(vector.numbers()[i] - numbers[i]))
+}
+
+proof fn error_is_that_of_the_points(vector: Vector, numbers: [Int], block: Size) {
+  spec start = block * vector.format.block_size
+  spec end = min(start + vector.format.block_size, numbers.size)
+  spec points = rules.Points.of_block(vector.blocks[block], vector.format.bits)
+
+  require vector.stores(numbers, vector.format), start < numbers.size
+
+  claim squared_error(vector, numbers, start, end) == points.squared_error(numbers[start..end])
+
+  prove every i in start..end { i / vector.format.block_size == block }
+  prove every i in start..end {
+    (vector.numbers()[i] - numbers[i]).abs() == points.error(numbers[i])
+  }
+}
