@@ -6,7 +6,6 @@
 pub module
 
 must not panic
-must terminate
 
 import ./src/block
 import ./src/dot_product
@@ -85,6 +84,7 @@ pub spec fn Vector.stores(self, numbers: [Int], format: Format) -> Bool {
 pub fn quantize(floats: [F64], format: Format) -> Vector fails NotFinite {
   claim fails == floats.any(float => not float.is_finite())
   claim if succeeds { result.stores(exact.of_floats(floats), format) }
+  claim terminates
 
   if floats.find_where(float => not float.is_finite()) is some(index) { fail NotFinite { index } }
   var encoder = Encoder(format)
@@ -123,6 +123,9 @@ pub fn Vector.get(self, index: Int) -> F64? {
 
 // Returns all the stored values. Each one is exactly a float, so this adds no error.
 pub simd fn Vector.to_floats(self) -> List<F64> {
+  claim result.size == @size()
+  claim terminates
+
   var floats = List<F64>(), entries = @reader()
   floats.reserve(@size())
   while floats.size < @size() {
@@ -181,6 +184,7 @@ pub fn Vector.multiply(self, other: Vector, format: Format? = none) -> Vector fa
 // Adds up the products of the entries exactly, in integers, and rounds the total to a float.
 pub fn Vector.dot(self, other: Vector) -> Dot fails SizeMismatch {
   claim fails == (@size() != other.size())
+  claim terminates
   claim before dot_product.rounded(sum, _) {
     sum.number() == exact.products(@numbers(), other.numbers()).sum()
   }
@@ -197,25 +201,18 @@ fn Vector.check_size(self, other: Vector) {
 
 // Builds the result of an operation on vectors of `size` entries.
 fn compute(take operation: Operation, size: Size, format: Format) -> Vector {
-  proved require operation.remaining().size == size
+  require operation.unread() == size
   claim result.stores(operation.remaining(), format)
+  claim terminates
 
   spec numbers = operation.remaining()
   var encoder = Encoder(format), wide = WideBlock()
   for start in 0..size by format.block_size {
     invariant operation.remaining() == numbers[start..] and encoder.numbers.list == numbers[..start]
     invariant start == encoder.blocks.size * format.block_size
+    invariant operation.unread() == size - start
 
-    var room = min(format.block_size, size - start)
-    spec end = start + room
-    wide.clear()
-    while room > 0 {
-      invariant 0 <= room <= end - start and operation.remaining() == numbers[end - room..]
-      invariant wide.holds(numbers[start..end - room])
-
-      room -= operation.push_more(edit wide, room)
-    }
-
+    operation.fill(edit wide, min(format.block_size, size - start))
     encoder.push_wide(wide)
   }
 

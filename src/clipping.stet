@@ -74,7 +74,7 @@ spec fn is_small_enough(error: Int, dropped_bits: DroppedBits, count: Size) -> B
 }
 
 // The best span so far. Errors lose their lowest `dropped_bits`, to leave no more than `kept_bits`.
-type Search { values: [Value], bits: Bits, dropped_bits: DroppedBits, span: Span, estimate: Int }
+type Search { values: [Value], bits: Bits, dropped_bits: DroppedBits, span: Span, estimate: u64 }
   claim every value in @values { is_small_enough(value.abs(), @dropped_bits, @values.size) }
 
 fn search(values: [Value], span: Span, bits: Bits) -> Span {
@@ -122,13 +122,13 @@ fn Search.consider(edit self, span: Span) {
   }
 }
 
-simd fn estimate_squared_error(values: [Value], grid: Grid, dropped_bits: DroppedBits) -> Int {
+simd fn estimate_squared_error(values: [Value], grid: Grid, dropped_bits: DroppedBits) -> u64 {
   proved require every value in values { is_small_enough(value.abs(), dropped_bits, values.size) }
 
   sum_of_squares(values, dropped_bits, value => grid.error(value))
 }
 
-simd fn estimate_cut(values: [Value], limit: Size, dropped_bits: DroppedBits) -> Int {
+simd fn estimate_cut(values: [Value], limit: Size, dropped_bits: DroppedBits) -> u64 {
   proved require every value in values { is_small_enough(value.abs(), dropped_bits, values.size) }
 
   sum_of_squares(values, dropped_bits, value => max(value.abs() - limit, 0))
@@ -139,7 +139,7 @@ inline fn sum_of_squares(
   values: [Value],
   dropped_bits: DroppedBits,
   error: fn(Value) -> Int,
-) -> Int {
+) -> u64 {
   proved require every value in values { is_small_enough(error(value), dropped_bits, values.size) }
   claim result == values.sum(value => squared(error(value) >> dropped_bits))
 
@@ -156,5 +156,5 @@ inline fn sum_of_squares(
     total +%= u64(rough) * rough
   }
 
-  Int(total)
+  total
 }

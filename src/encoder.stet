@@ -22,10 +22,9 @@ pub type Encoder {
 
   // The exact numbers that it has been given.
   pub readonly numbers: ProofOnly<Numbers> = proof_only(Numbers([])),
-}
+} where clipped <= codes.size <= blocks.size * format.block_size
   claim every code in @codes { code < 1 << @format.bits }
   claim every block in @blocks { block.zero_point < 1 << @format.bits }
-  claim @codes.size <= @blocks.size * @format.block_size
   claim rules.are_scaled(@numbers.list, @blocks, @format)
   claim rules.are_stored(@numbers.list, @codes, @blocks, @format, @clipped)
 
@@ -38,6 +37,7 @@ pub fn Encoder.new(format: Format) -> Encoder { Encoder { format } }
 
 // Adds a block of finite floats.
 pub fn Encoder.push_floats(edit self, floats: [F64]) {
+  require floats.size <= @format.block_size
   proved require @accepts(floats.size), every float in floats { float.is_finite() }
   claim @numbers.list == old @numbers.list + exact.of_floats(floats)
 
@@ -49,6 +49,7 @@ pub fn Encoder.push_floats(edit self, floats: [F64]) {
 }
 
 pub fn Encoder.push_wide(edit self, wide: WideBlock) {
+  require wide.size() <= @format.block_size
   proved require wide.is_complete(), @accepts(wide.size())
   claim @numbers.list == old @numbers.list + wide.numbers.list
 
@@ -116,6 +117,7 @@ fn Encoder.push_values(
   peak_exponent: Int,
   earlier_error: F64,
 ) {
+  require @values.size <= @format.block_size
   proved require @accepts(@values.size), @is_ready(more.list, unit)
   claim @numbers.list == old @numbers.list + more.list and @blocks.size == old @blocks.size + 1
 

@@ -152,6 +152,7 @@ pub simd fn Grid.encode(self, values: [Value], edit codes: [u16]) -> Loss {
   require codes.size == values.size
   claim every i, value in values { codes[i] == @code(value) }
   claim every value in values { @error(value) <= result.largest_error }
+  claim result.clipped <= values.size
   claim result.clipped == values.count(value => @clips(value))
 
   var largest_error = 0

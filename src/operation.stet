@@ -14,10 +14,39 @@ pub spec fn Operation.remaining(self) -> [Int] {
   }
 }
 
+// How many of those there are.
+pub inline fn Operation.unread(self) -> Size {
+  match self {
+    :rescale(entries) => entries.unread()
+    :add(left, right) | :multiply(left, right) => min(left.unread(), right.unread())
+  }
+}
+
+// Replaces what `wide` holds with the result's next `count` entries.
+pub inline fn Operation.fill(edit self, edit wide: WideBlock, count: Size) {
+  spec numbers = (old self).remaining()
+
+  require count <= @unread()
+  claim wide.size() == count and @unread() == old @unread() - count
+  claim wide.holds(numbers[..count]) and @remaining() == numbers[count..]
+
+  wide.clear()
+  var done = 0
+  while done < count {
+    invariant done == wide.size() and done <= count and @unread() == old @unread() - done
+    invariant wide.holds(numbers[..done]) and @remaining() == numbers[done..]
+
+    done += @push_more(edit wide, count - done)
+  }
+}
+
 // Adds at most `room` more of the result's entries to `wide`, and returns how many.
-pub inline fn Operation.push_more(edit self, edit wide: WideBlock, room: Size) -> RunSize {
-  proved require 1 <= room <= @remaining().size, wide.is_complete()
-  claim result <= room and @remaining() == (old self).remaining()[result..]
+inline fn Operation.push_more(edit self, edit wide: WideBlock, room: Size) -> RunSize {
+  require 1 <= room <= @unread()
+  proved require wide.is_complete()
+  claim result <= room and @unread() == old @unread() - result
+  claim wide.size() == old wide.size() + result
+  claim @remaining() == (old self).remaining()[result..]
   claim wide.holds(old wide.numbers.list + (old self).remaining()[..result])
 
   match edit self {

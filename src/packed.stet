@@ -41,7 +41,7 @@ simd fn pack_bytes(codes: [u16], edit bytes: [u8]) {
   require codes.size <= bytes.size
   claim every i, code in codes { code_at(bytes, 8, i) == code }
 
-  for i, code in codes { bytes[i] = u8(code) }
+  for i, code in codes { bytes[i] = u8.wrap(code) }
   prove every i in 0..codes.size { code_at(bytes, 8, i) == bytes[i] } by {
     low_bits.byte_is_number(bytes, i)
   }
@@ -74,7 +74,7 @@ fn pack_any_width(codes: [u16], bits: Bits, edit bytes: [u8]) {
   }
 
   spec before = bytes
-  bytes.store_le32(at, u32(pending))
+  bytes.store_le32(at, u32.wrap(pending))
   proof flushing_keeps(codes, bits, before, bytes, at, pending, pending_bits)
   proof flushed_codes_read_back(codes, bits, bytes, at + 4, pending >> 32)
 }

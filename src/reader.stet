@@ -54,10 +54,11 @@ pub type Reader {
   block_index: Size = 0,
   left_in_block: BlockSize,
   unpacked: [u16; max_run] = [0; max_run],
-} where position <= codes.size
+}
+  where position <= codes.size <= blocks.size * block_size
+    and left_in_block <= block_size
+    and position + left_in_block == (block_index + 1) * block_size
   claim have_blocks(@codes, @blocks, @block_size)
-  claim @left_in_block <= @block_size
-  claim @position + @left_in_block == (@block_index + 1) * @block_size
   claim is_unpacked(@codes, @position - @position % max_run, @unpacked)
 
 spec fn is_unpacked(codes: Packed, start: Int, unpacked: [u16; max_run]) -> Bool {
@@ -70,6 +71,7 @@ pub spec fn Reader.remaining(self) -> [Int] {
 }
 
 pub inline fn Reader.new(codes: Packed, blocks: [Block], block_size: BlockSize) -> Reader {
+  require codes.size <= blocks.size * block_size
   proved require have_blocks(codes, blocks, block_size)
   claim result.remaining() == stored_numbers(codes, blocks, block_size)
 

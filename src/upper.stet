@@ -25,5 +25,6 @@ pub fn scaled(count: Int, exponent: Int) -> F64 {
 }
 
 inline fn next_float(x: F64) -> F64 {
-  if x.is_finite() { F64.from_bits(x.bits() + 1) } else { x }
+  bits = x.bits()
+  if bits < F64.infinity().bits() { F64.from_bits(bits + 1) } else { x }
 }

@@ -9,7 +9,7 @@ import ./upper
 const max_alignment = 30
 
 // The values from `start` up to `end` are in units of 2^exponent.
-type Part { start: Size, end: Size, exponent: Exponent }
+type Part { start: Size, end: Size, exponent: Exponent } where start <= end
 
 // Each part has its own exponent, since a result's block may span many of its operands' blocks.
 pub type WideBlock {
@@ -21,7 +21,7 @@ pub type WideBlock {
 
   // The exact numbers that the parts stand for.
   pub readonly numbers: ProofOnly<Numbers> = proof_only(Numbers([])),
-}
+} where parts.all(part => part.end <= values.size)
   claim @numbers.list.size <= @values.size and @numbers.list.size == (@parts.last()?.end else 0)
   claim every i in 0..@numbers.list.size {
     any part in @parts { part.start <= i < part.end }
@@ -46,7 +46,7 @@ pub fn WideBlock.new() -> WideBlock { WideBlock {} }
 pub fn WideBlock.size(self) -> Size { @values.size }
 
 pub fn WideBlock.clear(edit self) {
-  claim @holds([])
+  claim @size() == 0 and @holds([])
 
   @values.clear()
   @parts.clear()
@@ -56,6 +56,7 @@ pub fn WideBlock.clear(edit self) {
 
 pub simd fn WideBlock.push_run(edit self, run: Run) {
   proved require @is_complete()
+  claim @size() == old @size() + run.codes.size
   claim @holds(old @numbers.list + run.numbers())
 
   for code in run.codes { @values.push(run.block.mantissa(code)) }
@@ -65,6 +66,7 @@ pub simd fn WideBlock.push_run(edit self, run: Run) {
 pub fn WideBlock.push_sums(edit self, a: Run, b: Run) {
   require a.codes.size == b.codes.size
   proved require @is_complete()
+  claim @size() == old @size() + a.codes.size
   claim @holds(old @numbers.list + exact.sums(a.numbers(), b.numbers()))
 
   (coarse, fine) = if a.block.exponent >= b.block.exponent { (a, b) } else { (b, a) }
@@ -82,6 +84,7 @@ simd fn WideBlock.push_aligned_sums(edit self, coarse: Run, fine: Run, gap: Int,
 
   require coarse.codes.size == fine.codes.size, 0 <= gap <= max_alignment
   proved require @is_complete(), gap == coarse.block.exponent - fine.block.exponent
+  claim @size() == old @size() + coarse.codes.size
   claim @holds(old @numbers.list + sums)
 
   proof exact.exponent_rises(fine.block.exponent, gap)
@@ -102,6 +105,7 @@ fn WideBlock.push_distant_sums(edit self, coarse: Run, fine: Run, error_bound: F
   require coarse.codes.size == fine.codes.size
   require coarse.block.exponent - fine.block.exponent > max_alignment
   proved require @is_complete()
+  claim @size() == old @size() + coarse.codes.size
   claim @holds(old @numbers.list + sums)
 
   exponent = Int(coarse.block.exponent) - max_alignment
@@ -137,6 +141,7 @@ pub simd fn WideBlock.push_products(edit self, a: Run, b: Run) {
 
   require a.codes.size == b.codes.size
   proved require @is_complete()
+  claim @size() == old @size() + a.codes.size
   claim @holds(old @numbers.list + products)
 
   exponent = Int(a.block.exponent) + b.block.exponent
