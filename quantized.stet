@@ -102,7 +102,6 @@ fn finish(take encoder: Encoder) -> Vector {
   claim result.stores(encoder.numbers.list, encoder.format)
 
   codes = Packed(encoder.codes, encoder.format.bits)
-  prove codes.list() == encoder.codes
   Vector { format: encoder.format, clipped: encoder.clipped, blocks: encoder.blocks, codes }
 }
 

@@ -147,11 +147,9 @@ inline fn sum_of_squares(
   prove values.size * largest_square < 1 << 63
   var total: u64 = 0
   for i, value in values {
-    invariant total == values[..i].sum(done => squared(error(done) >> dropped_bits))
     invariant total <= i * largest_square
 
     rough = u32.wrap(u64(error(value)) >> dropped_bits)
-    prove rough == error(value) >> dropped_bits
     proof exact.squares_keep_order(rough, 1 << kept_bits(values.size))
     total +%= u64(rough) * rough
   }

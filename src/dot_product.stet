@@ -35,15 +35,12 @@ pub simd fn add_up(edit left: Reader, edit right: Reader, size: Size) -> (Total,
 
     invariant 0 <= done <= size and total.number() == products[..done].sum()
     invariant left.remaining() == xs[done..] and right.remaining() == ys[done..]
-    invariant left.unread() == remaining and right.unread() == remaining
-    invariant is_narrow == (max(left.bits(), right.bits()) <= max_narrow_bits)
 
     remaining -= read_pair(edit left, edit right, remaining, (a, b) => {
       sums = if is_narrow { narrow_level_sums(a, b) } else { level_sums(a, b) }
       multiplier = Int(a.block.multiplier) * b.block.multiplier
       proof run_products_add_up(a, b)
       prove exact.products(a.numbers(), b.numbers()) == products[done..done + a.codes.size]
-      prove (sums.products * multiplier).abs() <= max_run << 62
       total.add(i128(sums.products) * multiplier, Int(a.block.exponent) + b.block.exponent)
       error_bound = upper.sum(error_bound, run_error(a, b, sums))
     })

@@ -109,7 +109,7 @@ fn Encoder.resize_values(edit self, size: Size) {
   @values.grow_to(size, 0)
 }
 
-// Stores the current block, whose numbers are all smaller than 2^peak_exponent.
+// Stores the current block, whose exact numbers are `more`. They're all under 2^peak_exponent.
 fn Encoder.push_values(
   edit self,
   more: ProofOnly<Numbers>,
@@ -150,7 +150,6 @@ fn Encoder.push_values(
       @codes[start..],
       block,
     )
-    prove @codes == old @codes + @codes[start..]
   }
 }
 

@@ -132,10 +132,7 @@ pub proof fn product_adds_exponents(a: Int, a_exponent: Int, b: Int, b_exponent:
     == a * b * two_to(a_exponent + b_exponent) * two_to(0)
 }
 
+// The claims of `big` use its own word for a power.
 pub proof fn is_big_power(exponent: Int) {
   claim two_to(exponent) == big.power(2, exponent - min_exponent)
-
-  powers_agree(exponent - min_exponent)
 }
-
-proof fn powers_agree(count: Int) { claim big.power(2, count) == pow2(count) }

@@ -41,10 +41,9 @@ simd fn pack_bytes(codes: [u16], edit bytes: [u8]) {
   require codes.size <= bytes.size
   claim every i, code in codes { code_at(bytes, 8, i) == code }
 
+  // No code is over 255, so this never wraps.
   for i, code in codes { bytes[i] = u8.wrap(code) }
-  prove every i in 0..codes.size { code_at(bytes, 8, i) == bytes[i] } by {
-    low_bits.byte_is_number(bytes, i)
-  }
+  prove every i in 0..codes.size { code_at(bytes, 8, i) == bytes[i] }
 }
 
 fn pack_any_width(codes: [u16], bits: Bits, edit bytes: [u8]) {
@@ -119,8 +118,6 @@ inline fn unpack_from_bytes<per_byte>(bytes: [u8], edit codes: [u16]) {
 
   bits = 8 / per_byte
   for i, byte in bytes[..codes.size / per_byte] {
-    invariant every j in 0..per_byte * i { codes[j] == code_at(bytes, bits, j) }
-
     for k in 0..per_byte {
       invariant every j in 0..per_byte * i + k { codes[j] == code_at(bytes, bits, j) }
 
@@ -137,7 +134,6 @@ inline fn unpack_from_pairs(bytes: [u8], edit codes: [u16]) {
   for i in 0..codes.size {
     invariant every j in 0..i { codes[j] == code_at(bytes, 16, j) }
 
-    proof code_is_pair(bytes, i)
     codes[i] = bytes.load_le16(2 * i)
   }
 }
@@ -149,8 +145,6 @@ inline fn unpack_from_words(bytes: [u8], bits: Bits, edit codes: [u16]) {
 
   mask = u16((1 << bits) - 1)
   for i in 0..codes.size / 4 {
-    invariant every j in 0..4 * i { codes[j] == code_at(bytes, bits, j) }
-
     bit = 4 * i * bits
     word = bytes.load_le64(bit >> 3) >> (bit & 7)
     for k in 0..4 {

@@ -18,6 +18,7 @@ pub spec fn Run.level(self, index: Int) -> Int {
   @codes[index] - @block.zero_point
 }
 
+// The codes and the zero point have at most this many bits.
 pub spec fn Run.fits(self, bits: Bits) -> Bool {
   @block.zero_point < 1 << bits and every code in @codes { code < 1 << bits }
 }
@@ -96,6 +97,7 @@ pub inline fn Reader.peek(self, size: Size) -> Run {
   claim result.numbers() == @remaining()[..size]
   claim result.codes.size == size and result.fits(@bits())
 
+  // The whole run is in the current block.
   prove every i in @position..@position + size { i / @block_size == @block_index }
   Run { block: @blocks[@block_index], codes: @unpacked[@position % max_run..][..size] }
 }

@@ -130,12 +130,7 @@ pub simd fn peak_exponent(floats: [F64]) -> Int {
   claim result == exact.peak_exponent(exact.of_floats(floats))
 
   var peak = 0.0
-  for i, float in floats {
-    invariant peak >= 0.0 and every done in floats[..i] { done.abs() <= peak }
-    invariant peak == 0.0 or any done in floats[..i] { done.abs() == peak }
-
-    peak = max(peak, float.abs())
-  }
+  for float in floats { peak = max(peak, float.abs()) }
 
   (mantissa, exponent) = split(peak)
   proof {

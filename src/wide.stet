@@ -1,4 +1,6 @@
 // Holds one block of a result in wide integers, before it's rounded to codes.
+part proofs/wide
+
 import ./exact { Exponent, Numbers, two_to }
 import ./grid { Value }
 import ./reader { Run }
@@ -168,26 +170,6 @@ spec fn WideBlock.has_pending(self, done: [Int], more: [Int], exponent: Int) -> 
     and every i, number in more { is_precise(@values[done.size + i], exponent, number) }
 }
 
-proof fn distant_sum_is_precise(
-  mantissa: i32,
-  exponent: Exponent,
-  small: i32,
-  small_exponent: Exponent,
-) {
-  spec rounded = units.shifted(small, small_exponent - exponent)
-  spec sum = mantissa * two_to(exponent + max_alignment) + small * two_to(small_exponent)
-
-  require mantissa.abs() > 1 << 14, small_exponent < exponent
-
-  claim rounded.abs() <= 1 << 30
-  claim is_precise((Int(mantissa) << max_alignment) + rounded, exponent, sum)
-
-  exact.exponent_rises(exponent, max_alignment)
-  exact.exponent_rises(small_exponent, exponent - small_exponent)
-  shift_of_sum(1, exponent - small_exponent - 1)
-  prove units.is_rounded(rounded, two_to(exponent), small * two_to(small_exponent))
-}
-
 // Describes the values that were pushed since the last part.
 fn WideBlock.end_part(edit self, more: ProofOnly<Numbers>, exponent: Exponent, error_bound: F64) {
   proved require @has_pending(@numbers.list, more.list, exponent)
@@ -212,17 +194,7 @@ pub simd fn WideBlock.peak_exponent(self) -> Int {
       every i in earlier.start..earlier.end { widths[i] <= widest }
     }
 
-    prove every i in part.start..part.end {
-      widths[i]
-        == if @values[i] == 0 {
-          0
-        } else {
-          @values[i].abs().bit_width() + part.exponent - exact.min_exponent
-        }
-    } by {
-      units.width_follows(@values[i], part.exponent, @numbers.list[i])
-    }
-
+    proof part.has_widths(@values, @numbers.list)
     bits = peak_bits(@values[part.start..part.end])
     exponent = bits + part.exponent
     if bits != 0 { peak = max(exponent, peak else exponent) }

@@ -84,7 +84,6 @@ proof fn one_more_block_is_stored(
   }
 
   prove every i in numbers.size..all.size { points_for(i, grown, format) == points }
-  prove range_list(0, numbers.size).count(i => points_for(i, grown, format).clip(all[i])) == clipped
   prove range_list(numbers.size, all.size).count(i => points_for(i, grown, format).clip(all[i]))
     == more.count(number => points.clip(number))
 }
@@ -114,10 +113,4 @@ proof fn one_more_block_is_scaled(
   require numbers.size == blocks.size * format.block_size, 1 <= more.size <= format.block_size
   require Points.of_block(block, format.bits).suit(more, format)
   claim rules.are_scaled(numbers + more, blocks + [block], format)
-
-  size = format.block_size
-  prove every i in 0..blocks.size {
-    i * size + size <= numbers.size
-      and (numbers + more)[i * size..i * size + size] == numbers[i * size..i * size + size]
-  }
 }

@@ -120,14 +120,6 @@ proof fn code_is_in_u32(bytes: [u8], bits: Bits, index: Int) {
   prove bytes.load_le32(bit >> 3) == u32.wrap(bytes.load_le64(bit >> 3))
 }
 
-proof fn code_is_pair(bytes: [u8], index: Int) {
-  require 0 <= index, 2 * index + 8 <= bytes.size
-  claim code_at(bytes, 16, index) == bytes.load_le16(2 * index)
-
-  code_is_in_word(bytes, 16, index, 16 * index, 0)
-  prove bytes.load_le16(2 * index) == u16.wrap(bytes.load_le64(2 * index))
-}
-
 // The code starts `offset` bits into byte `at`.
 proof fn code_is_in_byte(bytes: [u8], bits: Bits, index: Int, at: Int, offset: Int) {
   require 0 <= at < bytes.size, 0 <= offset, offset + bits <= 8, index * bits == 8 * at + offset

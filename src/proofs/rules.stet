@@ -12,12 +12,9 @@ pub proof fn code_is_allowed(grid: Grid, unit: units.Unit, value: grid.Value, nu
   code = grid.code(value)
   half_step = grid.step() / 2
   grid.marks_are_even(code)
-  grid.marks_are_even(0)
-  grid.marks_are_even(grid.top_code)
   prove points.step == 2 * half_step * two_to(unit)
   prove points.at(code) == grid.point(code) * two_to(unit)
   prove points.at(0) == grid.low() * two_to(unit)
-  prove points.at(grid.top_code) == grid.high() * two_to(unit)
   prove points.clip(number) == grid.clips(value) by {
     units.is_on_same_side(value, unit, number, grid.low() - half_step)
     units.is_on_same_side(value, unit, number, grid.high() + half_step)
@@ -28,7 +25,6 @@ pub proof fn code_is_allowed(grid: Grid, unit: units.Unit, value: grid.Value, nu
     units.is_on_same_side(value, unit, number, grid.point(code) + half_step)
   }
 
-  units.is_on_same_side(value, unit, number, 0)
   units.is_on_same_side(value, unit, number, grid.low())
   units.is_on_same_side(value, unit, number, grid.high())
   close_point_is_nearest(points, code, number)
@@ -46,7 +42,6 @@ proof fn close_point_is_nearest(points: Points, code: Int, number: Int) {
 
   errors = range_list(0, points.top_code + 1).map(other => (number - points.at(other)).abs())
   prove errors[code] == excess.abs()
-  prove every other in 0..points.top_code + 1 { errors[other] >= excess.abs() }
 }
 
 // Fitted points reach all of a block's numbers, unless one is too large for any range.

@@ -6,8 +6,6 @@ import big
 proof fn long_shift_is_huge(count: Int) {
   require count >= 63
   claim 1 << count >= 1 << 63
-
-  shift_of_sum(63, count - 63)
 }
 
 proof fn left_shift_saturates(magnitude: u64, count: Int) {
@@ -20,8 +18,6 @@ proof fn left_shift_saturates(magnitude: u64, count: Int) {
   } else {
     magnitude << left == magnitude * (1 << count) and magnitude << left <= max_value
   }
-
-  if count >= 63 { long_shift_is_huge(count) } else { cases count }
 }
 
 proof fn right_shift_rounds(magnitude: u64, count: Int) {
@@ -36,25 +32,14 @@ proof fn right_shift_rounds(magnitude: u64, count: Int) {
   if count >= 63 { long_shift_is_huge(count) } else { cases count }
 }
 
-// Rounding to an odd value twice is the same as doing it once.
-proof fn rounding_again(coarse: Int, half_ratio: Int, fine: Int, unit_size: Int, number: Int) {
-  require half_ratio >= 1, unit_size >= 1
-  require is_rounded(coarse, 2 * half_ratio, fine), is_rounded(fine, unit_size, number)
-  claim is_rounded(coarse, 2 * half_ratio * unit_size, number)
-}
-
 pub proof fn shifted_stands_for(value: Value, exponent: Exponent, unit: Unit, number: Int) {
   require is_precise(value, exponent, number)
   claim stands_for(shifted(value, exponent - unit), unit, number)
 
-  moved = shifted(value, exponent - unit)
   if exponent < unit {
     exact.exponent_rises(exponent, unit - exponent)
-    shift_of_sum(1, unit - exponent - 1)
-    rounding_again(moved, 1 << (unit - exponent - 1), value, two_to(exponent), number)
   } else if exponent > unit {
     exact.exponent_rises(unit, exponent - unit)
-    shift_of_sum(1, exponent - unit - 1)
     scaled_up_stands_for(value, 1 << (exponent - unit), unit, number)
   }
 }
@@ -67,8 +52,6 @@ proof fn scaled_up_stands_for(value: Int, ratio: Int, unit: Int, number: Int) {
     or (value.abs() >= 1 << range_bits and is_rounded(value, size, number))
 
   claim stands_for(min(max(value * ratio, -max_value), max_value), unit, number)
-
-  cases number == value * size, value > 0
 }
 
 // A value compares with an even mark just as its number does.
@@ -88,14 +71,9 @@ pub proof fn width_follows(value: Value, exponent: Exponent, number: Int) {
 
   if value == 0 { return }
   prove 1 << (bits - 1) <= value.abs() < 1 << bits
-  prove (1 << (bits - 1)) * two_to(exponent) <= number.abs() < (1 << bits) * two_to(exponent) by {
-    cases bits
-  }
 
   exact.exponent_rises(exponent, bits)
-  exact.exponent_rises(exponent, bits - 1)
   exact.is_big_power(exponent + bits)
-  exact.is_big_power(exponent + bits - 1)
   big.bit_size_from_bounds(number.abs(), bits + exponent - min_exponent)
 }
 
