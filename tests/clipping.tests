@@ -43,3 +43,15 @@ test "an outlier is kept when clipping it would cost more than it saves" {
   vector = quantize(floats, Format { bits: 8, block_size: 4, scaling: :clip_outliers })
   expect vector.to_floats() == floats and vector.clipped == 0
 }
+
+test "the search stops just where a number is too large for any range" {
+  sign = each(1.0, -1.0)
+  var floats = List.filled_by(8000, i => if i % 2 == 0 { 1e306 } else { -1e306 })
+  format = Format { bits: 2, block_size: floats.size, scaling: :clip_outliers }
+  floats[0] = sign.ldexp(1022)
+  expect quantize(floats, format).blocks
+    == quantize(floats, Format { ..format, scaling: :fit }).blocks
+
+  floats[0] = floats[0].nextafter(0.0)
+  expect quantize(floats, format).to_floats()[0].abs() < 1e307
+}

@@ -60,6 +60,11 @@ test "a fixed range is widened to include zero" {
   expect vector.to_floats() == [0.0, -50.0, -255.0] and vector.clipped == 0
 }
 
+test "negative zero comes back as zero" {
+  vector = quantize([-0.0, each(-1.0, -0.0, 1.0)], bytes)
+  expect vector.to_floats()[0].bits() == 0 and vector.get(0).map(float => float.bits()) == 0
+}
+
 test "the smallest float rounds to zero, and the bound says so" {
   vector = quantize([F64.from_bits(1)], bytes)
   expect vector.get(0) == 0.0 and vector.error_bound() > 0.0

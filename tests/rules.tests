@@ -61,7 +61,7 @@ fn expect_rounded(vector: Vector, wanted: [Exact]) {
     stored = Exact(floats[i])
     expect vector.get(i) == floats[i]
     expect stored.compare(Exact(F64(level)).times(Exact(block.scale()))) == 0
-    if number.is_zero() { expect floats[i] == 0.0 }
+    if number.is_zero() { expect floats[i].bits() == 0 }  // `==` would accept -0.0.
 
     versus_half_step = number.distance(stored).times(Exact(2.0)).compare(Exact(block.scale()))
     end = if number.compare(stored) > 0 { (1 << vector.format.bits) - 1 } else { 0 }
