@@ -67,14 +67,20 @@ test "a tiny addend breaks a tie" {
 }
 
 test "a clipped sum's bound covers the rounding of a far smaller addend" {
-  sign = each(1.0, -1.0)
-  xs = [sign * 1020.0]
-  ys = [each(255.0, -255.0).ldexp(-each(30, 40, 50, 900))]
+  // Later rounding hides it, unless the sum is far past the range and its larger addend has few
+  // bits. That's one step here, so the sum is rounded at 2^-45 of its size.
+  step = each(1.0, -1.0).ldexp(each(10, 16, 20))
+  xs = [step, 255.0 * step]
+  ys = [each(255.0, -255.0).ldexp(-each(30, 36, 40, 900)), 0.0]
   (a, b) = (quantize(xs, bytes), quantize(ys, bytes))
 
-  // Any error in the operands would hide the sum's own.
+  // Any error in the operands would hide it too.
   expect a.error_bound() == 0.0 and b.error_bound() == 0.0
-  expect_bounded(a.add(b, signed_bytes), sums(exactly(xs), exactly(ys)))
+  sum = a.add(b, Format { ..signed_bytes, block_size: 1 })
+  expect_bounded(sum, sums(exactly(xs), exactly(ys)))
+
+  error = (xs[0] + ys[0] - sum.to_floats()[0]).abs()
+  expect sum.blocks[0].error_bound < error + step.abs().ldexp(-43)
 }
 
 test "a small sum survives beside a huge one that's clipped" {

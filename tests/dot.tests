@@ -51,6 +51,15 @@ test "the bound is tight when every entry was rounded the same way" {
   expect dot.value == 1200.0 and error <= dot.error_bound < error + 1e-9
 }
 
+test "the bound for exact operands is the total's own rounding" {
+  singles = Format { ..bytes, block_size: 1 }
+  xs = [255.0, 255.0.ldexp(-each(0..70))]
+  ys = [255.0, 255.0]
+  (a, b) = (quantize(xs, singles), quantize(ys, singles))
+  expect_dot(a, b, products(exactly(xs), exactly(ys)))
+  expect a.dot(b).error_bound < a.dot(b).value * 0.501 * F64.epsilon()
+}
+
 test "a small product survives between huge ones that cancel" {
   singles = Format { ..bytes, block_size: 1 }
   a = quantize([1e300, 255.0, -1e300], singles)
