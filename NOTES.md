@@ -29,6 +29,9 @@
   clipped.
 - An error bound is a worst case, and is worked out in floats that round up. It's infinite if it's
   too large for a float, and it's never NaN.
+- A block's bound is the worst error that one of its entries may have inherited, plus the furthest
+  that one was moved. For an entry that's over 2^17 steps outside the range, that distance may be
+  counted up to twice over.
 - `:clip_outliers` may miss the best range. It may also choose a better scale that clips nothing. It
   does no search in a block that has a number of 2^1022 or more.
 - A vector may be empty, and its last block may be short.

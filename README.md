@@ -56,13 +56,29 @@ An entry is *clipped* if it's more than half a step past an end of its range. It
 On a million entries, on one core with AVX2, each entry takes about 6 ns to quantize (15 to 40 ns with `:clip_outliers`), 3 to 6 ns to add or multiply, and 0.3 to 1.4 ns in a dot product. bench/main.stet measures these.
 
 ## What's proved
-Each operation first puts a block's numbers in wide integers. From there to the block's codes, these are proved for every call that returns:
-- Zero gets a code that stands for exactly zero.
-- A number at or past an end of the range gets that end's code. No code is too large for its width, and no number changes to the opposite sign.
-- The block's count of clipped entries is exactly the number that moved by more than half a step.
-- The search for outliers changes a block's scale or zero point only if that lowers the squared error of those wide integers.
+These hold for every vector that `quantize`, `rescale`, `add` or `multiply` returns. An entry's *number* is your float, or the exact result for the operands' stored values.
+- The vector has the format that you asked for, and an entry for each number.
+- Zero is stored as exactly zero.
+- Each entry is the nearest value that its block can hold, so a number past an end is stored as that end. Nothing wraps: no number changes to the opposite sign, and no two in a block swap order.
+- `clipped` is exactly the count of entries that moved by more than half a step.
+- `:fit` clips nothing, if the numbers are all smaller than 2^1022. `:fixed` gives every block the range that `:fit` would choose for its two ends.
+- With `:clip_outliers`, each block either has the scale and zero point that `:fit` gives it, or has less squared error.
 
-It's also proved that `quantize` fails exactly when a float isn't finite, and that `add`, `multiply` and `dot` fail exactly when the sizes differ.
+It's also proved that:
+- The total that `dot` rounds is exactly the sum of the stored values' products.
+- `quantize` fails exactly when a float isn't finite, and `add`, `multiply` and `dot` fail exactly when the sizes differ.
+- Each of these five operations ends, and nothing in the package panics, given enough memory.
+
+The claims are in quantized.stet and proved.stet, and src/rules.stet defines their terms. They cover the whole way from a float's bits to the packed codes, and assume the claims of Stet's own libraries. They stop at the exact value that a code stands for, `(code - zero_point) * multiplier * 2^exponent`.
 
 ## What's only tested
-The rest is tested: turning floats, sums and products into wide integers, packing codes and reading them back, dot products, and all the error bounds. The tests check the rules of NOTES.md from end to end, in exact arithmetic, on chains of operations across the whole range of floats. Some indexes and overflows inside the package are checked at run time, as are the limits of a `Format` and a `Range`.
+- Turning that value into a float, in `get`, `to_floats` and `scale`, and rounding a dot product's total to one, which includes its saturation and its `clipped`.
+- All the error bounds, both that they hold and that they're no looser than they need be.
+- That `:clip_outliers` finds a better range at all. The proof would allow it never to clip.
+- That a scale is as fine as its range allows, and that a tie goes to an even number of steps.
+- `byte_size`, and the index or sizes that a failure reports.
+
+The tests check the rules of NOTES.md from end to end, in exact arithmetic, on chains of operations across the whole range of floats.
+
+## What's checked at run time
+Your own code has to keep to the limits of a `Format` and a `Range`, and give `a.code(i)` an index that's in range. Where Stet can't prove that of your code, it checks, and panics if you haven't.
