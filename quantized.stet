@@ -153,6 +153,7 @@ pub fn Vector.byte_size(self) -> Int { @codes.byte_size() + @blocks.size * bytes
 // Stores the same numbers with another width, block size or scaling.
 pub fn Vector.rescale(self, format: Format) -> Vector {
   claim result.stores(@numbers(), format)
+  claim terminates
 
   compute(:rescale(@reader()), @size(), format)
 }
@@ -165,6 +166,8 @@ pub fn Vector.add(self, other: Vector, format: Format? = none) -> Vector fails S
     result.stores(exact.sums(@numbers(), other.numbers()), format else @format)
   }
 
+  claim terminates
+
   @check_size(other)
   compute(:add(@reader(), other.reader()), @size(), format else @format)
 }
@@ -175,6 +178,8 @@ pub fn Vector.multiply(self, other: Vector, format: Format? = none) -> Vector fa
   claim if succeeds {
     result.stores(exact.products(@numbers(), other.numbers()), format else @format)
   }
+
+  claim terminates
 
   @check_size(other)
   compute(:multiply(@reader(), other.reader()), @size(), format else @format)
