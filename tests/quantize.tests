@@ -60,6 +60,15 @@ test "a fixed range is widened to include zero" {
   expect vector.to_floats() == [0.0, -50.0, -255.0] and vector.clipped == 0
 }
 
+test "16-bit entries saturate at the top of a fixed range, and are counted" {
+  // A step is about 0.000015, so both numbers are well past the end.
+  high = each(0.0, 1.0)
+  format = Format { bits: 16, block_size: 2, scaling: :fixed(Range { low: high - 1.0, high }) }
+  vector = quantize([high + 0.00004, high + 5.0], format)
+  expect vector.to_floats().all(float => (float - high).abs() <= vector.blocks[0].scale() / 2.0)
+  expect vector.clipped == 2
+}
+
 test "negative zero comes back as zero" {
   vector = quantize([-0.0, each(-1.0, -0.0, 1.0)], bytes)
   expect vector.to_floats()[0].bits() == 0 and vector.get(0).map(float => float.bits()) == 0
