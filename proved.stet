@@ -1,6 +1,6 @@
 // What a caller can rely on, and what must never happen to their numbers. Each of these is about a
 // vector that `stores` some exact numbers, as every operation claims that its result does.
-import ./quantized { Format, Vector, quantize }
+import ./quantized { Format, Range, Vector, quantize }
 import ./src/exact { squared, two_to }
 import ./src/rules { points_for }
 
@@ -65,6 +65,24 @@ pub proof fn fitting_clips_nothing(vector: Vector, numbers: [Int]) {
       i - start,
     )
   }
+}
+
+// Nothing is stored more than half a step outside a fixed range, and nothing inside it is clipped.
+pub proof fn a_fixed_range_is_kept(vector: Vector, numbers: [Int], range: Range, index: Size) {
+  spec ends = exact.of_floats([range.low, range.high])
+  spec (low, high) = (min(ends[0], 0), max(ends[1], 0))
+  spec stored = vector.numbers()[index]
+  spec step = vector.blocks[index / vector.format.block_size].step()
+
+  require vector.stores(numbers, vector.format), index < numbers.size
+  require identical(vector.format.scaling, :fixed(range))
+
+  claim 2 * low - step <= 2 * stored <= 2 * high + step
+  claim if low <= numbers[index] <= high and numbers[index].abs() < two_to(1022) {
+    2 * (stored - numbers[index]).abs() <= step
+  }
+
+  entry_is_allowed(vector, numbers, index)
 }
 
 // A block either has the scale and zero point that `:fit` gives it, or has less squared error.

@@ -1,5 +1,5 @@
 // The rules of NOTES.md, checked in exact arithmetic against what a caller can see of a vector.
-import quantized { Block, Format, Scaling, Vector }
+import quantized { Block, Format, Range, Scaling, Vector }
 import ./exact { Exact }
 
 const max_reach = 1.0.ldexp(1022)
@@ -62,6 +62,7 @@ fn expect_rounded(vector: Vector, wanted: [Exact]) {
     expect vector.get(i) == floats[i]
     expect stored.compare(Exact(F64(level)).times(Exact(block.scale()))) == 0
     if number.is_zero() { expect floats[i].bits() == 0 }  // `==` would accept -0.0.
+    if vector.format.scaling is :fixed(range) { expect_in_range(stored, range, block.scale()) }
 
     versus_half_step = number.distance(stored).times(Exact(2.0)).compare(Exact(block.scale()))
     end = if number.compare(stored) > 0 { (1 << vector.format.bits) - 1 } else { 0 }
@@ -74,6 +75,13 @@ fn expect_rounded(vector: Vector, wanted: [Exact]) {
   }
 
   expect vector.clipped == clipped
+}
+
+// This goes by the caller's ends, and not the block's.
+fn expect_in_range(stored: Exact, range: Range, step: F64) {
+  (low, high) = ends(exactly([range.low, range.high]))
+  half_step = Exact(step).times(Exact(0.5))
+  expect stored.compare(low.minus(half_step)) >= 0 and stored.compare(high.plus(half_step)) <= 0
 }
 
 fn may_clip(scaling: Scaling, number: Exact) -> Bool {
