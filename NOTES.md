@@ -10,7 +10,8 @@
 
 ## Rules that always hold
 1. A zero comes back as exactly zero.
-2. A number that's past the end of its range comes back as that end. It never wraps.
+2. A number that's past the end of its range comes back as that end. It never wraps, and it's never
+   more than half a step outside a range that I fixed.
 3. Every clipped entry is counted, and no other entry is.
 4. Outliers are clipped only when that lowers their block's squared error.
 5. No result is further than its error bound from what exact arithmetic on my floats would give,

@@ -37,7 +37,7 @@ demo/main.stet is a longer example. Build it with `stet build demo/main.stet -o 
 | `a.to_floats()`, `a.get(i)`, `a.size()` | The stored values. |
 | `a.error_bound()` | How far any entry can be from what exact arithmetic on your floats would give. It covers every operation that led to `a`. |
 | `a.clipped` | How many entries were clipped by the operation that made `a`. |
-| `a.code(i)`, `a.blocks` | The stored integers, and each block's `scale()`, `zero_point` and `error_bound`. |
+| `a.code(i)`, `a.blocks` | The stored integers, and each block's `scale()`, `zero_point`, `top_code` and `error_bound`. |
 | `a.byte_size()` | The memory in use, which is `bits` for each entry and 16 bytes for each block. |
 
 `add`, `multiply` and `dot` fail with `SizeMismatch` if the two vectors have different sizes.
@@ -48,7 +48,7 @@ A format's `scaling` chooses each block's range, which always includes zero.
 |-|-|
 | `:fit`, the default | Reaches from the block's lowest entry to its highest. |
 | `:clip_outliers` | Is narrower than that, where this lowers the block's squared error. It helps most with few bits and large blocks, and it can raise the error bound. |
-| `:fixed(range)` | Is the same for every block. Its ends may move by about half a step, so that zero has a code. |
+| `:fixed(range)` | Is the same for every block. Its ends may move by up to half a step, so that zero has a code. That can leave the highest codes unused. |
 
 An entry is *clipped* if it's more than half a step past an end of its range. It's stored as that end.
 
@@ -61,7 +61,8 @@ These hold for every vector that `quantize`, `rescale`, `add` or `multiply` retu
 - Zero is stored as exactly zero.
 - Each entry is the nearest value that its block can hold, so a number past an end is stored as that end. Nothing wraps: no number changes to the opposite sign, and no two in a block swap order.
 - `clipped` is exactly the count of entries that moved by more than half a step.
-- `:fit` clips nothing, if the numbers are all smaller than 2^1022. `:fixed` gives every block the range that `:fit` would choose for its two ends.
+- `:fit` clips nothing, if the numbers are all smaller than 2^1022.
+- `:fixed` gives every block the same scale and zero point. It stores nothing more than half a step outside your range, widened to include zero, and clips nothing inside it that's smaller than 2^1022.
 - With `:clip_outliers`, each block either has the scale and zero point that `:fit` gives it, or has less squared error.
 
 It's also proved that:

@@ -70,7 +70,7 @@ pub proof fn fitting_clips_nothing(vector: Vector, numbers: [Int]) {
 // Nothing is stored more than half a step outside a fixed range, and nothing inside it is clipped.
 pub proof fn a_fixed_range_is_kept(vector: Vector, numbers: [Int], range: Range, index: Size) {
   spec ends = exact.of_floats([range.low, range.high])
-  spec (low, high) = (min(ends[0], 0), max(ends[1], 0))
+  spec (low, high) = (exact.lowest(ends), exact.highest(ends))
   spec stored = vector.numbers()[index]
   spec step = vector.blocks[index / vector.format.block_size].step()
 
@@ -83,6 +83,8 @@ pub proof fn a_fixed_range_is_kept(vector: Vector, numbers: [Int], range: Range,
   }
 
   entry_is_allowed(vector, numbers, index)
+  prove points_for(index, vector.blocks, vector.format) == rules.fixed(ends, vector.format.bits)
+  rules.fixed_points_keep_to(ends, vector.format.bits, numbers[index])
 }
 
 // A block either has the scale and zero point that `:fit` gives it, or has less squared error.
@@ -125,7 +127,7 @@ spec fn squared_error(vector: Vector, numbers: [Int], start: Int, end: Int) -> I
 proof fn error_is_that_of_the_points(vector: Vector, numbers: [Int], block: Size) {
   spec start = block * vector.format.block_size
   spec end = min(start + vector.format.block_size, numbers.size)
-  spec points = rules.Points.of_block(vector.blocks[block], vector.format.bits)
+  spec points = rules.Points.of_block(vector.blocks[block])
 
   require vector.stores(numbers, vector.format), start < numbers.size
 

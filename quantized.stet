@@ -34,10 +34,10 @@ pub type Format = formats.Format
 pub type Scaling = formats.Scaling
 
 // Two finite floats with `low < high`. It's widened to include zero, and then its ends may move by
-// about half a step, so that zero has a code.
+// up to half a step, so that zero has a code.
 pub type Range = formats.Range
 
-// One block's `scale()`, `zero_point` and `error_bound`.
+// One block's `scale()`, `zero_point`, `top_code` and `error_bound`.
 pub type Block = block.Block
 
 // A dot product's `value`, `error_bound` and `clipped`.

@@ -7,6 +7,9 @@ pub data Block {
   exponent: i16,
   zero_point: u16,
 
+  // The code at the top of the range. A fixed range may end before the highest code of its width.
+  top_code: u16,
+
   // No entry of the block is further than this from its true value.
   error_bound: F64,
 } where 1 << 14 < multiplier <= 1 << 15 and exponent >= min_float_exponent

@@ -82,7 +82,7 @@ fn Encoder.unit_for(self, peak_exponent: Int) -> Unit {
 fn Encoder.choose_grid(self, numbers: ProofOnly<Numbers>, unit: Unit) -> Grid {
   proved require @is_ready(numbers.list, unit)
   claim result.points(unit).suit(numbers.list, @format)
-  claim result.top_code == (1 << @format.bits) - 1
+  claim result.top_code < 1 << @format.bits
 
   proof span_is_fitted(@values, unit, numbers.list)
   match @format.scaling {
@@ -98,7 +98,7 @@ fn Encoder.choose_grid(self, numbers: ProofOnly<Numbers>, unit: Unit) -> Grid {
       )
       best
     }
-    :fixed(range) => Grid.covering(span_of_range(range, unit), @format.bits)
+    :fixed(range) => Grid.within(span_of_range(range, unit), @format.bits)
   }
 }
 
@@ -130,6 +130,7 @@ fn Encoder.push_values(
     multiplier: u16(grid.multiplier),
     exponent: i16(unit + grid.shift),
     zero_point: u16(grid.zero_point),
+    top_code: u16(grid.top_code),
     error_bound: upper.sum(earlier_error, error_bound(loss.largest_error, unit, peak_exponent)),
   })
 
@@ -137,7 +138,7 @@ fn Encoder.push_values(
   proof {
     block = @blocks[@blocks.size - 1]
     exact.exponent_rises(unit, grid.shift)
-    prove Points.of_block(block, @format.bits) == grid.points(unit)
+    prove Points.of_block(block) == grid.points(unit)
     one_more_block_is_scaled(old @numbers.list, old @blocks, @format, more.list, block)
     block_is_stored(grid, unit, @values, more.list)
     one_more_block_is_stored(

@@ -66,6 +66,18 @@ pub fn Grid.covering(span: Span, bits: Bits) -> Grid {
   Grid { multiplier, shift, zero_point: (step / 2 - span.low) / step, top_code }
 }
 
+// Returns the covering grid without its points that are more than half a step past the span. It can
+// have a few, since its step was rounded up.
+pub fn Grid.within(span: Span, bits: Bits) -> Grid {
+  claim result.top_code < 1 << bits
+  claim (result.low() - span.low).abs() <= result.step() / 2
+  claim (result.high() - span.high).abs() <= result.step() / 2
+
+  grid = Grid.covering(span, bits)
+  nearest = grid.zero_point + (span.high + grid.step() / 2) / grid.step()
+  Grid { ..grid, top_code: min(grid.top_code, nearest) }
+}
+
 pub inline fn Grid.step(self) -> Int { @multiplier << @shift }
 
 pub inline fn Grid.point(self, code: Code) -> Int { (code - @zero_point) * @step() }

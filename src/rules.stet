@@ -12,8 +12,8 @@ import ./units
 // The numbers that a block's codes stand for.
 pub spec data Points { step: Int, zero_point: Int, top_code: Int }
 
-pub spec fn Points.of_block(block: Block, bits: Bits) -> Points {
-  Points { step: block.step(), zero_point: block.zero_point, top_code: (1 << bits) - 1 }
+pub spec fn Points.of_block(block: Block) -> Points {
+  Points { step: block.step(), zero_point: block.zero_point, top_code: block.top_code }
 }
 
 pub spec fn Points.at(self, code: Int) -> Int { (code - @zero_point) * @step }
@@ -58,6 +58,13 @@ pub spec fn fitted(numbers: [Int], bits: Bits) -> Points {
   Grid.covering(fitted_span(numbers.map(number => units.in_units(number, unit))), bits).points(unit)
 }
 
+// The points that `:fixed` chooses for a range with these ends.
+pub spec fn fixed(ends: [Int], bits: Bits) -> Points {
+  opaque
+  unit = fitted_unit(ends)
+  Grid.within(fitted_span(ends.map(end => units.in_units(end, unit))), bits).points(unit)
+}
+
 pub spec fn fitted_unit(numbers: [Int]) -> Int {
   min(max(exact.peak_exponent(numbers) - range_bits, units.min_unit), units.max_unit)
 }
@@ -73,9 +80,10 @@ pub spec fn Points.suit(self, numbers: [Int], format: Format) -> Bool {
     :fit => self == fitted(numbers, format.bits)
     :clip_outliers => {
       unclipped = fitted(numbers, format.bits)
-      self == unclipped or @squared_error(numbers) < unclipped.squared_error(numbers)
+      @top_code == unclipped.top_code
+        and (self == unclipped or @squared_error(numbers) < unclipped.squared_error(numbers))
     }
-    :fixed(range) => self == fitted(exact.of_floats([range.low, range.high]), format.bits)
+    :fixed(range) => self == fixed(exact.of_floats([range.low, range.high]), format.bits)
   }
 }
 
@@ -85,7 +93,7 @@ pub spec fn are_scaled(numbers: [Int], blocks: [Block], format: Format) -> Bool 
   every i, block in blocks {
     start = i * format.block_size
     end = min(start + format.block_size, numbers.size)
-    start < end and Points.of_block(block, format.bits).suit(numbers[start..end], format)
+    start < end and Points.of_block(block).suit(numbers[start..end], format)
   }
 }
 
@@ -95,7 +103,7 @@ pub spec fn points_for(index: Int, blocks: [Block], format: Format) -> Points {
 
   require 0 <= index < blocks.size * format.block_size
 
-  Points.of_block(blocks[index / format.block_size], format.bits)
+  Points.of_block(blocks[index / format.block_size])
 }
 
 // Each number has a code that's right for it, and `clipped` counts all those that were clipped.

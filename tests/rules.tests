@@ -32,10 +32,13 @@ fn expect_range(block: Block, format: Format, numbers: [Exact]) {
   length = high.minus(low)
   expect finer_length.compare(length) < 0 or finer_scale == min_step or length.is_zero()
 
+  // Only a fixed range may leave codes unused.
+  expect block.top_code == top_code or (block.top_code < top_code and format.scaling is :fixed(_))
+
   if format.scaling is not :clip_outliers {
     step = Exact(block.scale())
     expect step.times(Exact(-0.5 - F64(block.zero_point))).compare(low) <= 0
-    expect step.times(Exact(F64(top_code - block.zero_point) + 0.5)).compare(high) >= 0
+    expect step.times(Exact(F64(block.top_code - block.zero_point) + 0.5)).compare(high) >= 0
   }
 }
 
@@ -65,7 +68,7 @@ fn expect_rounded(vector: Vector, wanted: [Exact]) {
     if vector.format.scaling is :fixed(range) { expect_in_range(stored, range, block.scale()) }
 
     versus_half_step = number.distance(stored).times(Exact(2.0)).compare(Exact(block.scale()))
-    end = if number.compare(stored) > 0 { (1 << vector.format.bits) - 1 } else { 0 }
+    end = if number.compare(stored) > 0 { block.top_code } else { 0 }
     if versus_half_step == 0 { expect level % 2 == 0 or vector.code(i) == end }
     if versus_half_step > 0 {
       expect vector.code(i) == end

@@ -61,7 +61,7 @@ proof fn one_more_block_is_stored(
   more_codes: [Int],
   block: Block,
 ) {
-  spec points = Points.of_block(block, format.bits)
+  spec points = Points.of_block(block)
 
   require rules.are_stored(numbers, codes, blocks, format, clipped)
   require numbers.size == blocks.size * format.block_size,
@@ -111,6 +111,6 @@ proof fn one_more_block_is_scaled(
 ) {
   require rules.are_scaled(numbers, blocks, format)
   require numbers.size == blocks.size * format.block_size, 1 <= more.size <= format.block_size
-  require Points.of_block(block, format.bits).suit(more, format)
+  require Points.of_block(block).suit(more, format)
   claim rules.are_scaled(numbers + more, blocks + [block], format)
 }

@@ -52,13 +52,90 @@ pub proof fn fitted_points_reach(numbers: [Int], bits: Bits, index: Int) {
 
   unit = fitted_unit(numbers)
   values = numbers.map(number => units.in_units(number, unit))
-  is_under_the_peak(numbers, index)
-  peak = min(exact.peak_exponent(numbers), units.max_unit + range_bits)
-  exact.exponent_rises(peak, unit + range_bits - peak)
-  exact.exponent_rises(unit, range_bits)
-  prove numbers[index].abs() < max_end * two_to(unit)
+  is_within_reach(numbers, numbers[index])
   prove values[index].abs() < max_end
   code_is_allowed(Grid.covering(fitted_span(values), bits), unit, values[index], numbers[index])
+}
+
+// A fixed range's points stop within half a step of its ends, and clip nothing between those.
+pub proof fn fixed_points_keep_to(ends: [Int], bits: Bits, number: Int) {
+  spec points = fixed(ends, bits)
+  spec (low, high) = (exact.lowest(ends), exact.highest(ends))
+
+  claim points.step > 0
+  claim 2 * low - points.step <= 2 * points.at(0)
+  claim 2 * points.at(points.top_code) <= 2 * high + points.step
+  claim if low <= number <= high and number.abs() < two_to(units.max_unit + range_bits) {
+    not points.clip(number)
+  }
+
+  unit = fitted_unit(ends)
+  grid = Grid.within(fitted_span(ends.map(end => units.in_units(end, unit))), bits)
+  half_step = grid.step() / 2
+  grid.marks_are_even(0)
+  grid.marks_are_even(grid.top_code)
+  prove points == grid.points(unit)
+  prove points.step == 2 * half_step * two_to(unit)
+  prove points.at(0) == grid.low() * two_to(unit)
+  prove points.at(points.top_code) == grid.high() * two_to(unit)
+  ends_are_on_same_side(ends, unit, grid.low() + half_step)
+  ends_are_on_same_side(ends, unit, grid.high() - half_step)
+  if low <= number <= high and number.abs() < two_to(units.max_unit + range_bits) {
+    is_within_reach(ends, number)
+    is_inside_span(ends, unit, number, grid.low() - half_step, grid.high() + half_step)
+  }
+}
+
+// The lowest and highest numbers compare with an even mark just as they do in working units.
+proof fn ends_are_on_same_side(numbers: [Int], unit: Int, mark: Int) {
+  spec values = numbers.map(number => units.in_units(number, unit))
+  spec exact_mark = mark * two_to(unit)
+
+  require mark % 2 == 0, mark.abs() < grid.max_reach
+
+  claim (exact.highest(numbers) - exact_mark).sign() == (exact.highest(values) - mark).sign()
+  claim (exact.lowest(numbers) - exact_mark).sign() == (exact.lowest(values) - mark).sign()
+
+  prove exact_mark.sign() == mark.sign()
+  prove every i, number in numbers {
+    (number - exact_mark).sign() == (values[i] - mark).sign()
+  } by {
+    units.is_on_same_side(values[i], unit, number, mark)
+  }
+}
+
+// Even marks around the numbers' span are around any number between them that a span can reach.
+proof fn is_inside_span(numbers: [Int], unit: Int, number: Int, below: Int, above: Int) {
+  spec span = fitted_span(numbers.map(other => units.in_units(other, unit)))
+
+  require exact.lowest(numbers) <= number <= exact.highest(numbers)
+  require number.abs() < max_end * two_to(unit)
+  require below % 2 == 0, -grid.max_reach < below <= span.low
+  require above % 2 == 0, span.high <= above < grid.max_reach
+
+  claim below * two_to(unit) <= number <= above * two_to(unit)
+
+  ends_are_on_same_side(numbers, unit, below)
+  ends_are_on_same_side(numbers, unit, above)
+  prove if above >= max_end { above * two_to(unit) >= max_end * two_to(unit) }
+  prove if below <= -max_end { below * two_to(unit) <= -max_end * two_to(unit) }
+}
+
+// A number that's between these, and isn't too large for any range, is inside their longest span.
+proof fn is_within_reach(numbers: [Int], number: Int) {
+  require exact.lowest(numbers) <= number <= exact.highest(numbers)
+  require number.abs() < two_to(units.max_unit + range_bits)
+  claim number.abs() < max_end * two_to(fitted_unit(numbers))
+
+  unit = fitted_unit(numbers)
+  peak = min(exact.peak_exponent(numbers), units.max_unit + range_bits)
+  prove every i in 0..numbers.size { numbers[i].abs() < two_to(exact.peak_exponent(numbers)) } by {
+    is_under_the_peak(numbers, i)
+  }
+
+  prove number.abs() < two_to(peak)
+  exact.exponent_rises(peak, unit + range_bits - peak)
+  exact.exponent_rises(unit, range_bits)
 }
 
 proof fn is_under_the_peak(numbers: [Int], index: Int) {
