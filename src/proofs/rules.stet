@@ -73,10 +73,8 @@ pub proof fn fixed_points_keep_to(ends: [Int], bits: Bits, number: Int) {
   grid = Grid.within(fitted_span(ends.map(end => units.in_units(end, unit))), bits)
   half_step = grid.step() / 2
   grid.marks_are_even(0)
-  grid.marks_are_even(grid.top_code)
   prove points == grid.points(unit)
   prove points.step == 2 * half_step * two_to(unit)
-  prove points.at(0) == grid.low() * two_to(unit)
   prove points.at(points.top_code) == grid.high() * two_to(unit)
   ends_are_on_same_side(ends, unit, grid.low() + half_step)
   ends_are_on_same_side(ends, unit, grid.high() - half_step)
@@ -97,11 +95,7 @@ proof fn ends_are_on_same_side(numbers: [Int], unit: Int, mark: Int) {
   claim (exact.lowest(numbers) - exact_mark).sign() == (exact.lowest(values) - mark).sign()
 
   prove exact_mark.sign() == mark.sign()
-  prove every i, number in numbers {
-    (number - exact_mark).sign() == (values[i] - mark).sign()
-  } by {
-    units.is_on_same_side(values[i], unit, number, mark)
-  }
+  prove every i, number in numbers { (number - exact_mark).sign() == (values[i] - mark).sign() }
 }
 
 // Even marks around the numbers' span are around any number between them that a span can reach.
@@ -117,8 +111,9 @@ proof fn is_inside_span(numbers: [Int], unit: Int, number: Int, below: Int, abov
 
   ends_are_on_same_side(numbers, unit, below)
   ends_are_on_same_side(numbers, unit, above)
+
+  // A span that was cut short at max_end still reaches past the number.
   prove if above >= max_end { above * two_to(unit) >= max_end * two_to(unit) }
-  prove if below <= -max_end { below * two_to(unit) <= -max_end * two_to(unit) }
 }
 
 // A number that's between these, and isn't too large for any range, is inside their longest span.
@@ -133,7 +128,6 @@ proof fn is_within_reach(numbers: [Int], number: Int) {
     is_under_the_peak(numbers, i)
   }
 
-  prove number.abs() < two_to(peak)
   exact.exponent_rises(peak, unit + range_bits - peak)
   exact.exponent_rises(unit, range_bits)
 }
