@@ -38,7 +38,7 @@ demo/main.stet is a longer example. Build it with `stet build demo/main.stet -o 
 | `a.error_bound()` | How far any entry can be from what exact arithmetic on your floats would give. It covers every operation that led to `a`. |
 | `a.clipped` | How many entries were clipped by the operation that made `a`. |
 | `a.code(i)`, `a.blocks` | The stored integers, and each block's `scale()`, `zero_point`, `top_code` and `error_bound`. |
-| `a.byte_size()` | The memory in use, which is `bits` for each entry and 16 bytes for each block. |
+| `a.byte_size()` | The memory that it points to, which is `bits` for each entry, 16 bytes for each block and 8 more. The `Vector` itself and the allocator's rounding are extra. |
 
 `add`, `multiply` and `dot` fail with `SizeMismatch` if the two vectors have different sizes.
 

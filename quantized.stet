@@ -87,7 +87,7 @@ pub fn quantize(floats: [F64], format: Format) -> Vector fails NotFinite {
   claim terminates
 
   if floats.find_where(float => not float.is_finite()) is some(index) { fail NotFinite { index } }
-  var encoder = Encoder(format)
+  var encoder = Encoder(format, floats.size)
   for start in 0..floats.size by format.block_size {
     invariant start == encoder.blocks.size * format.block_size
     invariant encoder.numbers.list == exact.of_floats(floats[..start])
@@ -210,7 +210,7 @@ fn compute(take operation: Operation, size: Size, format: Format) -> Vector {
   claim terminates
 
   spec numbers = operation.remaining()
-  var encoder = Encoder(format), wide = WideBlock()
+  var encoder = Encoder(format, size), wide = WideBlock()
   for start in 0..size by format.block_size {
     invariant operation.remaining() == numbers[start..] and encoder.numbers.list == numbers[..start]
     invariant start == encoder.blocks.size * format.block_size

@@ -33,7 +33,13 @@ spec fn Encoder.accepts(self, size: Int) -> Bool {
   1 <= size <= @format.block_size and @codes.size == @blocks.size * @format.block_size
 }
 
-pub fn Encoder.new(format: Format) -> Encoder { Encoder { format } }
+// Makes room for just `size` entries, since the vector keeps any that `blocks` has to spare.
+pub fn Encoder.new(format: Format, size: Size) -> Encoder {
+  var encoder = Encoder { format }
+  encoder.codes.reserve_exact(size)
+  encoder.blocks.reserve_exact(size.ceil_div(format.block_size))
+  encoder
+}
 
 // Adds a block of finite floats.
 pub fn Encoder.push_floats(edit self, floats: [F64]) {
