@@ -190,6 +190,12 @@ test "a product that's too large for a float saturates, and zero times it is sti
   expect zeros.to_floats() == [0.0, 0.0] and zeros.error_bound() == 0.0
 }
 
+test "a product that's too small for a float isn't called exact" {
+  tiny = quantize([255.0.ldexp(-600)], bytes)
+  expect tiny.error_bound() == 0.0
+  expect tiny.multiply(tiny).get(0) == 0.0 and tiny.multiply(tiny).error_bound() > 0.0
+}
+
 test "the widest codes and multipliers don't overflow" {
   format = Format { bits: 16, block_size: 1 }
   widest = quantize([65535.0, -65535.0], format)

@@ -45,10 +45,21 @@ test "a long run of the highest codes doesn't overflow" {
 }
 
 test "the bound is tight when every entry was rounded the same way" {
-  format = Format { ..bytes, scaling: :fixed(Range { low: 0.0, high: 255.0 }) }
-  dot = quantize([10.25; 6], format).dot(quantize([20.5; 6], format))
-  error = 6.0 * 10.25 * 20.5 - 1200.0
-  expect dot.value == 1200.0 and error <= dot.error_bound < error + 1e-9
+  (size, block_size) = each((6, 4), (1100, 700))
+  format = Format { bits: 8, block_size, scaling: :fixed(Range { low: 0.0, high: 255.0 }) }
+  a = quantize(List.filled(size, 10.25), format)
+  dot = a.dot(quantize(List.filled(size, 20.5), format))
+  error = F64(size) * (10.25 * 20.5 - 200.0)
+  expect dot.value == F64(size) * 200.0 and error <= dot.error_bound < error + 1e-9
+}
+
+test "the bound counts many tiny errors that follow a large one" {
+  // Each tiny error is under half of the large one's last bit, so a plain sum would drop it.
+  format = Format { bits: 8, block_size: 1, scaling: :fixed(Range { low: 0.0, high: 255.0 }) }
+  var xs = List.filled(500, 1.0.ldexp(-30))
+  xs[0] = 1.5.ldexp(24)
+  ones = List.filled(xs.size, 1.0)
+  expect_dot(quantize(xs, format), quantize(ones, format), exactly(xs))
 }
 
 test "the bound for exact operands is the total's own rounding" {

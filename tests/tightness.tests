@@ -91,6 +91,19 @@ test "a sum's or a product's bound is its real error, when both operands were ro
   expect 10.125 <= a.multiply(b).error_bound() < 10.125 + 1e-12
 }
 
+type Position = Int where 0 <= it < 1200
+
+test "one entry's error sets a long vector's bounds, wherever it is" (at: Position) {
+  range = Range { low: 0.0, high: 255.0 }
+  format = Format { bits: 8, block_size: each(1, 700), scaling: :fixed(range) }
+  var xs = List.filled(1200, 1.0), ys = List.filled(1200, 1.0)
+  (xs[at], ys[at]) = (10.25, 20.5)
+  (a, b) = (quantize(xs, format), quantize(ys, format))
+  expect a.error_bound() == 0.25 and a.rescale(format).error_bound() == 0.25
+  expect 0.75 <= a.add(b).error_bound() < 0.75 + 1e-12
+  expect 10.125 <= a.multiply(b).error_bound() < 10.125 + 1e-12
+}
+
 test "a dot product's bound is tight" (seed: u32, size: u8) {
   var rng = random.new(seed)
   a = any_vector(edit rng, size % 64)
