@@ -1,5 +1,5 @@
 import math
-import quantized { Format, Vector, quantize }
+import quantized { Format, Range, Scaling, Vector, quantize }
 import random
 import ./rules { exactly, expect_clipping_pays }
 import ./samples { any_floats }
@@ -29,6 +29,32 @@ test "an outlier of either sign is clipped when many small entries gain by it" {
   (vector, share) = clip_as_one_block(floats, 4)
   expect vector.clipped >= 1 and vector.to_floats()[7].abs() < 10.0
   expect share < 0.75  // An exhaustive search gets 0.744.
+}
+
+// The least squared error of the fixed ranges that shrink the block's own by up to a half.
+fn error_of_a_plain_search(floats: [F64], bits: Int) -> F64 {
+  low = floats.min() else panic("the block is empty")
+  high = floats.max() else panic("the block is empty")
+  var least = F64.infinity()
+  for twentieths in 10..=20 {
+    share = F64(twentieths) / 20.0
+    scaling: Scaling = :fixed(Range { low: low * share, high: high * share })
+    vector = quantize(floats, Format { bits, block_size: floats.size, scaling })
+    least = min(least, squared_error(vector, floats))
+  }
+
+  least
+}
+
+test "clipping does about as well as a plain search, from small blocks to wide codes" {
+  (bits, block_size) = each((2, 16), (4, 256), (6, 4096), (8, 16384))
+  var rng = random.new(1)
+  floats = List.filled_by(max(block_size, 8192), _ => rng.normal())
+  var plain = 0.0
+  for block in floats.chunks(block_size) { plain += error_of_a_plain_search(block, bits) }
+
+  clipped = quantize(floats, Format { bits, block_size, scaling: :clip_outliers })
+  expect clipped.clipped > 0 and squared_error(clipped, floats) < 1.01 * plain
 }
 
 test "the search gets past limits that gain nothing" {
