@@ -66,7 +66,7 @@ These hold for every vector that `quantize`, `rescale`, `add` or `multiply` retu
 - With `:clip_outliers`, each block either has the scale and zero point that `:fit` gives it, or has less squared error.
 
 It's also proved that:
-- The total that `dot` rounds is exactly the sum of the stored values' products.
+- `dot` always gets its answer by rounding a total that's exactly the sum of the stored values' products.
 - `quantize` fails exactly when a float isn't finite, and `add`, `multiply` and `dot` fail exactly when the sizes differ.
 - Each of these five operations ends, and nothing in the package panics, given enough memory.
 

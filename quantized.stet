@@ -193,6 +193,10 @@ pub fn Vector.dot(self, other: Vector) -> Dot fails SizeMismatch {
     sum.number() == exact.products(@numbers(), other.numbers()).sum()
   }
 
+  claim if succeeds {
+    last dot_product.rounded returned dot and identical(dot, result)
+  }
+
   @check_size(other)
   var left = @reader(), right = other.reader()
   (total, error_bound) = dot_product.add_up(edit left, edit right, @size())
