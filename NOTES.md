@@ -7,6 +7,12 @@
   hold zero and both signs.
 - The spec doesn't say who chooses a result's range. The package fits one to each block, unless the
   caller fixes one for the whole vector.
+- May a result be a little outside a fixed range? For now it's stored at the nearest step, so 1.0 in
+  a range of 0 to 1 comes back as 1.00005 at 8 bits. The alternative is to end the range at the last
+  step inside it, which would clip some numbers that are in range.
+- Must `:fit` reach the largest floats? For now it stops at about 4.5e307, so that every code stands
+  for a finite float. 1e308 is clipped and counted, though no one asked to clip outliers. The
+  alternatives are to refuse such numbers, or to give the last two powers of two special handling.
 
 ## Rules that always hold
 1. A zero comes back as exactly zero.
@@ -27,7 +33,7 @@
   with any scaling.
 - The smallest step is about 2^-1060 (8e-320). What's under half of that rounds to zero.
 - A dot product that's too large for a float is the largest float of its sign, and counts 1 as
-  clipped.
+  clipped. Its error bound is infinite.
 - An error bound is a worst case, and is worked out in floats that round up. It's infinite if it's
   too large for a float, and it's never NaN.
 - A block's bound is the worst error that one of its entries may have inherited, plus the furthest

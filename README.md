@@ -50,7 +50,7 @@ A format's `scaling` chooses each block's range, which always includes zero.
 | `:clip_outliers` | Is narrower than that, where this lowers the block's squared error. It helps most with few bits and large blocks, and it can raise the error bound. |
 | `:fixed(range)` | Is the same for every block. Its ends may move by up to half a step, so that zero has a code. That can leave the highest codes unused. |
 
-An entry is *clipped* if it's more than half a step past an end of its range. It's stored as that end.
+An entry is *clipped* if it's more than half a step past an end of its range. It's stored as that end. No range reaches past about 4.5e307, so larger numbers are clipped with any scaling.
 
 ## Speed
 On a million entries, on one core with AVX2, each entry takes about 6 ns to quantize (15 to 40 ns with `:clip_outliers`), 3 to 6 ns to add or multiply, and 0.3 to 1.4 ns in a dot product. bench/main.stet measures these.
