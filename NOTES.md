@@ -1,18 +1,9 @@
 # Notes
 
 ## Open questions
-- Should a result's count of clipped entries include those that its operands had already lost? For
-  now it counts only what its own operation clipped. Its error bound does cover the earlier steps.
-- The spec doesn't say how small a "small integer" is. A width is 2 to 16 bits, since one bit can't
-  hold zero and both signs.
-- The spec doesn't say who chooses a result's range. The package fits one to each block, unless the
-  caller fixes one for the whole vector.
-- May a result be a little outside a fixed range? For now it's stored at the nearest step, so 1.0 in
-  a range of 0 to 1 comes back as 1.00005 at 8 bits. The alternative is to end the range at the last
-  step inside it, which would clip some numbers that are in range.
-- Must `:fit` reach the largest floats? For now it stops at about 4.5e307, so that every code stands
-  for a finite float. 1e308 is clipped and counted, though no one asked to clip outliers. The
-  alternatives are to refuse such numbers, or to give the last two powers of two special handling.
+- Which reason should a header get if its checksum is right, but it claims far more entries than
+  follow? For now it's *cut short*, since the beginning of a huge vector looks the same. So if a
+  faulty writer puts one in a log, a logger would throw away the sound vectors after it.
 
 ## Rules that always hold
 1. A zero comes back as exactly zero.
@@ -23,8 +14,19 @@
 5. No result is further than its error bound from what exact arithmetic on my floats would give,
    however many operations it took.
 6. An entry that isn't clipped is off by at most half a step of its block's scale.
+7. A loaded vector can't be told from the one that I saved, and whatever loads is saved again as the
+   same bytes.
+8. No bytes crash my program, or give me a vector on which the package's operations break their
+   rules.
+9. A log that's cut off at any byte gives back exactly the vectors that were written whole.
+10. A saved vector with one byte changed is refused, and is never called cut short.
+11. Every later release loads what this one saves. That includes the scale that a fixed range gets.
 
 ## Other rules
+- A clipped count covers only the operation that made the result. Loading isn't such an operation.
+- A result's range is fitted to each block, unless the caller fixes one for the whole vector.
+- A result is stored at the nearest step, even if that's up to half a step outside a fixed range. So
+  1.0 in a range of 0 to 1 comes back as 1.00005 at 8 bits.
 - A sum or a product is rounded once, from the exact result for the stored values. `:clip_outliers`
   measures its squared error against that result too.
 - A tie goes to the value that's an even number of steps from zero.
@@ -42,3 +44,6 @@
 - `:clip_outliers` may miss the best range. It may also choose a better scale that clips nothing. It
   does no search in a block that has a number of 2^1022 or more.
 - A vector may be empty, and its last block may be short.
+- A saved vector takes at most 56 bytes more than the memory that it reports.
+- Loading takes time and memory in proportion to the bytes given, whatever size they claim.
+- A loaded vector's bounds and clipped count are taken as given, if a vector could have them.
