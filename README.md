@@ -39,6 +39,7 @@ demo/main.stet is a longer example. Build it with `stet build demo/main.stet -o 
 | `a.clipped` | How many entries were clipped by the operation that made `a`. |
 | `a.code(i)`, `a.blocks` | The stored integers, and each block's `scale()`, `zero_point`, `top_code` and `error_bound`. |
 | `a.byte_size()` | The memory that it points to, which is `bits` for each entry, 16 bytes for each block and 8 more. The `Vector` itself and the allocator's rounding are extra. |
+| `a.save()` | Its bytes, which are the same on any machine. There are 48 more than `byte_size()`. |
 
 `add`, `multiply` and `dot` fail with `SizeMismatch` if the two vectors have different sizes.
 
@@ -51,6 +52,37 @@ A format's `scaling` chooses each block's range, which always includes zero.
 | `:fixed(range)` | Is the same for every block. Its ends may move by up to half a step, so that zero has a code. That can leave the highest codes unused. |
 
 An entry is *clipped* if it's more than half a step past an end of its range. It's stored as that end. No range reaches past about 4.5e307, so larger numbers are clipped with any scaling.
+
+## The saved layout
+This is version 1, which later releases will go on loading. Integers are little-endian, and unsigned unless it says otherwise. A float is the 64 bits of an IEEE 754 double, stored as an integer.
+
+| Offset | Bytes | Field |
+|-|-|-|
+| 0 | 5 | `QUANT` in ASCII. Every version starts with this, and then its number. |
+| 5 | 1 | The version, 1 |
+| 6 | 1 | The width, `bits`, from 2 to 16 |
+| 7 | 1 | The scaling: 0 for `:fit`, 1 for `:clip_outliers` or 2 for `:fixed` |
+| 8 | 8 | The block size, from 1 to 2^63 - 1 |
+| 16 | 8 | The number of entries, `size`, up to 2^56 |
+| 24 | 8 | The clipped count, up to `size` |
+| 32 | 8 | A fixed range's `low`, a finite float. With another scaling, zero bytes. |
+| 40 | 8 | A fixed range's `high`, a finite float that's over `low`. With another scaling, zero bytes. |
+| 48 | 4 | The CRC-32 of bytes 0 to 47 |
+| 52 | 16 each | The blocks. Their number is `size` divided by the block size, rounded up. |
+| Next | `size * bits / 8`, rounded up | The codes |
+| Last | 4 | The CRC-32 of bytes 0 to 47 followed by the blocks and the codes. It skips bytes 48 to 51. |
+
+The CRC-32 is that of gzip and zlib. Its polynomial is 0xedb88320 with the lowest bit first, it starts from 0xffffffff and is inverted at the end, and it gives 0xcbf43926 for `123456789`.
+
+| Offset in a block | Bytes | Field |
+|-|-|-|
+| 0 | 2 | `multiplier`, from 2^14 + 1 to 2^15 |
+| 2 | 2 | `exponent`, in two's complement, from -1074 up |
+| 4 | 2 | `zero_point`, up to `top_code` |
+| 6 | 2 | `top_code`, which is 2^bits - 1 unless the range is fixed |
+| 8 | 8 | `error_bound`, a float that may be infinite. It isn't NaN, and its sign bit is 0. |
+
+Code `i` is the `bits` bits from bit `i * bits` on, lowest first, counting from the lowest bit of the codes' first byte. Any bits after the last code are 0. The code belongs to block `i / block size`, rounded down, is at most its `top_code`, and stands for `(code - zero_point) * multiplier * 2^exponent`.
 
 ## Speed
 On a million entries, on one core with AVX2, each entry takes about 6 ns to quantize (15 to 40 ns with `:clip_outliers`), 3 to 6 ns to add or multiply, and 0.3 to 1.4 ns in a dot product. bench/main.stet measures these.

@@ -12,6 +12,7 @@ import ./src/dot_product
 import ./src/encoder { Encoder }
 import ./src/exact
 import ./src/format as formats
+import ./src/header { Header, bytes_per_block, last_checksum }
 import ./src/operation { Operation }
 import ./src/packed { Packed }
 import ./src/reader { Reader, have_blocks, stored_numbers }
@@ -145,8 +146,6 @@ pub fn Vector.error_bound(self) -> F64 {
   bound
 }
 
-const bytes_per_block = 16
-
 // The memory that the codes and blocks take.
 pub fn Vector.byte_size(self) -> Int { @codes.byte_size() + @blocks.size * bytes_per_block }
 
@@ -201,6 +200,15 @@ pub fn Vector.dot(self, other: Vector) -> Dot fails SizeMismatch {
   var left = @reader(), right = other.reader()
   (total, error_bound) = dot_product.add_up(edit left, edit right, @size())
   dot_product.rounded(total, error_bound)
+}
+
+// Returns the vector as bytes, which are the same on any machine. README.md gives their layout.
+pub fn Vector.save(self) -> List<u8> {
+  var bytes = Header { format: @format, size: @size(), clipped: @clipped }.write()
+  for block in @blocks { block.write(edit bytes) }
+  bytes.extend(@codes.used_bytes())
+  bytes.put_le32(last_checksum(bytes))
+  bytes
 }
 
 fn Vector.check_size(self, other: Vector) {

@@ -29,3 +29,11 @@ pub inline fn Block.value(self, code: u16) -> F64 { F64(@level(code)) * @scale()
 pub spec fn Block.step(self) -> Int { @multiplier * two_to(@exponent) }
 
 pub spec fn Block.number(self, code: Int) -> Int { (code - @zero_point) * @step() }
+
+pub fn Block.write(self, edit bytes: List<u8>) {
+  bytes.put_le16(@multiplier)
+  bytes.put_le16(u16.wrap(@exponent))
+  bytes.put_le16(@zero_point)
+  bytes.put_le16(@top_code)
+  bytes.put_le64(@error_bound.bits())
+}

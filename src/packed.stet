@@ -80,6 +80,9 @@ fn pack_any_width(codes: [u16], bits: Bits, edit bytes: [u8]) {
 
 pub fn Packed.byte_size(self) -> Size { @bytes.size }
 
+// The codes, and then zeros to the end of a byte.
+pub fn Packed.used_bytes(self) -> [u8] { @bytes[..@bytes.size - padding] }
+
 pub inline fn Packed.at(self, index: Size) -> u16 {
   require index < @size
   claim result == @code(index)

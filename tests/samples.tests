@@ -1,6 +1,17 @@
 // Random inputs that lean toward what's hard: ties, zeros, outliers and the ends of F64's range.
-import quantized { Format, Range, Scaling }
+import quantized { Format, Range, Scaling, Vector, quantize }
 import random { Rng }
+
+// A product has larger and smaller numbers than any floats, and may have an infinite bound.
+pub fn any_vector(edit rng: Rng, size: Size) -> Vector {
+  vector = quantize(any_floats(edit rng, size), any_format(edit rng))
+  other = quantize(any_floats(edit rng, size), any_format(edit rng))
+  match rng.below(4) {
+    0 => vector.add(other)
+    1 => vector.multiply(other)
+    else => vector
+  }
+}
 
 pub fn any_format(edit rng: Rng) -> Format {
   bits = if rng.chance(0.5) { 2 << rng.below(4) } else { 2 + rng.below(15) }
@@ -40,3 +51,19 @@ fn any_exponent(edit rng: Rng) -> Int {
     else => rng.below(5) - 2
   }
 }
+
+// The vectors that the cases for saving and loading call A, B and E.
+pub const gauge = Format {
+  bits: 8,
+  block_size: 4,
+  scaling: :fixed(Range { low: 0.0, high: 255.0 }),
+}
+
+pub fn vector_a() -> Vector { quantize([10.25, 0.0, 300.0, -3.0, 20.5], gauge) }
+
+pub fn vector_b() -> Vector {
+  range = Range { low: -1.0, high: 1.0 }
+  quantize([1.0, -1.0, 5.0], Format { bits: 2, block_size: 2, scaling: :fixed(range) })
+}
+
+pub fn vector_e() -> Vector { quantize([], Format { bits: 2, block_size: 1 }) }

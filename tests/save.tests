@@ -1,0 +1,27 @@
+import codec
+import random
+import ./layout { Fields }
+import ./samples { any_vector, vector_a }
+
+test "a vector is saved as README.md says, in 48 bytes more than it reports" (seed: u32, size: u8) {
+  var rng = random.new(seed)
+  vector = any_vector(edit rng, size % 64)
+  expect vector.save() == Fields.of(vector).write()
+  expect vector.save().size == vector.byte_size() + 48
+}
+
+// Python's struct and zlib wrote these bytes, from README.md.
+test "the layout, worked by hand" {
+  expect vector_a().byte_size() == 45 and vector_a().save().size <= 101
+  expect codec.hex(vector_a().save())
+    == [
+      "5155414e54010802",                                  // QUANT, version 1, 8 bits, fixed
+      "040000000000000005000000000000000200000000000000",  // In blocks of 4, 5 entries, 2 clipped
+      "00000000000000000000000000e06f40",                  // From 0 to 255
+      "a44101b3",
+      "0080f1ff0000ff000000000000804640",  // A scale of 1, and a bound of 45
+      "0080f1ff0000ff00000000000000e03f",  // The same scale, and a bound of 0.5
+      "0a00ff0014",
+      "cea9ff36",
+    ].join("")
+}
