@@ -40,6 +40,7 @@ demo/main.stet is a longer example. Build it with `stet build demo/main.stet -o 
 | `a.code(i)`, `a.blocks` | The stored integers, and each block's `scale()`, `zero_point`, `top_code` and `error_bound`. |
 | `a.byte_size()` | The memory that it points to, which is `bits` for each entry, 16 bytes for each block and 8 more. The `Vector` itself and the allocator's rounding are extra. |
 | `a.save()` | Its bytes, which are the same on any machine. There are 48 more than `byte_size()`. |
+| `load(bytes)` | The vector that was saved as those bytes. Nothing is rounded again. |
 
 `add`, `multiply` and `dot` fail with `SizeMismatch` if the two vectors have different sizes.
 
@@ -52,6 +53,18 @@ A format's `scaling` chooses each block's range, which always includes zero.
 | `:fixed(range)` | Is the same for every block. Its ends may move by up to half a step, so that zero has a code. That can leave the highest codes unused. |
 
 An entry is *clipped* if it's more than half a step past an end of its range. It's stored as that end. No range reaches past about 4.5e307, so larger numbers are clipped with any scaling.
+
+## Saving and loading
+The calls work on bytes, and you do any reading and writing. `load` fails with a `LoadError`.
+
+| Reason | When |
+|-|-|
+| `:cut_short` | The bytes end too soon. Every shorter beginning of a saved vector gets this reason, even an empty one. A saved vector with one byte changed never does. |
+| `:left_over` | More bytes follow a whole, sound vector. |
+| `:unknown_version` | The layout's version isn't one that this release knows. |
+| `:damaged` | Anything else. That includes bytes that have the right checksums, but break a rule of the layout below. |
+
+**Error bounds and clipped counts are taken as given.** Nobody can check them against floats that they never saw, and the same goes for whether a fitted range suits those floats. The checksums catch accidents, and anyone can forge them. So trust a loaded vector's bounds as far as you trust its writer.
 
 ## The saved layout
 This is version 1, which later releases will go on loading. Integers are little-endian, and unsigned unless it says otherwise. A float is the 64 bits of an IEEE 754 double, stored as an integer.
@@ -82,7 +95,23 @@ The CRC-32 is that of gzip and zlib. Its polynomial is 0xedb88320 with the lowes
 | 6 | 2 | `top_code`, which is 2^bits - 1 unless the range is fixed |
 | 8 | 8 | `error_bound`, a float that may be infinite. It isn't NaN, and its sign bit is 0. |
 
-Code `i` is the `bits` bits from bit `i * bits` on, lowest first, counting from the lowest bit of the codes' first byte. Any bits after the last code are 0. The code belongs to block `i / block size`, rounded down, is at most its `top_code`, and stands for `(code - zero_point) * multiplier * 2^exponent`.
+Code `i` is the `bits` bits from bit `i * bits` on, lowest first, counting from the lowest bit of the codes' first byte. Any bits after the last code are 0. The code belongs to block `i / block size`, rounded down, is at most its `top_code`, and stands for `(code - zero_point) * multiplier * 2^exponent`. In each block, code 0 and `top_code` stand for numbers whose magnitudes are under 2^1023.
+
+With a fixed range, every block has just this scale, zero point and top code. The arithmetic is exact, and `//` rounds down.
+1. Find the least `p` for which `low` and `high` both have magnitudes under 2^p. Limit it to between -1032 and 1022, and let `unit` be `p - 44`.
+2. Let `below` be `max(-low, 0) / 2^unit`, and `above` be `max(high, 0) / 2^unit`. Replace each that isn't whole with the nearest odd integer, and then limit each to 2^44.
+3. Let `t` be `max((below + above - 1) // (2^bits - 1), 2^16)`, and `shift` be its number of binary digits less 15.
+4. `multiplier` is `t // 2^shift + 1`, and `exponent` is `unit + shift`. Let `step` be `multiplier * 2^shift`.
+5. `zero_point` is `(below + step / 2) // step`, and `top_code` is `min(zero_point + (above + step / 2) // step, 2^bits - 1)`.
+
+A reader checks these in order, and the first that fails gives the reason.
+1. As many of the first five bytes as it has match `QUANT`, or they're damaged.
+2. The sixth, if it has one, is 1, or the version is unknown.
+3. It has 52 bytes, or they're cut short.
+4. Their checksum and their fields are right, or they're damaged.
+5. It has all the bytes that those fields call for, or they're cut short.
+6. The last checksum, the blocks and the codes are right, or they're damaged.
+7. It has no more bytes, or they're left over.
 
 ## Speed
 On a million entries, on one core with AVX2, each entry takes about 6 ns to quantize (15 to 40 ns with `:clip_outliers`), 3 to 6 ns to add or multiply, and 0.3 to 1.4 ns in a dot product. bench/main.stet measures these.

@@ -7,16 +7,17 @@ pub module
 
 must not panic
 
-import ./src/block
+import ./src/block { bytes_per_block, read_blocks }
 import ./src/dot_product
 import ./src/encoder { Encoder }
 import ./src/exact
 import ./src/format as formats
-import ./src/header { Header, bytes_per_block, last_checksum }
+import ./src/header { Header, checksum_size, header_size, last_checksum }
 import ./src/operation { Operation }
 import ./src/packed { Packed }
 import ./src/reader { Reader, have_blocks, stored_numbers }
 import ./src/rules
+import ./src/soundness
 import ./src/wide { WideBlock }
 
 // 2 to 16.
@@ -58,6 +59,13 @@ pub SizeMismatch is Shown {
   fn text(self) -> Text { "the vectors have different sizes, {@left} and {@right}" }
 }
 
+// Why some bytes aren't one saved vector.
+// - `:cut_short` means that they end too soon.
+// - `:left_over` means that more follow a whole, sound vector.
+// - `:unknown_version` means that their layout's version isn't one that this release knows.
+// - `:damaged` is anything else.
+pub type LoadError = header.LoadError
+
 pub type Vector {
   pub readonly format: Format,
 
@@ -68,7 +76,7 @@ pub type Vector {
   // a step past an end of their block's range, and were stored as that end.
   pub readonly clipped: Size,
   codes: Packed,
-} where codes.size <= blocks.size * format.block_size
+} where clipped <= codes.size <= blocks.size * format.block_size
   claim have_blocks(@codes, @blocks, @format.block_size)
 
 // The stored values, as exact numbers.
@@ -209,6 +217,29 @@ pub fn Vector.save(self) -> List<u8> {
   bytes.extend(@codes.used_bytes())
   bytes.put_le32(last_checksum(bytes))
   bytes
+}
+
+// Gives back the vector that was saved as these bytes. Its error bounds and its clipped count are
+// taken as given, since only the floats that it was made from could confirm them.
+pub fn load(bytes: [u8]) -> Vector fails LoadError {
+  (vector, size) = load_first(bytes)
+  if size < bytes.size { fail :left_over }
+  vector
+}
+
+// Returns the vector at the start of `bytes`, and how many of them it took.
+fn load_first(bytes: [u8]) -> (Vector, Size) fails LoadError {
+  // Nothing is allocated until the bytes that the header claims are known to be there.
+  head = Header.read(bytes)
+  if bytes.size < head.saved_size() { fail :cut_short }
+  end = head.codes_end()
+  if bytes.load_le32(end) != last_checksum(bytes[..end]) { fail :damaged }
+
+  format = head.format
+  blocks = read_blocks(bytes[header_size..head.codes_start()]) else fail :damaged
+  codes = Packed.read(bytes[head.codes_start()..end], format.bits, head.size) else fail :damaged
+  if not soundness.check(format, blocks, codes) { fail :damaged }
+  (Vector { format, blocks, clipped: head.clipped, codes }, end + checksum_size)
 }
 
 fn Vector.check_size(self, other: Vector) {

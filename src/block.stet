@@ -1,6 +1,9 @@
 // What a vector stores for each block, beside the codes.
 import ./exact { min_float_exponent, two_to }
 
+// In memory, and when it's saved.
+pub const bytes_per_block = 16
+
 // Code c stands for exactly (c - zero_point) * multiplier * 2^exponent.
 pub data Block {
   multiplier: u16,
@@ -36,4 +39,37 @@ pub fn Block.write(self, edit bytes: List<u8>) {
   bytes.put_le16(@zero_point)
   bytes.put_le16(@top_code)
   bytes.put_le64(@error_bound.bits())
+}
+
+// Undoes `write` for each of some blocks.
+pub fn read_blocks(bytes: [u8]) -> List<Block>? {
+  claim if result is some(blocks) { blocks.size == bytes.size / bytes_per_block }
+
+  count = bytes.size / bytes_per_block
+  var blocks = List<Block>()
+  blocks.reserve_exact(count)
+  for i in 0..count {
+    blocks.push(try Block.read(bytes[i * bytes_per_block..][..bytes_per_block]))
+  }
+
+  blocks
+}
+
+// Returns none unless the bytes have a multiplier, an exponent and a bound that a block may have.
+fn Block.read(bytes: [u8]) -> Block? {
+  require bytes.size == bytes_per_block
+
+  (multiplier, exponent) = (bytes.load_le16(0), i16.wrap(bytes.load_le16(2)))
+  if not (1 << 14 < multiplier <= 1 << 15 and exponent >= min_float_exponent) { return none }
+
+  // The bits of a NaN or a negative float, even -0.0, are higher than infinity's.
+  if bytes.load_le64(8) > F64.infinity().bits() { return none }
+
+  Block {
+    multiplier,
+    exponent,
+    zero_point: bytes.load_le16(4),
+    top_code: bytes.load_le16(6),
+    error_bound: F64.from_bits(bytes.load_le64(8)),
+  }
 }

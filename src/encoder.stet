@@ -6,6 +6,7 @@ import ./clipping
 import ./exact { Numbers, squared, two_to }
 import ./format { Format, Range }
 import ./grid { Grid, Span, Value, max_end, max_value }
+import ./packed { Bits }
 import ./rules { Points, points_for }
 import ./units { Unit }
 import ./upper
@@ -167,6 +168,12 @@ fn error_bound(largest_error: Int, unit: Unit, peak_exponent: Int) -> F64 {
 
   // An odd error comes from a value that may have been rounded, by less than a unit.
   upper.scaled(largest_error.round_up(2), unit)
+}
+
+// The grid that every block with this fixed range gets, and its working unit.
+pub fn fixed_grid(range: Range, bits: Bits) -> (Grid, Unit) {
+  unit = units.for_peak(units.peak_exponent([range.low, range.high]))
+  (Grid.within(span_of_range(range, unit), bits), unit)
 }
 
 fn span_of_range(range: Range, unit: Unit) -> Span {

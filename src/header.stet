@@ -2,17 +2,32 @@
 //
 // The header has a checksum of its own, so that a damaged size is never taken for missing bytes.
 import crc
-import ./format { Format, Scaling }
+import ./block { bytes_per_block }
+import ./format { BlockSize, Format, Range, Scaling }
+import ./packed { Bits }
+
+pub type LoadError = cut_short | left_over | unknown_version | damaged
+
+pub LoadError is Shown {
+  fn text(self) -> Text {
+    match self {
+      :cut_short => "the saved vector is cut short"
+      :left_over => "more bytes follow the saved vector"
+      :unknown_version => "the saved vector's layout has an unknown version"
+      :damaged => "the saved vector is damaged"
+    }
+  }
+}
 
 // The word "QUANT", and then the layout's version.
 const signature: [u8; 6] = ['Q', 'U', 'A', 'N', 'T', 1]
+const version_at = 5
 
 const fields_size = 48
 pub const checksum_size = 4
 pub const header_size = fields_size + checksum_size
-pub const bytes_per_block = 16
 
-pub data Header { format: Format, size: Size, clipped: Size }
+pub data Header { format: Format, size: Size, clipped: Size } where clipped <= size
 
 pub fn Header.block_count(self) -> Size { @size.ceil_div(@format.block_size) }
 
@@ -40,6 +55,46 @@ pub fn Header.write(self) -> List<u8> {
   bytes.put_le64(high)
   bytes.put_le32(crc.crc32(0, bytes))
   bytes
+}
+
+// Reads the header at the start of `bytes`.
+pub fn Header.read(bytes: [u8]) -> Header fails LoadError {
+  claim if succeeds { bytes.size >= header_size }
+
+  // This comes first, since other bytes mustn't be called cut short, however few they are.
+  for i, byte in bytes.first_items(signature.size) {
+    if byte != signature[i] {
+      fail if i == version_at { :unknown_version } else { :damaged }
+    }
+  }
+
+  if bytes.size < header_size { fail :cut_short }
+  if bytes.load_le32(fields_size) != crc.crc32(0, bytes[..fields_size]) { fail :damaged }
+  read_fields(bytes[..fields_size]) else fail :damaged
+}
+
+fn read_fields(bytes: [u8]) -> Header? {
+  require bytes.size == fields_size
+
+  format = Format {
+    bits: try Bits.of(Int(bytes[6])),
+    block_size: try BlockSize.of(try bytes.le_i64(8)),
+    scaling: try scaling_from(bytes[7], bytes.load_le64(32), bytes.load_le64(40)),
+  }
+
+  size = try Size.of(try bytes.le_i64(16))
+  clipped = try Size.of(try bytes.le_i64(24))
+  if clipped <= size { Header { format, size, clipped } } else { none }
+}
+
+fn scaling_from(kind: u8, low_bits: u64, high_bits: u64) -> Scaling? {
+  (low, high) = (F64.from_bits(low_bits), F64.from_bits(high_bits))
+  match (kind, low_bits, high_bits) {
+    (0, 0, 0) => :fit
+    (1, 0, 0) => :clip_outliers
+    (2, _, _) if low.is_finite() and high.is_finite() and low < high => :fixed(Range { low, high })
+    else => none
+  }
 }
 
 fn scaling_fields(scaling: Scaling) -> (u8, u64, u64) {

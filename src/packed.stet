@@ -36,6 +36,18 @@ pub fn Packed.new(codes: [u16], bits: Bits) -> Packed {
   Packed { bits, size: codes.size, bytes }
 }
 
+// Undoes `used_bytes`. Returns none unless the bits after the last code are zeros.
+pub fn Packed.read(used: [u8], bits: Bits, size: Size) -> Packed? {
+  require used.size == (size * bits).ceil_div(8)
+
+  last_bits = size * bits % 8
+  if last_bits != 0 and used[used.size - 1] >> last_bits != 0 { return none }
+
+  var bytes = List.filled(used.size + padding, u8(0))
+  bytes[..used.size].copy_from(used)
+  Packed { bits, size, bytes }
+}
+
 simd fn pack_bytes(codes: [u16], edit bytes: [u8]) {
   proved require every code in codes { code < 1 << 8 }
   require codes.size <= bytes.size
