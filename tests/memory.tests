@@ -1,5 +1,5 @@
 // A test can't see what a vector keeps, so these limit all that's allocated to make one.
-import quantized { Format, Vector, quantize }
+import quantized { Format, Vector, load, quantize }
 import sim
 
 // Until they're packed, the codes take two bytes each.
@@ -36,4 +36,8 @@ test "every result takes the memory that it reports" (
   expect_no_spare_room(() => a.rescale(format))
   expect_no_spare_room(() => a.add(a))
   expect_no_spare_room(() => a.multiply(a))
+
+  // Loading needs no room to work in. A list never takes less than 16 bytes, or four blocks.
+  bytes = a.save()
+  expect sim.bytes_allocated(() => { _ = load(bytes) }) <= a.byte_size() + 64
 }

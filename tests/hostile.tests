@@ -1,0 +1,150 @@
+// Bytes from a faulty or hostile writer, whose checksums are right.
+import quantized { Vector, load }
+import random { Rng }
+import sim
+import ./exact { Exact, products, sums }
+import ./layout { BlockFields, Fields, with_checksums }
+import ./rules { exactly, expect_bounded, expect_stored }
+import ./samples { any_format, any_vector, vector_a, vector_b, vector_e }
+
+fn expect_damaged(fields: Fields) {
+  expect load(fields.write()) fails :damaged
+
+  // Only a sound vector can have bytes left over.
+  expect load(fields.write() + [0]) fails :damaged
+}
+
+fn Fields.with_second(self, block: BlockFields) -> Fields {
+  Fields { ..self, blocks: [@blocks[0], block] }
+}
+
+test "a vector with one thing wrong is damaged" {
+  b = Fields.of(vector_b())
+  block = b.blocks[1]
+  expect load(b.with_second(block).write()).to_floats() == vector_b().to_floats()
+  expect_damaged(
+    each(
+      Fields { ..b, codes: [2, 0, 3] },
+      b.with_second(BlockFields { ..block, zero_point: each(0, 3) }),
+      b.with_second(BlockFields { ..block, top_code: each(1, 3) }),
+      b.with_second(BlockFields { ..block, exponent: block.exponent + 1 }),
+      b.with_second(BlockFields { ..block, multiplier: block.multiplier + 1 }),
+      b.with_second(BlockFields { ..block, error_bound: each(F64.nan(), -1.0, -0.0) }),
+      Fields { ..b, clipped: 4 },
+      Fields { ..b, bits: 17 },
+      Fields { ..b, block_size: 0 },
+      Fields { ..b, low: 1.0, high: -1.0 },
+
+      // A fourth code sets a bit that should be spare.
+      Fields { ..b, codes: [2, 0, 2, 1] },
+    )
+  )
+}
+
+test "an impossible header is damaged, even with no entries" {
+  e = Fields.of(vector_e())
+  expect_damaged(
+    each(
+      Fields { ..e, bits: each(0, 1, 17, 255) },
+      Fields { ..e, scaling: 3 },
+      Fields { ..e, block_size: each(0, 1 << 63) },
+      Fields { ..e, size: each((1 << 56) + 1, 1 << 63, u64.max_value()) },
+      Fields { ..e, clipped: each(1, 1 << 63) },
+      Fields { ..e, scaling: each(0, 1), low: -0.0 },
+      Fields { ..e, scaling: each(0, 1), high: 1.0 },
+      Fields { ..e, scaling: 2, low: each(1.0, F64.nan(), -F64.infinity()), high: 1.0 },
+      Fields { ..e, scaling: 2, low: -0.0, high: each(0.0, F64.nan(), F64.infinity()) },
+    )
+  )
+}
+
+// Its codes stand for 0 to 3, in units of 2^(exponent + 15).
+const plain_block = BlockFields {
+  multiplier: 1 << 15,
+  exponent: -15,
+  zero_point: 0,
+  top_code: 3,
+  error_bound: 0.0,
+}
+
+fn fitted(block: BlockFields) -> Fields {
+  Fields {
+    bits: 2,
+    scaling: each(0, 1),
+    block_size: 1,
+    size: 1,
+    clipped: 0,
+    blocks: [block],
+    codes: [1],
+  }
+}
+
+test "an impossible block is damaged, even if its entries would be finite" {
+  expect_damaged(
+    fitted(
+      each(
+        BlockFields { ..plain_block, multiplier: each(0, 1 << 14, (1 << 15) + 1) },
+        BlockFields { ..plain_block, exponent: each(-1075, 1007, 1008, i16.max_value()) },
+        BlockFields { ..plain_block, zero_point: 3, exponent: 1007 },
+        BlockFields { ..plain_block, zero_point: 4 },
+        BlockFields { ..plain_block, top_code: each(2, 4) },
+      )
+    )
+  )
+}
+
+test "a block at the limits loads, and its bound is taken as given" {
+  exponent = each(-1074, 1006)
+  error_bound = each(0.0, F64.from_bits(1), F64.infinity())
+  vector = load(fitted(BlockFields { ..plain_block, exponent: i16(exponent), error_bound }).write())
+  expect vector.to_floats() == [1.0.ldexp(exponent + 15)] and vector.error_bound() == error_bound
+}
+
+test "a huge size takes no memory" {
+  bytes = Fields { ..Fields.of(vector_a()), size: each(1 << 40, 1 << 56) }.write()
+  expect load(bytes) fails :cut_short
+  expect sim.bytes_allocated(() => {
+    _ = load(bytes) catch _ {}
+  }) == 0
+}
+
+test "whatever loads is saved as the same bytes, and works by the rules" (seed: u32) {
+  var rng = random.new(seed)
+  saved = any_vector(edit rng, rng.below(8)).save()
+  for _ in 0..10 {
+    bytes = forge(edit rng, saved)
+    vector = load(bytes) catch _ { continue }
+    expect vector.save() == bytes
+    expect_usable(edit rng, vector)
+  }
+}
+
+// Changes a few bytes, and mends the checksums.
+fn forge(edit rng: Rng, saved: [u8]) -> List<u8> {
+  var bytes = concat([saved[..48], saved[52..saved.size - 4]])
+  for _ in 0..=rng.below(3) {
+    at = rng.below(bytes.size)
+    bytes[at] ^= u8(if rng.chance(0.5) { 1 << rng.below(8) } else { rng.below(256) })
+  }
+
+  with_checksums(bytes[..48], bytes[48..])
+}
+
+// The stored values are within any bound of themselves, so they stand in for the true ones.
+fn expect_usable(edit rng: Rng, vector: Vector) {
+  numbers = exactly(vector.to_floats())
+  format = any_format(edit rng)
+  expect_stored(vector.rescale(format), format, numbers)
+  for (outcome, wanted) in [
+    (vector.add(vector), sums(numbers, numbers)),
+    (vector.multiply(vector), products(numbers, numbers)),
+  ] {
+    expect_stored(outcome, vector.format, wanted)
+    expect_bounded(outcome, wanted)
+  }
+
+  var total = Exact(0.0)
+  for product in products(numbers, numbers) { total = total.plus(product) }
+  dot = vector.dot(vector)
+  expect total.is_within(dot.error_bound, dot.value)
+}
