@@ -41,6 +41,7 @@ demo/main.stet is a longer example. Build it with `stet build demo/main.stet -o 
 | `a.byte_size()` | The memory that it points to, which is `bits` for each entry, 16 bytes for each block and 8 more. The `Vector` itself and the allocator's rounding are extra. |
 | `a.save()` | Its bytes, which are the same on any machine. There are 48 more than `byte_size()`. |
 | `load(bytes)` | The vector that was saved as those bytes. Nothing is rounded again. |
+| `load_all(bytes)` | The `vectors` that are saved end to end there, with `bytes_used` and why it `stopped`. |
 
 `add`, `multiply` and `dot` fail with `SizeMismatch` if the two vectors have different sizes.
 
@@ -63,6 +64,17 @@ The calls work on bytes, and you do any reading and writing. `load` fails with a
 | `:left_over` | More bytes follow a whole, sound vector. |
 | `:unknown_version` | The layout's version isn't one that this release knows. |
 | `:damaged` | Anything else. That includes bytes that have the right checksums, but break a rule of the layout below. |
+
+`load_all` never fails. It gives every vector before the first that can't be loaded, in order, and how many bytes those took. `stopped` is that one's reason, which is never `:left_over`, or none if all the bytes were used. To reopen a log:
+
+```stet
+log = load_all(bytes)
+match log.stopped {
+  none => {}
+  some(:cut_short) => bytes.truncate(log.bytes_used)  // The last write didn't finish.
+  some(reason) => fail reason  // Sound vectors may follow, so nothing is thrown away.
+}
+```
 
 **Error bounds and clipped counts are taken as given.** Nobody can check them against floats that they never saw, and the same goes for whether a fitted range suits those floats. The checksums catch accidents, and anyone can forge them. So trust a loaded vector's bounds as far as you trust its writer.
 

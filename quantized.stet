@@ -227,6 +227,33 @@ pub fn load(bytes: [u8]) -> Vector fails LoadError {
   vector
 }
 
+// What `load_all` found.
+pub data Loaded {
+  // Every vector before the first that can't be loaded, in order.
+  vectors: List<Vector>,
+
+  // How many bytes those took.
+  bytes_used: Size,
+
+  // Why the next one can't be loaded, or none if no bytes are left. It's never `:left_over`.
+  stopped: LoadError?,
+}
+
+// Loads saved vectors that are laid end to end, as in an index or a log.
+pub fn load_all(bytes: [u8]) -> Loaded {
+  var vectors = List<Vector>(), bytes_used: Size = 0
+  while bytes_used < bytes.size {
+    (vector, size) = load_first(bytes[bytes_used..]) catch reason {
+      return Loaded { vectors, bytes_used, stopped: reason }
+    }
+
+    vectors.push(vector)
+    bytes_used += size
+  }
+
+  Loaded { vectors, bytes_used, stopped: none }
+}
+
 // Returns the vector at the start of `bytes`, and how many of them it took.
 fn load_first(bytes: [u8]) -> (Vector, Size) fails LoadError {
   // Nothing is allocated until the bytes that the header claims are known to be there.

@@ -1,6 +1,6 @@
 // Runs each operation on long vectors, in blocks of one entry up to one block for them all.
 import math
-import quantized { Format, Vector, quantize }
+import quantized { Format, Vector, load, quantize }
 import random
 
 const size = 1_000_000
@@ -27,6 +27,11 @@ fn main() {
     check("the rescaled vector", a.rescale(Format { bits: 7, block_size: 999 }), i => xs[i])
     check("the sum", b.add(a), i => xs[i] + ys[i])
     check("the product", a.multiply(b), i => xs[i] * ys[i])
+
+    loaded = load(a.save())
+    if loaded.to_floats() != a.to_floats() or loaded.blocks != a.blocks {
+      panic("the loaded vector isn't the one that was saved, in {a.format}")
+    }
 
     dot = a.dot(b)
     if (dot.value - math.exact_dot(xs, ys)).abs() > dot.error_bound {

@@ -1,0 +1,59 @@
+import quantized { LoadError, Loaded, Vector, load_all }
+import random
+import ./samples { any_vector, expect_same, vector_a, vector_b, vector_e }
+
+fn end_to_end(vectors: [Vector]) -> List<u8> { vectors.flat_map(vector => vector.save()) }
+
+fn expect_loaded(loaded: Loaded, vectors: [Vector], stopped: LoadError?) {
+  expect loaded.vectors.size == vectors.size and loaded.stopped == stopped
+  for i, vector in vectors { expect_same(loaded.vectors[i], vector) }
+  expect loaded.bytes_used == end_to_end(vectors).size
+}
+
+test "no bytes give no vectors and no reason" { expect_loaded(load_all([]), [], none) }
+
+test "a log loads up to its first vector that's cut short or changed" {
+  vectors = [vector_a(), vector_e(), vector_b()]
+  var bytes = end_to_end(vectors)
+  expect_loaded(load_all(bytes), vectors, none)
+  expect_loaded(load_all(bytes[..bytes.size - 1]), vectors[..2], :cut_short)
+  expect_loaded(load_all(bytes + [0]), vectors, :damaged)
+
+  at = each(0..vector_e().save().size)
+  bytes[vector_a().save().size + at] ^= each(1, 0x80)
+  expect_loaded(load_all(bytes), vectors[..1], if at == 5 { :unknown_version } else { :damaged })
+}
+
+test "a log that's cut at any byte gives the vectors that are whole" (seed: u32) {
+  var rng = random.new(seed)
+  vectors = List.filled_by(3, _ => any_vector(edit rng, rng.below(6)))
+  bytes = end_to_end(vectors)
+  var start = 0
+  for whole, vector in vectors {
+    end = start + vector.save().size
+    expect_loaded(load_all(bytes[..start]), vectors[..whole], none)
+    for cut in start + 1..end {
+      loaded = load_all(bytes[..cut])
+      expect loaded.vectors.size == whole and loaded.bytes_used == start
+      expect loaded.stopped == :cut_short
+    }
+
+    expect_loaded(load_all(bytes[..end - 1]), vectors[..whole], :cut_short)
+    start = end
+  }
+
+  expect_loaded(load_all(bytes), vectors, none)
+}
+
+test "the README's way to reopen a log" {
+  var bytes = vector_a().save() + vector_b().save()[..60]
+  log = load_all(bytes)
+  match log.stopped {
+    none => {}
+    some(:cut_short) => bytes.truncate(log.bytes_used)
+    some(reason) => fail reason
+  }
+
+  bytes.extend(vector_e().save())
+  expect_loaded(load_all(bytes), [vector_a(), vector_e()], none)
+}
