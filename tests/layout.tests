@@ -1,6 +1,6 @@
 // A writer that follows README.md, and shares no code with the package's. It writes whatever it's
 // given, with checksums that are right.
-import quantized { Vector }
+import quantized { Range, Vector }
 
 pub data BlockFields {
   multiplier: u16,
@@ -83,3 +83,29 @@ fn crc32(bytes: [u8]) -> u32 {
 }
 
 expect crc32("123456789") == 0xcbf4_3926
+
+// The block that README.md's five steps give for a fixed range.
+pub fn fixed_block(range: Range, bits: Int) -> BlockFields {
+  (_, p) = max(range.low.abs(), range.high.abs()).frexp()
+  unit = p.clamp(-1032, 1022) - 44
+  (below, above) = (in_units(-range.low, unit), in_units(range.high, unit))
+  t = max((below + above - 1) / ((1 << bits) - 1), 1 << 16)
+  shift = t.bit_width() - 15
+  multiplier = (t >> shift) + 1
+  step = multiplier << shift
+  zero_point = (below + step / 2) / step
+  BlockFields {
+    multiplier: u16(multiplier),
+    exponent: i16(unit + shift),
+    zero_point: u16(zero_point),
+    top_code: u16(min(zero_point + (above + step / 2) / step, (1 << bits) - 1)),
+    error_bound: 0.0,
+  }
+}
+
+fn in_units(distance: F64, unit: Int) -> Int {
+  if distance <= 0.0 { return 0 }
+  whole = distance.ldexp(-unit).floor()
+  count = whole.to_int() else panic("no end is over 2^46 units")
+  min(if whole.ldexp(unit) == distance { count } else { count | 1 }, 1 << 44)
+}

@@ -1,13 +1,32 @@
 import codec
+import quantized { Bits, Format, Range, quantize }
 import random
-import ./layout { Fields }
-import ./samples { any_vector, vector_a }
+import ./layout { Fields, fixed_block }
+import ./samples { any_floats, any_vector, vector_a }
 
 test "a vector is saved as README.md says, in 48 bytes more than it reports" (seed: u32, size: u8) {
   var rng = random.new(seed)
   vector = any_vector(edit rng, size % 64)
   expect vector.save() == Fields.of(vector).write()
   expect vector.save().size == vector.byte_size() + 48
+}
+
+// Loading insists on these blocks, so a release that chose others couldn't load this one's vectors.
+fn expect_fixed_block(range: Range, bits: Bits) {
+  vector = quantize([0.0], Format { bits, block_size: 1, scaling: :fixed(range) })
+  expect Fields.of(vector).blocks == [fixed_block(range, bits)]
+}
+
+test "a fixed range gets the block that README.md says" (range: Range, seed: u32, bits: Bits) {
+  expect_fixed_block(range, bits)
+
+  var rng = random.new(seed)
+  for _ in 0..20 {
+    ends = any_floats(edit rng, 2)
+    if ends[0] < ends[1] {
+      expect_fixed_block(Range { low: ends[0], high: ends[1] }, bits)
+    }
+  }
 }
 
 // Python's struct and zlib wrote these bytes, from README.md.
