@@ -78,6 +78,7 @@ pub type Vector {
   codes: Packed,
 } where clipped <= codes.size <= blocks.size * format.block_size
   claim have_blocks(@codes, @blocks, @format.block_size)
+  claim @codes.bits == @format.bits and rules.are_sound(@codes.list(), @blocks, @format)
 
 // The stored values, as exact numbers.
 pub spec fn Vector.numbers(self) -> [Int] { stored_numbers(@codes, @blocks, @format.block_size) }
@@ -110,6 +111,7 @@ pub fn quantize(floats: [F64], format: Format) -> Vector fails NotFinite {
 fn finish(take encoder: Encoder) -> Vector {
   claim result.stores(encoder.numbers.list, encoder.format)
 
+  proof encoder.is_sound()
   codes = Packed(encoder.codes, encoder.format.bits)
   Vector { format: encoder.format, clipped: encoder.clipped, blocks: encoder.blocks, codes }
 }

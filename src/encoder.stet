@@ -26,6 +26,7 @@ pub type Encoder {
 } where clipped <= codes.size <= blocks.size * format.block_size
   claim every code in @codes { code < 1 << @format.bits }
   claim every block in @blocks { block.zero_point < 1 << @format.bits }
+  claim every block in @blocks { Points.of_block(block).are_sound(@format) }
   claim rules.are_scaled(@numbers.list, @blocks, @format)
   claim rules.are_stored(@numbers.list, @codes, @blocks, @format, @clipped)
 
@@ -146,6 +147,7 @@ fn Encoder.push_values(
     block = @blocks[@blocks.size - 1]
     exact.exponent_rises(unit, grid.shift)
     prove Points.of_block(block) == grid.points(unit)
+    suited_grid_is_sound(grid, unit, more.list, @format)
     one_more_block_is_scaled(old @numbers.list, old @blocks, @format, more.list, block)
     block_is_stored(grid, unit, @values, more.list)
     one_more_block_is_stored(
@@ -172,6 +174,9 @@ fn error_bound(largest_error: Int, unit: Unit, peak_exponent: Int) -> F64 {
 
 // The grid that every block with this fixed range gets, and its working unit.
 pub fn fixed_grid(range: Range, bits: Bits) -> (Grid, Unit) {
+  claim result.0.points(result.1) == rules.fixed(exact.of_floats([range.low, range.high]), bits)
+  claim result.0.top_code < 1 << bits
+
   unit = units.for_peak(units.peak_exponent([range.low, range.high]))
   (Grid.within(span_of_range(range, unit), bits), unit)
 }

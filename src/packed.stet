@@ -104,6 +104,20 @@ pub inline fn Packed.at(self, index: Size) -> u16 {
   u16((@bytes.load_le32(bit >> 3) >> (bit & 7)) & ((u32(1) << @bits) - 1))
 }
 
+pub fn Packed.are_at_most(self, top_code: Int) -> Bool {
+  claim result == every code in @list() { code <= top_code }
+
+  if top_code >= (1 << @bits) - 1 { return true }
+  for i in 0..@size {
+    invariant every done in 0..i { @code(done) <= top_code }
+
+    prove @list()[i] == @code(i)
+    if @at(i) > top_code { return false }
+  }
+
+  true
+}
+
 // Fills `codes` with the codes from `start` on.
 pub simd fn Packed.unpack(self, start: Size, edit codes: [u16]) {
   require start + codes.size <= @size

@@ -121,3 +121,24 @@ pub spec fn are_stored(
     and clipped
       == range_list(0, numbers.size).count(i => points_for(i, blocks, format).clip(numbers[i]))
 }
+
+// The points include zero, and stop short of 2^1023, so none is too large for a float.
+pub spec fn Points.are_in_reach(self) -> Bool {
+  0 <= @zero_point <= @top_code and -two_to(1023) < @at(0) and @at(@top_code) < two_to(1023)
+}
+
+// A block of this format may have these points, whatever its numbers were.
+pub spec fn Points.are_sound(self, format: Format) -> Bool {
+  opaque
+  @are_in_reach() and @top_code < 1 << format.bits and match format.scaling {
+    :fit | :clip_outliers => @top_code == (1 << format.bits) - 1
+    :fixed(range) => self == fixed(exact.of_floats([range.low, range.high]), format.bits)
+  }
+}
+
+// There are just enough blocks, each is sound, and no code is over its block's top code.
+pub spec fn are_sound(codes: [Int], blocks: [Block], format: Format) -> Bool {
+  (blocks.size - 1) * format.block_size < codes.size <= blocks.size * format.block_size
+    and (every block in blocks { Points.of_block(block).are_sound(format) })
+    and every i, code in codes { code <= blocks[i / format.block_size].top_code }
+}

@@ -1,36 +1,54 @@
 // What a vector's blocks and codes have to be, whichever floats they were made from.
+part proofs/soundness
+
 import ./block { Block }
 import ./encoder { fixed_grid }
-import ./format { Format }
-import ./grid { range_bits }
-import ./packed { Packed }
-import ./units
+import ./exact { two_to }
+import ./format { Format, Range }
+import ./grid { Grid, range_bits }
+import ./packed { Bits, Packed }
+import ./rules { Points }
+import ./units { Unit }
 
 // A range may end some way past 2^1022, but never reaches 2^1023. So each code is a finite float.
 const max_reach_exponent = units.max_unit + range_bits + 1
 
 pub fn check(format: Format, blocks: [Block], codes: Packed) -> Bool {
+  proved require codes.bits == format.bits
+  proved require blocks.size == codes.size.ceil_div(format.block_size)
+  claim result == rules.are_sound(codes.list(), blocks, format)
+
+  if not blocks.all(block => is_in_reach(block)) { return false }
   full_top_code = (1 << format.bits) - 1
   if format.scaling is not :fixed(range) {
-    return blocks.all(block => block.top_code == full_top_code and is_in_reach(block))
+    return blocks.all(block => block.top_code == full_top_code)
   }
 
   (fixed, unit) = fixed_grid(range, format.bits)
-  are_scaled = blocks.all(block => {
-    block.multiplier == fixed.multiplier
-      and block.exponent == unit + fixed.shift
-      and block.zero_point == fixed.zero_point
-      and block.top_code == fixed.top_code
-  })
+  prove every block in blocks {
+    has_grid(block, fixed, unit) == (Points.of_block(block) == fixed.points(unit))
+  } by {
+    same_points_have_same_scale(block, fixed, unit)
+  }
 
-  are_scaled
-    and (fixed.top_code == full_top_code
-      or every i in 0..codes.size { codes.at(i) <= fixed.top_code })
+  if not blocks.all(block => has_grid(block, fixed, unit)) { return false }
+  prove every i in 0..codes.size { blocks[i / format.block_size].top_code == fixed.top_code }
+  codes.are_at_most(fixed.top_code)
 }
 
 // The block's range includes zero, and doesn't reach too far from it.
 fn is_in_reach(block: Block) -> Bool {
-  reach = max(-block.mantissa(0), block.mantissa(block.top_code))
-  block.zero_point <= block.top_code
-    and Int(reach).bit_width() + block.exponent <= max_reach_exponent
+  claim result == Points.of_block(block).are_in_reach()
+
+  if block.zero_point > block.top_code { return false }
+  reach = Int(max(-block.mantissa(0), block.mantissa(block.top_code)))
+  proof width_decides_reach(reach, block.exponent)
+  reach == 0 or reach.bit_width() + block.exponent <= max_reach_exponent
+}
+
+fn has_grid(block: Block, grid: Grid, unit: Unit) -> Bool {
+  block.multiplier == grid.multiplier
+    and block.exponent == unit + grid.shift
+    and block.zero_point == grid.zero_point
+    and block.top_code == grid.top_code
 }

@@ -114,3 +114,30 @@ proof fn one_more_block_is_scaled(
   require Points.of_block(block).suit(more, format)
   claim rules.are_scaled(numbers + more, blocks + [block], format)
 }
+
+proof fn suited_grid_is_sound(grid: Grid, unit: Unit, numbers: [Int], format: Format) {
+  require grid.points(unit).suit(numbers, format), grid.top_code < 1 << format.bits
+  claim grid.points(unit).are_sound(format)
+
+  points = grid.points(unit)
+  grid.marks_are_even(0)
+  grid.marks_are_even(grid.top_code)
+  exact.exponent_rises(unit, 45)
+  exact.exponent_rises(unit + 45, 1023 - unit - 45)
+  prove (1 << 45) * two_to(unit) <= two_to(1023)
+  prove points.at(0) == grid.low() * two_to(unit)
+  prove points.at(grid.top_code) == grid.high() * two_to(unit)
+  prove points.are_in_reach()
+}
+
+pub proof fn Encoder.is_sound(self) {
+  claim rules.are_sound(@codes, @blocks, @format)
+
+  prove (@blocks.size - 1) * @format.block_size < @codes.size by {
+    if @blocks.size > 0 { prove @blocks[@blocks.size - 1].top_code >= 0 }
+  }
+
+  prove every i, code in @codes { code <= @blocks[i / @format.block_size].top_code } by {
+    prove points_for(i, @blocks, @format).allow(code, @numbers.list[i])
+  }
+}
