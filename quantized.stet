@@ -13,6 +13,7 @@ import ./src/encoder { Encoder }
 import ./src/exact
 import ./src/format as formats
 import ./src/header { Header, checksum_size, header_size, last_checksum }
+import ./src/layout
 import ./src/operation { Operation }
 import ./src/packed { Packed }
 import ./src/reader { Reader, have_blocks, stored_numbers }
@@ -88,6 +89,11 @@ pub spec fn Vector.stores(self, numbers: [Int], format: Format) -> Bool {
   identical(@format, format)
     and rules.are_scaled(numbers, @blocks, format)
     and rules.are_stored(numbers, @codes.list(), @blocks, format, @clipped)
+}
+
+// The bytes that README.md's layout gives for this vector.
+pub spec fn Vector.saved(self) -> [u8] {
+  layout.of_vector(@header(), layout.of_blocks(@blocks) + @codes.used_bytes())
 }
 
 // Rounds each float to the nearest value that its block can hold.
@@ -214,12 +220,22 @@ pub fn Vector.dot(self, other: Vector) -> Dot fails SizeMismatch {
 
 // Returns the vector as bytes, which are the same on any machine. README.md gives their layout.
 pub fn Vector.save(self) -> List<u8> {
-  var bytes = Header { format: @format, size: @size(), clipped: @clipped }.write()
-  for block in @blocks { block.write(edit bytes) }
+  claim result == @saved() and result.size == @byte_size() + 48
+  claim terminates
+
+  var bytes = @header().write()
+  for i, block in @blocks {
+    invariant bytes == layout.of_header(@header()) + layout.of_blocks(@blocks[..i])
+
+    block.write(edit bytes)
+  }
+
   bytes.extend(@codes.used_bytes())
   bytes.put_le32(last_checksum(bytes))
   bytes
 }
+
+fn Vector.header(self) -> Header { Header { format: @format, size: @size(), clipped: @clipped } }
 
 // Gives back the vector that was saved as these bytes. Its error bounds and its clipped count are
 // taken as given, since only the floats that it was made from could confirm them.

@@ -1,5 +1,6 @@
 // What a vector stores for each block, beside the codes.
 import ./exact { min_float_exponent, two_to }
+import ./layout
 
 // In memory, and when it's saved.
 pub const bytes_per_block = 16
@@ -34,6 +35,8 @@ pub spec fn Block.step(self) -> Int { @multiplier * two_to(@exponent) }
 pub spec fn Block.number(self, code: Int) -> Int { (code - @zero_point) * @step() }
 
 pub fn Block.write(self, edit bytes: List<u8>) {
+  claim bytes == old bytes + layout.of_block(self)
+
   bytes.put_le16(@multiplier)
   bytes.put_le16(u16.wrap(@exponent))
   bytes.put_le16(@zero_point)

@@ -4,6 +4,7 @@
 import crc
 import ./block { bytes_per_block }
 import ./format { BlockSize, Format, Range, Scaling }
+import ./layout
 import ./packed { Bits }
 
 pub type LoadError = cut_short | left_over | unknown_version | damaged
@@ -40,19 +41,19 @@ pub fn Header.saved_size(self) -> Int { @codes_end() + checksum_size }
 
 // Starts the bytes of a vector, with room for the rest of them.
 pub fn Header.write(self) -> List<u8> {
-  claim result.size == header_size
+  claim result.size == header_size and result == layout.of_header(self)
 
   (kind, low, high) = scaling_fields(@format.scaling)
   var bytes = List<u8>()
   bytes.reserve_exact(@saved_size())
   bytes.extend(signature)
-  bytes.push(u8(@format.bits))
-  bytes.push(kind)
+  bytes.extend([u8(@format.bits), kind])
   bytes.put_le64(u64(@format.block_size))
   bytes.put_le64(u64(@size))
   bytes.put_le64(u64(@clipped))
   bytes.put_le64(low)
   bytes.put_le64(high)
+  prove bytes == layout.fields(self)
   bytes.put_le32(crc.crc32(0, bytes))
   bytes
 }
@@ -109,6 +110,13 @@ fn scaling_fields(scaling: Scaling) -> (u8, u64, u64) {
 // own header. A CRC that took in the header's checksum too would be the same for every header.
 pub fn last_checksum(bytes: [u8]) -> u32 {
   require bytes.size >= header_size
+  claim every head: Header {
+    if bytes.starts_with(layout.of_header(head)) {
+      result == crc.crc32_of(0, layout.fields(head) + bytes[header_size..])
+    }
+  } by {
+    crc.crc32_of_concatenation(0, layout.fields(head), bytes[header_size..])
+  }
 
   crc.crc32(bytes.load_le32(fields_size), bytes[header_size..])
 }
