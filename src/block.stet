@@ -34,6 +34,15 @@ pub spec fn Block.step(self) -> Int { @multiplier * two_to(@exponent) }
 
 pub spec fn Block.number(self, code: Int) -> Int { (code - @zero_point) * @step() }
 
+// The bound isn't NaN or negative, or even -0.0.
+pub spec fn Block.has_valid_bound(self) -> Bool {
+  @error_bound > 0.0 or identical(@error_bound, 0.0)
+}
+
+pub spec fn have_valid_bounds(blocks: [Block]) -> Bool {
+  every block in blocks { block.has_valid_bound() }
+}
+
 pub fn Block.write(self, edit bytes: List<u8>) {
   claim bytes == old bytes + layout.of_block(self)
 
@@ -46,12 +55,30 @@ pub fn Block.write(self, edit bytes: List<u8>) {
 
 // Undoes `write` for each of some blocks.
 pub fn read_blocks(bytes: [u8]) -> List<Block>? {
+  proved require bytes.size % bytes_per_block == 0
   claim if result is some(blocks) { blocks.size == bytes.size / bytes_per_block }
+  claim if result is some(blocks) {
+    layout.of_blocks(blocks) == bytes and have_valid_bounds(blocks)
+  }
+
+  claim every blocks: List<Block> {
+    if layout.of_blocks(blocks) == bytes and have_valid_bounds(blocks) {
+      identical(result, some(blocks))
+    }
+  }
 
   count = bytes.size / bytes_per_block
   var blocks = List<Block>()
   blocks.reserve_exact(count)
   for i in 0..count {
+    invariant blocks.size == i and have_valid_bounds(blocks)
+    invariant layout.of_blocks(blocks) == bytes[..i * bytes_per_block]
+    invariant every saved: List<Block> {
+      if layout.of_blocks(saved) == bytes and have_valid_bounds(saved) {
+        identical(blocks, saved[..i])
+      }
+    }
+
     blocks.push(try Block.read(bytes[i * bytes_per_block..][..bytes_per_block]))
   }
 
@@ -61,6 +88,12 @@ pub fn read_blocks(bytes: [u8]) -> List<Block>? {
 // Returns none unless the bytes have a multiplier, an exponent and a bound that a block may have.
 fn Block.read(bytes: [u8]) -> Block? {
   require bytes.size == bytes_per_block
+  claim if result is some(block) { layout.of_block(block) == bytes and block.has_valid_bound() }
+  claim every block: Block {
+    if layout.of_block(block) == bytes and block.has_valid_bound() {
+      identical(result, some(block))
+    }
+  }
 
   (multiplier, exponent) = (bytes.load_le16(0), i16.wrap(bytes.load_le16(2)))
   if not (1 << 14 < multiplier <= 1 << 15 and exponent >= min_float_exponent) { return none }

@@ -60,7 +60,16 @@ pub fn Header.write(self) -> List<u8> {
 
 // Reads the header at the start of `bytes`.
 pub fn Header.read(bytes: [u8]) -> Header fails LoadError {
-  claim if succeeds { bytes.size >= header_size }
+  claim if succeeds {
+    bytes.size >= header_size and bytes.starts_with(layout.of_header(result))
+  }
+
+  claim every head: Header {
+    if bytes.starts_with(layout.of_header(head)) { succeeds and identical(result, head) }
+  }
+
+  claim (fails :cut_short) == (bytes.size < header_size and layout.may_begin(bytes))
+  claim never (fails :left_over)
 
   // This comes first, since other bytes mustn't be called cut short, however few they are.
   for i, byte in bytes.first_items(signature.size) {
@@ -76,6 +85,11 @@ pub fn Header.read(bytes: [u8]) -> Header fails LoadError {
 
 fn read_fields(bytes: [u8]) -> Header? {
   require bytes.size == fields_size
+  proved require bytes[..6] == layout.signature()
+  claim if result is some(head) { layout.fields(head) == bytes }
+  claim every head: Header {
+    if layout.fields(head) == bytes { identical(result, some(head)) }
+  }
 
   format = Format {
     bits: try Bits.of(Int(bytes[6])),

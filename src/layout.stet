@@ -19,6 +19,11 @@ pub spec fn le64(n: u64) -> [u8] {
 
 pub spec fn signature() -> [u8] { ['Q', 'U', 'A', 'N', 'T', 1] }
 
+// The bytes match the signature, as far as they go.
+pub spec fn may_begin(bytes: [u8]) -> Bool {
+  every i in 0..min(bytes.size, 6) { bytes[i] == signature()[i] }
+}
+
 // The header, up to its checksum.
 pub spec fn fields(head: Header) -> [u8] {
   opaque
@@ -56,6 +61,7 @@ pub spec fn of_block(block: Block) -> [u8] {
 
 pub spec fn of_blocks(blocks: [Block]) -> [u8] {
   claim result.size == 16 * blocks.size
+  claim every i, block in blocks { result[16 * i..16 * i + 16] == of_block(block) }
 
   last = blocks.last() else return []
   of_blocks(blocks[..blocks.size - 1]) + of_block(last)

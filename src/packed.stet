@@ -12,6 +12,16 @@ const padding = 8
 // Code i starts at bit i * bits, counting from the lowest bit of the first byte.
 pub type Packed { pub readonly bits: Bits, pub readonly size: Size, bytes: List<u8> }
   where size * bits <= 8 * (bytes.size - padding)
+  claim @bytes.size == (@size * @bits).ceil_div(8) + padding
+    and are_zero_from(@bytes, @size * @bits)
+
+// Every bit from this one on is zero, so the same codes are always the same bytes.
+spec fn are_zero_from(bytes: [u8], bit: Int) -> Bool {
+  opaque
+  every i, byte in bytes {
+    i < bit / 8 or byte >> (if i == bit / 8 { bit % 8 } else { 0 }) == 0
+  }
+}
 
 pub spec fn Packed.code(self, index: Int) -> Int { code_at(@bytes, @bits, index) }
 
@@ -39,6 +49,15 @@ pub fn Packed.new(codes: [u16], bits: Bits) -> Packed {
 // Undoes `used_bytes`. Returns none unless the bits after the last code are zeros.
 pub fn Packed.read(used: [u8], bits: Bits, size: Size) -> Packed? {
   require used.size == (size * bits).ceil_div(8)
+  claim if result is some(codes) {
+    codes.bits == bits and codes.size == size and codes.used_bytes() == used
+  }
+
+  claim every codes: Packed {
+    if codes.bits == bits and codes.size == size and codes.used_bytes() == used {
+      identical(result, some(codes))
+    }
+  }
 
   last_bits = size * bits % 8
   if last_bits != 0 and used[used.size - 1] >> last_bits != 0 { return none }
@@ -51,7 +70,9 @@ pub fn Packed.read(used: [u8], bits: Bits, size: Size) -> Packed? {
 simd fn pack_bytes(codes: [u16], edit bytes: [u8]) {
   proved require every code in codes { code < 1 << 8 }
   require codes.size <= bytes.size
+  proved require every byte in bytes { byte == 0 }
   claim every i, code in codes { code_at(bytes, 8, i) == code }
+  claim are_zero_from(bytes, 8 * codes.size)
 
   // No code is over 255, so this never wraps.
   for i, code in codes { bytes[i] = u8.wrap(code) }
@@ -61,7 +82,9 @@ simd fn pack_bytes(codes: [u16], edit bytes: [u8]) {
 fn pack_any_width(codes: [u16], bits: Bits, edit bytes: [u8]) {
   proved require every code in codes { code < 1 << bits }
   require codes.size * bits <= 8 * (bytes.size - padding)
+  proved require every byte in bytes { byte == 0 }
   claim every i, code in codes { code_at(bytes, bits, i) == code }
+  claim are_zero_from(bytes, codes.size * bits)
 
   var pending: u64 = 0, pending_bits = 0, at = 0
   for done, code in codes {
@@ -70,6 +93,7 @@ fn pack_any_width(codes: [u16], bits: Bits, edit bytes: [u8]) {
     invariant 8 * at + pending_bits == done * bits and at >= 0
     invariant low_bits.is_clean_word(pending, pending_bits)
     invariant is_written(codes[..done], bits, bytes, at, pending)
+    invariant every i in at..bytes.size { bytes[i] == 0 }
 
     proof appending_writes(codes[..done + 1], bits, bytes, at, pending, pending_bits)
     pending |= u64(code) << pending_bits
@@ -88,6 +112,7 @@ fn pack_any_width(codes: [u16], bits: Bits, edit bytes: [u8]) {
   bytes.store_le32(at, u32.wrap(pending))
   proof flushing_keeps(codes, bits, before, bytes, at, pending, pending_bits)
   proof flushed_codes_read_back(codes, bits, bytes, at + 4, pending >> 32)
+  proof last_word_ends_in_zeros(bytes, at, pending, pending_bits)
 }
 
 pub fn Packed.byte_size(self) -> Size { @bytes.size }

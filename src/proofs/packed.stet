@@ -135,3 +135,13 @@ proof fn tail_has_same_codes(bytes: [u8], bits: Bits, start: Int, index: Int) {
 
   low_bits.slice_has_same_number(bytes, start / 8 * bits, bytes.size, index * bits, bits)
 }
+
+proof fn last_word_ends_in_zeros(bytes: [u8], at: Int, word: u64, count: Int) {
+  require 0 <= at, at + 4 <= bytes.size, count < 32, low_bits.is_clean_word(word, count)
+  require every k in 0..4 { bytes[at + k] == byte_of(word, k) }
+  require every i in at + 4..bytes.size { bytes[i] == 0 }
+  claim are_zero_from(bytes, 8 * at + count)
+
+  prove byte_of(word, count / 8) >> (count % 8) == 0 by { cases count }
+  prove every k in count / 8 + 1..4 { byte_of(word, k) == 0 }
+}
