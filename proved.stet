@@ -1,6 +1,6 @@
 // What a caller can rely on, and what must never happen to their numbers. Each of these is about a
 // vector that `stores` some exact numbers, as every operation claims that its result does.
-import ./quantized { Format, Range, Vector, quantize }
+import ./quantized { Format, Range, Vector, load, quantize }
 import ./src/exact { squared, two_to }
 import ./src/rules { points_for }
 
@@ -107,6 +107,20 @@ pub proof fn clipping_outliers_only_helps(
 
   error_is_that_of_the_points(clipped, numbers, block)
   error_is_that_of_the_points(fitted, numbers, block)
+}
+
+pub proof fn a_saved_vector_loads_back(vector: Vector) {
+  require vector.has_valid_bounds()
+  claim identical(load(vector.save()), vector)
+}
+
+pub proof fn what_loads_is_saved_the_same(bytes: [u8]) {
+  claim if load(bytes) returns vector { vector.save() == bytes }
+}
+
+pub proof fn a_shorter_beginning_is_cut_short(vector: Vector, bytes: [u8]) {
+  require vector.saved().starts_with(bytes), bytes.size < vector.saved().size
+  claim load(bytes) fails :cut_short
 }
 
 proof fn entry_is_allowed(vector: Vector, numbers: [Int], index: Size) {

@@ -7,6 +7,8 @@ pub module
 
 must not panic
 
+part src/proofs/saved
+
 import ./src/block { bytes_per_block, read_blocks }
 import ./src/dot_product
 import ./src/encoder { Encoder }
@@ -95,6 +97,10 @@ pub spec fn Vector.stores(self, numbers: [Int], format: Format) -> Bool {
 pub spec fn Vector.saved(self) -> [u8] {
   layout.of_vector(@header(), layout.of_blocks(@blocks) + @codes.used_bytes())
 }
+
+// No bound is NaN or negative. That's proved of a loaded vector, and only tested of others, since
+// the prover can't follow `ldexp`.
+pub spec fn Vector.has_valid_bounds(self) -> Bool { block.have_valid_bounds(@blocks) }
 
 // Rounds each float to the nearest value that its block can hold.
 pub fn quantize(floats: [F64], format: Format) -> Vector fails NotFinite {
@@ -240,6 +246,26 @@ fn Vector.header(self) -> Header { Header { format: @format, size: @size(), clip
 // Gives back the vector that was saved as these bytes. Its error bounds and its clipped count are
 // taken as given, since only the floats that it was made from could confirm them.
 pub fn load(bytes: [u8]) -> Vector fails LoadError {
+  claim if succeeds { result.saved() == bytes and result.has_valid_bounds() }
+  claim every vector: Vector {
+    if vector.has_valid_bounds() and bytes.starts_with(vector.saved()) {
+      if bytes == vector.saved() {
+        succeeds and identical(result, vector)
+      } else {
+        fails :left_over
+      }
+    }
+  }
+
+  claim if fails :left_over {
+    any vector: Vector {
+      bytes.starts_with(vector.saved()) and bytes != vector.saved()
+    }
+  }
+
+  claim (fails :cut_short) == layout.ends_too_soon(bytes)
+  claim terminates
+
   (vector, size) = load_first(bytes)
   if size < bytes.size { fail :left_over }
   vector
@@ -274,6 +300,25 @@ pub fn load_all(bytes: [u8]) -> Loaded {
 
 // Returns the vector at the start of `bytes`, and how many of them it took.
 fn load_first(bytes: [u8]) -> (Vector, Size) fails LoadError {
+  claim if succeeds {
+    0 < result.1 <= bytes.size
+      and result.0.saved() == bytes[..result.1]
+      and result.0.has_valid_bounds()
+  }
+
+  claim every vector: Vector {
+    if vector.has_valid_bounds() and bytes.starts_with(vector.saved()) {
+      succeeds and identical(result.0, vector)
+    }
+  }
+
+  claim (fails :cut_short) == layout.ends_too_soon(bytes)
+  claim never (fails :left_over)
+
+  prove every vector: Vector { bytes.starts_with(vector.saved()) == vector.is_at(bytes) } by {
+    parts_are_in_place(vector, bytes)
+  }
+
   // Nothing is allocated until the bytes that the header claims are known to be there.
   head = Header.read(bytes)
   if bytes.size < head.saved_size() { fail :cut_short }
@@ -284,7 +329,10 @@ fn load_first(bytes: [u8]) -> (Vector, Size) fails LoadError {
   blocks = read_blocks(bytes[header_size..head.codes_start()]) else fail :damaged
   codes = Packed.read(bytes[head.codes_start()..end], format.bits, head.size) else fail :damaged
   if not soundness.check(format, blocks, codes) { fail :damaged }
-  (Vector { format, blocks, clipped: head.clipped, codes }, end + checksum_size)
+  loaded = Vector { format, blocks, clipped: head.clipped, codes }
+  prove identical(loaded.header(), head) and loaded.is_at(bytes)
+  proof parts_are_in_place(loaded, bytes)
+  (loaded, end + checksum_size)
 }
 
 fn Vector.check_size(self, other: Vector) {

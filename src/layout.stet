@@ -71,3 +71,10 @@ pub spec fn of_blocks(blocks: [Block]) -> [u8] {
 pub spec fn of_vector(head: Header, body: [u8]) -> [u8] {
   of_header(head) + body + le32(crc32_of(0, fields(head) + body))
 }
+
+// The bytes are the beginning of a header, or have a whole one that calls for more of them.
+pub spec fn ends_too_soon(bytes: [u8]) -> Bool {
+  (bytes.size < 52 and may_begin(bytes)) or any head: Header {
+    bytes.starts_with(of_header(head)) and bytes.size < head.saved_size()
+  }
+}
