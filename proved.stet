@@ -123,6 +123,15 @@ pub proof fn a_shorter_beginning_is_cut_short(vector: Vector, bytes: [u8]) {
   claim load(bytes) fails :cut_short
 }
 
+// It's never called cut short, since a logger would then throw it away.
+pub proof fn a_changed_byte_is_refused(vector: Vector, bytes: [u8], at: Size, byte: u8) {
+  require at < vector.saved().size, byte != vector.saved()[at]
+  require bytes == vector.saved().with_item_at(at, byte)
+  claim load(bytes) fails :damaged or load(bytes) fails :unknown_version
+
+  vector.shows_change(bytes, at, byte)
+}
+
 proof fn entry_is_allowed(vector: Vector, numbers: [Int], index: Size) {
   spec points = points_for(index, vector.blocks, vector.format)
 
