@@ -1,6 +1,6 @@
 // What a caller can rely on, and what must never happen to their numbers. Each of these is about a
 // vector that `stores` some exact numbers, as every operation claims that its result does.
-import ./quantized { Format, Range, Vector, load, quantize }
+import ./quantized { Format, Range, Vector, end_to_end, load, load_all, quantize }
 import ./src/exact { squared, two_to }
 import ./src/rules { points_for }
 
@@ -130,6 +130,32 @@ pub proof fn a_changed_byte_is_refused(vector: Vector, bytes: [u8], at: Size, by
   claim load(bytes) fails :damaged or load(bytes) fails :unknown_version
 
   vector.shows_change(bytes, at, byte)
+}
+
+// The log was cut off after `whole`, when none or some of `next` had been written.
+pub proof fn a_cut_log_gives_the_whole_vectors(
+  whole: List<Vector>,
+  next: Vector,
+  log: [u8],
+  part: Size,
+) {
+  spec loaded = load_all(log)
+
+  require every vector in whole { vector.has_valid_bounds() }
+  require part < next.saved().size, log == end_to_end(whole) + next.saved()[..part]
+
+  claim identical(loaded.vectors, whole) and loaded.bytes_used == log.size - part
+  claim if part == 0 { loaded.stopped is none } else { loaded.stopped == :cut_short }
+
+  rest = log[log.size - part..]
+  prove quantized.begins_with(log, whole)
+  prove whole.is_prefix_of(loaded.vectors)
+  a_shorter_beginning_is_cut_short(next, rest)
+  if whole.size < loaded.vectors.size {
+    quantized.next_one_follows(log, loaded.vectors, whole.size)
+    prove rest.starts_with(loaded.vectors[whole.size].saved())
+    prove false
+  }
 }
 
 proof fn entry_is_allowed(vector: Vector, numbers: [Int], index: Size) {

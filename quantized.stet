@@ -283,16 +283,56 @@ pub data Loaded {
   stopped: LoadError?,
 }
 
+pub spec fn end_to_end(vectors: [Vector]) -> [u8] { vectors.flat_map(vector => vector.saved()) }
+
+// The bytes begin with these vectors, whose bounds are valid.
+pub spec fn begins_with(bytes: [u8], vectors: [Vector]) -> Bool {
+  bytes.starts_with(end_to_end(vectors)) and every vector in vectors { vector.has_valid_bounds() }
+}
+
 // Loads saved vectors that are laid end to end, as in an index or a log.
 pub fn load_all(bytes: [u8]) -> Loaded {
+  claim begins_with(bytes, result.vectors) and result.bytes_used == end_to_end(result.vectors).size
+  claim every written: List<Vector> {
+    if begins_with(bytes, written) { written.is_prefix_of(result.vectors) }
+  }
+
+  claim (result.stopped is none) == (result.bytes_used == bytes.size)
+  claim if result.stopped is some(reason) {
+    reason != :left_over and load(bytes[result.bytes_used..]) fails reason
+  }
+
+  claim terminates
+
   var vectors = List<Vector>(), bytes_used: Size = 0
   while bytes_used < bytes.size {
+    invariant begins_with(bytes, vectors) and bytes_used == end_to_end(vectors).size
+    invariant every written: List<Vector> {
+      if begins_with(bytes, written) {
+        written.is_prefix_of(vectors) or vectors.is_prefix_of(written)
+      }
+    }
+
+    prove every written: List<Vector> {
+      if begins_with(bytes, written) and vectors.size < written.size {
+        bytes[bytes_used..].starts_with(written[vectors.size].saved())
+      }
+    } by {
+      next_one_follows(bytes, written, vectors.size)
+    }
+
     (vector, size) = load_first(bytes[bytes_used..]) catch reason {
       return Loaded { vectors, bytes_used, stopped: reason }
     }
 
     vectors.push(vector)
     bytes_used += size
+  }
+
+  prove every written: List<Vector> {
+    if begins_with(bytes, written) and vectors.size < written.size { false }
+  } by {
+    next_one_follows(bytes, written, vectors.size)
   }
 
   Loaded { vectors, bytes_used, stopped: none }

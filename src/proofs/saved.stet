@@ -112,3 +112,14 @@ proof fn body_shows_change(head: Header, body: [u8], bytes: [u8], at: Size, byte
     prove bytes[header_size..end] == body
   }
 }
+
+pub proof fn next_one_follows(bytes: [u8], vectors: [Vector], count: Size) {
+  spec start = end_to_end(vectors[..count]).size
+
+  require bytes.starts_with(end_to_end(vectors)), count < vectors.size
+
+  claim start < bytes.size and bytes[start..].starts_with(vectors[count].saved())
+
+  prove end_to_end(vectors)
+    == end_to_end(vectors[..count]) + vectors[count].saved() + end_to_end(vectors[count + 1..])
+}
