@@ -148,13 +148,11 @@ pub proof fn a_cut_log_gives_the_whole_vectors(
   claim if part == 0 { loaded.stopped is none } else { loaded.stopped == :cut_short }
 
   rest = log[log.size - part..]
-  prove quantized.begins_with(log, whole)
-  prove whole.is_prefix_of(loaded.vectors)
   a_shorter_beginning_is_cut_short(next, rest)
+
+  // One more vector would have to be whole in the rest, and then that wouldn't be cut short.
   if whole.size < loaded.vectors.size {
     quantized.next_one_follows(log, loaded.vectors, whole.size)
-    prove rest.starts_with(loaded.vectors[whole.size].saved())
-    prove false
   }
 }
 

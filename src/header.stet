@@ -128,8 +128,6 @@ pub fn last_checksum(bytes: [u8]) -> u32 {
     if bytes.starts_with(layout.of_header(head)) {
       result == crc.crc32_of(0, layout.fields(head) + bytes[header_size..])
     }
-  } by {
-    crc.crc32_of_concatenation(0, layout.fields(head), bytes[header_size..])
   }
 
   crc.crc32(bytes.load_le32(fields_size), bytes[header_size..])

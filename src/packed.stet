@@ -76,7 +76,6 @@ simd fn pack_bytes(codes: [u16], edit bytes: [u8]) {
 
   // No code is over 255, so this never wraps.
   for i, code in codes { bytes[i] = u8.wrap(code) }
-  prove every i in 0..codes.size { code_at(bytes, 8, i) == bytes[i] }
 }
 
 fn pack_any_width(codes: [u16], bits: Bits, edit bytes: [u8]) {
@@ -134,8 +133,6 @@ pub fn Packed.are_at_most(self, top_code: Int) -> Bool {
 
   if top_code >= (1 << @bits) - 1 { return true }
   for i in 0..@size {
-    invariant every done in 0..i { @code(done) <= top_code }
-
     prove @list()[i] == @code(i)
     if @at(i) > top_code { return false }
   }

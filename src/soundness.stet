@@ -32,7 +32,6 @@ pub fn check(format: Format, blocks: [Block], codes: Packed) -> Bool {
   }
 
   if not blocks.all(block => has_grid(block, fixed, unit)) { return false }
-  prove every i in 0..codes.size { blocks[i / format.block_size].top_code == fixed.top_code }
   codes.are_at_most(fixed.top_code)
 }
 

@@ -133,11 +133,5 @@ proof fn suited_grid_is_sound(grid: Grid, unit: Unit, numbers: [Int], format: Fo
 pub proof fn Encoder.is_sound(self) {
   claim rules.are_sound(@codes, @blocks, @format)
 
-  prove (@blocks.size - 1) * @format.block_size < @codes.size by {
-    if @blocks.size > 0 { prove @blocks[@blocks.size - 1].top_code >= 0 }
-  }
-
-  prove every i, code in @codes { code <= @blocks[i / @format.block_size].top_code } by {
-    prove points_for(i, @blocks, @format).allow(code, @numbers.list[i])
-  }
+  prove (@blocks.size - 1) * @format.block_size < @codes.size
 }

@@ -141,7 +141,4 @@ proof fn last_word_ends_in_zeros(bytes: [u8], at: Int, word: u64, count: Int) {
   require every k in 0..4 { bytes[at + k] == byte_of(word, k) }
   require every i in at + 4..bytes.size { bytes[i] == 0 }
   claim are_zero_from(bytes, 8 * at + count)
-
-  prove byte_of(word, count / 8) >> (count % 8) == 0 by { cases count }
-  prove every k in count / 8 + 1..4 { byte_of(word, k) == 0 }
 }

@@ -23,14 +23,7 @@ proof fn parts_are_in_place(vector: Vector, bytes: [u8]) {
   blocks = layout.of_blocks(vector.blocks)
   codes = vector.codes.used_bytes()
   prove head.block_count() == vector.blocks.size
-  prove head.codes_start() == header_size + blocks.size
-  prove head.codes_end() == header_size + blocks.size + codes.size
-  if head.saved_size() <= bytes.size {
-    prove (bytes[header_size..head.codes_end()] == blocks + codes)
-      == (bytes[header_size..head.codes_start()] == blocks
-        and bytes[head.codes_start()..head.codes_end()] == codes)
-    frame_is_in_place(head, blocks + codes, bytes)
-  }
+  if head.saved_size() <= bytes.size { frame_is_in_place(head, blocks + codes, bytes) }
 }
 
 proof fn frame_is_in_place(head: Header, body: [u8], bytes: [u8]) {
@@ -75,8 +68,6 @@ pub proof fn Vector.shows_change(self, bytes: [u8], at: Size, byte: u8) {
 proof fn header_is_unique(a: Header, b: Header, bytes: [u8]) {
   require bytes.starts_with(layout.of_header(a)), bytes.starts_with(layout.of_header(b))
   claim identical(a, b)
-
-  prove layout.fields(a) == layout.fields(b)
 }
 
 proof fn header_shows_change(head: Header, other: Header, bytes: [u8], at: Size, byte: u8) {
@@ -86,9 +77,9 @@ proof fn header_shows_change(head: Header, other: Header, bytes: [u8], at: Size,
 
   if not bytes.starts_with(layout.of_header(other)) { return }
   if at < 48 {
+    // The fields changed, so they no longer have the checksum that follows them.
     crc.crc32_shows_change(0, layout.fields(head), at, byte)
     prove layout.fields(other) == layout.fields(head).with_item_at(at, byte)
-    prove bytes.load_le32(48) == crc32_of(0, layout.fields(head))
   } else {
     prove layout.fields(other) == layout.fields(head)
   }
@@ -107,7 +98,6 @@ proof fn body_shows_change(head: Header, body: [u8], bytes: [u8], at: Size, byte
     crc.crc32_shows_change(0, covered, at - checksum_size, byte)
     prove layout.fields(head) + bytes[header_size..end]
       == covered.with_item_at(at - checksum_size, byte)
-    prove bytes.load_le32(end) == crc32_of(0, covered)
   } else {
     prove bytes[header_size..end] == body
   }

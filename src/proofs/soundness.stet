@@ -9,7 +9,6 @@ proof fn width_decides_reach(mantissa: Size, exponent: Int) {
   claim (mantissa * two_to(exponent) < two_to(1023)) == (mantissa == 0 or width + exponent <= 1023)
 
   if mantissa == 0 { return }
-  prove 1 << (width - 1) <= mantissa < 1 << width
   if width + exponent <= 1023 {
     exact.exponent_rises(exponent, width)
     exact.exponent_rises(exponent + width, 1023 - exponent - width)
@@ -25,7 +24,6 @@ proof fn same_points_have_same_scale(block: Block, grid: Grid, unit: Unit) {
 
   exponent = unit + grid.shift
   exact.exponent_rises(unit, grid.shift)
-  prove grid.points(unit).step == grid.multiplier * two_to(exponent)
   if exponent < block.exponent {
     higher_exponent_wins(grid.multiplier, exponent, block.multiplier, block.exponent)
   } else if exponent > block.exponent {
@@ -37,7 +35,5 @@ proof fn higher_exponent_wins(a: Int, low: Int, b: Int, high: Int) {
   require 0 <= a < 2 * b, exact.min_exponent <= low < high
   claim a * two_to(low) < b * two_to(high)
 
-  exact.exponent_rises(low, 1)
   exact.exponent_rises(low + 1, high - low - 1)
-  prove two_to(high) >= 2 * two_to(low)
 }
