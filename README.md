@@ -1,5 +1,5 @@
 # quantized
-A Stet package that stores floats as integers of 2 to 16 bits, with a scale and a zero point for each block. Vectors with different scales, widths and block sizes can be added, multiplied and dotted. The entries are computed and rescaled by integer multipliers and shifts, and each result has an error bound and a count of clipped entries.
+A Stet package that stores floats as integers of 2 to 16 bits, with a scale and a zero point for each block. Vectors with different scales, widths and block sizes can be added, multiplied and dotted. The entries are computed and rescaled by integer multipliers and shifts, and each result has an error bound and a count of clipped entries. A vector can be saved as bytes, and loaded back just as it was.
 
 Add it to your project with `stet add PATH_TO_THIS_FOLDER local/quantized`.
 
@@ -126,7 +126,7 @@ A reader checks these in order, and the first that fails gives the reason.
 7. It has no more bytes, or they're left over.
 
 ## Speed
-On a million entries, on one core with AVX2, each entry takes about 6 ns to quantize (15 to 40 ns with `:clip_outliers`), 3 to 6 ns to add or multiply, and 0.3 to 1.4 ns in a dot product. bench/main.stet measures these.
+On a million entries, on one core with AVX2, each entry takes about 6 ns to quantize (15 to 40 ns with `:clip_outliers`), 3 to 6 ns to add or multiply, and 0.3 to 1.4 ns in a dot product. bench/main.stet measures these. Saving and loading take time and memory in proportion to the bytes, whatever size those claim.
 
 ## What's proved
 These hold for every vector that `quantize`, `rescale`, `add` or `multiply` returns. An entry's *number* is your float, or the exact result for the operands' stored values.
@@ -141,9 +141,17 @@ These hold for every vector that `quantize`, `rescale`, `add` or `multiply` retu
 It's also proved that:
 - `dot` always gets its answer by rounding a total that's exactly the sum of the stored values' products.
 - `quantize` fails exactly when a float isn't finite, and `add`, `multiply` and `dot` fail exactly when the sizes differ.
-- Each of these five operations ends, and nothing in the package panics, given enough memory.
+- Each of these five operations ends, as do `save`, `load` and `load_all`. Nothing in the package panics, whatever bytes it's given, if there's enough memory.
 
-The claims are in quantized.stet and proved.stet, and src/rules.stet defines their terms. They cover the whole way from a float's bits to the packed codes, and assume the claims of Stet's own libraries. They stop at the exact value that a code stands for, `(code - zero_point) * multiplier * 2^exponent`.
+Of saving and loading, it's proved that:
+- `save` gives the layout above, in 48 bytes more than `byte_size()`.
+- A saved vector loads as an identical one, and with more bytes after it they're left over. That's if none of its bounds is negative or NaN, which is only tested of the five operations.
+- Whatever loads is saved again as the same bytes.
+- Whatever loads is sound, as every vector is. No zero point or code is over its top code, the top code suits the width, no code stands for 2^1023 or more, a fixed range has its own scale, and no more entries are clipped than there are. None of its bounds is negative or NaN. All that's proved above of `rescale`, `add`, `multiply` and `dot` holds for it too.
+- Every shorter beginning of a saved vector is cut short. With any one byte changed, it's damaged or an unknown version.
+- `load_all` gives the vectors before the first that `load` would refuse for a reason other than left over, with their length and that reason. So a log that's cut at any byte gives exactly the vectors that were written whole, on the same condition about their bounds.
+
+The claims are in quantized.stet and proved.stet, and src/rules.stet and src/layout.stet define their terms. They cover the whole way from a float's bits to the packed codes, and assume the claims of Stet's own libraries. They stop at the exact value that a code stands for, `(code - zero_point) * multiplier * 2^exponent`.
 
 ## What's only tested
 - Turning that value into a float, in `get`, `to_floats` and `scale`, and rounding a dot product's total to one, which includes its saturation and its `clipped`.
@@ -151,6 +159,8 @@ The claims are in quantized.stet and proved.stet, and src/rules.stet defines the
 - That `:clip_outliers` finds a better range at all. The proof would allow it never to clip.
 - That a scale is as fine as its range allows, and that a tie goes to an even number of steps.
 - `byte_size`, and the index or sizes that a failure reports.
+- Which of `:damaged` and `:unknown_version` some bytes get, and the memory that loading takes.
+- That the five steps for a fixed range, as they're written above, give the package's blocks.
 
 The tests check the rules of NOTES.md from end to end, in exact arithmetic, on chains of operations across the whole range of floats.
 
