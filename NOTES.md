@@ -47,5 +47,3 @@
 - A saved vector takes at most 56 bytes more than the memory that it reports.
 - Loading refuses as damaged a block that reaches 2^1023 (9e307), though its codes may be finite, and
   a bound of -0.0. No operation makes either.
-- Loading takes time and memory in proportion to the bytes given, whatever size they claim.
-- A loaded vector's bounds and clipped count are taken as given, if a vector could have them.
