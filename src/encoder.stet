@@ -5,7 +5,7 @@ import ./block { Block }
 import ./clipping
 import ./exact { Numbers, squared, two_to }
 import ./format { Format, Range }
-import ./grid { Grid, Span, Value, max_end, max_value }
+import ./grid { Code, Grid, Span, Value, max_end, max_reach, max_value, range_bits }
 import ./packed { Bits }
 import ./rules { Points, points_for }
 import ./units { Unit }

@@ -119,15 +119,26 @@ proof fn suited_grid_is_sound(grid: Grid, unit: Unit, numbers: [Int], format: Fo
   require grid.points(unit).suit(numbers, format), grid.top_code < 1 << format.bits
   claim grid.points(unit).are_sound(format)
 
-  points = grid.points(unit)
-  grid.marks_are_even(0)
-  grid.marks_are_even(grid.top_code)
-  exact.exponent_rises(unit, 45)
-  exact.exponent_rises(unit + 45, 1023 - unit - 45)
-  prove (1 << 45) * two_to(unit) <= two_to(1023)
-  prove points.at(0) == grid.low() * two_to(unit)
-  prove points.at(grid.top_code) == grid.high() * two_to(unit)
-  prove points.are_in_reach()
+  point_is_in_reach(grid, unit, 0)
+  point_is_in_reach(grid, unit, grid.top_code)
+}
+
+proof fn point_is_in_reach(grid: Grid, unit: Unit, code: Code) {
+  require code <= grid.top_code
+  claim grid.points(unit).at(code).abs() < two_to(1023)
+
+  // Without these steps, the search takes half a minute.
+  grid.marks_are_even(code)
+  prove grid.points(unit).at(code) == grid.point(code) * two_to(unit)
+  value_is_in_reach(grid.point(code), unit)
+}
+
+proof fn value_is_in_reach(value: Int, unit: Unit) {
+  require value.abs() < max_reach
+  claim (value * two_to(unit)).abs() < two_to(1023)
+
+  exact.exponent_rises(unit, range_bits + 1)
+  exact.exponent_rises(unit + range_bits + 1, units.max_unit - unit)
 }
 
 pub proof fn Encoder.is_sound(self) {
