@@ -1,9 +1,13 @@
 # Notes
 
 ## Open questions
-- Which reason should a header get if its checksum is right, but it claims far more entries than
-  follow? For now it's *cut short*, since the beginning of a huge vector looks the same. So if a
-  faulty writer puts one in a log, a logger would throw away the sound vectors after it.
+- Should a gain keep a block's codes even where that breaks a rule below? For now the rules win, and
+  these blocks are rounded again:
+  - Every block of a fixed range, whose scale can't change (rules 2 and 7). So a gain of -1 clips
+    every positive entry of a range that starts at 0.
+  - A block of 15 or 16 bits in which the nearest scale would leave an entry over half a step off
+    (rule 6). At 16 bits that's common, unless the gain is a power of two.
+  - A block whose new scale would be under the smallest step, or would reach 2^1023 (rules 2 and 7).
 
 ## Rules that always hold
 1. A zero comes back as exactly zero.
@@ -29,10 +33,20 @@
   1.0 in a range of 0 to 1 comes back as 1.00005 at 8 bits.
 - A sum or a product is rounded once, from the exact result for the stored values. `:clip_outliers`
   measures its squared error against that result too.
-- A tie goes to the value that's an even number of steps from zero.
+- A gain gives each block the scale that's nearest to its old one times the gain's magnitude, or the
+  larger of two that are as near. A positive gain keeps the codes and the zero point, and a negative
+  one subtracts each from the top code.
+- A block that can't keep its codes is rounded once, from the exact products. Unless its range is
+  fixed, it's fitted to them, even with `:clip_outliers`.
+- A gain multiplies each block's bound by its magnitude, and adds the furthest that an entry is from
+  its exact product. A gain of 1 changes no value and no bound.
+- A gain of 0 or -0 gives zeros with a bound of 0, even if the old bound was infinite.
+- A gain that's NaN or infinite fails, even for an empty vector.
+- A tie goes to the value that's an even number of steps from zero, unless a gain keeps its code.
 - Negative zero comes back as zero.
 - A range reaches no further than about 2^1022 (4.5e307). Larger numbers saturate and are counted,
-  with any scaling.
+  with any scaling. Only a gain takes a range further, to just under 2^1023 (9e307), in a block that
+  keeps its codes.
 - The smallest step is about 2^-1060 (8e-320). What's under half of that rounds to zero.
 - A dot product that's too large for a float is the largest float of its sign, and counts 1 as
   clipped. Its error bound is infinite.
@@ -45,5 +59,6 @@
   does no search in a block that has a number of 2^1022 or more.
 - A vector may be empty, and its last block may be short.
 - A saved vector takes at most 56 bytes more than the memory that it reports.
+- A header whose checksum is right, and that claims more entries than follow, is cut short.
 - Loading refuses as damaged a block that reaches 2^1023 (9e307), though its codes may be finite, and
   a bound of -0.0. No operation makes either.

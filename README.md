@@ -76,6 +76,8 @@ match log.stopped {
 }
 ```
 
+**A faulty writer can cost you the rest of a log.** A header whose checksum is right, but that claims more entries than there are bytes left for, is `:cut_short`, since the beginning of a huge vector looks the same. If a writer puts one in the middle of a log, the code above throws away every sound vector after it. If you can't trust the writer, keep a copy of the bytes that you cut off.
+
 **Error bounds and clipped counts are taken as given.** Nobody can check them against floats that they never saw, and the same goes for whether a fitted range suits those floats. The checksums catch accidents, and anyone can forge them. So trust a loaded vector's bounds as far as you trust its writer.
 
 ## The saved layout
