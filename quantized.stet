@@ -14,11 +14,12 @@ import ./src/dot_product
 import ./src/encoder { Encoder }
 import ./src/exact
 import ./src/format as formats
+import ./src/gain { Gain }
 import ./src/header { Header, checksum_size, header_size, last_checksum }
 import ./src/layout
 import ./src/operation { Operation }
 import ./src/packed { Packed }
-import ./src/reader { Reader, have_blocks, stored_numbers }
+import ./src/reader { Reader, Run, have_blocks, stored_numbers }
 import ./src/rules
 import ./src/soundness
 import ./src/wide { WideBlock }
@@ -53,6 +54,13 @@ pub data NotFinite { index: Size }
 
 pub NotFinite is Shown {
   fn text(self) -> Text { "the number at index {@index} isn't finite" }
+}
+
+// The gain is NaN or infinite.
+pub data GainNotFinite {}
+
+pub GainNotFinite is Shown {
+  fn text(self) -> Text { "the gain isn't finite" }
 }
 
 // Two vectors can't be combined, since they have these different numbers of entries.
@@ -204,6 +212,31 @@ pub fn Vector.multiply(self, other: Vector, format: Format? = none) -> Vector fa
 
   @check_size(other)
   compute(:multiply(@reader(), other.reader()), @size(), format else @format)
+}
+
+// Multiplies every entry by the gain. The result has this vector's format, so a fixed range clips
+// what the gain takes outside it.
+pub fn Vector.times(self, gain: F64) -> Vector fails GainNotFinite {
+  claim fails == (not gain.is_finite())
+  claim terminates
+
+  if not gain.is_finite() { fail GainNotFinite {} }
+
+  // A gain makes no new outliers, so there's no search for any.
+  scaling: Scaling = if @format.scaling is :clip_outliers { :fit } else { @format.scaling }
+  factor = Gain(gain)
+  var encoder = Encoder(Format { ..@format, scaling }, @size()), wide = WideBlock()
+  var codes = List.filled(min(@format.block_size, @size()), u16(0))
+  for i, block in @blocks {
+    start = i * @format.block_size
+    codes.truncate(@size() - start)
+    @codes.unpack(start, edit codes)
+    wide.clear()
+    wide.push_multiples(Run { block, codes }, factor)
+    encoder.push_wide(wide)
+  }
+
+  Vector { ..finish(encoder), format: @format }
 }
 
 // Adds up the products of the entries exactly, in integers, and rounds the total to a float.

@@ -68,6 +68,10 @@ pub spec fn products(a: [Int], b: [Int]) -> [Int] {
   range_list(0, min(a.size, b.size)).map(i => product(a[i], b[i]))
 }
 
+pub spec fn multiples(numbers: [Int], factor: Int) -> [Int] {
+  numbers.map(number => product(number, factor))
+}
+
 pub spec fn squared(number: Int) -> Int { number * number }
 
 // The highest of zero and these.

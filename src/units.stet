@@ -95,7 +95,7 @@ pub inline fn shifted(value: Value, shift: Int) -> Value {
 }
 
 // Returns the mantissa and exponent of a finite float, which is exactly mantissa * 2^exponent.
-inline fn split(float: F64) -> (Value, Int) {
+pub inline fn split(float: F64) -> (Value, Int) {
   claim exact.of_float(float) == result.0 * two_to(result.1)
   claim min_float_exponent <= result.1 <= 1024
 

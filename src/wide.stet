@@ -2,6 +2,7 @@
 part proofs/wide
 
 import ./exact { Exponent, Numbers, two_to }
+import ./gain { Gain }
 import ./grid { Value }
 import ./reader { Run }
 import ./units { Unit, is_precise }
@@ -161,6 +162,22 @@ pub simd fn WideBlock.push_products(edit self, a: Run, b: Run) {
 
   error_bound = upper.product_error(a.peak(), a.block.error_bound, b.peak(), b.block.error_bound)
   @end_part(proof_only(Numbers(products)), exponent, error_bound)
+}
+
+pub fn WideBlock.push_multiples(edit self, run: Run, gain: Gain) {
+  spec multiples = exact.multiples(run.numbers(), gain.number())
+
+  exponent = gain.product_exponent(run.block)
+  var may_be_rounded = false
+  for code in run.codes {
+    value = gain.product(run.block, code)
+    if value % 2 != 0 { may_be_rounded = true }
+    @values.push(value)
+  }
+
+  rounding = if may_be_rounded { upper.scaled(1, exponent) } else { 0.0 }
+  error_bound = upper.sum(gain.times_bound(run.block.error_bound), rounding)
+  @end_part(proof_only(Numbers(multiples)), exponent, error_bound)
 }
 
 // The parts stand for `done`, and the values that were pushed after them stand for `more`.

@@ -50,3 +50,7 @@ pub fn sums(a: [Exact], b: [Exact]) -> List<Exact> { List.filled_by(a.size, i =>
 pub fn products(a: [Exact], b: [Exact]) -> List<Exact> {
   List.filled_by(a.size, i => a[i].times(b[i]))
 }
+
+pub fn multiples(numbers: [Exact], gain: F64) -> List<Exact> {
+  numbers.map(number => number.times(Exact(gain)))
+}

@@ -41,6 +41,8 @@ pub fn any_floats(edit rng: Rng, size: Size) -> List<F64> {
   })
 }
 
+pub fn any_gain(edit rng: Rng) -> F64 { any_floats(edit rng, 1)[0] }
+
 // A float under 8 stays finite when it's scaled by any of these.
 fn any_exponent(edit rng: Rng) -> Int {
   match rng.below(10) {

@@ -1,9 +1,9 @@
 // An error bound that's far too large is still true, so these tests limit each one from above.
 import quantized { Format, Range, Vector, quantize }
 import random { Rng }
-import ./exact { Exact, products, sums }
+import ./exact { Exact, multiples, products, sums }
 import ./rules { exactly }
-import ./samples { any_floats, any_format }
+import ./samples { any_floats, any_format, any_gain }
 
 // Bounds are worked out in floats that round up. These allow for that, in large and small floats.
 const margin = 1.0001
@@ -82,6 +82,14 @@ test "a product's bound is tight" (seed: u32, size: u8) {
 
     product_error(x, bound_at(a, i), y, bound_at(b, i))
   })
+}
+
+test "a gain's bound is tight" (seed: u32, size: u8) {
+  var rng = random.new(seed)
+  a = any_vector(edit rng, size % 64)
+  gain = any_gain(edit rng)
+  wanted = multiples(exactly(a.to_floats()), gain)
+  expect_tight(a.times(gain), wanted, i => bound_at(a, i) * gain.abs())
 }
 
 test "a sum's or a product's bound is its real error, when both operands were rounded down" {
