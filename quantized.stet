@@ -214,8 +214,9 @@ pub fn Vector.multiply(self, other: Vector, format: Format? = none) -> Vector fa
   compute(:multiply(@reader(), other.reader()), @size(), format else @format)
 }
 
-// Multiplies every entry by the gain. The result has this vector's format, so a fixed range clips
-// what the gain takes outside it.
+// Multiplies every entry by the gain. That goes into each block's scale where it can, and elsewhere
+// the entries are rounded again. The result has this vector's format, so a fixed range keeps its
+// scale, and clips what the gain takes outside it.
 pub fn Vector.times(self, gain: F64) -> Vector fails GainNotFinite {
   claim fails == (not gain.is_finite())
   claim terminates
@@ -231,9 +232,12 @@ pub fn Vector.times(self, gain: F64) -> Vector fails GainNotFinite {
     start = i * @format.block_size
     codes.truncate(@size() - start)
     @codes.unpack(start, edit codes)
-    wide.clear()
-    wide.push_multiples(Run { block, codes }, factor)
-    encoder.push_wide(wide)
+    run = Run { block, codes }
+    if not encoder.push_scaled(run, factor) {
+      wide.clear()
+      wide.push_multiples(run, factor)
+      encoder.push_wide(wide)
+    }
   }
 
   Vector { ..finish(encoder), format: @format }

@@ -1,12 +1,14 @@
-// Builds a vector a block at a time. It's the only code that chooses scales or rounds entries.
+// Builds a vector a block at a time. It's the only code that chooses ranges or rounds entries.
 part proofs/encoder
 
 import ./block { Block }
 import ./clipping
 import ./exact { Numbers, squared, two_to }
 import ./format { Format, Range }
+import ./gain { Gain }
 import ./grid { Code, Grid, Span, Value, max_end, max_reach, max_value, range_bits }
 import ./packed { Bits }
+import ./reader { Run }
 import ./rules { Points, points_for }
 import ./units { Unit }
 import ./upper
@@ -66,6 +68,18 @@ pub fn Encoder.push_wide(edit self, wide: WideBlock) {
   @resize_values(wide.size())
   wide.to_units(unit, edit @values)
   @push_values(wide.numbers, unit, peak_exponent, wide.error_bound)
+}
+
+// Adds a block times a gain, with the gain in its scale. Returns false, and adds nothing, if its
+// entries have to be rounded again.
+pub simd fn Encoder.push_scaled(edit self, run: Run, gain: Gain) -> Bool {
+  require run.codes.size <= @format.block_size
+
+  if @format.scaling is :fixed(_) { return false }
+  block = gain.scaled_block(run) else return false
+  @blocks.push(block)
+  for code in run.codes { @codes.push(gain.code(run.block, code)) }
+  true
 }
 
 // The working unit and the current values are the right ones for a block of these numbers.

@@ -1,16 +1,21 @@
 // A float that a whole vector is multiplied by.
 import ./block { Block }
 import ./exact { Exponent, min_float_exponent, two_to }
-import ./grid { Value }
+import ./grid { Multiplier, Value, multiplier_bits }
+import ./reader { Run }
+import ./soundness
 import ./units
 import ./upper
+
+const mantissa_bits = 53
 
 // A stored mantissa times a number of this many bits fits in a Value.
 const max_exact_bits = 31
 
 // It's exactly mantissa * 2^exponent.
 pub type Gain { mantissa: Int, exponent: Int, magnitude: F64 }
-  where -(1 << 53) < mantissa < 1 << 53 and min_float_exponent <= exponent <= 1024
+  where -(1 << mantissa_bits) < mantissa < 1 << mantissa_bits
+    and min_float_exponent <= exponent <= 1024
 
 pub fn Gain.new(float: F64) -> Gain {
   (mantissa, exponent) = units.split(float)
@@ -23,6 +28,48 @@ pub spec fn Gain.number(self) -> Int { @mantissa * two_to(@exponent) }
 // What an error of at most `bound` can become.
 pub inline fn Gain.times_bound(self, bound: F64) -> F64 {
   if @magnitude == 1.0 { bound } else { upper.product(bound, @magnitude) }
+}
+
+// Returns the block in which the run's codes, after `Gain.code`, stand for their products. It's
+// none if no block can have the scale for that, or if an entry would be over half a step off.
+pub inline fn Gain.scaled_block(self, run: Run) -> Block? {
+  if @mantissa == 0 { return none }
+
+  // These are in units of 2^unit.
+  unit = @exponent + run.block.exponent
+  exact_step = i128(run.block.multiplier) * @mantissa.abs()
+  (multiplier, shift) = nearest_step(exact_step)
+  step = i128(multiplier) << shift
+  largest_error = (step - exact_step).abs() * run.peak_level()
+  if unit + shift < min_float_exponent or 2 * largest_error > step { return none }
+
+  block = Block {
+    multiplier: u16(multiplier),
+    exponent: i16(unit + shift),
+    zero_point: @code(run.block, run.block.zero_point),
+    top_code: run.block.top_code,
+    error_bound: upper.sum(@times_bound(run.block.error_bound), upper.scaled(largest_error, unit)),
+  }
+
+  if soundness.is_in_reach(block) { block } else { none }
+}
+
+// A negative gain mirrors a block's codes.
+pub inline fn Gain.code(self, block: Block, code: u16) -> u16 {
+  proved require code <= block.top_code
+
+  if @mantissa < 0 { block.top_code - code } else { code }
+}
+
+// Rounds to a multiplier times 2^shift. A tie goes up, since a larger step allows a larger error.
+inline fn nearest_step(step: i128) -> (Multiplier, Int) {
+  require 1 << (multiplier_bits - 1) < step < 1 << (multiplier_bits + mantissa_bits)
+
+  shift = Int((step - 1) >> multiplier_bits).bit_width()
+  nearest = Int((2 * step + (1 << shift)) >> (shift + 1))
+
+  // A power of two is written with the largest multiplier.
+  if nearest == 1 << (multiplier_bits - 1) { (2 * nearest, shift - 1) } else { (nearest, shift) }
 }
 
 // A code's value times the gain, in units of 2^product_exponent. It's rounded as working units are,

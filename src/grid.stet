@@ -13,7 +13,7 @@ pub const max_end = 1 << range_bits
 pub const max_reach = 2 * max_end
 
 // Two 16-bit levels and two multipliers of this width have a product that fits in a Value.
-const multiplier_bits = 15
+pub const multiplier_bits = 15
 pub const max_value = 1 << 62
 
 // With at least this shift, the points and the ties between them are all even. An odd Value can

@@ -24,10 +24,13 @@ pub spec fn Run.fits(self, bits: Bits) -> Bool {
 }
 
 // The largest magnitude among the run's values.
-pub inline fn Run.peak(self) -> F64 {
+pub inline fn Run.peak(self) -> F64 { F64(@peak_level()) * @block.scale() }
+
+// The same, in steps.
+pub inline fn Run.peak_level(self) -> u32 {
   var peak: u32 = 0
   for code in @codes { peak = max(peak, @block.level(code).abs()) }
-  F64(peak) * @block.scale()
+  peak
 }
 
 // Every code has a block, whose zero point is a code too.

@@ -36,7 +36,7 @@ pub fn check(format: Format, blocks: [Block], codes: Packed) -> Bool {
 }
 
 // The block's range includes zero, and doesn't reach too far from it.
-fn is_in_reach(block: Block) -> Bool {
+pub fn is_in_reach(block: Block) -> Bool {
   claim result == Points.of_block(block).are_in_reach()
 
   if block.zero_point > block.top_code { return false }

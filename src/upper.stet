@@ -18,7 +18,7 @@ pub inline fn product_error(a: F64, a_error: F64, b: F64, b_error: F64) -> F64 {
 }
 
 // Returns at least count * 2^exponent.
-pub fn scaled(count: Int, exponent: Int) -> F64 {
+pub inline fn scaled(count: i128, exponent: Int) -> F64 {
   nearest = F64(count).ldexp(exponent)
   is_exact = count == 0 or (count <= 1 << 53 and exponent >= min_float_exponent)
   if is_exact { nearest } else { next_float(nearest) }

@@ -24,6 +24,8 @@ pub fn Exact.times(self, other: Exact) -> Exact {
   Exact { mantissa: @mantissa.mul(other.mantissa), exponent: @exponent + other.exponent }
 }
 
+pub fn Exact.ldexp(self, n: Int) -> Exact { Exact { ..self, exponent: @exponent + n } }
+
 pub fn Exact.distance(self, other: Exact) -> Exact {
   difference = @minus(other)
   Exact { mantissa: difference.mantissa.abs(), exponent: difference.exponent }

@@ -1,13 +1,73 @@
-import quantized { Format, GainNotFinite, Range, Vector, load, quantize }
+import quantized { Block, Format, GainNotFinite, Range, Vector, load, quantize }
 import random
-import ./exact { multiples }
-import ./rules { exactly, expect_bounded, expect_stored }
+import ./exact { Exact, multiples }
+import ./hostile { expect_usable }
+import ./rules { exactly, expect_bounded, expect_range, expect_rounded }
 import ./samples { any_floats, any_format, any_gain, any_vector, expect_same, gauge }
 
 const bytes = Format { bits: 8, block_size: 4 }
 
 // It holds [10, 0, 255, 20, -30, 480], with scales of 1 and 2, and bounds of 0.5 and 0.
 fn readings() -> Vector { quantize([10.25, 0.0, 255.0, 20.5, -30.0, 480.0], bytes) }
+
+fn codes_of(vector: Vector) -> List<u16> { List.filled_by(vector.size(), i => vector.code(i)) }
+
+fn zero_points_of(vector: Vector) -> List<u16> { vector.blocks.map(block => block.zero_point) }
+
+// A bound that isn't 0 may be over in its last few binary places.
+fn expect_bounds(vector: Vector, bounds: [F64]) {
+  expect vector.blocks.size == bounds.size
+  for i, bound in bounds {
+    expect bound <= vector.blocks[i].error_bound <= bound * (1.0 + 4.0 * F64.epsilon())
+  }
+}
+
+test "a positive gain goes into the scales and the bounds" {
+  tripled = readings().times(3.0)
+  expect tripled.to_floats() == [30.0, 0.0, 765.0, 60.0, -90.0, 1440.0]
+  expect codes_of(tripled) == [10, 0, 255, 20, 0, 255] and zero_points_of(tripled) == [0, 15]
+  expect tripled.blocks.map(block => block.scale()) == [3.0, 6.0] and tripled.clipped == 0
+  expect_bounds(tripled, [1.5, 0.0])
+}
+
+test "a negative gain mirrors the codes and the zero points" {
+  vector = readings().times(-0.5)
+  expect vector.to_floats() == [-5.0, 0.0, -127.5, -10.0, 15.0, -240.0]
+  expect codes_of(vector) == [245, 255, 0, 235, 255, 0] and zero_points_of(vector) == [255, 240]
+  expect_bounds(vector, [0.25, 0.0])
+}
+
+expect readings().add(readings().times(-1.0)).to_floats() == [0.0; 6]
+
+test "a gain that no scale holds exactly still keeps the codes" {
+  tenths = readings().times(0.1)
+  expect codes_of(tenths) == codes_of(readings()) and zero_points_of(tenths) == [0, 15]
+  for i, wanted in [1.0, 0.0, 25.5, 2.0, -3.0, 48.0] {
+    expect (tenths.to_floats()[i] - wanted).abs() <= 1e-4 * wanted.abs()
+  }
+}
+
+test "gains of 1 and -1 are exact at 4 bits" {
+  vector = quantize([-1.0, 1.0, 0.5], Format { bits: 4, block_size: 4 })
+  expect codes_of(vector) == [0, 14, 11] and zero_points_of(vector) == [7]
+  expect vector.times(1.0).to_floats() == vector.to_floats()
+
+  opposite = vector.times(-1.0)
+  expect opposite.to_floats() == vector.to_floats().map(float => -float)
+  expect codes_of(opposite) == [15, 1, 4] and zero_points_of(opposite) == [8]
+}
+
+test "an outlier that was clipped stays in the bound, and isn't counted again" {
+  floats = List.filled_by(30, i => F64(1 + i % 3)) + [5.0]
+  vector = quantize(floats, Format { bits: 2, block_size: 32, scaling: :clip_outliers })
+  expect vector.blocks[0].scale() == 1.03515625 and vector.clipped == 1
+  expect_bounds(vector, [1.89453125])
+
+  doubled = vector.times(2.0)
+  expect codes_of(doubled) == codes_of(vector) and doubled.format == vector.format
+  expect doubled.blocks[0].scale() == 2.0703125 and doubled.clipped == 0
+  expect_bounds(doubled, [3.7890625])
+}
 
 test "a gain that isn't finite fails, even for an empty vector" {
   vector = each(readings(), quantize([], bytes))
@@ -53,11 +113,119 @@ test "a clipped entry's bound covers the gain's last bits" {
   expect_bounded(quantize([1.0], gauge).times(gain), exactly([gain]))
 }
 
-test "a gain keeps the rules" (seed: u32, size: u8) {
+test "16-bit codes are kept up to half a step of error, and no further" {
+  // The scale is 1, which this takes to a quarter of the way between two others. The nearest is
+  // 20000 / 2^14, so an entry of 40000 steps is just half a step off.
+  gain = 20000.25.ldexp(-14)
+  format = Format { bits: 16, block_size: 2, scaling: each(:fit, :clip_outliers) }
+  vector = quantize([40000.0, -25535.0, 40001.0, -25534.0], format)
+  outcome = vector.times(gain)
+  expect codes_of(outcome)[..2] == codes_of(vector)[..2]
+  expect outcome.blocks.map(block => block.multiplier) == [20000, 20001] and outcome.clipped == 0
+  expect_follows_model(vector, gain * each(1.0, -1.0))
+}
+
+test "a scale is the nearest one, at a tie and around a power of two" {
+  expect_follows_model(readings(), 1.0 + F64(each(-8..=16)).ldexp(-17))
+}
+
+test "a block that a gain takes out of reach saturates, and the others keep their codes" {
+  sign = each(1.0, -1.0)
+  vector = quantize([3e307, 0.0, 0.5, 0.25], Format { ..bytes, block_size: 2 })
+  expect vector.times(2.0 * sign).get(0) == 2.0 * sign * vector.to_floats()[0]
+
+  gain = sign * each(4.0, F64.max_value().ldexp(-2))
+  outcome = vector.times(gain)
+  expect 4e307 < sign * outcome.to_floats()[0] < 5e307 and outcome.clipped == 1
+  expect_follows_model(vector, gain)
+}
+
+test "the most extreme gains keep the rules" {
+  size = each(F64.from_bits(1 << 22), 1.0, F64.max_value())
+  vector = quantize([size, 0.0, -size, size / 3.0, 0.0], Format { ..bytes, bits: each(2, 8, 16) })
+  gain = each(F64.from_bits(1), 1.0.ldexp(-1060), 1.0.ldexp(-1059), 0.5, F64.max_value())
+  expect_follows_model(vector, gain * each(1.0, -1.0))
+}
+
+test "long blocks keep the rules, wherever they start" {
+  floats = List.filled_by(1100, i => F64(i) * F64(i).sin())
+  format = Format { bits: each(5, 16), block_size: each(701, Int.max_value()) }
+  expect_follows_model(quantize(floats, format), -0.3)
+}
+
+test "a gain keeps the rules, and the codes wherever those allow" (seed: u32, size: u8) {
   var rng = random.new(seed)
   vector = any_vector(edit rng, size % 64)
-  gain = any_gain(edit rng)
-  expect_stored(vector.times(gain), vector.format, multiples(exactly(vector.to_floats()), gain))
+  expect_follows_model(vector, any_gain(edit rng))
+}
+
+fn expect_follows_model(vector: Vector, gain: F64) {
+  (outcome, format) = (vector.times(gain), vector.format)
+  expect outcome.format == format and outcome.blocks.size == vector.blocks.size
+
+  var wanted = multiples(exactly(vector.to_floats()), gain)
+  expect_bounded(outcome, wanted)
+  is_fixed = format.scaling is :fixed(_)
+  for index, codes in codes_of(vector).chunks(format.block_size).list() {
+    (before, after) = (vector.blocks[index], outcome.blocks[index])
+    start = index * format.block_size
+    if not is_fixed and scale_that_keeps(before, codes, gain) is some(scale) {
+      expect Exact(after.scale()).compare(scale) == 0 and after.top_code == before.top_code
+      expect after.zero_point == kept_code(before, before.zero_point, gain)
+      for i, code in codes {
+        expect outcome.code(start + i) == kept_code(before, code, gain)
+
+        // The model found it within half a step, and it's kept even at a tie.
+        wanted[start + i] = Exact(after.value(kept_code(before, code, gain)))
+      }
+    } else {
+      scaled_as = if is_fixed { format } else { Format { ..format, scaling: :fit } }
+      expect_range(after, scaled_as, wanted[start..start + codes.size])
+    }
+  }
+
+  expect_rounded(outcome, wanted)
+}
+
+fn kept_code(block: Block, code: u16, gain: F64) -> u16 {
+  if gain < 0.0 { block.top_code - code } else { code }
+}
+
+// The nearest scale, if it's one that could be loaded and leaves each entry within half a step.
+fn scale_that_keeps(block: Block, codes: [u16], gain: F64) -> Exact? {
+  ideal = Exact(block.scale()).times(Exact(gain.abs()))
+  (gain_fraction, gain_exponent) = gain.abs().frexp()
+  (fraction, exponent) = (gain_fraction * F64(block.multiplier)).frexp()
+  last_place = Exact(1.0).ldexp(block.exponent + gain_exponent + exponent - 15)
+  below = Exact(fraction.ldexp(15).floor()).times(last_place)
+  above = below.plus(last_place)
+  scale = if ideal.distance(below).compare(ideal.distance(above)) < 0 { below } else { above }
+
+  reach = scale.times(Exact(F64(max(block.zero_point, block.top_code - block.zero_point))))
+  can_load =
+    scale.compare(Exact(1.0).ldexp(-1060)) > 0 and reach.compare(Exact(1.0).ldexp(1023)) < 0
+  are_close = codes.all(code => {
+    error = ideal.distance(scale).times(Exact(F64(block.level(code).abs())))
+    error.ldexp(1).compare(scale) <= 0
+  })
+
+  if can_load and are_close { scale } else { none }
+}
+
+test "a gain of 1 changes no code, scale or bound" (seed: u32, size: u8) {
+  var rng = random.new(seed)
+  vector = any_vector(edit rng, size % 64)
+  for before in [vector, vector.times(any_gain(edit rng))] {
+    after = before.times(1.0)
+    expect codes_of(after) == codes_of(before) and after.blocks == before.blocks
+    expect after.clipped == 0
+  }
+}
+
+test "a gain's result works in every other operation" (seed: u32, size: u8) {
+  var rng = random.new(seed)
+  vector = any_vector(edit rng, size % 24).times(any_gain(edit rng))
+  expect_usable(edit rng, vector)
 }
 
 test "a chain of gains stays within its bounds, and can be saved" (seed: u32, size: u8) {

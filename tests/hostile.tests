@@ -131,7 +131,7 @@ fn forge(edit rng: Rng, saved: [u8]) -> List<u8> {
 }
 
 // The stored values are within any bound of themselves, so they stand in for the true ones.
-fn expect_usable(edit rng: Rng, vector: Vector) {
+pub fn expect_usable(edit rng: Rng, vector: Vector) {
   numbers = exactly(vector.to_floats())
   format = any_format(edit rng)
   expect_stored(vector.rescale(format), format, numbers)

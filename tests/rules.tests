@@ -18,7 +18,7 @@ pub fn expect_stored(vector: Vector, format: Format, wanted: [Exact]) {
 
 // A block's range is the one that its scaling asks for. Without this, a huge step would keep every
 // rule that's measured in steps.
-fn expect_range(block: Block, format: Format, numbers: [Exact]) {
+pub fn expect_range(block: Block, format: Format, numbers: [Exact]) {
   (low, high) = match format.scaling {
     :fit | :clip_outliers => ends(numbers)
     :fixed(range) => ends(exactly([range.low, range.high]))
@@ -53,7 +53,7 @@ fn ends(numbers: [Exact]) -> (Exact, Exact) {
   (low.max(Exact(-max_reach)), high.min(Exact(max_reach)))
 }
 
-fn expect_rounded(vector: Vector, wanted: [Exact]) {
+pub fn expect_rounded(vector: Vector, wanted: [Exact]) {
   floats = vector.to_floats()
   expect floats.size == wanted.size
 
