@@ -48,7 +48,10 @@ pub inline fn Gain.scaled_block(self, run: Run) -> Block? {
     exponent: i16(unit + shift),
     zero_point: @code(run.block, run.block.zero_point),
     top_code: run.block.top_code,
-    error_bound: upper.sum(@times_bound(run.block.error_bound), upper.scaled(largest_error, unit)),
+    error_bound: upper.sum(
+      @times_bound(run.block.error_bound),
+      upper.scaled_wide(largest_error, unit),
+    ),
   }
 
   if soundness.is_in_reach(block) { block } else { none }

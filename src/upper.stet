@@ -1,6 +1,6 @@
 // Arithmetic for error bounds. It rounds up, so that a bound is never smaller than it should be.
 // No argument is negative or NaN, and a bound that's too large for a float becomes infinite.
-import ./exact { min_float_exponent }
+import ./exact { Exponent, min_float_exponent }
 
 pub inline fn sum(a: F64, b: F64) -> F64 {
   if a == 0.0 or b == 0.0 { a + b } else { next_float(a + b) }
@@ -18,10 +18,17 @@ pub inline fn product_error(a: F64, a_error: F64, b: F64, b_error: F64) -> F64 {
 }
 
 // Returns at least count * 2^exponent.
-pub inline fn scaled(count: i128, exponent: Int) -> F64 {
+pub fn scaled(count: Int, exponent: Int) -> F64 {
   nearest = F64(count).ldexp(exponent)
   is_exact = count == 0 or (count <= 1 << 53 and exponent >= min_float_exponent)
   if is_exact { nearest } else { next_float(nearest) }
+}
+
+// The same for a count that may be too wide for an Int.
+pub inline fn scaled_wide(count: i128, exponent: Exponent) -> F64 {
+  require 0 <= count < 1 << 106
+
+  sum(scaled(Int(count >> 53), exponent + 53), scaled(Int(count % (1 << 53)), exponent))
 }
 
 inline fn next_float(x: F64) -> F64 {

@@ -6,7 +6,7 @@ expect product(0.0, F64.infinity()) == 0.0
 
 expect scaled(3, -1) == 1.5 and scaled(0, -2000) == 0.0
 expect scaled(1, -2000) > 0.0 and scaled((1 << 53) + 1, -53) > 1.0
-expect scaled((i128(1) << 68) + 1, -68) > 1.0
+expect scaled_wide((i128(1) << 68) + 1, -68) > 1.0
 
 // That's 11 * 22 - 10 * 20.
 expect 42.0 <= product_error(10.0, 1.0, 20.0, 2.0) < 42.001
