@@ -1,9 +1,12 @@
 // Runs each operation on long vectors, in blocks of one entry up to one block for them all.
 import math
-import quantized { Format, Vector, load, quantize }
+import quantized { Format, Range, Vector, load, quantize }
 import random
 
 const size = 1_000_000
+
+// It has more bits than a scale does.
+const gain = -70_001.0 / 65536.0
 
 fn check(name: Str, vector: Vector, truth: fn(Size) -> F64) {
   if vector.size() != size { panic("{name} has {vector.size()} entries") }
@@ -27,6 +30,10 @@ fn main() {
     check("the rescaled vector", a.rescale(Format { bits: 7, block_size: 999 }), i => xs[i])
     check("the sum", b.add(a), i => xs[i] + ys[i])
     check("the product", a.multiply(b), i => xs[i] * ys[i])
+    check("the vector times a gain", a.times(gain), i => xs[i] * gain)
+
+    fixed = b.rescale(Format { ..b.format, scaling: :fixed(Range { low: -1e5, high: 2e5 }) })
+    check("a fixed range times a gain", fixed.times(gain), i => ys[i] * gain)
 
     loaded = load(a.save())
     if loaded.to_floats() != a.to_floats() or loaded.blocks != a.blocks {

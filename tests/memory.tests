@@ -36,6 +36,7 @@ test "every result takes the memory that it reports" (
   expect_no_spare_room(() => a.rescale(format))
   expect_no_spare_room(() => a.add(a))
   expect_no_spare_room(() => a.multiply(a))
+  expect_no_spare_room(() => a.times(-0.3))
 
   // Loading needs no room to work in. A list never takes less than 16 bytes, or four blocks.
   bytes = a.save()
