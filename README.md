@@ -1,5 +1,5 @@
 # quantized
-A Stet package that stores floats as integers of 2 to 16 bits, with a scale and a zero point for each block. Vectors with different scales, widths and block sizes can be added, multiplied and dotted. The entries are computed and rescaled by integer multipliers and shifts, and each result has an error bound and a count of clipped entries. A vector can be saved as bytes, and loaded back just as it was.
+A Stet package that stores floats as integers of 2 to 16 bits, with a scale and a zero point for each block. Vectors with different scales, widths and block sizes can be added, multiplied and dotted. The entries are computed and rescaled by integer multipliers and shifts, and each result has an error bound and a count of clipped entries. A vector can be multiplied by a gain, or saved as bytes and loaded back just as it was.
 
 Add it to your project with `stet add PATH_TO_THIS_FOLDER local/quantized`.
 
@@ -32,6 +32,7 @@ demo/main.stet is a longer example. Build it with `stet build demo/main.stet -o 
 |-|-|
 | `quantize(floats, format)` | A vector. It fails with `NotFinite` for a NaN or an infinity. |
 | `a.add(b)`, `a.multiply(b)` | A vector, worked out entry by entry. A second argument sets its format. |
+| `a.times(gain)` | A vector of the same size and format, with every entry multiplied by that float. It fails with `GainNotFinite` for a NaN or an infinity. |
 | `a.dot(b)` | A `value`, with its `error_bound` and `clipped`. It's summed exactly and rounded once. |
 | `a.rescale(format)` | The same numbers in another format. |
 | `a.to_floats()`, `a.get(i)`, `a.size()` | The stored values. |
@@ -53,7 +54,31 @@ A format's `scaling` chooses each block's range, which always includes zero.
 | `:clip_outliers` | Is narrower than that, where this lowers the block's squared error. It helps most with few bits and large blocks, and it can raise the error bound. |
 | `:fixed(range)` | Is the same for every block. Its ends may move by up to half a step, so that zero has a code. That can leave the highest codes unused. |
 
-An entry is *clipped* if it's more than half a step past an end of its range. It's stored as that end. No range reaches past about 4.5e307, so larger numbers are clipped with any scaling.
+An entry is *clipped* if it's more than half a step past an end of its range. It's stored as that end. No scaling chooses a range that reaches past about 4.5e307, so larger numbers are clipped.
+
+## Gains and subtraction
+`a.times(gain)` puts the gain into each block's scale, as nearly as a scale can hold it, so the entries aren't rounded again. A positive gain leaves the codes and zero points alone, and a negative one subtracts each from its block's top code. A block's bound is multiplied by the gain's magnitude, and then grows by whatever the scale couldn't hold. A gain of 1 changes no stored value, and a gain of 0 gives zeros with a bound of 0.
+
+To subtract one vector from another, add its opposite:
+
+```stet
+difference = a.add(b.times(-1.0))
+```
+
+**A fixed range stays fixed.** If `b` has one from 0 to 255, then `b.times(-1.0)` clips every entry to 0. Give it a fitted range first:
+
+```stet
+fitted = b.rescale(Format { ..b.format, bits: 16, scaling: :fit })
+difference = a.add(fitted.times(-1.0))
+```
+
+Three kinds of block can't keep their codes. They're rounded once from the exact products, and unless their range is fixed it's fitted to those, even with `:clip_outliers`.
+
+| Block | Why |
+|-|-|
+| One with a fixed range | The range decides its scale. What the gain takes outside the range is clipped and counted. |
+| One of 15 or 16 bits, if an entry would be over half a step off | A scale has only 15 bits, so the nearest can leave an entry up to two steps off. At 16 bits that's common, unless the gain is a power of two. |
+| One whose step would be under about 8e-320, or whose range would reach 2^1023 (9e307) | No block has such a scale. A tiny product may round to zero, and one that's past about 4.5e307 is clipped and counted. |
 
 ## Saving and loading
 The calls work on bytes, and you do any reading and writing. `load` fails with a `LoadError`.
@@ -128,7 +153,7 @@ A reader checks these in order, and the first that fails gives the reason.
 7. It has no more bytes, or they're left over.
 
 ## Speed
-On a million entries, on one core with AVX2, each entry takes about 6 ns to quantize (15 to 40 ns with `:clip_outliers`), 3 to 6 ns to add or multiply, and 0.3 to 1.4 ns in a dot product. bench/main.stet measures these. Saving and loading take time and memory in proportion to the bytes, whatever size those claim.
+On a million entries, on one core with AVX2, each entry takes about 6 ns to quantize (15 to 40 ns with `:clip_outliers`), 3 to 6 ns to add or multiply, and 0.3 to 1.4 ns in a dot product. A gain takes 0.4 to 2.5 ns, or 4 to 8 ns at 16 bits, where many blocks are rounded again. bench/main.stet measures these. Saving and loading take time and memory in proportion to the bytes, whatever size those claim.
 
 ## What's proved
 These hold for every vector that `quantize`, `rescale`, `add` or `multiply` returns. An entry's *number* is your float, or the exact result for the operands' stored values.
