@@ -1,5 +1,5 @@
 // What a caller can rely on, and what must never happen to their numbers. Each of these is about a
-// vector that `stores` some exact numbers, as every operation claims that its result does.
+// vector that `rounds` or `stores` some exact numbers, as the operations claim of their results.
 import ./quantized { Format, Range, Vector, end_to_end, load, load_all, quantize }
 import ./src/exact { squared, two_to }
 import ./src/rules { points_for }
@@ -12,7 +12,7 @@ pub proof fn zero_is_exact(floats: [F64], format: Format, index: Size) {
 }
 
 pub proof fn zero_stays_zero(vector: Vector, numbers: [Int], index: Size) {
-  require vector.stores(numbers, vector.format), index < numbers.size, numbers[index] == 0
+  require vector.rounds(numbers, vector.format), index < numbers.size, numbers[index] == 0
   claim vector.numbers()[index] == 0
 }
 
@@ -20,7 +20,7 @@ pub proof fn zero_stays_zero(vector: Vector, numbers: [Int], index: Size) {
 pub proof fn nothing_wraps(vector: Vector, numbers: [Int], i: Size, j: Size) {
   spec stored = vector.numbers()
 
-  require vector.stores(numbers, vector.format), i < numbers.size, j < numbers.size
+  require vector.rounds(numbers, vector.format), i < numbers.size, j < numbers.size
 
   claim if numbers[i] > 0 { stored[i] >= 0 } else { stored[i] <= 0 }
   claim if i / vector.format.block_size == j / vector.format.block_size
@@ -35,7 +35,7 @@ pub proof fn nothing_wraps(vector: Vector, numbers: [Int], i: Size, j: Size) {
 pub proof fn clipped_counts_all_that_moved_over_half_a_step(vector: Vector, numbers: [Int]) {
   spec stored = vector.numbers()
 
-  require vector.stores(numbers, vector.format)
+  require vector.rounds(numbers, vector.format)
 
   claim vector.clipped == range_list(0, numbers.size).count(i => {
     2 * (stored[i] - numbers[i]).abs() > vector.blocks[i / vector.format.block_size].step()
@@ -159,7 +159,7 @@ pub proof fn a_cut_log_gives_the_whole_vectors(
 proof fn entry_is_allowed(vector: Vector, numbers: [Int], index: Size) {
   spec points = points_for(index, vector.blocks, vector.format)
 
-  require vector.stores(numbers, vector.format), index < numbers.size
+  require vector.rounds(numbers, vector.format), index < numbers.size
 
   claim points.allow(vector.code(index), numbers[index])
   claim vector.numbers()[index] == points.at(vector.code(index))

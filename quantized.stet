@@ -96,9 +96,12 @@ pub spec fn Vector.numbers(self) -> [Int] { stored_numbers(@codes, @blocks, @for
 
 // The vector has this format, and stores these exact numbers as src/rules.stet says that it must.
 pub spec fn Vector.stores(self, numbers: [Int], format: Format) -> Bool {
-  identical(@format, format)
-    and rules.are_scaled(numbers, @blocks, format)
-    and rules.are_stored(numbers, @codes.list(), @blocks, format, @clipped)
+  @rounds(numbers, format) and rules.are_scaled(numbers, @blocks, format)
+}
+
+// The same, however its blocks' ranges were chosen.
+pub spec fn Vector.rounds(self, numbers: [Int], format: Format) -> Bool {
+  identical(@format, format) and rules.are_stored(numbers, @codes.list(), @blocks, format, @clipped)
 }
 
 // The bytes that README.md's layout gives for this vector.
@@ -129,7 +132,8 @@ pub fn quantize(floats: [F64], format: Format) -> Vector fails NotFinite {
 }
 
 fn finish(take encoder: Encoder) -> Vector {
-  claim result.stores(encoder.numbers.list, encoder.format)
+  claim result.rounds(encoder.numbers.list, encoder.format)
+  claim encoder.has_kept_codes or result.stores(encoder.numbers.list, encoder.format)
 
   proof encoder.is_sound()
   codes = Packed(encoder.codes, encoder.format.bits)
@@ -218,7 +222,11 @@ pub fn Vector.multiply(self, other: Vector, format: Format? = none) -> Vector fa
 // the entries are rounded again. The result has this vector's format, so a fixed range keeps its
 // scale, and clips what the gain takes outside it.
 pub fn Vector.times(self, gain: F64) -> Vector fails GainNotFinite {
+  spec numbers = exact.multiples(@numbers(), exact.of_float(gain))
+
   claim fails == (not gain.is_finite())
+  claim if succeeds { result.rounds(numbers, @format) }
+  claim if succeeds and @format.scaling is :fixed(_) { result.stores(numbers, @format) }
   claim terminates
 
   if not gain.is_finite() { fail GainNotFinite {} }
@@ -229,10 +237,16 @@ pub fn Vector.times(self, gain: F64) -> Vector fails GainNotFinite {
   var encoder = Encoder(Format { ..@format, scaling }, @size()), wide = WideBlock()
   var codes = List.filled(min(@format.block_size, @size()), u16(0))
   for i, block in @blocks {
+    invariant encoder.blocks.size == i
+    invariant encoder.numbers.list == numbers[..min(i * @format.block_size, @size())]
+    invariant i == @blocks.size or codes.size == min(@format.block_size, @size())
+
     start = i * @format.block_size
     codes.truncate(@size() - start)
     @codes.unpack(start, edit codes)
     run = Run { block, codes }
+    prove every index in start..start + codes.size { index / @format.block_size == i }
+    prove run.numbers() == @numbers()[start..start + codes.size]
     if not encoder.push_scaled(run, factor) {
       wide.clear()
       wide.push_multiples(run, factor)

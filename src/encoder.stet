@@ -25,11 +25,16 @@ pub type Encoder {
 
   // The exact numbers that it has been given.
   pub readonly numbers: ProofOnly<Numbers> = proof_only(Numbers([])),
+
+  // Whether a block got its scale from a gain, and not from the format's scaling.
+  pub readonly has_kept_codes: ProofOnly<Bool> = proof_only(false),
 } where clipped <= codes.size <= blocks.size * format.block_size
+  claim (@blocks.size - 1) * @format.block_size < @codes.size
   claim every code in @codes { code < 1 << @format.bits }
   claim every block in @blocks { block.zero_point < 1 << @format.bits }
   claim every block in @blocks { Points.of_block(block).are_sound(@format) }
-  claim rules.are_scaled(@numbers.list, @blocks, @format)
+  claim @has_kept_codes or rules.are_scaled(@numbers.list, @blocks, @format)
+  claim if @has_kept_codes { @format.scaling is not :fixed(_) }
   claim rules.are_stored(@numbers.list, @codes, @blocks, @format, @clipped)
 
 // Only the last block may be short.
@@ -62,6 +67,7 @@ pub fn Encoder.push_wide(edit self, wide: WideBlock) {
   require wide.size() <= @format.block_size
   proved require wide.is_complete(), @accepts(wide.size())
   claim @numbers.list == old @numbers.list + wide.numbers.list
+  claim @blocks.size == old @blocks.size + 1
 
   peak_exponent = wide.peak_exponent()
   unit = @unit_for(peak_exponent)
@@ -73,12 +79,42 @@ pub fn Encoder.push_wide(edit self, wide: WideBlock) {
 // Adds a block times a gain, with the gain in its scale. Returns false, and adds nothing, if its
 // entries have to be rounded again.
 pub simd fn Encoder.push_scaled(edit self, run: Run, gain: Gain) -> Bool {
+  spec more = exact.multiples(run.numbers(), gain.number())
+
   require run.codes.size <= @format.block_size
+  proved require @accepts(run.codes.size), run.is_in_range()
+  proved require Points.of_block(run.block).are_sound(@format)
+  claim if result { @numbers.list == old @numbers.list + more } else { identical(self, old self) }
+  claim if result { @blocks.size == old @blocks.size + 1 }
 
   if @format.scaling is :fixed(_) { return false }
   block = gain.scaled_block(run) else return false
   @blocks.push(block)
   for code in run.codes { @codes.push(gain.code(run.block, code)) }
+
+  @numbers = proof_only(Numbers(@numbers.list + more))
+  @has_kept_codes = proof_only(true)
+  proof {
+    points = Points.of_block(block)
+    codes = @codes[old @codes.size..]
+    prove every i, number in more {
+      points.allow(codes[i], number) and not points.clip(number)
+    } by {
+      rules.close_point_is_allowed(points, codes[i], number)
+    }
+
+    one_more_block_is_stored(
+      old @numbers.list,
+      old @codes,
+      old @blocks,
+      @format,
+      @clipped,
+      more,
+      codes,
+      block,
+    )
+  }
+
   true
 }
 
@@ -162,7 +198,10 @@ fn Encoder.push_values(
     exact.exponent_rises(unit, grid.shift)
     prove Points.of_block(block) == grid.points(unit)
     suited_grid_is_sound(grid, unit, more.list, @format)
-    one_more_block_is_scaled(old @numbers.list, old @blocks, @format, more.list, block)
+    if not @has_kept_codes {
+      one_more_block_is_scaled(old @numbers.list, old @blocks, @format, more.list, block)
+    }
+
     block_is_stored(grid, unit, @values, more.list)
     one_more_block_is_stored(
       old @numbers.list,

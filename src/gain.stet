@@ -1,8 +1,11 @@
 // A float that a whole vector is multiplied by.
+part proofs/gain
+
 import ./block { Block }
 import ./exact { Exponent, min_float_exponent, two_to }
 import ./grid { Multiplier, Value, multiplier_bits }
 import ./reader { Run }
+import ./rules { Points }
 import ./soundness
 import ./units
 import ./upper
@@ -12,12 +15,16 @@ const mantissa_bits = 53
 // A stored mantissa times a number of this many bits fits in a Value.
 const max_exact_bits = 31
 
+type Shift = Int where 0 <= it <= mantissa_bits
+
 // It's exactly mantissa * 2^exponent.
 pub type Gain { mantissa: Int, exponent: Int, magnitude: F64 }
   where -(1 << mantissa_bits) < mantissa < 1 << mantissa_bits
     and min_float_exponent <= exponent <= 1024
 
 pub fn Gain.new(float: F64) -> Gain {
+  claim result.number() == exact.of_float(float)
+
   (mantissa, exponent) = units.split(float)
   Gain { mantissa, exponent, magnitude: float.abs() }
 }
@@ -33,6 +40,15 @@ pub inline fn Gain.times_bound(self, bound: F64) -> F64 {
 // Returns the block in which the run's codes, after `Gain.code`, stand for their products. It's
 // none if no block can have the scale for that, or if an entry would be over half a step off.
 pub inline fn Gain.scaled_block(self, run: Run) -> Block? {
+  proved require run.is_in_range()
+  claim if result is some(block) {
+    Points.of_block(block).are_in_reach() and block.top_code == run.block.top_code
+  }
+
+  claim if result is some(block) {
+    every code in run.codes { @is_close(run.block, block, code) }
+  }
+
   if @mantissa == 0 { return none }
 
   // These are in units of 2^unit.
@@ -41,7 +57,8 @@ pub inline fn Gain.scaled_block(self, run: Run) -> Block? {
   (multiplier, shift) = nearest_step(exact_step)
   step = i128(multiplier) << shift
   largest_error = (step - exact_step).abs() * run.peak_level()
-  if unit + shift < min_float_exponent or 2 * largest_error > step { return none }
+  if 2 * largest_error > step { return none }
+  if not min_float_exponent <= unit + shift < soundness.max_reach_exponent { return none }
 
   block = Block {
     multiplier: u16(multiplier),
@@ -54,7 +71,17 @@ pub inline fn Gain.scaled_block(self, run: Run) -> Block? {
     ),
   }
 
+  prove every code in run.codes { @is_close(run.block, block, code) } by {
+    @stays_close(run.block, block, code, step, run.peak_level())
+  }
+
   if soundness.is_in_reach(block) { block } else { none }
+}
+
+// The code, kept or mirrored in the new block, is within half a step of its exact product.
+pub spec fn Gain.is_close(self, before: Block, after: Block, code: Int) -> Bool {
+  stored = after.number(if @mantissa < 0 { before.top_code - code } else { code })
+  2 * (exact.product(before.number(code), @number()) - stored).abs() <= after.step()
 }
 
 // A negative gain mirrors a block's codes.
@@ -65,7 +92,7 @@ pub inline fn Gain.code(self, block: Block, code: u16) -> u16 {
 }
 
 // Rounds to a multiplier times 2^shift. A tie goes up, since a larger step allows a larger error.
-inline fn nearest_step(step: i128) -> (Multiplier, Int) {
+inline fn nearest_step(step: i128) -> (Multiplier, Shift) {
   require 1 << (multiplier_bits - 1) < step < 1 << (multiplier_bits + mantissa_bits)
 
   shift = Int((step - 1) >> multiplier_bits).bit_width()
@@ -78,10 +105,28 @@ inline fn nearest_step(step: i128) -> (Multiplier, Int) {
 // A code's value times the gain, in units of 2^product_exponent. It's rounded as working units are,
 // and keeps more bits than those do, so it still gets the right code.
 pub inline fn Gain.product(self, block: Block, code: u16) -> Value {
+  claim units.is_precise(
+    result,
+    @product_exponent(block),
+    exact.product(block.number(code), @number()),
+  )
+
   whole = i128(block.mantissa(code)) * @mantissa
   kept = whole >> @dropped_bits()
   is_exact = kept * (1 << @dropped_bits()) == whole
-  Int(if is_exact or kept % 2 != 0 { kept } else { kept + 1 })
+  rounded = if is_exact or kept % 2 != 0 { kept } else { kept + 1 }
+  proof {
+    exact.product_adds_exponents(block.mantissa(code), block.exponent, @mantissa, @exponent)
+    rounded_product_is_precise(
+      block.mantissa(code),
+      @mantissa,
+      @exponent + block.exponent,
+      @dropped_bits(),
+      rounded,
+    )
+  }
+
+  Int(rounded)
 }
 
 pub inline fn Gain.product_exponent(self, block: Block) -> Exponent {

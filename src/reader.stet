@@ -23,11 +23,18 @@ pub spec fn Run.fits(self, bits: Bits) -> Bool {
   @block.zero_point < 1 << bits and every code in @codes { code < 1 << bits }
 }
 
+// No code is over the block's top code, and nor is the zero point.
+pub spec fn Run.is_in_range(self) -> Bool {
+  @block.zero_point <= @block.top_code and every code in @codes { code <= @block.top_code }
+}
+
 // The largest magnitude among the run's values.
 pub inline fn Run.peak(self) -> F64 { F64(@peak_level()) * @block.scale() }
 
 // The same, in steps.
 pub inline fn Run.peak_level(self) -> u32 {
+  claim result <= 0xffff and every code in @codes { @block.level(code).abs() <= result }
+
   var peak: u32 = 0
   for code in @codes { peak = max(peak, @block.level(code).abs()) }
   peak

@@ -11,7 +11,7 @@ import ./rules { Points }
 import ./units { Unit }
 
 // A range may end some way past 2^1022, but never reaches 2^1023. So each code is a finite float.
-const max_reach_exponent = units.max_unit + range_bits + 1
+pub const max_reach_exponent = units.max_unit + range_bits + 1
 
 pub fn check(format: Format, blocks: [Block], codes: Packed) -> Bool {
   proved require codes.bits == format.bits

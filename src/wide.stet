@@ -167,9 +167,15 @@ pub simd fn WideBlock.push_products(edit self, a: Run, b: Run) {
 pub fn WideBlock.push_multiples(edit self, run: Run, gain: Gain) {
   spec multiples = exact.multiples(run.numbers(), gain.number())
 
+  proved require @is_complete()
+  claim @size() == old @size() + run.codes.size
+  claim @holds(old @numbers.list + multiples)
+
   exponent = gain.product_exponent(run.block)
   var may_be_rounded = false
-  for code in run.codes {
+  for i, code in run.codes {
+    invariant @has_pending(old @numbers.list, multiples[..i], exponent)
+
     value = gain.product(run.block, code)
     if value % 2 != 0 { may_be_rounded = true }
     @values.push(value)

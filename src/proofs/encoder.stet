@@ -141,8 +141,4 @@ proof fn value_is_in_reach(value: Int, unit: Unit) {
   exact.exponent_rises(unit + range_bits + 1, units.max_unit - unit)
 }
 
-pub proof fn Encoder.is_sound(self) {
-  claim rules.are_sound(@codes, @blocks, @format)
-
-  prove (@blocks.size - 1) * @format.block_size < @codes.size
-}
+pub proof fn Encoder.is_sound(self) { claim rules.are_sound(@codes, @blocks, @format) }

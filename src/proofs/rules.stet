@@ -44,6 +44,14 @@ proof fn close_point_is_nearest(points: Points, code: Int, number: Int) {
   prove errors[code] == excess.abs()
 }
 
+pub proof fn close_point_is_allowed(points: Points, code: Int, number: Int) {
+  require points.step > 0, 0 <= code <= points.top_code
+  require 2 * (number - points.at(code)).abs() <= points.step
+  claim points.allow(code, number) and not points.clip(number)
+
+  close_point_is_nearest(points, code, number)
+}
+
 // Fitted points reach all of a block's numbers, unless one is too large for any range.
 pub proof fn fitted_points_reach(numbers: [Int], bits: Bits, index: Int) {
   require 0 <= index < numbers.size
