@@ -165,16 +165,21 @@ These hold for every vector that `quantize`, `rescale`, `add` or `multiply` retu
 - `:fixed` gives every block the same scale and zero point. It stores nothing more than half a step outside your range, widened to include zero, and clips nothing inside it that's smaller than 2^1022.
 - With `:clip_outliers`, each block either has the scale and zero point that `:fit` gives it, or has less squared error.
 
+Of `times`, where an entry's number is its stored value times the gain, it's proved that:
+- The first four of those hold, and so does the one about `:fixed`.
+- Without a fixed range it clips nothing, if the numbers are all smaller than 2^1022.
+- A gain of 1 changes no stored value, scale or zero point.
+
 It's also proved that:
 - `dot` always gets its answer by rounding a total that's exactly the sum of the stored values' products.
-- `quantize` fails exactly when a float isn't finite, and `add`, `multiply` and `dot` fail exactly when the sizes differ.
-- Each of these five operations ends, as do `save`, `load` and `load_all`. Nothing in the package panics, whatever bytes it's given, if there's enough memory.
+- `quantize` and `times` fail exactly when a float isn't finite, and `add`, `multiply` and `dot` fail exactly when the sizes differ.
+- Each of these six operations ends, as do `save`, `load` and `load_all`. Nothing in the package panics, whatever bytes it's given, if there's enough memory.
 
 Of saving and loading, it's proved that:
 - `save` gives the layout above, in 48 bytes more than `byte_size()`.
-- A saved vector loads as an identical one, and with more bytes after it they're left over. That's if none of its bounds is negative or NaN, which is only tested of the five operations.
+- A saved vector loads as an identical one, and with more bytes after it they're left over. That's if none of its bounds is negative or NaN, which is only tested of the six operations.
 - Whatever loads is saved again as the same bytes.
-- Whatever loads is sound, as every vector is. No zero point or code is over its top code, the top code suits the width, no code stands for 2^1023 or more, a fixed range has its own scale, and no more entries are clipped than there are. None of its bounds is negative or NaN. All that's proved above of `rescale`, `add`, `multiply` and `dot` holds for it too.
+- Whatever loads is sound, as every vector is. No zero point or code is over its top code, the top code suits the width, no code stands for 2^1023 or more, a fixed range has its own scale, and no more entries are clipped than there are. None of its bounds is negative or NaN. All that's proved above of `rescale`, `add`, `multiply`, `times` and `dot` holds for it too.
 - Every shorter beginning of a saved vector is cut short. With any one byte changed, it's damaged or an unknown version.
 - `load_all` gives the vectors before the first that `load` would refuse for a reason other than left over, with their length and that reason. So a log that's cut at any byte gives exactly the vectors that were written whole, on the same condition about their bounds.
 
@@ -185,6 +190,7 @@ The claims are in quantized.stet and proved.stet, and src/rules.stet and src/lay
 - All the error bounds, both that they hold and that they're no looser than they need be.
 - That `:clip_outliers` finds a better range at all. The proof would allow it never to clip.
 - That a scale is as fine as its range allows, and that a tie goes to an even number of steps.
+- That any other gain gives a block the nearest scale, and keeps or mirrors its codes, wherever it can. The proof would allow it to round them again.
 - `byte_size`, and the index or sizes that a failure reports.
 - Which of `:damaged` and `:unknown_version` some bytes get, and the memory that loading takes.
 - That the five steps for a fixed range, as they're written above, give the package's blocks.

@@ -109,6 +109,20 @@ pub proof fn clipping_outliers_only_helps(
   error_is_that_of_the_points(fitted, numbers, block)
 }
 
+pub proof fn a_gain_of_one_changes_no_value(vector: Vector, index: Size) {
+  require index < vector.size()
+  claim if vector.times(1.0) returns after { after.numbers()[index] == vector.numbers()[index] }
+
+  (block, code) = (vector.blocks[index / vector.format.block_size], vector.code(index))
+  numbers = exact.multiples(vector.numbers(), exact.of_float(1.0))
+  exact.exponent_rises(-52, 52)
+  prove exact.of_float(1.0) == two_to(0)
+  exact.product_adds_exponents(block.mantissa(code), block.exponent, 1, 0)
+  prove numbers[index] == block.number(code)
+  entry_is_allowed(vector.times(1.0), numbers, index)
+  rules.close_point_is_allowed(rules.Points.of_block(block), code, numbers[index])
+}
+
 pub proof fn a_saved_vector_loads_back(vector: Vector) {
   require vector.has_valid_bounds()
   claim identical(load(vector.save()), vector)

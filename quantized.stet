@@ -227,6 +227,11 @@ pub fn Vector.times(self, gain: F64) -> Vector fails GainNotFinite {
   claim fails == (not gain.is_finite())
   claim if succeeds { result.rounds(numbers, @format) }
   claim if succeeds and @format.scaling is :fixed(_) { result.stores(numbers, @format) }
+  claim if succeeds and @format.scaling is not :fixed(_) and rules.can_be_fitted(numbers) {
+    result.clipped == 0
+  }
+
+  claim if succeeds and gain == 1.0 { rules.have_same_points(result.blocks, @blocks) }
   claim terminates
 
   if not gain.is_finite() { fail GainNotFinite {} }
@@ -240,6 +245,7 @@ pub fn Vector.times(self, gain: F64) -> Vector fails GainNotFinite {
     invariant encoder.blocks.size == i
     invariant encoder.numbers.list == numbers[..min(i * @format.block_size, @size())]
     invariant i == @blocks.size or codes.size == min(@format.block_size, @size())
+    invariant if gain == 1.0 { rules.have_same_points(encoder.blocks, @blocks[..i]) }
 
     start = i * @format.block_size
     codes.truncate(@size() - start)

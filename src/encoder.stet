@@ -36,6 +36,7 @@ pub type Encoder {
   claim @has_kept_codes or rules.are_scaled(@numbers.list, @blocks, @format)
   claim if @has_kept_codes { @format.scaling is not :fixed(_) }
   claim rules.are_stored(@numbers.list, @codes, @blocks, @format, @clipped)
+  claim if @format.scaling is :fit and rules.can_be_fitted(@numbers.list) { @clipped == 0 }
 
 // Only the last block may be short.
 spec fn Encoder.accepts(self, size: Int) -> Bool {
@@ -85,7 +86,13 @@ pub simd fn Encoder.push_scaled(edit self, run: Run, gain: Gain) -> Bool {
   proved require @accepts(run.codes.size), run.is_in_range()
   proved require Points.of_block(run.block).are_sound(@format)
   claim if result { @numbers.list == old @numbers.list + more } else { identical(self, old self) }
-  claim if result { @blocks.size == old @blocks.size + 1 }
+  claim if result {
+    @blocks.size == old @blocks.size + 1 and (old @blocks).is_prefix_of(@blocks)
+  }
+
+  claim if gain.is_one() and @format.scaling is not :fixed(_) {
+    result and Points.of_block(@blocks[old @blocks.size]) == Points.of_block(run.block)
+  }
 
   if @format.scaling is :fixed(_) { return false }
   block = gain.scaled_block(run) else return false
@@ -203,6 +210,12 @@ fn Encoder.push_values(
     }
 
     block_is_stored(grid, unit, @values, more.list)
+    if @format.scaling is :fit and rules.can_be_fitted(more.list) {
+      prove every i, number in more.list { not grid.points(unit).clip(number) } by {
+        rules.fitted_points_reach(more.list, @format.bits, i)
+      }
+    }
+
     one_more_block_is_stored(
       old @numbers.list,
       old @codes,

@@ -24,6 +24,7 @@ pub type Gain { mantissa: Int, exponent: Int, magnitude: F64 }
 
 pub fn Gain.new(float: F64) -> Gain {
   claim result.number() == exact.of_float(float)
+  claim if float == 1.0 { result.is_one() }
 
   (mantissa, exponent) = units.split(float)
   Gain { mantissa, exponent, magnitude: float.abs() }
@@ -31,6 +32,8 @@ pub fn Gain.new(float: F64) -> Gain {
 
 // The gain, as an exact number.
 pub spec fn Gain.number(self) -> Int { @mantissa * two_to(@exponent) }
+
+pub spec fn Gain.is_one(self) -> Bool { @mantissa == 1 << 52 and @exponent == -52 }
 
 // What an error of at most `bound` can become.
 pub inline fn Gain.times_bound(self, bound: F64) -> F64 {
@@ -49,6 +52,10 @@ pub inline fn Gain.scaled_block(self, run: Run) -> Block? {
     every code in run.codes { @is_close(run.block, block, code) }
   }
 
+  claim if @is_one() and run.block.top_code > 0 and Points.of_block(run.block).are_in_reach() {
+    result is some(block) and Points.of_block(block) == Points.of_block(run.block)
+  }
+
   if @mantissa == 0 { return none }
 
   // These are in units of 2^unit.
@@ -57,6 +64,8 @@ pub inline fn Gain.scaled_block(self, run: Run) -> Block? {
   (multiplier, shift) = nearest_step(exact_step)
   step = i128(multiplier) << shift
   largest_error = (step - exact_step).abs() * run.peak_level()
+  prove if @is_one() { multiplier == run.block.multiplier and shift == 52 }
+  prove soundness.is_in_reach(run.block) == Points.of_block(run.block).are_in_reach()
   if 2 * largest_error > step { return none }
   if not min_float_exponent <= unit + shift < soundness.max_reach_exponent { return none }
 

@@ -16,6 +16,10 @@ pub spec fn Points.of_block(block: Block) -> Points {
   Points { step: block.step(), zero_point: block.zero_point, top_code: block.top_code }
 }
 
+pub spec fn have_same_points(a: [Block], b: [Block]) -> Bool {
+  a.size == b.size and every i, block in a { Points.of_block(block) == Points.of_block(b[i]) }
+}
+
 pub spec fn Points.at(self, code: Int) -> Int { (code - @zero_point) * @step }
 
 // The number is more than half a step past an end.
@@ -49,6 +53,11 @@ pub spec fn Points.allow(self, code: Int, number: Int) -> Bool {
     and saturates
     and keeps_its_sign
     and is_far_only_if_clipped
+}
+
+// None is too large for a range that a scaling chooses.
+pub spec fn can_be_fitted(numbers: [Int]) -> Bool {
+  every number in numbers { number.abs() < two_to(1022) }
 }
 
 // The points that `:fit` chooses for a block of these numbers.
