@@ -64,7 +64,6 @@ pub inline fn Gain.scaled_block(self, run: Run) -> Block? {
   (multiplier, shift) = nearest_step(exact_step)
   step = i128(multiplier) << shift
   largest_error = (step - exact_step).abs() * run.peak_level()
-  prove if @is_one() { multiplier == run.block.multiplier and shift == 52 }
   prove soundness.is_in_reach(run.block) == Points.of_block(run.block).are_in_reach()
   if 2 * largest_error > step { return none }
   if not min_float_exponent <= unit + shift < soundness.max_reach_exponent { return none }

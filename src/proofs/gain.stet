@@ -17,7 +17,7 @@ proof fn rounded_product_is_precise(
   claim units.is_precise(rounded, unit + dropped, stored * factor * two_to(unit))
 
   prove rounded.abs() <= grid.max_value by { cases dropped }
-  prove dropped == 0 or stored == 0 or rounded.abs() >= grid.max_end by { cases dropped }
+  prove dropped == 0 or stored == 0 or rounded.abs() >= grid.max_end
 
   exact.exponent_rises(unit, dropped)
 }
