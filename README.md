@@ -156,41 +156,41 @@ A reader checks these in order, and the first that fails gives the reason.
 On a million entries, on one core with AVX2, each entry takes about 6 ns to quantize (15 to 40 ns with `:clip_outliers`), 3 to 6 ns to add or multiply, and 0.3 to 1.4 ns in a dot product. A gain takes 0.4 to 2.5 ns, or 4 to 8 ns at 16 bits, where many blocks are rounded again. bench/main.stet measures these. Saving and loading take time and memory in proportion to the bytes, whatever size those claim.
 
 ## What's proved
-These hold for every vector that `quantize`, `rescale`, `add` or `multiply` returns. An entry's *number* is your float, or the exact result for the operands' stored values.
+These hold for every vector that `quantize`, `rescale`, `add`, `multiply` or `times` returns. An entry's *number* is what the call had to store: your float, or the exact result for the operands' stored values and any gain.
 - The vector has the format that you asked for, and an entry for each number.
 - Zero is stored as exactly zero.
 - Each entry is the nearest value that its block can hold, so a number past an end is stored as that end. Nothing wraps: no number changes to the opposite sign, and no two in a block swap order.
 - `clipped` is exactly the count of entries that moved by more than half a step.
 - `:fit` clips nothing, if the numbers are all smaller than 2^1022.
 - `:fixed` gives every block the same scale and zero point. It stores nothing more than half a step outside your range, widened to include zero, and clips nothing inside it that's smaller than 2^1022.
-- With `:clip_outliers`, each block either has the scale and zero point that `:fit` gives it, or has less squared error.
+- With `:clip_outliers`, each block either has the scale and zero point that `:fit` gives it, or has less squared error. That leaves out `times`, which follows the rule for `:fit` instead.
 
-Of `times`, where an entry's number is its stored value times the gain, it's proved that:
-- The first four of those hold, and so does the one about `:fixed`.
-- Without a fixed range it clips nothing, if the numbers are all smaller than 2^1022.
-- A gain of 1 changes no stored value, scale or zero point.
+**How large a step is, and so how accurate a result is, is only tested.** So are the error bounds. Each rule above is about one call, and the next call may choose another scale. Even adding zeros can move the entries, and those moves can add up.
 
 It's also proved that:
+- A gain of 1 changes no stored value, scale or zero point.
 - `dot` always gets its answer by rounding a total that's exactly the sum of the stored values' products.
 - `quantize` and `times` fail exactly when a float isn't finite, and `add`, `multiply` and `dot` fail exactly when the sizes differ.
-- Each of these six operations ends, as do `save`, `load` and `load_all`. Nothing in the package panics, whatever bytes it's given, if there's enough memory.
+- All those calls end, as do `rescale`, `save`, `load` and `load_all`. Nothing in the package panics, whatever bytes it's given, if there's enough memory.
 
 Of saving and loading, it's proved that:
 - `save` gives the layout above, in 48 bytes more than `byte_size()`.
-- A saved vector loads as an identical one, and with more bytes after it they're left over. That's if none of its bounds is negative or NaN, which is only tested of the six operations.
+- A saved vector loads as an identical one. If more bytes follow it, they're left over.
 - Whatever loads is saved again as the same bytes.
-- Whatever loads is sound, as every vector is. No zero point or code is over its top code, the top code suits the width, no code stands for 2^1023 or more, a fixed range has its own scale, and no more entries are clipped than there are. None of its bounds is negative or NaN. All that's proved above of `rescale`, `add`, `multiply`, `times` and `dot` holds for it too.
-- Every shorter beginning of a saved vector is cut short. With any one byte changed, it's damaged or an unknown version.
-- `load_all` gives the vectors before the first that `load` would refuse for a reason other than left over, with their length and that reason. So a log that's cut at any byte gives exactly the vectors that were written whole, on the same condition about their bounds.
+- Whatever loads is sound. No zero point or code is over its top code, the top code suits the width, no code stands for 2^1023 or more, a fixed range has its own scale, no bound is negative or NaN, and no more entries are clipped than there are. So the rules above still hold when you compute with it.
+- Every shorter beginning of a saved vector is cut short. With any one byte changed, a saved vector is damaged or an unknown version.
+- `load_all` gives every vector before the first that can't be loaded, the bytes that they took, and the reason that `load` would give for the rest. So a log that's cut at any byte gives exactly the vectors that were written whole.
+
+The proofs that a saved vector loads, alone or from a log, assume that none of its error bounds is negative or NaN. That no operation makes such a bound is only tested.
 
 The claims are in quantized.stet and proved.stet, and src/rules.stet and src/layout.stet define their terms. They cover the whole way from a float's bits to the packed codes, and assume the claims of Stet's own libraries. They stop at the exact value that a code stands for, `(code - zero_point) * multiplier * 2^exponent`.
 
 ## What's only tested
-- Turning that value into a float, in `get`, `to_floats` and `scale`, and rounding a dot product's total to one, which includes its saturation and its `clipped`.
+- Turning a code's exact value into a float, in `get`, `to_floats` and `scale`, and rounding a dot product's total to one, which includes its saturation and its `clipped`.
 - All the error bounds, both that they hold and that they're no looser than they need be.
 - That `:clip_outliers` finds a better range at all. The proof would allow it never to clip.
 - That a scale is as fine as its range allows, and that a tie goes to an even number of steps.
-- That any other gain gives a block the nearest scale, and keeps or mirrors its codes, wherever it can. The proof would allow it to round them again.
+- That a gain other than 1 gives a block the nearest scale, and keeps or mirrors its codes, wherever it can. Without a fixed range, the proof would allow any scale that clips nothing, even one so coarse that every entry became zero.
 - `byte_size`, and the index or sizes that a failure reports.
 - Which of `:damaged` and `:unknown_version` some bytes get, and the memory that loading takes.
 - That the five steps for a fixed range, as they're written above, give the package's blocks.
