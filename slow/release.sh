@@ -26,10 +26,35 @@ END
   rm -rf "$STET_CACHE" out proofs
   mkdir "$STET_CACHE"
   stet release
+
+  # A caller doesn't get our proofs/found/, and its searches go differently with each set of calls.
+  # So a proof that's near the limit for this one may be past it for another.
+  if [ -d proofs/found ]; then
+    echo "These proofs took a long search, so they need more steps:" $(ls proofs/found)
+    exit 1
+  fi
+
   out/main > "$work/printed"
 }
 
-release 'a.times(0.3).to_floats()'
+calls=(
+  'a.to_floats()'
+  '(a.get(0) else 0.0, a.error_bound(), a.byte_size(), a.clipped)'
+  'if a.size() > 0 { a.code(0) } else { 0 }'
+  'a.blocks.map(block => block.scale())'
+  'a.rescale(quantized.Format { bits: 5, block_size: 2, scaling: :clip_outliers }).to_floats()'
+  'a.add(a).to_floats()'
+  'a.multiply(a).to_floats()'
+  'a.dot(a)'
+  'a.save().size'
+  'quantized.load(a.save()).to_floats()'
+  'quantized.load_all(a.save()).bytes_used'
+)
+gain='a.times(0.3).to_floats()'
+
+for call in "${calls[@]}"; do release "$call"; done
+release "${calls[@]}" "$gain"
+release "$gain"
 awk -v value="$(tr -d '[]' < "$work/printed")" 'BEGIN { exit !(0.2999 <= value && value <= 0.3001) }'
 
 echo "Every program was released."
