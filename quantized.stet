@@ -7,7 +7,7 @@ pub module
 
 must not panic
 
-part src/proofs/saved
+part src/proofs/saved, src/proofs/vector
 
 import ./src/block { bytes_per_block, read_blocks }
 import ./src/dot_product
@@ -241,23 +241,21 @@ pub fn Vector.times(self, gain: F64) -> Vector fails GainNotFinite {
   factor = Gain(gain)
   var encoder = Encoder(Format { ..@format, scaling }, @size()), wide = WideBlock()
   var codes = List.filled(min(@format.block_size, @size()), u16(0))
-  for i, block in @blocks {
-    invariant encoder.blocks.size == i
-    invariant encoder.numbers.list == numbers[..min(i * @format.block_size, @size())]
-    invariant i == @blocks.size or codes.size == min(@format.block_size, @size())
-    invariant if gain == 1.0 { rules.have_same_points(encoder.blocks, @blocks[..i]) }
+  for start in 0..@size() by @format.block_size {
+    invariant start == encoder.blocks.size * @format.block_size
+    invariant encoder.numbers.list == numbers[..start]
+    invariant codes.size == min(@format.block_size, @size())
+    invariant if gain == 1.0 {
+      rules.have_same_points(encoder.blocks, @blocks[..encoder.blocks.size])
+    }
 
-    start = i * @format.block_size
     codes.truncate(@size() - start)
     @codes.unpack(start, edit codes)
-    run = Run { block, codes }
-    prove every index in start..start + codes.size { index / @format.block_size == i }
-    prove run.numbers() == @numbers()[start..start + codes.size]
-    if not encoder.push_scaled(run, factor) {
-      wide.clear()
-      wide.push_multiples(run, factor)
-      encoder.push_wide(wide)
-    }
+    run = Run { block: @blocks[start / @format.block_size], codes }
+    proof @has_run(encoder.blocks.size, run)
+    prove rules.Points.of_block(run.block).are_sound(encoder.format)
+    prove exact.multiples(run.numbers(), factor.number()) == numbers[start..start + codes.size]
+    encoder.push_multiples(run, factor, edit wide)
   }
 
   Vector { ..finish(encoder), format: @format }

@@ -127,6 +127,9 @@ inline fn narrow_level_sums(a: Run, b: Run) -> LevelSums {
     b_level = i16.wrap(b.codes[i] -% b.block.zero_point)
     prove a_level == a.level(i) and b_level == b.level(i)
     prove a_level.abs() <= max_narrow_level and b_level.abs() <= max_narrow_level
+    proof product_grows(a_level.abs(), b_level.abs(), max_narrow_level, max_narrow_level)
+    prove (Int(a_level) * b_level).abs() <= max_narrow_level * max_narrow_level
+    prove products +% i32(a_level) * b_level == products + a_level * b_level
     products +%= i32(a_level) * b_level
     a_magnitudes +%= u32(a_level.abs())
     b_magnitudes +%= u32(b_level.abs())

@@ -77,9 +77,26 @@ pub fn Encoder.push_wide(edit self, wide: WideBlock) {
   @push_values(wide.numbers, unit, peak_exponent, wide.error_bound)
 }
 
+// Adds a block times a gain. `wide` is only passed in so that its memory is reused.
+pub fn Encoder.push_multiples(edit self, run: Run, gain: Gain, edit wide: WideBlock) {
+  require run.codes.size <= @format.block_size
+  proved require @accepts(run.codes.size), run.is_in_range()
+  proved require Points.of_block(run.block).are_sound(@format)
+  claim @numbers.list == old @numbers.list + exact.multiples(run.numbers(), gain.number())
+  claim @blocks.size == old @blocks.size + 1 and (old @blocks).is_prefix_of(@blocks)
+  claim if gain.is_one() {
+    Points.of_block(@blocks[old @blocks.size]) == Points.of_block(run.block)
+  }
+
+  if @push_scaled(run, gain) { return }
+  wide.clear()
+  wide.push_multiples(run, gain)
+  @push_wide(wide)
+}
+
 // Adds a block times a gain, with the gain in its scale. Returns false, and adds nothing, if its
 // entries have to be rounded again.
-pub simd fn Encoder.push_scaled(edit self, run: Run, gain: Gain) -> Bool {
+simd fn Encoder.push_scaled(edit self, run: Run, gain: Gain) -> Bool {
   spec more = exact.multiples(run.numbers(), gain.number())
 
   require run.codes.size <= @format.block_size
@@ -107,8 +124,15 @@ pub simd fn Encoder.push_scaled(edit self, run: Run, gain: Gain) -> Bool {
     prove every i, number in more {
       points.allow(codes[i], number) and not points.clip(number)
     } by {
+      prove gain.is_close(run.block, block, run.codes[i])
+      prove codes[i] == gain.code(run.block, run.codes[i])
+      prove number == exact.product(run.block.number(run.codes[i]), gain.number())
       rules.close_point_is_allowed(points, codes[i], number)
     }
+
+    prove more.count(number => points.clip(number)) == 0
+    prove @codes == old @codes + codes
+    prove points.are_sound(@format)
 
     one_more_block_is_stored(
       old @numbers.list,

@@ -1,6 +1,7 @@
 // Holds one block of a result in wide integers, before it's rounded to codes.
 part proofs/wide
 
+import ./block { Block }
 import ./exact { Exponent, Numbers, two_to }
 import ./gain { Gain }
 import ./grid { Value }
@@ -90,10 +91,10 @@ simd fn WideBlock.push_aligned_sums(edit self, coarse: Run, fine: Run, gap: Int,
   claim @size() == old @size() + coarse.codes.size
   claim @holds(old @numbers.list + sums)
 
-  proof exact.exponent_rises(fine.block.exponent, gap)
   for i, code in coarse.codes {
     invariant @has_pending(old @numbers.list, sums[..i], fine.block.exponent)
 
+    proof aligned_sum_is_precise(coarse.block, code, fine.block, fine.codes[i], gap)
     @values.push((Int(coarse.block.mantissa(code)) << gap) + fine.block.mantissa(fine.codes[i]))
   }
 
@@ -151,12 +152,7 @@ pub simd fn WideBlock.push_products(edit self, a: Run, b: Run) {
   for i, code in a.codes {
     invariant @has_pending(old @numbers.list, products[..i], exponent)
 
-    proof exact.product_adds_exponents(
-      a.block.mantissa(code),
-      a.block.exponent,
-      b.block.mantissa(b.codes[i]),
-      b.block.exponent,
-    )
+    proof product_is_precise(a.block, code, b.block, b.codes[i])
     @values.push(Int(a.block.mantissa(code)) * b.block.mantissa(b.codes[i]))
   }
 

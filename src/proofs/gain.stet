@@ -40,5 +40,13 @@ proof fn Gain.stays_close(self, before: Block, after: Block, code: Int, step: In
   prove after.step() == step * two_to(unit)
   prove (exact.product(before.number(code), @number()) - stored).abs()
     == (level * drift).abs() * two_to(unit)
-  prove 2 * (level * drift).abs() <= step
+  drift_adds_up(level, drift, peak)
+  mul_monotonic(2 * (level * drift).abs(), step, two_to(unit))
+}
+
+proof fn drift_adds_up(level: Int, drift: Int, peak: Int) {
+  require level.abs() <= peak
+  claim (level * drift).abs() <= drift.abs() * peak
+
+  mul_monotonic(level.abs(), peak, drift.abs())
 }

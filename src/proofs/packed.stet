@@ -118,6 +118,13 @@ proof fn code_is_in_u32(bytes: [u8], bits: Bits, index: Int) {
 
   code_is_in_word(bytes, bits, index, bit, 0)
   prove bytes.load_le32(bit >> 3) == u32.wrap(bytes.load_le64(bit >> 3))
+  field_is_in_u32(bytes.load_le64(bit >> 3), bit & 7, bits)
+}
+
+proof fn field_is_in_u32(word: u64, offset: Int, bits: Bits) {
+  require 0 <= offset < 8
+  claim u16.wrap(word >> offset) & u16((1 << bits) - 1)
+    == (u32.wrap(word) >> offset) & ((u32(1) << bits) - 1) by bits
 }
 
 // The code starts `offset` bits into byte `at`.
@@ -127,6 +134,13 @@ proof fn code_is_in_byte(bytes: [u8], bits: Bits, index: Int, at: Int, offset: I
 
   low_bits.byte_is_number(bytes, at)
   low_bits.number_is_in_word(bytes, 8 * at, offset, bits)
+  field_is_in_byte(low_bits.word_at(bytes, 8 * at), bytes[at], offset, bits)
+}
+
+proof fn field_is_in_byte(word: u64, byte: u8, offset: Int, bits: Bits) {
+  require word & 255 == byte, 0 <= offset, offset + bits <= 8
+  claim (word >> offset) & low_bits.low_mask(bits)
+    == (u16(byte) >> offset) & ((u16(1) << bits) - 1) by bits
 }
 
 proof fn tail_has_same_codes(bytes: [u8], bits: Bits, start: Int, index: Int) {

@@ -1,6 +1,28 @@
 // Why a wide block's values stand for its exact numbers.
 part of wide
 
+proof fn aligned_sum_is_precise(a: Block, a_code: u16, b: Block, b_code: u16, gap: Int) {
+  spec value = (Int(a.mantissa(a_code)) << gap) + b.mantissa(b_code)
+
+  require gap == a.exponent - b.exponent, 0 <= gap <= max_alignment
+
+  claim is_precise(value, b.exponent, a.number(a_code) + b.number(b_code))
+
+  exact.exponent_rises(b.exponent, gap)
+  prove a.number(a_code) + b.number(b_code) == value * two_to(b.exponent)
+}
+
+proof fn product_is_precise(a: Block, a_code: u16, b: Block, b_code: u16) {
+  spec value = Int(a.mantissa(a_code)) * b.mantissa(b_code)
+  spec product = exact.product(a.number(a_code), b.number(b_code))
+
+  claim is_precise(value, a.exponent + b.exponent, product)
+
+  prove a.number(a_code) == a.mantissa(a_code) * two_to(a.exponent)
+  prove b.number(b_code) == b.mantissa(b_code) * two_to(b.exponent)
+  exact.product_adds_exponents(a.mantissa(a_code), a.exponent, b.mantissa(b_code), b.exponent)
+}
+
 proof fn distant_sum_is_precise(
   mantissa: i32,
   exponent: Exponent,

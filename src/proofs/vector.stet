@@ -1,0 +1,18 @@
+// Why a block's unpacked codes stand for its share of a vector's numbers.
+part of quantized
+
+proof fn Vector.has_run(self, block_index: Size, run: Run) {
+  spec start = block_index * @format.block_size
+
+  require block_index < @blocks.size, identical(run.block, @blocks[block_index])
+  require run.codes.size <= min(@format.block_size, @size() - start)
+  require every i, code in run.codes { code == @codes.code(start + i) }
+
+  claim run.is_in_range() and run.numbers() == @numbers()[start..start + run.codes.size]
+
+  prove every i in start..start + run.codes.size { i / @format.block_size == block_index } by {
+    index_splits(block_index, i - start, @format.block_size)
+  }
+
+  prove every i, code in run.codes { code == @codes.list()[start + i] }
+}
