@@ -12,14 +12,17 @@ cd "$work/caller"
 cp "$package/package.stet" .
 stet add "$package" local/quantized
 
-# Releases and runs a program that quantizes [1] as `a`, and then prints each expression.
+# Releases and runs a program that begins with a promise, which may be empty. It quantizes [1] as
+# `a`, and then prints each of the other arguments.
 release() {
   cat > src/main.stet <<END
+$1
+
 import local/quantized
 
 fn main() {
   a = quantized.quantize([1.0], quantized.Format { bits: 8, block_size: 64 })
-$(printf '  Console.print("{%s}")\n' "$@")
+$(printf '  Console.print("{%s}")\n' "${@:2}")
 }
 END
   echo "Releasing: $*"
@@ -52,9 +55,10 @@ calls=(
 )
 gain='a.times(0.3).to_floats()'
 
-for call in "${calls[@]}"; do release "$call"; done
-release "${calls[@]}" "$gain"
-release "$gain"
+release "must not panic" 'a.to_floats()'
+for call in "${calls[@]}"; do release "" "$call"; done
+release "" "${calls[@]}" "$gain"
+release "" "$gain"
 awk -v value="$(tr -d '[]' < "$work/printed")" 'BEGIN { exit !(0.2999 <= value && value <= 0.3001) }'
 
 echo "Every program was released."
