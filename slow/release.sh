@@ -1,64 +1,4 @@
-#!/bin/bash
-# Releases programs that use the package, each from an empty cache, as on a new machine. Run it from
-# the package's folder.
-set -eu
-
-package=$PWD
-work=$(mktemp -d)
-trap 'rm -rf "$work"' EXIT
-export STET_CACHE=$work/cache
-mkdir -p "$work/caller/src" "$STET_CACHE"
-cd "$work/caller"
-cp "$package/package.stet" .
-stet add "$package" local/quantized
-
-# Releases and runs a program that begins with a promise, which may be empty. It quantizes [1] as
-# `a`, and then prints each of the other arguments.
-release() {
-  cat > src/main.stet <<END
-$1
-
-import local/quantized
-
-fn main() {
-  a = quantized.quantize([1.0], quantized.Format { bits: 8, block_size: 64 })
-$(printf '  Console.print("{%s}")\n' "${@:2}")
-}
-END
-  echo "Releasing: $*"
-  rm -rf "$STET_CACHE" out proofs
-  mkdir "$STET_CACHE"
-  stet release
-
-  # A caller doesn't get our proofs/found/, and its searches go differently with each set of calls.
-  # So a proof that's near the limit for this one may be past it for another.
-  if [ -d proofs/found ]; then
-    echo "These proofs took a long search, so they need more steps:" $(ls proofs/found)
-    exit 1
-  fi
-
-  out/main > "$work/printed"
-}
-
-calls=(
-  'a.to_floats()'
-  '(a.get(0) else 0.0, a.error_bound(), a.byte_size(), a.clipped)'
-  'if a.size() > 0 { a.code(0) } else { 0 }'
-  'a.blocks.map(block => block.scale())'
-  'a.rescale(quantized.Format { bits: 5, block_size: 2, scaling: :clip_outliers }).to_floats()'
-  'a.add(a).to_floats()'
-  'a.multiply(a).to_floats()'
-  'a.dot(a)'
-  'a.save().size'
-  'quantized.load(a.save()).to_floats()'
-  'quantized.load_all(a.save()).bytes_used'
-)
-gain='a.times(0.3).to_floats()'
-
-release "must not panic" 'a.to_floats()'
-for call in "${calls[@]}"; do release "" "$call"; done
-release "" "${calls[@]}" "$gain"
-release "" "$gain"
-awk -v value="$(tr -d '[]' < "$work/printed")" 'BEGIN { exit !(0.2999 <= value && value <= 0.3001) }'
-
-echo "Every program was released."
+#!/bin/sh
+# Releases each of the package's calls alone, which takes some minutes. Run it from the package's
+# folder.
+exec test/release.sh --each-call
