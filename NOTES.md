@@ -25,6 +25,8 @@
 9. A log that's cut off at any byte gives back exactly the vectors that were written whole.
 10. A saved vector with one byte changed is refused, and is never called cut short.
 11. Every later release loads what this one saves. That includes the scale that a fixed range gets.
+12. A program that uses any of the package's calls can be released on a new machine, even if it says
+    that it must not panic.
 
 ## Other rules
 - A clipped count covers only the operation that made the result. Loading isn't such an operation.

@@ -1,7 +1,7 @@
 # quantized
 A Stet package that stores floats as integers of 2 to 16 bits, with a scale and a zero point for each block. Vectors with different scales, widths and block sizes can be added, multiplied and dotted. The entries are computed and rescaled by integer multipliers and shifts, and each result has an error bound and a count of clipped entries. A vector can be multiplied by a gain, or saved as bytes and loaded back just as it was.
 
-Add it to your project with `stet add PATH_TO_THIS_FOLDER local/quantized`.
+Add it to your project with `stet add PATH_TO_THIS_FOLDER local/quantized`. Your program may say `must not panic`, whichever calls it makes.
 
 ```stet
 import local/quantized { Format, Range, quantize }

@@ -5,6 +5,9 @@
 
 pub module
 
+// A caller's own `must not panic` accepts none of our guards, even one that our claims rule out. So
+// a fact that removes a guard has a short claim to itself. test/release.sh checks that none is
+// left.
 must not panic
 
 part src/proofs/saved, src/proofs/vector
@@ -132,6 +135,7 @@ pub fn quantize(floats: [F64], format: Format) -> Vector fails NotFinite {
 }
 
 fn finish(take encoder: Encoder) -> Vector {
+  claim result.format.block_size == encoder.format.block_size
   claim result.rounds(encoder.numbers.list, encoder.format)
   claim encoder.has_kept_codes or result.stores(encoder.numbers.list, encoder.format)
 
@@ -286,6 +290,7 @@ pub fn Vector.save(self) -> List<u8> {
 
   var bytes = @header().write()
   for i, block in @blocks {
+    invariant bytes.size >= header_size
     invariant bytes == layout.of_header(@header()) + layout.of_blocks(@blocks[..i])
 
     block.write(edit bytes)
@@ -395,10 +400,9 @@ pub fn load_all(bytes: [u8]) -> Loaded {
 
 // Returns the vector at the start of `bytes`, and how many of them it took.
 fn load_first(bytes: [u8]) -> (Vector, Size) fails LoadError {
+  claim if succeeds { 0 < result.1 <= bytes.size }
   claim if succeeds {
-    0 < result.1 <= bytes.size
-      and result.0.saved() == bytes[..result.1]
-      and result.0.has_valid_bounds()
+    result.0.saved() == bytes[..result.1] and result.0.has_valid_bounds()
   }
 
   claim every vector: Vector {

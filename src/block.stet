@@ -44,6 +44,7 @@ pub spec fn have_valid_bounds(blocks: [Block]) -> Bool {
 }
 
 pub fn Block.write(self, edit bytes: List<u8>) {
+  claim bytes.size == old bytes.size + bytes_per_block
   claim bytes == old bytes + layout.of_block(self)
 
   bytes.put_le16(@multiplier)

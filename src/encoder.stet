@@ -45,6 +45,8 @@ spec fn Encoder.accepts(self, size: Int) -> Bool {
 
 // Makes room for just `size` entries, since the vector keeps any that `blocks` has to spare.
 pub fn Encoder.new(format: Format, size: Size) -> Encoder {
+  claim result.format.block_size == format.block_size
+
   var encoder = Encoder { format }
   encoder.codes.reserve_exact(size)
   encoder.blocks.reserve_exact(size.ceil_div(format.block_size))

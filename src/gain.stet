@@ -14,13 +14,14 @@ const mantissa_bits = 53
 
 // A stored mantissa times a number of this many bits fits in a Value.
 const max_exact_bits = 31
+const max_dropped_bits = mantissa_bits - max_exact_bits
 
+type Mantissa = Int where -(1 << mantissa_bits) < it < 1 << mantissa_bits
 type Shift = Int where 0 <= it <= mantissa_bits
 
 // It's exactly mantissa * 2^exponent.
-pub type Gain { mantissa: Int, exponent: Int, magnitude: F64 }
-  where -(1 << mantissa_bits) < mantissa < 1 << mantissa_bits
-    and min_float_exponent <= exponent <= 1024
+pub type Gain { mantissa: Mantissa, exponent: Int, magnitude: F64 }
+  where min_float_exponent <= exponent <= 1024
 
 pub fn Gain.new(float: F64) -> Gain {
   claim result.number() == exact.of_float(float)
@@ -96,7 +97,8 @@ pub spec fn Gain.is_close(self, before: Block, after: Block, code: Int) -> Bool 
 pub inline fn Gain.code(self, block: Block, code: u16) -> u16 {
   proved require code <= block.top_code
 
-  if @mantissa < 0 { block.top_code - code } else { code }
+  // Callers prove that this never wraps.
+  if @mantissa < 0 { block.top_code -% code } else { code }
 }
 
 // Rounds to a multiplier times 2^shift. A tie goes up, since a larger step allows a larger error.
@@ -119,11 +121,13 @@ pub inline fn Gain.product(self, block: Block, code: u16) -> Value {
     exact.product(block.number(code), @number()),
   )
 
-  whole = i128(block.mantissa(code)) * @mantissa
-  kept = whole >> @dropped_bits()
-  is_exact = kept * (1 << @dropped_bits()) == whole
+  whole = i128(block.mantissa(code)) * @padded_mantissa()
+  kept = whole >> max_dropped_bits
+  is_exact = kept * (1 << max_dropped_bits) == whole
   rounded = if is_exact or kept % 2 != 0 { kept } else { kept + 1 }
   proof {
+    padding_rounds_alike(block.mantissa(code), @mantissa, @dropped_bits(), rounded)
+    mantissa_is_wide(block, code)
     exact.product_adds_exponents(block.mantissa(code), block.exponent, @mantissa, @exponent)
     rounded_product_is_precise(
       block.mantissa(code),
@@ -142,3 +146,12 @@ pub inline fn Gain.product_exponent(self, block: Block) -> Exponent {
 }
 
 inline fn Gain.dropped_bits(self) -> Int { max(@mantissa.abs().bit_width() - max_exact_bits, 0) }
+
+// With these zeros after it, every gain's products drop the same number of bits, so their range is
+// plain to the compiler.
+inline fn Gain.padded_mantissa(self) -> Mantissa {
+  claim result == @mantissa * (1 << (max_dropped_bits - @dropped_bits()))
+
+  magnitude = @mantissa.abs() << (max_dropped_bits - @dropped_bits())
+  if @mantissa < 0 { -magnitude } else { magnitude }
+}

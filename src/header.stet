@@ -41,7 +41,8 @@ pub fn Header.saved_size(self) -> Int { @codes_end() + checksum_size }
 
 // Starts the bytes of a vector, with room for the rest of them.
 pub fn Header.write(self) -> List<u8> {
-  claim result.size == header_size and result == layout.of_header(self)
+  claim result.size == header_size
+  claim result == layout.of_header(self)
 
   (kind, low, high) = scaling_fields(@format.scaling)
   var bytes = List<u8>()

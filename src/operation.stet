@@ -27,13 +27,15 @@ pub inline fn Operation.fill(edit self, edit wide: WideBlock, count: Size) {
   spec numbers = (old self).remaining()
 
   require count <= @unread()
-  claim wide.size() == count and @unread() == old @unread() - count
+  claim wide.size() == count
+  claim @unread() == old @unread() - count
   claim wide.holds(numbers[..count]) and @remaining() == numbers[count..]
 
   wide.clear()
   var done = 0
   while done < count {
-    invariant done == wide.size() and done <= count and @unread() == old @unread() - done
+    invariant done == wide.size() and done <= count
+    invariant @unread() == old @unread() - done
     invariant wide.holds(numbers[..done]) and @remaining() == numbers[done..]
 
     done += @push_more(edit wide, count - done)

@@ -50,7 +50,8 @@ pub fn WideBlock.new() -> WideBlock { WideBlock {} }
 pub fn WideBlock.size(self) -> Size { @values.size }
 
 pub fn WideBlock.clear(edit self) {
-  claim @size() == 0 and @holds([])
+  claim @size() == 0
+  claim @holds([])
 
   @values.clear()
   @parts.clear()
@@ -170,6 +171,7 @@ pub fn WideBlock.push_multiples(edit self, run: Run, gain: Gain) {
   exponent = gain.product_exponent(run.block)
   var may_be_rounded = false
   for i, code in run.codes {
+    invariant @values.size == old @values.size + i
     invariant @has_pending(old @numbers.list, multiples[..i], exponent)
 
     value = gain.product(run.block, code)

@@ -1,6 +1,19 @@
 // Why a gain's integer arithmetic agrees with exact numbers.
 part of gain
 
+proof fn padding_rounds_alike(stored: i32, factor: Int, dropped: Int, rounded: Int) {
+  spec padded = factor * (1 << (max_dropped_bits - dropped))
+
+  require 0 <= dropped <= max_dropped_bits
+  require units.is_rounded(rounded, 1 << max_dropped_bits, stored * padded)
+
+  claim units.is_rounded(rounded, 1 << dropped, stored * factor) by { cases dropped }
+}
+
+proof fn mantissa_is_wide(block: Block, code: u16) {
+  claim block.mantissa(code) == 0 or block.mantissa(code).abs() > 1 << (multiplier_bits - 1)
+}
+
 proof fn rounded_product_is_precise(
   stored: i32,
   factor: Int,
