@@ -3,14 +3,12 @@ import random
 import ./exact { Exact, multiples }
 import ./hostile { expect_usable }
 import ./rules { exactly, expect_bounded, expect_range, expect_rounded }
-import ./samples { any_floats, any_format, any_gain, any_vector, expect_same, gauge }
+import ./samples { any_floats, any_format, any_gain, any_vector, codes_of, expect_same, gauge }
 
 const bytes = Format { bits: 8, block_size: 4 }
 
 // It holds [10, 0, 255, 20, -30, 480], with scales of 1 and 2, and bounds of 0.5 and 0.
 fn readings() -> Vector { quantize([10.25, 0.0, 255.0, 20.5, -30.0, 480.0], bytes) }
-
-fn codes_of(vector: Vector) -> List<u16> { List.filled_by(vector.size(), i => vector.code(i)) }
 
 fn zero_points_of(vector: Vector) -> List<u16> { vector.blocks.map(block => block.zero_point) }
 

@@ -70,6 +70,8 @@ pub fn vector_b() -> Vector {
 
 pub fn vector_e() -> Vector { quantize([], Format { bits: 2, block_size: 1 }) }
 
+pub fn codes_of(vector: Vector) -> List<u16> { List.filled_by(vector.size(), i => vector.code(i)) }
+
 // Compares all that a caller can see. The saved bytes tell -0.0 from 0.0.
 pub fn expect_same(loaded: Vector, original: Vector) {
   expect loaded.format == original.format and loaded.blocks == original.blocks
