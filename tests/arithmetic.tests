@@ -15,7 +15,7 @@ test "rescaling keeps the rules" (seed: u32, size: u8) {
   vector = quantize(floats, any_format(edit rng))
   format = any_format(edit rng)
   rescaled = vector.rescale(format)
-  expect_stored(rescaled, format, exactly(vector.to_floats()))
+  expect_stored(rescaled, format, exactly(vector.to_floats()), [vector])
   expect_bounded(rescaled, exactly(floats))
 }
 
@@ -35,7 +35,7 @@ test "adding keeps the rules" (seed: u32, size: u8) {
   format = any_format(edit rng)
   sum = a.add(b, format)
   wanted = sums(exactly(a.to_floats()), exactly(b.to_floats()))
-  expect_stored(sum, format, wanted)
+  expect_stored(sum, format, wanted, [a, b])
   expect_bounded(sum, sums(exactly(xs), exactly(ys)))
 
   clipped = a.add(b, Format { ..sum.format, scaling: :clip_outliers })
@@ -122,8 +122,9 @@ test "a chain of operations keeps the rules at each step" (seed: u32, steps: [St
     fitted = step.apply(vector, other, Format { ..format, scaling: :fit })
     expect_clipping_pays(clipped, fitted, wanted)
 
+    operands: List<Vector> = if step is :rescale { [vector] } else { [vector, other] }
     vector = step.apply(vector, other, format)
-    expect_stored(vector, format, wanted)
+    expect_stored(vector, format, wanted, operands)
     expect_bounded(vector, truth)
   }
 }

@@ -134,12 +134,12 @@ fn forge(edit rng: Rng, saved: [u8]) -> List<u8> {
 pub fn expect_usable(edit rng: Rng, vector: Vector) {
   numbers = exactly(vector.to_floats())
   format = any_format(edit rng)
-  expect_stored(vector.rescale(format), format, numbers)
+  expect_stored(vector.rescale(format), format, numbers, [vector])
   for (outcome, wanted) in [
     (vector.add(vector), sums(numbers, numbers)),
     (vector.multiply(vector), products(numbers, numbers)),
   ] {
-    expect_stored(outcome, vector.format, wanted)
+    expect_stored(outcome, vector.format, wanted, [vector])
     expect_bounded(outcome, wanted)
   }
 

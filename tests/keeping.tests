@@ -1,6 +1,10 @@
 // A sum, a product or a rescaling keeps an operand's scale in a block whose ends haven't moved.
-import quantized { Format, Vector, quantize }
-import ./samples { codes_of, gauge }
+import quantized { Format, Range, Vector, load, quantize }
+import random { Rng }
+import ./exact { Exact, products, sums }
+import ./layout { BlockFields, Fields }
+import ./rules { exactly, expect_bounded, expect_clipping_pays, expect_stored, max_reach }
+import ./samples { any_format, any_gain, any_vector, codes_of, expect_same, gauge }
 
 const bytes = Format { bits: 8, block_size: 4 }
 const peak = 0.9961237907409668
@@ -60,4 +64,142 @@ test "a block with new ends or another width is fitted again" {
     == [-1.9844961166381836, 1.9844961166381836, 1.00006103515625]
   expect signal().rescale(Format { ..bytes, bits: 4 }).to_floats()
     == [-0.9297409057617188, 0.9297409057617188, 0.531280517578125]
+}
+
+test "a call that changes no number changes no stored value" (seed: u32, size: u8) {
+  var rng = random.new(seed)
+  var vector = any_vector(edit rng, size % 64)
+  if rng.chance(0.5) { vector = vector.times(any_gain(edit rng)) }
+  zeros_format = if rng.chance(0.5) { vector.format } else { any_format(edit rng) }
+  for step in NoChange.all { expect_unchanged(vector, step.apply(vector, zeros_format)) }
+}
+
+fn expect_unchanged(before: Vector, after: Vector) {
+  floats = after.to_floats()
+  for i, held in before.to_floats().chunks(before.format.block_size).list() {
+    if held.all(float => float.abs() < max_reach) {
+      expect floats[i * before.format.block_size..][..held.size] == held
+    }
+  }
+}
+
+// Loads a fitted block whose entries are these numbers of steps from zero, which is at its middle.
+fn block_of(levels: [Int], bits: u8, multiplier: u16, exponent: Int) -> Vector {
+  zero_point = (1 << (bits - 1)) - 1
+  block = BlockFields {
+    multiplier,
+    exponent: i16(exponent),
+    zero_point: u16(zero_point),
+    top_code: u16((1 << bits) - 1),
+    error_bound: 0.0,
+  }
+
+  codes = levels.map(level => u16(zero_point + level))
+  load(
+    Fields {
+      bits,
+      block_size: 4,
+      size: u64(levels.size),
+      clipped: 0,
+      blocks: [block],
+      codes,
+    }.write()
+  )
+}
+
+test "a block is kept at the smallest and largest scales, however few of its codes it uses" {
+  bits = each(2, 8, 16)
+  exponent = each(-1074, -1050, 0, 1008 - bits, 1009 - bits)
+  levels = [each(-1, 0), 0, each(0, 1)]
+  vector = block_of(levels, u8(bits), each(16385, 32767), exponent)
+  step = each(NoChange.add_zeros, :multiply_by_ones, :rescale)
+  expect_same(step.apply(vector, vector.format), vector)
+}
+
+test "a block with a magnitude of 2^1022 is fitted again" {
+  // The step is 2^1015, and the zero point is 100.
+  var fields = Fields.of(quantize([-100.0, 155.0], bytes).times(1.0.ldexp(1015)))
+  level = each(127, 128, 129)
+  fields.codes = [100, u16(100 + level)]
+  vector = load(fields.write()).times(each(1.0, -1.0))
+  wanted = if level < 128 { vector } else { quantize(vector.to_floats(), bytes) }
+  expect_same(vector.rescale(bytes), wanted)
+}
+
+test "the left operand's scale is kept if both qualify" {
+  (coarse, fine) = (block_of([4, 0, 1], 8, 32768, -14), block_of([0, 8, 1], 8, 32768, -15))
+  expect coarse.add(fine).to_floats() == [8.0, 8.0, 4.0]
+  expect fine.add(coarse).to_floats() == [8.0, 8.0, 3.0]
+}
+
+test "an end that moves by any amount is a new end" {
+  nudge = each(1.0, -1.0).ldexp(-each(20, 44, 45, 60, 900))
+  other = quantize(each([nudge, 0.0, 0.0], [0.0, nudge, 0.0]), bytes)
+  expect signal().add(other).blocks[0].scale() < signal().blocks[0].scale()
+  expect_signal(signal().add(quantize([0.0, 0.0, nudge], bytes)))
+}
+
+test "another block size or a fixed range gets its own scale" {
+  fixed = Format { ..bytes, scaling: :fixed(Range { low: -2.0, high: 2.0 }) }
+  (from, to) = each((bytes, Format { ..bytes, block_size: 5 }), (bytes, fixed), (fixed, bytes))
+  vector = signal(from)
+  expect vector.rescale(to).to_floats() == quantize(vector.to_floats(), to).to_floats()
+}
+
+test "results keep the rules when their ends are often an operand's" (seed: u32) {
+  var rng = random.new(seed)
+  bits = u8(3 + rng.below(14))
+
+  // With steps of 1 and 1/2, products share their operands' ends too.
+  (multiplier, exponent) = match rng.below(4) {
+    0 => (16385 + rng.below(16384), rng.below(2060) - 1074)
+    1 => (16385 + rng.below(16384), rng.below(30) - 1074)
+    else => (32768, -16)
+  }
+
+  for _ in 0..10 {
+    size = 1 + rng.below(4)
+    operands = List.filled_by(2, _ => {
+      levels = List.filled_by(size, _ => if rng.chance(0.3) { 0 } else { rng.below(5) - 2 })
+      block_of(levels, bits, u16(multiplier), exponent + rng.below(2))
+    })
+
+    (a, b) = (operands[0], operands[1])
+    (xs, ys) = (exactly(a.to_floats()), exactly(b.to_floats()))
+    expect_rules(operands, sums(xs, ys), format => a.add(b, format))
+    expect_rules(operands, products(xs, ys), format => a.multiply(b, format))
+  }
+}
+
+test "adding to some entries keeps the rules in every block" (seed: u32) {
+  var rng = random.new(seed)
+  format = Format { bits: 2 + rng.below(15), block_size: 1 + rng.below(70) }
+  a = quantize(List.filled_by(rng.below(140), _ => rng.normal().powi(3)), format)
+  b = quantize(
+    a.to_floats().map(float => if float.abs() < 1.0 { rng.normal() / 4.0 } else { 0.0 }),
+    format,
+  )
+  wanted = sums(exactly(a.to_floats()), exactly(b.to_floats()))
+  expect_rules([a, b], wanted, result_format => a.add(b, result_format))
+  expect_rules([b, a], wanted, result_format => b.add(a, result_format))
+}
+
+fn expect_rules<E>(operands: [Vector], wanted: [Exact], compute: fn(Format) -> Vector fails E)
+    fails E {
+  (fit, clip) = (operands[0].format, Format { ..operands[0].format, scaling: :clip_outliers })
+  (fitted, clipped) = (compute(fit), compute(clip))
+  expect_stored(fitted, fit, wanted, operands)
+  expect_stored(clipped, clip, wanted, operands)
+  expect_clipping_pays(clipped, fitted, wanted)
+  for vector in [fitted, clipped] { expect_bounded(vector, wanted) }
+}
+
+test "clipping outliers departs from a kept scale where that pays" {
+  format = Format { bits: 2, block_size: 1000 }
+  spike = quantize(List.filled_by(1000, i => if i == 0 { 9.0 } else { 0.0 }), format)
+  rest = quantize(List.filled_by(1000, i => F64(i % 4)), format)
+  expect spike.add(rest).blocks[0].scale() == 3.0
+
+  clipped = spike.add(rest, Format { ..format, scaling: :clip_outliers })
+  expect clipped.clipped == 1 and clipped.blocks[0].scale() < 1.1
 }

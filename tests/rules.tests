@@ -2,18 +2,45 @@
 import quantized { Block, Format, Range, Scaling, Vector }
 import ./exact { Exact }
 
-const max_reach = 1.0.ldexp(1022)
+pub const max_reach = 1.0.ldexp(1022)
 const min_step = 1.0.ldexp(-1060)
 
 // `wanted` has the numbers that the vector's last operation had to store in `format`.
-pub fn expect_stored(vector: Vector, format: Format, wanted: [Exact]) {
+pub fn expect_stored(vector: Vector, format: Format, wanted: [Exact], operands: [Vector] = []) {
   expect vector.format == format and vector.size() == wanted.size
   expect vector.blocks.size == wanted.size.ceil_div(format.block_size)
   for i, numbers in wanted.chunks(format.block_size).list() {
+    if operands.first_where(operand => qualifies(operand, format, i, numbers)) is some(operand) {
+      if have_same_points(vector.blocks[i], operand.blocks[i]) { continue }
+
+      // `expect_clipping_pays` checks that it had a reason to depart from those.
+      expect format.scaling is :clip_outliers
+    }
+
     expect_range(vector.blocks[i], format, numbers)
   }
 
   expect_rounded(vector, wanted)
+}
+
+// Fitting may take the scale and zero point for a block of these numbers from this operand.
+fn qualifies(operand: Vector, format: Format, block_index: Size, numbers: [Exact]) -> Bool {
+  if operand.format.bits != format.bits or operand.format.block_size != format.block_size {
+    return false
+  }
+
+  if operand.format.scaling is :fixed(_) or format.scaling is :fixed(_) { return false }
+
+  held = operand.to_floats()[block_index * format.block_size..].first_items(format.block_size)
+  (low, high) = ends(numbers)
+  (held_low, held_high) = ends(exactly(held))
+  low.compare(held_low) == 0
+    and high.compare(held_high) == 0
+    and held.all(float => float.abs() < max_reach)
+}
+
+fn have_same_points(a: Block, b: Block) -> Bool {
+  a.scale() == b.scale() and a.zero_point == b.zero_point and a.top_code == b.top_code
 }
 
 // A block's range is the one that its scaling asks for. Without this, a huge step would keep every
