@@ -1,18 +1,15 @@
 # Notes
 
 ## Open questions
-- Should a gain keep a block's codes even where that breaks a rule below? For now the rules win, and
-  these blocks are rounded again:
-  - Every block of a fixed range, whose scale can't change (rules 2 and 7). So a gain of -1 clips
-    every positive entry of a range that starts at 0.
-  - A block of 15 or 16 bits in which the nearest scale would leave an entry over half a step off
-    (rule 6). At 16 bits that's common, unless the gain is a power of two.
-  - A block whose new scale would be under the smallest step, or would reach 2^1023 (rules 2 and 7).
+- Should `ones.multiply(a)` keep `a`'s scale when both operands qualify? For now it keeps the left
+  one's, as the rule for two operands says, and that can round `a`'s values. It takes ones that are
+  stored exactly without a fixed range, which quantizing ones never gives, and a block of `a` that
+  reaches from 0 to exactly 1. `a.multiply(ones)` always keeps rule 13.
 
 ## Rules that always hold
 1. A zero comes back as exactly zero.
 2. A number that's past the end of its range comes back as that end. It never wraps, and it's never
-   more than half a step outside a range that I fixed.
+   more than half a step outside a range that I fixed, widened to include zero.
 3. Every clipped entry is counted, and no other entry is.
 4. Outliers are clipped only when that lowers their block's squared error.
 5. No result is further than its error bound from what exact arithmetic on my floats would give,
@@ -27,10 +24,13 @@
 11. Every later release loads what this one saves. That includes the scale that a fixed range gets.
 12. A program that uses any of the package's calls can be released on a new machine, even if it says
     that it must not panic.
+13. Adding zeros, multiplying by exact ones or rescaling, with the result in the vector's own format,
+    changes no stored value, however often I do it, if all its magnitudes are under 2^1022.
 
 ## Other rules
 - A clipped count covers only the operation that made the result. Loading isn't such an operation.
-- A result's range is fitted to each block, unless the caller fixes one for the whole vector.
+- A result's range is fitted to each block or kept from an operand, unless the caller fixes one for
+  the whole vector.
 - A result is stored at the nearest step, even if that's up to half a step outside a fixed range. So
   1.0 in a range of 0 to 1 comes back as 1.00005 at 8 bits.
 - A sum or a product is rounded once, from the exact result for the stored values. `:clip_outliers`
@@ -38,8 +38,9 @@
 - A gain gives each block the scale that's nearest to its old one times the gain's magnitude, or the
   larger of two that are as near. A positive gain keeps the codes and the zero point, and a negative
   one subtracts each from the top code.
-- A block that can't keep its codes is rounded once, from the exact products. Unless its range is
-  fixed, it's fitted to them, even with `:clip_outliers`.
+- The rules that always hold win over keeping a block's codes. A block that can't keep them is rounded
+  once, from the exact products. Unless its range is fixed, it's fitted to them, even with
+  `:clip_outliers`.
 - A gain multiplies each block's bound by its magnitude, and adds the furthest that an entry is from
   its exact product. A gain of 1 changes no value and no bound.
 - A gain of 0 or -0 gives zeros with a bound of 0, even if the old bound was infinite.

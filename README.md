@@ -50,11 +50,13 @@ A format's `scaling` chooses each block's range, which always includes zero.
 
 | Scaling | The range |
 |-|-|
-| `:fit`, the default | Reaches from the block's lowest entry to its highest. |
+| `:fit`, the default | Reaches from the block's lowest entry to its highest, or is kept from an operand, as below. |
 | `:clip_outliers` | Is narrower than that, where this lowers the block's squared error. It helps most with few bits and large blocks, and it can raise the error bound. |
 | `:fixed(range)` | Is the same for every block. Its ends may move by up to half a step, so that zero has a code. That can leave the highest codes unused. |
 
 An entry is *clipped* if it's more than half a step past an end of its range. It's stored as that end. No scaling chooses a range that reaches past about 4.5e307, so larger numbers are clipped.
+
+A sum, a product or a rescaling **keeps an operand's scale and zero point** in each block whose exact results have the same lowest and highest values as that operand's block holds, counting zero among both. The operand has to have the result's width and block size, neither may have a fixed range, and the block's magnitudes have to be under 2^1022 (4.5e307). If both operands qualify, it keeps the left one's. `:clip_outliers` departs from them only where that lowers the block's squared error. So adding zeros, multiplying by exact ones or rescaling, with the result in the vector's own format, changes no stored value, however often you do it.
 
 ## Gains and subtraction
 `a.times(gain)` puts the gain into each block's scale, as nearly as a scale can hold it, so the entries aren't rounded again. A positive gain leaves the codes and zero points alone, and a negative one subtracts each from its block's top code. A block's bound is multiplied by the gain's magnitude, and then grows by whatever the scale couldn't hold. A gain of 1 changes no stored value, and a gain of 0 gives zeros with a bound of 0.

@@ -2,6 +2,7 @@
 // vector that `rounds` or `stores` some exact numbers, as the operations claim of their results.
 import ./quantized { Format, Range, Vector, end_to_end, load, load_all, quantize }
 import ./src/exact { squared, two_to }
+import ./src/operand { Operand }
 import ./src/rules { points_for }
 
 pub proof fn zero_is_exact(floats: [F64], format: Format, index: Size) {
@@ -49,8 +50,8 @@ pub proof fn clipped_counts_all_that_moved_over_half_a_step(vector: Vector, numb
   }
 }
 
-pub proof fn fitting_clips_nothing(vector: Vector, numbers: [Int]) {
-  require vector.stores(numbers, vector.format), vector.format.scaling is :fit
+pub proof fn fitting_clips_nothing(vector: Vector, numbers: [Int], operands: [Operand]) {
+  require vector.stores_from(numbers, vector.format, operands), vector.format.scaling is :fit
   require every number in numbers { number.abs() < two_to(1022) }
   claim vector.clipped == 0
 
@@ -59,22 +60,30 @@ pub proof fn fitting_clips_nothing(vector: Vector, numbers: [Int]) {
     not points_for(i, vector.blocks, vector.format).clip(number)
   } by {
     start = i / size * size
-    rules.fitted_points_reach(
+    rules.unclipped_points_reach(
       numbers[start..min(start + size, numbers.size)],
-      vector.format.bits,
+      i / size,
+      vector.format,
+      operands,
       i - start,
     )
   }
 }
 
 // Nothing is stored more than half a step outside a fixed range, and nothing inside it is clipped.
-pub proof fn a_fixed_range_is_kept(vector: Vector, numbers: [Int], range: Range, index: Size) {
+pub proof fn a_fixed_range_is_kept(
+  vector: Vector,
+  numbers: [Int],
+  operands: [Operand],
+  range: Range,
+  index: Size,
+) {
   spec ends = exact.of_floats([range.low, range.high])
   spec (low, high) = (exact.lowest(ends), exact.highest(ends))
   spec stored = vector.numbers()[index]
   spec step = vector.blocks[index / vector.format.block_size].step()
 
-  require vector.stores(numbers, vector.format), index < numbers.size
+  require vector.stores_from(numbers, vector.format, operands), index < numbers.size
   require identical(vector.format.scaling, :fixed(range))
 
   claim 2 * low - step <= 2 * stored <= 2 * high + step
@@ -92,14 +101,16 @@ pub proof fn clipping_outliers_only_helps(
   clipped: Vector,
   fitted: Vector,
   numbers: [Int],
+  operands: [Operand],
   format: Format,
   block: Size,
 ) {
   spec start = block * format.block_size
   spec end = min(start + format.block_size, numbers.size)
 
-  require clipped.stores(numbers, Format { ..format, scaling: :clip_outliers })
-  require fitted.stores(numbers, Format { ..format, scaling: :fit }), start < numbers.size
+  require clipped.stores_from(numbers, Format { ..format, scaling: :clip_outliers }, operands)
+  require fitted.stores_from(numbers, Format { ..format, scaling: :fit }, operands),
+    start < numbers.size
 
   claim (clipped.blocks[block].step() == fitted.blocks[block].step()
       and clipped.blocks[block].zero_point == fitted.blocks[block].zero_point)
@@ -190,7 +201,7 @@ proof fn error_is_that_of_the_points(vector: Vector, numbers: [Int], block: Size
   spec end = min(start + vector.format.block_size, numbers.size)
   spec points = rules.Points.of_block(vector.blocks[block])
 
-  require vector.stores(numbers, vector.format), start < numbers.size
+  require vector.rounds(numbers, vector.format), start < numbers.size
 
   claim squared_error(vector, numbers, start, end) == points.squared_error(numbers[start..end])
 

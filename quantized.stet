@@ -20,6 +20,7 @@ import ./src/format as formats
 import ./src/gain { Gain }
 import ./src/header { Header, checksum_size, header_size, last_checksum }
 import ./src/layout
+import ./src/operand { Operand }
 import ./src/operation { Operation }
 import ./src/packed { Packed }
 import ./src/reader { Reader, Run, have_blocks, stored_numbers }
@@ -99,7 +100,17 @@ pub spec fn Vector.numbers(self) -> [Int] { stored_numbers(@codes, @blocks, @for
 
 // The vector has this format, and stores these exact numbers as src/rules.stet says that it must.
 pub spec fn Vector.stores(self, numbers: [Int], format: Format) -> Bool {
-  @rounds(numbers, format) and rules.are_scaled(numbers, @blocks, format)
+  @stores_from(numbers, format, [])
+}
+
+// The same for numbers that were worked out from these operands, whose scales it may have to keep.
+internal spec fn Vector.stores_from(
+  self,
+  numbers: [Int],
+  format: Format,
+  operands: [Operand],
+) -> Bool {
+  @rounds(numbers, format) and rules.are_scaled(numbers, @blocks, format, operands)
 }
 
 // The same, however its blocks' ranges were chosen.
@@ -137,7 +148,8 @@ pub fn quantize(floats: [F64], format: Format) -> Vector fails NotFinite {
 fn finish(take encoder: Encoder) -> Vector {
   claim result.format.block_size == encoder.format.block_size
   claim result.rounds(encoder.numbers.list, encoder.format)
-  claim encoder.has_kept_codes or result.stores(encoder.numbers.list, encoder.format)
+  claim encoder.has_kept_codes
+    or result.stores_from(encoder.numbers.list, encoder.format, encoder.operands)
 
   proof encoder.is_sound()
   codes = Packed(encoder.codes, encoder.format.bits)
@@ -189,10 +201,10 @@ pub fn Vector.byte_size(self) -> Int { @codes.byte_size() + @blocks.size * bytes
 
 // Stores the same numbers with another width, block size or scaling.
 pub fn Vector.rescale(self, format: Format) -> Vector {
-  claim result.stores(@numbers(), format)
+  claim result.stores_from(@numbers(), format, [@operand()])
   claim terminates
 
-  compute(:rescale(@reader()), @size(), format)
+  compute(:rescale(@reader()), [@operand()], @size(), format)
 }
 
 // Adds entry by entry. The two vectors may have any formats. The result has this vector's, unless
@@ -200,26 +212,42 @@ pub fn Vector.rescale(self, format: Format) -> Vector {
 pub fn Vector.add(self, other: Vector, format: Format? = none) -> Vector fails SizeMismatch {
   claim fails == (@size() != other.size())
   claim if succeeds {
-    result.stores(exact.sums(@numbers(), other.numbers()), format else @format)
+    result.stores_from(exact.sums(@numbers(), other.numbers()), format else @format, [
+      @operand(),
+      other.operand(),
+    ])
   }
 
   claim terminates
 
   @check_size(other)
-  compute(:add(@reader(), other.reader()), @size(), format else @format)
+  compute(
+    :add(@reader(), other.reader()),
+    [@operand(), other.operand()],
+    @size(),
+    format else @format,
+  )
 }
 
 // Multiplies entry by entry. The result's format is chosen as in `add`.
 pub fn Vector.multiply(self, other: Vector, format: Format? = none) -> Vector fails SizeMismatch {
   claim fails == (@size() != other.size())
   claim if succeeds {
-    result.stores(exact.products(@numbers(), other.numbers()), format else @format)
+    result.stores_from(exact.products(@numbers(), other.numbers()), format else @format, [
+      @operand(),
+      other.operand(),
+    ])
   }
 
   claim terminates
 
   @check_size(other)
-  compute(:multiply(@reader(), other.reader()), @size(), format else @format)
+  compute(
+    :multiply(@reader(), other.reader()),
+    [@operand(), other.operand()],
+    @size(),
+    format else @format,
+  )
 }
 
 // Multiplies every entry by the gain. That goes into each block's scale where it can, and elsewhere
@@ -242,27 +270,42 @@ pub fn Vector.times(self, gain: F64) -> Vector fails GainNotFinite {
 
   // A gain makes no new outliers, so there's no search for any.
   scaling: Scaling = if @format.scaling is :clip_outliers { :fit } else { @format.scaling }
-  factor = Gain(gain)
-  var encoder = Encoder(Format { ..@format, scaling }, @size()), wide = WideBlock()
-  var codes = List.filled(min(@format.block_size, @size()), u16(0))
+  var encoder = Encoder(Format { ..@format, scaling }, @size())
+  @encode_multiples(Gain(gain), edit encoder)
+  multiples = finish(encoder)
+  proof multiples.suits_format(numbers, @format)
+  Vector { ..multiples, format: @format }
+}
+
+fn Vector.encode_multiples(self, gain: Gain, edit encoder: Encoder) {
+  spec numbers = exact.multiples(@numbers(), gain.number())
+
+  require encoder.format.block_size == @format.block_size
+  proved require encoder.blocks.size == 0, rules.allow_same_blocks(@format, encoder.format)
+  claim encoder.numbers.list == numbers
+  claim if gain.is_one() { rules.have_same_points(encoder.blocks, @blocks) }
+
+  var codes = List.filled(min(@format.block_size, @size()), u16(0)), wide = WideBlock()
   for start in 0..@size() by @format.block_size {
     invariant start == encoder.blocks.size * @format.block_size
     invariant encoder.numbers.list == numbers[..start]
     invariant codes.size == min(@format.block_size, @size())
-    invariant if gain == 1.0 {
+    invariant if gain.is_one() {
       rules.have_same_points(encoder.blocks, @blocks[..encoder.blocks.size])
     }
 
     codes.truncate(@size() - start)
     @codes.unpack(start, edit codes)
     run = Run { block: @blocks[start / @format.block_size], codes }
-    proof @has_run(encoder.blocks.size, run)
-    prove rules.Points.of_block(run.block).are_sound(encoder.format)
-    prove exact.multiples(run.numbers(), factor.number()) == numbers[start..start + codes.size]
-    encoder.push_multiples(run, factor, edit wide)
-  }
+    proof {
+      index_splits(encoder.blocks.size, 0, @format.block_size)
+      @has_run(encoder.blocks.size, run)
+      prove rules.Points.of_block(run.block).are_sound(encoder.format)
+      prove exact.multiples(run.numbers(), gain.number()) == numbers[start..start + codes.size]
+    }
 
-  Vector { ..finish(encoder), format: @format }
+    encoder.push_multiples(run, gain, edit wide)
+  }
 }
 
 // Adds up the products of the entries exactly, in integers, and rounds the total to a float.
@@ -439,13 +482,13 @@ fn Vector.check_size(self, other: Vector) {
 }
 
 // Builds the result of an operation on vectors of `size` entries.
-fn compute(take operation: Operation, size: Size, format: Format) -> Vector {
+fn compute(take operation: Operation, operands: [Operand], size: Size, format: Format) -> Vector {
   require operation.unread() == size
-  claim result.stores(operation.remaining(), format)
+  claim result.stores_from(operation.remaining(), format, operands)
   claim terminates
 
   spec numbers = operation.remaining()
-  var encoder = Encoder(format, size), wide = WideBlock()
+  var encoder = Encoder(format, size, operands), wide = WideBlock()
   for start in 0..size by format.block_size {
     invariant operation.remaining() == numbers[start..] and encoder.numbers.list == numbers[..start]
     invariant start == encoder.blocks.size * format.block_size
@@ -459,3 +502,5 @@ fn compute(take operation: Operation, size: Size, format: Format) -> Vector {
 }
 
 inline fn Vector.reader(self) -> Reader { Reader(@codes, @blocks, @format.block_size) }
+
+inline fn Vector.operand(self) -> Operand { Operand(@format, @blocks, @codes) }

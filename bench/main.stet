@@ -26,13 +26,15 @@ fn main() {
   xs = List.filled_by(size, _ => rng.normal())
   ys = List.filled_by(size, _ => 40.0 * rng.normal())
   print_row([
-    "bits", "block", "quantize", "clipping", "to_floats", "add", "multiply", "dot", "times",
+    "bits", "block", "quantize", "clipping", "to_floats", "add", "add zeros", "multiply", "dot",
+    "times",
   ])
   for bits in [2, 4, 5, 8, 16] {
     for block_size in [32, 256] {
       format = Format { bits, block_size }
       a = quantize(xs, format)
       b = quantize(ys, format)
+      zeros = a.times(0.0)
       print_row([
         "{bits}",
         "{block_size}",
@@ -40,6 +42,7 @@ fn main() {
         time(() => quantize(xs, Format { ..format, scaling: :clip_outliers }).error_bound()),
         time(() => a.to_floats()[0]),
         time(() => a.add(b).error_bound()),
+        time(() => a.add(zeros).error_bound()),
         time(() => a.multiply(b).error_bound()),
         time(() => a.dot(b).error_bound),
         time(() => a.times(-0.7).error_bound()),

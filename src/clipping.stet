@@ -5,22 +5,19 @@ import ./exact { squared }
 import ./grid { Grid, Span, Value, max_end }
 import ./packed { Bits }
 
-// Returns the grid that covers `span`, unless it finds one with less squared error.
-pub fn best_grid(values: [Value], span: Span, bits: Bits) -> Grid {
-  spec unclipped = Grid.covering(span, bits)
-
+// Returns a grid with less squared error than `fitted` has, if it finds one.
+pub fn better_grid(values: [Value], span: Span, bits: Bits, fitted: Grid) -> Grid? {
   proved require span.is_at_limit() or span.includes(values)
-  claim result.top_code == unclipped.top_code
-  claim result == unclipped
-    or (span.includes(values)
-      and most_squared_error(values, result) < least_squared_error(values, unclipped))
-
-  fitted = Grid.covering(span, bits)
+  claim if result is some(better) {
+    better.top_code == (1 << bits) - 1
+      and span.includes(values)
+      and most_squared_error(values, better) < least_squared_error(values, fitted)
+  }
 
   // The errors of numbers that no range can hold aren't known well enough to compare.
-  if span.is_at_limit() { return fitted }
+  if span.is_at_limit() { return none }
   proposed = Grid.covering(search(values, span, bits), bits)
-  if proposed != fitted and is_surely_better(values, proposed, fitted) { proposed } else { fitted }
+  if proposed != fitted and is_surely_better(values, proposed, fitted) { proposed } else { none }
 }
 
 // The squared error of the numbers that the values stand for is between these two.

@@ -7,7 +7,9 @@ import ./exact { Numbers, squared, two_to }
 import ./format { Format, Range }
 import ./gain { Gain }
 import ./grid { Code, Grid, Span, Value, max_end, max_reach, max_value, range_bits }
+import ./operand { Operand }
 import ./packed { Bits }
+import ./plan { Plan }
 import ./reader { Run }
 import ./rules { Points, points_for }
 import ./units { Unit }
@@ -19,6 +21,9 @@ pub type Encoder {
   pub readonly codes: List<u16> = [],
   pub readonly blocks: List<Block> = [],
   pub readonly clipped: Size = 0,
+
+  // The vectors whose scales a block may keep. The first that qualifies is chosen.
+  pub readonly operands: [Operand],
 
   // The current block, in working units. It's kept here so that its memory is reused.
   values: List<Value> = [],
@@ -33,7 +38,7 @@ pub type Encoder {
   claim every code in @codes { code < 1 << @format.bits }
   claim every block in @blocks { block.zero_point < 1 << @format.bits }
   claim every block in @blocks { Points.of_block(block).are_sound(@format) }
-  claim @has_kept_codes or rules.are_scaled(@numbers.list, @blocks, @format)
+  claim @has_kept_codes or rules.are_scaled(@numbers.list, @blocks, @format, @operands)
   claim if @has_kept_codes { @format.scaling is not :fixed(_) }
   claim rules.are_stored(@numbers.list, @codes, @blocks, @format, @clipped)
   claim if @format.scaling is :fit and rules.can_be_fitted(@numbers.list) { @clipped == 0 }
@@ -44,10 +49,10 @@ spec fn Encoder.accepts(self, size: Int) -> Bool {
 }
 
 // Makes room for just `size` entries, since the vector keeps any that `blocks` has to spare.
-pub fn Encoder.new(format: Format, size: Size) -> Encoder {
+pub fn Encoder.new(format: Format, size: Size, operands: [Operand] = []) -> Encoder {
   claim result.format.block_size == format.block_size
 
-  var encoder = Encoder { format }
+  var encoder = Encoder { format, operands }
   encoder.codes.reserve_exact(size)
   encoder.blocks.reserve_exact(size.ceil_div(format.block_size))
   encoder
@@ -170,27 +175,39 @@ fn Encoder.unit_for(self, peak_exponent: Int) -> Unit {
   })
 }
 
-fn Encoder.choose_grid(self, numbers: ProofOnly<Numbers>, unit: Unit) -> Grid {
+fn Encoder.choose_plan(self, numbers: ProofOnly<Numbers>, unit: Unit) -> Plan {
   proved require @is_ready(numbers.list, unit)
-  claim result.points(unit).suit(numbers.list, @format)
-  claim result.top_code < 1 << @format.bits
+  claim result.points().suit(numbers.list, @blocks.size, @format, @operands)
+  claim result.serves(unit, numbers.list) and result.points().are_sound(@format)
+
+  if @format.scaling is :fixed(range) {
+    return Plan(Grid.within(span_of_range(range, unit), @format.bits), unit)
+  }
 
   proof span_is_fitted(@values, unit, numbers.list)
-  match @format.scaling {
-    :fit => Grid.covering(span_of(@values), @format.bits)
-    :clip_outliers => {
-      best = clipping.best_grid(@values, span_of(@values), @format.bits)
-      proof squared_error_is_between(best, unit, @values, numbers.list)
-      proof squared_error_is_between(
-        Grid.covering(span_of(@values), @format.bits),
-        unit,
-        @values,
-        numbers.list,
-      )
-      best
-    }
-    :fixed(range) => Grid.within(span_of_range(range, unit), @format.bits)
+  span = span_of(@values)
+  fitted = @fitted_plan(numbers, span, unit)
+  if @format.scaling is :fit { return fitted }
+
+  better = clipping.better_grid(@values, span, @format.bits, fitted.grid) else return fitted
+  proof is_really_better(better, fitted, unit, @values, numbers.list)
+  Plan(better, unit)
+}
+
+inline fn Encoder.fitted_plan(self, numbers: ProofOnly<Numbers>, span: Span, unit: Unit) -> Plan {
+  spec unclipped = rules.unclipped(numbers.list, @blocks.size, @format, @operands)
+
+  proved require rules.have_span(numbers.list, span, unit), @format.scaling is not :fixed(_)
+  claim result.points() == unclipped
+  claim result.serves(unit, numbers.list) and result.points().are_sound(@format)
+
+  for i, operand in @operands {
+    invariant unclipped == rules.unclipped(numbers.list, @blocks.size, @format, @operands[i..])
+
+    if operand.kept_plan(numbers, @blocks.size, @format, span, unit) is some(kept) { return kept }
   }
+
+  Plan(Grid.covering(span, @format.bits), unit)
 }
 
 fn Encoder.resize_values(edit self, size: Size) {
@@ -212,34 +229,36 @@ fn Encoder.push_values(
   proved require @accepts(@values.size), @is_ready(more.list, unit)
   claim @numbers.list == old @numbers.list + more.list and @blocks.size == old @blocks.size + 1
 
-  grid = @choose_grid(more, unit)
+  plan = @choose_plan(more, unit)
   start = @codes.size
   @codes.grow_by(@values.size, 0)
-  loss = grid.encode(@values, edit @codes[start..])
+  loss = plan.grid.encode(@values, plan.first_code, edit @codes[start..])
   @clipped += loss.clipped
   @blocks.push(Block {
-    multiplier: u16(grid.multiplier),
-    exponent: i16(unit + grid.shift),
-    zero_point: u16(grid.zero_point),
-    top_code: u16(grid.top_code),
+    ..plan.block,
     error_bound: upper.sum(earlier_error, error_bound(loss.largest_error, unit, peak_exponent)),
   })
 
   @numbers = proof_only(Numbers(@numbers.list + more.list))
   proof {
     block = @blocks[@blocks.size - 1]
-    exact.exponent_rises(unit, grid.shift)
-    prove Points.of_block(block) == grid.points(unit)
-    suited_grid_is_sound(grid, unit, more.list, @format)
+    prove Points.of_block(block) == plan.points()
+    prove @codes == old @codes + @codes[start..]
+    prove plan.block.zero_point <= plan.block.top_code < 1 << @format.bits
+    prove plan.reaches(unit, more.list[0])
+    prove plan.first_code + plan.grid.top_code <= plan.block.top_code
+    prove every code in @codes[start..] { code <= plan.block.top_code }
     if not @has_kept_codes {
-      one_more_block_is_scaled(old @numbers.list, old @blocks, @format, more.list, block)
+      one_more_block_is_scaled(old @numbers.list, old @blocks, @format, @operands, more.list, block)
     }
 
-    block_is_stored(grid, unit, @values, more.list)
+    block_is_stored(plan, unit, @values, more.list)
     if @format.scaling is :fit and rules.can_be_fitted(more.list) {
-      prove every i, number in more.list { not grid.points(unit).clip(number) } by {
-        rules.fitted_points_reach(more.list, @format.bits, i)
+      prove every i, number in more.list { not plan.points().clip(number) } by {
+        rules.unclipped_points_reach(more.list, old @blocks.size, @format, @operands, i)
       }
+
+      prove loss.clipped == 0
     }
 
     one_more_block_is_stored(

@@ -111,6 +111,31 @@ pub spec fn peak_exponent(numbers: [Int]) -> Int {
   if widest == 0 { 0 } else { widest + min_exponent }
 }
 
+pub proof fn lowest_is_least(numbers: [Int]) {
+  claim every number in numbers { lowest(numbers) <= number }
+  claim lowest(numbers) == 0 or any number in numbers { number == lowest(numbers) }
+}
+
+pub proof fn ends_scale(counts: [Int], step: Int, numbers: [Int]) {
+  require step > 0, numbers.size == counts.size
+  require every i, number in numbers { number == counts[i] * step }
+  claim lowest(numbers) == lowest(counts) * step and highest(numbers) == highest(counts) * step
+
+  highest_scales(counts, step, numbers)
+  highest_scales(counts.map(count => -count), step, numbers.map(number => -number))
+}
+
+proof fn highest_scales(counts: [Int], step: Int, numbers: [Int]) {
+  require step > 0, numbers.size == counts.size
+  require every i, number in numbers { number == counts[i] * step }
+  claim highest(numbers) == highest(counts) * step
+
+  last = counts.size - 1
+  if last < 0 { return }
+  highest_scales(counts[..last], step, numbers[..last])
+  scaling_keeps_order(highest(counts[..last]), counts[last], step)
+}
+
 pub proof fn squares_keep_order(small: Int, large: Int) {
   require 0 <= small <= large
   claim squared(small) <= squared(large)

@@ -39,6 +39,14 @@ pub spec fn Span.includes(self, values: [Int]) -> Bool {
   every value in values { @low <= value <= @high }
 }
 
+// Its ends are these numbers of steps from zero, on a grid with this multiplier and shift.
+pub spec fn Span.has_steps(self, multiplier: Int, shift: Int, below: Int, above: Int) -> Bool {
+  if below + above == 0 { return @low == @high }
+  min_shift <= shift <= range_bits - multiplier_bits
+    and -@low == below * (multiplier << shift)
+    and @high == above * (multiplier << shift)
+}
+
 // Code c stands for (c - zero_point) * multiplier * 2^shift.
 pub type Grid {
   pub readonly multiplier: Multiplier,
@@ -76,6 +84,37 @@ pub fn Grid.within(span: Span, bits: Bits) -> Grid {
   grid = Grid.covering(span, bits)
   nearest = grid.zero_point + (span.high + grid.step() / 2) / grid.step()
   Grid { ..grid, top_code: min(grid.top_code, nearest) }
+}
+
+// Returns the grid that has this step, and whose ends are exactly the span's. It's none if there's
+// no such grid with codes up to `max_code`.
+pub inline fn Grid.between(
+  span: Span,
+  multiplier: Multiplier,
+  shift: Int,
+  max_code: Code,
+) -> Grid? {
+  claim if result is some(grid) {
+    span.has_steps(multiplier, shift, grid.zero_point, grid.top_code - grid.zero_point)
+      and (grid.top_code == 0 or (grid.multiplier == multiplier and grid.shift == shift))
+  }
+
+  claim every below: Code, above: Code {
+    if span.has_steps(multiplier, shift, below, above) and below + above <= max_code {
+      result is some(grid) and grid.zero_point == below and grid.top_code == below + above
+    }
+  }
+
+  // A single point has no step to keep.
+  if span.low == span.high {
+    return Grid { multiplier, shift: min_shift, zero_point: 0, top_code: 0 }
+  }
+
+  step = multiplier << try Shift.of(shift)
+  if span.low % step != 0 or span.high % step != 0 { return none }
+  (below, above) = (-span.low / step, span.high / step)
+  if below + above > max_code { return none }
+  Grid { multiplier, shift, zero_point: below, top_code: below + above }
 }
 
 pub inline fn Grid.step(self) -> Int { @multiplier << @shift }
@@ -171,16 +210,17 @@ inline fn divide(number: u32, multiplier: Multiplier) -> u32 {
 // What was lost by storing some values.
 pub data Loss { largest_error: Int, clipped: Size }
 
-pub simd fn Grid.encode(self, values: [Value], edit codes: [u16]) -> Loss {
-  require codes.size == values.size
-  claim every i, value in values { codes[i] == @code(value) }
+pub simd fn Grid.encode(self, values: [Value], first_code: u16, edit codes: [u16]) -> Loss {
+  require codes.size == values.size, first_code + @top_code <= 0xffff
+  claim every i, value in values { codes[i] == first_code + @code(value) }
   claim every value in values { @error(value) <= result.largest_error }
   claim result.clipped <= values.size
   claim result.clipped == values.count(value => @clips(value))
 
   var largest_error = 0
   for i, value in values {
-    codes[i] = @code(value)
+    // The claim shows that this never wraps.
+    codes[i] = first_code +% @code(value)
     largest_error = max(largest_error, @error(value))
   }
 

@@ -14,7 +14,7 @@ test "a tie goes to an even number of steps from zero" {
 test "clipping starts just beyond half a step past an end" {
   values: List<Value> = [-7 * step / 2 - 1, -7 * step / 2, 0, 25 * step / 2, 25 * step / 2 + 1]
   var codes = [u16(9); 5]
-  expect sample_grid().encode(values, edit codes)
+  expect sample_grid().encode(values, 0, edit codes)
     == Loss { largest_error: step / 2 + 1, clipped: 2 }
   expect codes == [0, 0, 3, 15, 15]
 }

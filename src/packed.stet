@@ -140,6 +140,44 @@ pub fn Packed.are_at_most(self, top_code: Int) -> Bool {
   true
 }
 
+pub spec fn Packed.has_extremes(
+  self,
+  start: Int,
+  end: Int,
+  first: Int,
+  low: Int,
+  high: Int,
+) -> Bool {
+  low <= first <= high
+    and (every i in start..end { low <= @code(i) <= high })
+    and (low == first or any i in start..end { @code(i) == low })
+    and (high == first or any i in start..end { @code(i) == high })
+}
+
+// The lowest and highest of `first` and the `count` codes from `start` on.
+pub simd fn Packed.extremes(self, start: Size, count: Size, first: u16) -> (u16, u16) {
+  require start + count <= @size
+  claim @has_extremes(start, start + count, first, result.0, result.1)
+
+  var low = first, high = first, unpacked = [u16(0); 128]
+
+  // Unpacking is fastest from a multiple of 8.
+  for from in start - start % 8..start + count by unpacked.size {
+    invariant @has_extremes(start, max(from, start), first, low, high)
+
+    (skipped, size) = (max(start - from, 0), min(unpacked.size, start + count - from))
+    @unpack(from, edit unpacked[..size])
+    for i, code in unpacked[skipped..size] {
+      invariant @has_extremes(start, from + skipped + i, first, low, high)
+
+      prove code == @code(from + skipped + i)
+      (low, high) = (min(low, code), max(high, code))
+    }
+  }
+
+  (low, high)
+}
+
 // Fills `codes` with the codes from `start` on.
 pub simd fn Packed.unpack(self, start: Size, edit codes: [u16]) {
   require start + codes.size <= @size

@@ -6,6 +6,7 @@ import ./block { Block }
 import ./exact { two_to }
 import ./format { Format }
 import ./grid { Grid, Span, max_end, range_bits }
+import ./operand { Operand }
 import ./packed { Bits }
 import ./units
 
@@ -60,7 +61,42 @@ pub spec fn can_be_fitted(numbers: [Int]) -> Bool {
   every number in numbers { number.abs() < two_to(1022) }
 }
 
-// The points that `:fit` chooses for a block of these numbers.
+// The points that `:fit` chooses for a block of these numbers. They're those of the first operand
+// that qualifies, if any does.
+pub spec fn unclipped(
+  numbers: [Int],
+  block_index: Int,
+  format: Format,
+  operands: [Operand],
+) -> Points {
+  opaque
+  if operands.size == 0 { return fitted(numbers, format.bits) }
+  kept(numbers, block_index, format, operands[0])
+    else unclipped(numbers, block_index, format, operands[1..])
+}
+
+// The points of the operand's block, if a result's block of these numbers may keep them.
+pub spec fn kept(numbers: [Int], block_index: Int, format: Format, operand: Operand) -> Points? {
+  opaque
+  if operand.format.bits != format.bits or operand.format.block_size != format.block_size {
+    return none
+  }
+
+  if operand.format.scaling is :fixed(_) or not can_be_fitted(numbers) { return none }
+
+  start = block_index * format.block_size
+  end = min(start + format.block_size, operand.numbers().size)
+  if block_index < 0 or start >= end { return none }
+
+  held = operand.numbers()[start..end]
+  if exact.lowest(numbers) != exact.lowest(held) or exact.highest(numbers) != exact.highest(held) {
+    return none
+  }
+
+  Points.of_block(operand.blocks[block_index])
+}
+
+// The points that are fitted afresh to a block of these numbers.
 pub spec fn fitted(numbers: [Int], bits: Bits) -> Points {
   opaque
   unit = fitted_unit(numbers)
@@ -82,27 +118,43 @@ pub spec fn fitted_span(values: [Int]) -> Span {
   Span { low: max(exact.lowest(values), -max_end), high: min(exact.highest(values), max_end) }
 }
 
-// The format allows these points for a block of these numbers.
-pub spec fn Points.suit(self, numbers: [Int], format: Format) -> Bool {
+// Fitting these numbers works in this unit, and gives them this span.
+pub spec fn have_span(numbers: [Int], span: Span, unit: Int) -> Bool {
   opaque
+  unit == fitted_unit(numbers)
+    and span == fitted_span(numbers.map(number => units.in_units(number, unit)))
+}
+
+// The format allows these points for a block of these numbers.
+pub spec fn Points.suit(
+  self,
+  numbers: [Int],
+  block_index: Int,
+  format: Format,
+  operands: [Operand],
+) -> Bool {
+  opaque
+  fit = unclipped(numbers, block_index, format, operands)
   match format.scaling {
-    :fit => self == fitted(numbers, format.bits)
-    :clip_outliers => {
-      unclipped = fitted(numbers, format.bits)
-      @top_code == unclipped.top_code
-        and (self == unclipped or @squared_error(numbers) < unclipped.squared_error(numbers))
-    }
+    :fit => self == fit
+    :clip_outliers => @top_code == fit.top_code
+      and (self == fit or @squared_error(numbers) < fit.squared_error(numbers))
     :fixed(range) => self == fixed(exact.of_floats([range.low, range.high]), format.bits)
   }
 }
 
 // There are just enough blocks, and each has points that suit its share of the numbers.
-pub spec fn are_scaled(numbers: [Int], blocks: [Block], format: Format) -> Bool {
+pub spec fn are_scaled(
+  numbers: [Int],
+  blocks: [Block],
+  format: Format,
+  operands: [Operand],
+) -> Bool {
   opaque
   every i, block in blocks {
     start = i * format.block_size
     end = min(start + format.block_size, numbers.size)
-    start < end and Points.of_block(block).suit(numbers[start..end], format)
+    start < end and Points.of_block(block).suit(numbers[start..end], i, format, operands)
   }
 }
 
@@ -143,6 +195,14 @@ pub spec fn Points.are_sound(self, format: Format) -> Bool {
     :fit | :clip_outliers => @top_code == (1 << format.bits) - 1
     :fixed(range) => self == fixed(exact.of_floats([range.low, range.high]), format.bits)
   }
+}
+
+// They're the same format, unless one fits and the other clips outliers.
+pub spec fn allow_same_blocks(a: Format, b: Format) -> Bool {
+  a.bits == b.bits
+    and a.block_size == b.block_size
+    and (identical(a.scaling, b.scaling)
+      or (a.scaling is not :fixed(_) and b.scaling is not :fixed(_)))
 }
 
 // There are just enough blocks, each is sound, and no code is over its block's top code.

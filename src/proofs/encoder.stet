@@ -36,18 +36,38 @@ proof fn squared_error_is_between(grid: Grid, unit: Unit, values: [Value], numbe
   }
 }
 
-proof fn block_is_stored(grid: Grid, unit: Unit, values: [Value], numbers: [Int]) {
-  spec points = grid.points(unit)
+proof fn is_really_better(better: Grid, fitted: Plan, unit: Unit, values: [Value], numbers: [Int]) {
+  spec most = clipping.most_squared_error(values, better)
+  spec least = clipping.least_squared_error(values, fitted.grid)
 
-  require units.stand_for(values, unit, numbers)
+  require units.stand_for(values, unit, numbers), fitted.serves(unit, numbers)
+  require most < least, every value in values { value.abs() <= max_end }
 
-  claim every i, number in numbers { points.allow(grid.code(values[i]), number) }
+  claim better.points(unit).squared_error(numbers) < fitted.points().squared_error(numbers)
+
+  squared_error_is_between(better, unit, values, numbers)
+  squared_error_is_between(fitted.grid, unit, values, numbers)
+  scaling_keeps_order(most, least, squared(two_to(unit)))
+  prove every i, number in numbers {
+    fitted.points().error(number) == fitted.grid.points(unit).error(number)
+  } by {
+    fitted.rounds_alike(unit, values[i], number)
+  }
+}
+
+proof fn block_is_stored(plan: Plan, unit: Unit, values: [Value], numbers: [Int]) {
+  spec (points, grid) = (plan.points(), plan.grid)
+
+  require units.stand_for(values, unit, numbers), plan.serves(unit, numbers)
+
+  claim every i, number in numbers { points.allow(plan.first_code + grid.code(values[i]), number) }
   claim values.count(value => grid.clips(value)) == numbers.count(number => points.clip(number))
 
   prove every i, number in numbers {
-    points.allow(grid.code(values[i]), number) and points.clip(number) == grid.clips(values[i])
+    points.allow(plan.first_code + grid.code(values[i]), number)
+      and points.clip(number) == grid.clips(values[i])
   } by {
-    rules.code_is_allowed(grid, unit, values[i], number)
+    plan.rounds_alike(unit, values[i], number)
   }
 }
 
@@ -106,39 +126,14 @@ proof fn one_more_block_is_scaled(
   numbers: [Int],
   blocks: [Block],
   format: Format,
+  operands: [Operand],
   more: [Int],
   block: Block,
 ) {
-  require rules.are_scaled(numbers, blocks, format)
+  require rules.are_scaled(numbers, blocks, format, operands)
   require numbers.size == blocks.size * format.block_size, 1 <= more.size <= format.block_size
-  require Points.of_block(block).suit(more, format)
-  claim rules.are_scaled(numbers + more, blocks + [block], format)
-}
-
-proof fn suited_grid_is_sound(grid: Grid, unit: Unit, numbers: [Int], format: Format) {
-  require grid.points(unit).suit(numbers, format), grid.top_code < 1 << format.bits
-  claim grid.points(unit).are_sound(format)
-
-  point_is_in_reach(grid, unit, 0)
-  point_is_in_reach(grid, unit, grid.top_code)
-}
-
-proof fn point_is_in_reach(grid: Grid, unit: Unit, code: Code) {
-  require code <= grid.top_code
-  claim grid.points(unit).at(code).abs() < two_to(1023)
-
-  // Without these steps, the search takes half a minute.
-  grid.marks_are_even(code)
-  prove grid.points(unit).at(code) == grid.point(code) * two_to(unit)
-  value_is_in_reach(grid.point(code), unit)
-}
-
-proof fn value_is_in_reach(value: Int, unit: Unit) {
-  require value.abs() < max_reach
-  claim (value * two_to(unit)).abs() < two_to(1023)
-
-  exact.exponent_rises(unit, range_bits + 1)
-  exact.exponent_rises(unit + range_bits + 1, units.max_unit - unit)
+  require Points.of_block(block).suit(more, blocks.size, format, operands)
+  claim rules.are_scaled(numbers + more, blocks + [block], format, operands)
 }
 
 pub proof fn Encoder.is_sound(self) { claim rules.are_sound(@codes, @blocks, @format) }

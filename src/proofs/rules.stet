@@ -52,8 +52,26 @@ pub proof fn close_point_is_allowed(points: Points, code: Int, number: Int) {
   close_point_is_nearest(points, code, number)
 }
 
-// Fitted points reach all of a block's numbers, unless one is too large for any range.
-pub proof fn fitted_points_reach(numbers: [Int], bits: Bits, index: Int) {
+// The points of `:fit` reach all of a block's numbers, unless one is too large for any range.
+pub proof fn unclipped_points_reach(
+  numbers: [Int],
+  block_index: Int,
+  format: Format,
+  operands: [Operand],
+  index: Int,
+) {
+  require 0 <= index < numbers.size, can_be_fitted(numbers)
+  claim not unclipped(numbers, block_index, format, operands).clip(numbers[index])
+
+  if operands.size == 0 {
+    fitted_points_reach(numbers, format.bits, index)
+  } else {
+    operands[0].kept_points_reach(numbers, block_index, format, index)
+    unclipped_points_reach(numbers, block_index, format, operands[1..], index)
+  }
+}
+
+proof fn fitted_points_reach(numbers: [Int], bits: Bits, index: Int) {
   require 0 <= index < numbers.size
   require every number in numbers { number.abs() < two_to(units.max_unit + range_bits) }
   claim not fitted(numbers, bits).clip(numbers[index])
@@ -125,7 +143,7 @@ proof fn is_inside_span(numbers: [Int], unit: Int, number: Int, below: Int, abov
 }
 
 // A number that's between these, and isn't too large for any range, is inside their longest span.
-proof fn is_within_reach(numbers: [Int], number: Int) {
+pub proof fn is_within_reach(numbers: [Int], number: Int) {
   require exact.lowest(numbers) <= number <= exact.highest(numbers)
   require number.abs() < two_to(units.max_unit + range_bits)
   claim number.abs() < max_end * two_to(fitted_unit(numbers))

@@ -1,4 +1,4 @@
-// Why a block's unpacked codes stand for its share of a vector's numbers.
+// Why what's true of a gain on each block is true of the whole vector.
 part of quantized
 
 proof fn Vector.has_run(self, block_index: Size, run: Run) {
@@ -15,4 +15,14 @@ proof fn Vector.has_run(self, block_index: Size, run: Run) {
   }
 
   prove every i, code in run.codes { code == @codes.list()[start + i] }
+}
+
+proof fn Vector.suits_format(self, numbers: [Int], format: Format) {
+  require @rounds(numbers, @format), rules.allow_same_blocks(@format, format)
+  claim rules.are_sound(@codes.list(), @blocks, format)
+  claim rules.are_stored(numbers, @codes.list(), @blocks, format, @clipped)
+
+  prove every i in 0..numbers.size {
+    rules.points_for(i, @blocks, format) == rules.points_for(i, @blocks, @format)
+  }
 }

@@ -1,0 +1,52 @@
+// Why rounding to a plan's grid is rounding to its block.
+part of plan
+
+pub proof fn Plan.rounds_alike(self, unit: Unit, value: Value, number: Int) {
+  spec stretch = @grid.points(unit)
+
+  require units.stands_for(value, unit, number), @reaches(unit, number)
+
+  claim @points().allow(@first_code + @grid.code(value), number)
+  claim @points().clip(number) == @grid.clips(value)
+  claim @points().error(number) == stretch.error(number)
+
+  code = Int(@grid.code(value))
+  rules.code_is_allowed(@grid, unit, value, number)
+  if @first_code == 0 and @points() == stretch { return }
+  prove not stretch.clip(number)
+  prove @points().at(@first_code + code) == stretch.at(code)
+  prove 2 * (number - stretch.at(code)).abs() <= @block.step()
+  rules.close_point_is_allowed(@points(), @first_code + code, number)
+}
+
+pub proof fn Plan.serves_between(self, unit: Unit, numbers: [Int]) {
+  require @block.zero_point == @first_code + @grid.zero_point
+  require @first_code + @grid.top_code <= @block.top_code
+  require @grid.top_code == 0
+    or (@grid.multiplier == @block.multiplier and @grid.shift == @block.exponent - unit)
+  require exact.lowest(numbers) == -@grid.zero_point * @block.step()
+  require exact.highest(numbers) == (@grid.top_code - @grid.zero_point) * @block.step()
+  claim @serves(unit, numbers)
+
+  exact.exponent_rises(unit, @grid.shift)
+  exact.lowest_is_least(numbers)
+  prove @grid.top_code == 0 or @block.step() == @grid.points(unit).step
+}
+
+proof fn point_is_in_reach(grid: Grid, unit: Unit, code: Code) {
+  require code <= grid.top_code
+  claim grid.points(unit).at(code).abs() < two_to(1023)
+
+  // Without these steps, the search takes half a minute.
+  grid.marks_are_even(code)
+  prove grid.points(unit).at(code) == grid.point(code) * two_to(unit)
+  value_is_in_reach(grid.point(code), unit)
+}
+
+proof fn value_is_in_reach(value: Int, unit: Unit) {
+  require value.abs() < max_reach
+  claim (value * two_to(unit)).abs() < two_to(1023)
+
+  exact.exponent_rises(unit, range_bits + 1)
+  exact.exponent_rises(unit + range_bits + 1, units.max_unit - unit)
+}
