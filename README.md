@@ -164,12 +164,14 @@ These hold for every vector that `quantize`, `rescale`, `add`, `multiply` or `ti
 - Each entry is the nearest value that its block can hold, so a number past an end is stored as that end. Nothing wraps: no number changes to the opposite sign, and no two in a block swap order.
 - `clipped` is exactly the count of entries that moved by more than half a step.
 - `:fit` clips nothing, if the numbers are all smaller than 2^1022.
+- `:fit` keeps an operand's scale and zero point in each block that qualifies, and the left one's if both do. It gives any other block of a sum, a product or a rescaling the ones that `quantize` would choose for its numbers.
 - `:fixed` gives every block the same scale and zero point. It stores nothing more than half a step outside your range, widened to include zero, and clips nothing inside it that's smaller than 2^1022.
 - With `:clip_outliers`, each block either has the scale and zero point that `:fit` gives it, or has less squared error. That leaves out `times`, which follows the rule for `:fit` instead.
 
-**How large a step is, and so how accurate a result is, is only tested.** So are the error bounds. Each rule above is about one call, and the next call may choose another scale. Even adding zeros can move the entries, and those moves can add up.
+**How large a step is, and so how accurate a result is, is only tested.** So are the error bounds. Each rule above is about one call. One that moves a block's lowest or highest value may choose another scale and round all its entries again, and those moves can add up.
 
 It's also proved that:
+- `a.add(zeros)`, `a.multiply(ones)` and `a.rescale(a.format)` change no stored value, with any scaling, if the ones are stored exactly and all of `a`'s magnitudes are under 2^1022. Having the zeros on the left is only tested.
 - A gain of 1 changes no stored value, scale or zero point.
 - `dot` always gets its answer by rounding a total that's exactly the sum of the stored values' products.
 - `quantize` and `times` fail exactly when a float isn't finite, and `add`, `multiply` and `dot` fail exactly when the sizes differ.

@@ -120,6 +120,33 @@ pub proof fn clipping_outliers_only_helps(
   error_is_that_of_the_points(fitted, numbers, block)
 }
 
+pub proof fn adding_zeros_changes_no_value(vector: Vector, zeros: Vector) {
+  require rules.can_be_fitted(vector.numbers()), zeros.size() == vector.size()
+  require every number in zeros.numbers() { number == 0 }
+  claim if vector.add(zeros) returns sum { sum.numbers() == vector.numbers() }
+
+  prove exact.sums(vector.numbers(), zeros.numbers()) == vector.numbers()
+
+  first_operand_is_kept(vector, vector.add(zeros), [vector.operand(), zeros.operand()])
+}
+
+pub proof fn multiplying_by_ones_changes_no_value(vector: Vector, ones: Vector) {
+  require rules.can_be_fitted(vector.numbers()), ones.size() == vector.size()
+  require every number in ones.numbers() { number == two_to(0) }
+  claim if vector.multiply(ones) returns product { product.numbers() == vector.numbers() }
+
+  prove exact.products(vector.numbers(), ones.numbers()) == vector.numbers()
+
+  first_operand_is_kept(vector, vector.multiply(ones), [vector.operand(), ones.operand()])
+}
+
+pub proof fn rescaling_to_its_own_format_changes_no_value(vector: Vector) {
+  require rules.can_be_fitted(vector.numbers())
+  claim vector.rescale(vector.format).numbers() == vector.numbers()
+
+  first_operand_is_kept(vector, vector.rescale(vector.format), [vector.operand()])
+}
+
 pub proof fn a_gain_of_one_changes_no_value(vector: Vector, index: Size) {
   require index < vector.size()
   claim if vector.times(1.0) returns after { after.numbers()[index] == vector.numbers()[index] }
@@ -188,6 +215,57 @@ proof fn entry_is_allowed(vector: Vector, numbers: [Int], index: Size) {
 
   claim points.allow(vector.code(index), numbers[index])
   claim vector.numbers()[index] == points.at(vector.code(index))
+}
+
+proof fn first_operand_is_kept(before: Vector, after: Vector, operands: [Operand]) {
+  spec numbers = before.numbers()
+
+  require rules.can_be_fitted(numbers), after.stores_from(numbers, before.format, operands)
+  require operands.size > 0, identical(operands[0], before.operand())
+
+  claim after.numbers() == numbers
+
+  prove every i, number in numbers { after.numbers()[i] == number } by {
+    block_is_kept(before, after, operands, i / before.format.block_size)
+    own_number_has_no_error(before, i)
+    entry_is_allowed(after, numbers, i)
+  }
+}
+
+proof fn block_is_kept(before: Vector, after: Vector, operands: [Operand], block: Size) {
+  spec (numbers, format) = (before.numbers(), before.format)
+  spec points = rules.Points.of_block(before.blocks[block])
+
+  require rules.can_be_fitted(numbers), after.stores_from(numbers, format, operands)
+  require operands.size > 0, identical(operands[0], before.operand())
+  require block < before.blocks.size, block < after.blocks.size
+
+  claim rules.Points.of_block(after.blocks[block]) == points
+
+  start = block * format.block_size
+  held = numbers[start..min(start + format.block_size, numbers.size)]
+  chosen = rules.Points.of_block(after.blocks[block])
+  prove chosen.suit(held, block, format, operands) and points.are_sound(format)
+  if format.scaling is :fixed(_) { return }
+  prove rules.kept(held, block, format, operands[0]) == some(points)
+  prove rules.unclipped(held, block, format, operands) == points
+  prove every i, number in held { points.error(number) == 0 } by {
+    index_splits(block, i, format.block_size)
+    own_number_has_no_error(before, start + i)
+  }
+
+  prove points.squared_error(held) == 0 and chosen.squared_error(held) >= 0
+}
+
+proof fn own_number_has_no_error(vector: Vector, index: Size) {
+  spec points = rules.Points.of_block(vector.blocks[index / vector.format.block_size])
+
+  require index < vector.size()
+
+  claim points.error(vector.numbers()[index]) == 0
+
+  vector.code_is_in_range(index)
+  rules.close_point_is_allowed(points, vector.code(index), vector.numbers()[index])
 }
 
 spec fn squared_error(vector: Vector, numbers: [Int], start: Int, end: Int) -> Int {

@@ -503,4 +503,4 @@ fn compute(take operation: Operation, operands: [Operand], size: Size, format: F
 
 inline fn Vector.reader(self) -> Reader { Reader(@codes, @blocks, @format.block_size) }
 
-inline fn Vector.operand(self) -> Operand { Operand(@format, @blocks, @codes) }
+internal inline fn Vector.operand(self) -> Operand { Operand(@format, @blocks, @codes) }

@@ -1,4 +1,4 @@
-// Why what's true of a gain on each block is true of the whole vector.
+// Why what's true of each block is true of the whole vector.
 part of quantized
 
 proof fn Vector.has_run(self, block_index: Size, run: Run) {
@@ -25,4 +25,11 @@ proof fn Vector.suits_format(self, numbers: [Int], format: Format) {
   prove every i in 0..numbers.size {
     rules.points_for(i, @blocks, format) == rules.points_for(i, @blocks, @format)
   }
+}
+
+internal proof fn Vector.code_is_in_range(self, index: Size) {
+  require index < @size()
+  claim @code(index) <= @blocks[index / @format.block_size].top_code
+
+  prove @code(index) == @codes.list()[index]
 }
