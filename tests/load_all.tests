@@ -2,9 +2,9 @@ import quantized { LoadError, Loaded, Vector, load_all }
 import random
 import ./samples { any_vector, expect_same, vector_a, vector_b, vector_e }
 
-fn end_to_end(vectors: [Vector]) -> List<u8> { vectors.flat_map(vector => vector.save()) }
+pub fn end_to_end(vectors: [Vector]) -> List<u8> { vectors.flat_map(vector => vector.save()) }
 
-fn expect_loaded(loaded: Loaded, vectors: [Vector], stopped: LoadError?) {
+pub fn expect_loaded(loaded: Loaded, vectors: [Vector], stopped: LoadError?) {
   expect loaded.vectors.size == vectors.size and loaded.stopped == stopped
   for i, vector in vectors { expect_same(loaded.vectors[i], vector) }
   expect loaded.bytes_used == end_to_end(vectors).size
@@ -43,17 +43,4 @@ test "a log that's cut at any byte gives the vectors that are whole" (seed: u32)
   }
 
   expect_loaded(load_all(bytes), vectors, none)
-}
-
-test "the README's way to reopen a log" {
-  var bytes = vector_a().save() + vector_b().save()[..60]
-  log = load_all(bytes)
-  match log.stopped {
-    none => {}
-    some(:cut_short) => bytes.truncate(log.bytes_used)
-    some(reason) => fail reason
-  }
-
-  bytes.extend(vector_e().save())
-  expect_loaded(load_all(bytes), [vector_a(), vector_e()], none)
 }

@@ -1,0 +1,36 @@
+// Runs the code that README.md tells its readers to copy.
+import quantized { Format, load_all, quantize }
+import ./load_all as logs { end_to_end, expect_loaded }
+import ./samples { vector_a, vector_b, vector_e }
+
+// Returns the pieces that it set aside.
+fn reopen(edit bytes: List<u8>) -> List<List<u8>> {
+  log = load_all(bytes)
+  match log.stopped {
+    none => {}
+    some(:cut_short) => bytes.truncate(log.bytes_used)  // The last write didn't finish.
+    some(reason) => fail reason  // Sound vectors may follow, so nothing is thrown away.
+  }
+
+  []
+}
+
+test "the README's way to reopen a log" {
+  var bytes = vector_a().save() + vector_b().save()[..60]
+  _ = reopen(edit bytes)
+  bytes.extend(vector_e().save())
+  expect_loaded(load_all(bytes), [vector_a(), vector_e()], none)
+}
+
+test "the vectors that a torn write hides are set aside" {
+  small = quantize([1.0, 2.0, 3.0], Format { bits: 8, block_size: 4 })
+  large = quantize(List.filled_by(1000, i => F64(i)), Format { bits: 8, block_size: 64 })
+  expect small.save().size == 75 and large.save().size == 1312
+
+  var bytes = small.save() + large.save()[..100] + end_to_end([small, small, small])
+  expect_loaded(load_all(bytes), [small], :cut_short)
+
+  set_aside = reopen(edit bytes)
+  expect bytes == small.save() and set_aside.map(piece => piece.size) == [325]
+  expect_loaded(load_all(set_aside[0].last_items(225)), [small, small, small], none)
+}
