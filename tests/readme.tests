@@ -1,7 +1,18 @@
 // Runs the code that README.md tells its readers to copy.
 import quantized { Format, load_all, quantize }
+import random
 import ./load_all as logs { end_to_end, expect_loaded }
-import ./samples { vector_a, vector_b, vector_e }
+import ./samples { any_vector, vector_a, vector_b, vector_e }
+
+const readme: [u8] = embed "../README.md"
+const this_file: [u8] = embed "readme.tests"
+
+test "the code that's tested here is the README's" {
+  (_, section) = readme.cut_bytes("## Saving and loading")
+  (_, from_code) = (section else panic("the README has that heading")).cut_bytes("```stet\n")
+  (code, _) = (from_code else panic("the section has code")).cut_bytes("\n```")
+  expect this_file.contains(code.replace("\n", "\n  "))
+}
 
 // Returns the pieces that it set aside.
 fn reopen(edit bytes: List<u8>) -> List<List<u8>> {
@@ -33,4 +44,22 @@ test "the vectors that a torn write hides are set aside" {
   set_aside = reopen(edit bytes)
   expect bytes == small.save() and set_aside.map(piece => piece.size) == [325]
   expect_loaded(load_all(set_aside[0].last_items(225)), [small, small, small], none)
+}
+
+test "reopening a log loses no byte, whichever writes were torn" (seed: u32, torn: [Bool; 5]) {
+  var rng = random.new(seed)
+  var written = List<u8>()
+  for is_torn in torn {
+    saved = any_vector(edit rng, rng.below(if is_torn { 300 } else { 5 })).save()
+    written.extend(saved.first_items(if is_torn { rng.below(150) } else { saved.size }))
+  }
+
+  var bytes = copy written
+  set_aside = reopen(edit bytes) catch reason {
+    expect reason is :damaged | :unknown_version and bytes == written
+    return
+  }
+
+  expect bytes + set_aside.flat_map(piece => piece) == written
+  expect load_all(bytes).stopped is none
 }
