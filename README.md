@@ -92,18 +92,22 @@ The calls work on bytes, and you do any reading and writing. `load` fails with a
 | `:unknown_version` | The layout's version isn't one that this release knows. |
 | `:damaged` | Anything else. That includes bytes that have the right checksums, but break a rule of the layout below. |
 
-`load_all` never fails. It gives every vector before the first that can't be loaded, in order, and how many bytes those took. `stopped` is that one's reason, which is never `:left_over`, or none if all the bytes were used. To reopen a log:
+`load_all` never fails. It gives every vector before the first that can't be loaded, in order, and how many bytes those took. `stopped` is that one's reason, which is never `:left_over`, or none if all the bytes were used. To reopen a log, cut it back to the vectors that loaded, and keep what you cut off. Here `set_aside` is a `List<List<u8>>`:
 
 ```stet
 log = load_all(bytes)
 match log.stopped {
   none => {}
-  some(:cut_short) => bytes.truncate(log.bytes_used)  // The last write didn't finish.
+  some(:cut_short) => set_aside.push(bytes.split_off(log.bytes_used))  // It may hide vectors.
   some(reason) => fail reason  // Sound vectors may follow, so nothing is thrown away.
 }
 ```
 
-**A faulty writer can cost you the rest of a log.** A header whose checksum is right, but that claims more entries than there are bytes left for, is `:cut_short`, since the beginning of a huge vector looks the same. If a writer puts one in the middle of a log, the code above throws away every sound vector after it. If you can't trust the writer, keep a copy of the bytes that you cut off.
+If the log is a file, save that piece to a new file before you shorten the log.
+
+**A torn write can hide later vectors.** If only the beginning of a vector is written, as on a full disk, then whatever is written next looks like the rest of it. `load_all` stops there, with `:cut_short` if the header claims more bytes than are left, and otherwise usually with `:damaged`. A faulty writer's header that claims too many entries does the same. The bytes can't settle whether sound vectors follow, so never just delete them. To recover those, try `load_all` from each later `QUANT` in the piece.
+
+**A writer must cut the log back after a failed write,** to the size that it had before, and write nothing more until it has.
 
 **Error bounds and clipped counts are taken as given.** Nobody can check them against floats that they never saw, and the same goes for whether a fitted range suits those floats. The checksums catch accidents, and anyone can forge them. So trust a loaded vector's bounds as far as you trust its writer.
 

@@ -16,14 +16,15 @@ test "the code that's tested here is the README's" {
 
 // Returns the pieces that it set aside.
 fn reopen(edit bytes: List<u8>) -> List<List<u8>> {
+  var set_aside = List<List<u8>>()
   log = load_all(bytes)
   match log.stopped {
     none => {}
-    some(:cut_short) => bytes.truncate(log.bytes_used)  // The last write didn't finish.
+    some(:cut_short) => set_aside.push(bytes.split_off(log.bytes_used))  // It may hide vectors.
     some(reason) => fail reason  // Sound vectors may follow, so nothing is thrown away.
   }
 
-  []
+  set_aside
 }
 
 test "the README's way to reopen a log" {
