@@ -37,14 +37,6 @@ test "a negative gain mirrors the codes and the zero points" {
 
 expect readings().add(readings().times(-1.0)).to_floats() == [0.0; 6]
 
-test "the README's way to subtract a vector that has a fixed range" {
-  (a, b) = (quantize([255.0, 20.0, 0.0], bytes), quantize([55.0, 75.0, 0.0], gauge))
-  fitted = b.rescale(Format { ..b.format, bits: 16, scaling: :fit })
-  difference = a.add(fitted.times(-1.0))
-  expect_bounded(difference, exactly([200.0, -55.0, 0.0]))
-  expect difference.error_bound() < 0.02
-}
-
 test "a gain that no scale holds exactly still keeps the codes" {
   tenths = readings().times(0.1)
   expect codes_of(tenths) == codes_of(readings()) and zero_points_of(tenths) == [0, 15]

@@ -1,8 +1,9 @@
 // Runs the code that README.md tells its readers to copy.
-import quantized { Format, load_all, quantize }
+import quantized { Format, Vector, load_all, quantize }
 import random
 import ./load_all as logs { end_to_end, expect_loaded }
-import ./samples { any_vector, vector_a, vector_b, vector_e }
+import ./rules { exactly, expect_bounded }
+import ./samples { any_vector, gauge, vector_a, vector_b, vector_e }
 
 const readme: [u8] = embed "../README.md"
 const this_file: [u8] = embed "readme.tests"
@@ -63,4 +64,23 @@ test "reopening a log loses no byte, whichever writes were torn" (seed: u32, tor
 
   expect bytes + set_aside.flat_map(piece => piece) == written
   expect load_all(bytes).stopped is none
+}
+
+fn subtract(a: Vector, b: Vector) -> Vector {
+  fitted = b.rescale(Format { ..b.format, bits: 16, scaling: :fit })
+  difference = a.add(fitted.times(-1.0))
+  difference
+}
+
+test "the README's way to subtract a vector that has a fixed range" {
+  a = quantize([255.0, 20.0, 0.0], Format { bits: 8, block_size: 4 })
+  difference = subtract(a, quantize([55.0, 75.0, 0.0], gauge))
+  expect_bounded(difference, exactly([200.0, -55.0, 0.0]))
+  expect difference.error_bound() < 0.02
+}
+
+test "a difference may be negative when neither vector's range is" {
+  difference = subtract(quantize([10.0, 200.0, 50.0], gauge), quantize([20.0, 100.0, 50.0], gauge))
+  for i, wanted in [-10.0, 100.0, 0.0] { expect (difference.to_floats()[i] - wanted).abs() <= 0.01 }
+  expect difference.clipped == 0
 }
