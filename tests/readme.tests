@@ -1,15 +1,16 @@
 // Runs the code that README.md tells its readers to copy.
 import quantized { Format, Vector, load_all, quantize }
 import random
+import ./exact { multiples, sums }
 import ./load_all as logs { end_to_end, expect_loaded }
-import ./rules { exactly, expect_bounded }
+import ./rules { exactly, expect_bounded, max_reach }
 import ./samples { any_vector, gauge, vector_a, vector_b, vector_e }
 
 const readme: [u8] = embed "../README.md"
 const this_file: [u8] = embed "readme.tests"
 
 test "the code that's tested here is the README's" {
-  (_, section) = readme.cut_bytes("## Saving and loading")
+  (_, section) = readme.cut_bytes(each("## Saving and loading", "**A fixed range stays fixed.**"))
   (_, from_code) = (section else panic("the README has that heading")).cut_bytes("```stet\n")
   (code, _) = (from_code else panic("the section has code")).cut_bytes("\n```")
   expect this_file.contains(code.replace("\n", "\n  "))
@@ -83,4 +84,22 @@ test "a difference may be negative when neither vector's range is" {
   difference = subtract(quantize([10.0, 200.0, 50.0], gauge), quantize([20.0, 100.0, 50.0], gauge))
   for i, wanted in [-10.0, 100.0, 0.0] { expect (difference.to_floats()[i] - wanted).abs() <= 0.01 }
   expect difference.clipped == 0
+}
+
+test "a difference is right whatever scaling either vector has" (seed: u32, size: u8) {
+  var rng = random.new(seed)
+  a = any_vector(edit rng, size % 64)
+  b = any_vector(edit rng, a.size())
+  wanted = sums(exactly(a.to_floats()), multiples(exactly(b.to_floats()), -1.0))
+  difference = subtract(a, b)
+  expect_bounded(difference, wanted)
+
+  // A bound covers clipping too. So unless a difference may be too large for any range, it also has
+  // to be within a few steps of 16 bits.
+  peak = (a.to_floats() + b.to_floats()).map(float => float.abs()).max() else 0.0
+  if peak > max_reach / 4.0 { return }
+  expect difference.clipped == 0
+  for i, float in difference.to_floats() {
+    expect wanted[i].is_within(peak.ldexp(-14) + 1.0.ldexp(-1059), float)
+  }
 }
