@@ -26,7 +26,7 @@
     that it must not panic.
 13. Adding zeros, multiplying by exact ones or rescaling, with the result in the vector's own format,
     changes no stored value, however often I do it, if all its magnitudes are under 2^1022.
-14. What README.md shows me never throws away a sound vector.
+14. What README.md shows me never throws away a sound vector or a negative difference.
 
 ## Other rules
 - A clipped count covers only the operation that made the result. Loading isn't such an operation.

@@ -61,20 +61,16 @@ A sum, a product or a rescaling **keeps an operand's scale and zero point** in e
 ## Gains and subtraction
 `a.times(gain)` puts the gain into each block's scale, as nearly as a scale can hold it, so the entries aren't rounded again. A positive gain leaves the codes and zero points alone, and a negative one subtracts each from its block's top code. A block's bound is multiplied by the gain's magnitude, and then grows by whatever the scale couldn't hold. A gain of 1 changes no stored value, and a gain of 0 gives zeros with a bound of 0.
 
-To subtract one vector from another, add its opposite:
-
-```stet
-difference = a.add(b.times(-1.0))
-```
-
-**A fixed range stays fixed.** If `b` has one from 0 to 255, then `b.times(-1.0)` clips every entry to 0. Give it a fitted range first:
+To subtract `b` from `a`, add its opposite, with a fitted range for both that and the result. This works whatever scaling either vector has:
 
 ```stet
 fitted = b.rescale(Format { ..b.format, bits: 16, scaling: :fit })
-difference = a.add(fitted.times(-1.0))
+difference = a.add(fitted.times(-1.0), fitted.format)
 ```
 
-Three kinds of block can't keep their codes. They're rounded once from the exact products, and unless their range is fixed it's fitted to those, even with `:clip_outliers`.
+The difference has 16 bits and `b`'s block size. Don't leave out either format, since **a fixed range stays fixed.** If `b` has one from 0 to 255, then `b.times(-1.0)` clips every entry to 0. If `a` has, then a sum in `a`'s format clips every negative difference to 0.
+
+Three kinds of block can't keep their codes under a gain. They're rounded once from the exact products, and unless their range is fixed it's fitted to those, even with `:clip_outliers`.
 
 | Block | Why |
 |-|-|

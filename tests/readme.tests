@@ -10,7 +10,7 @@ const readme: [u8] = embed "../README.md"
 const this_file: [u8] = embed "readme.tests"
 
 test "the code that's tested here is the README's" {
-  (_, section) = readme.cut_bytes(each("## Saving and loading", "**A fixed range stays fixed.**"))
+  (_, section) = readme.cut_bytes(each("## Saving and loading", "## Gains and subtraction"))
   (_, from_code) = (section else panic("the README has that heading")).cut_bytes("```stet\n")
   (code, _) = (from_code else panic("the section has code")).cut_bytes("\n```")
   expect this_file.contains(code.replace("\n", "\n  "))
@@ -69,7 +69,7 @@ test "reopening a log loses no byte, whichever writes were torn" (seed: u32, tor
 
 fn subtract(a: Vector, b: Vector) -> Vector {
   fitted = b.rescale(Format { ..b.format, bits: 16, scaling: :fit })
-  difference = a.add(fitted.times(-1.0))
+  difference = a.add(fitted.times(-1.0), fitted.format)
   difference
 }
 
