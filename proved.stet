@@ -125,8 +125,6 @@ pub proof fn adding_zeros_changes_no_value(vector: Vector, zeros: Vector) {
   require every number in zeros.numbers() { number == 0 }
   claim if vector.add(zeros) returns sum { sum.numbers() == vector.numbers() }
 
-  prove exact.sums(vector.numbers(), zeros.numbers()) == vector.numbers()
-
   first_operand_is_kept(vector, vector.add(zeros), [vector.operand(), zeros.operand()])
 }
 
@@ -153,9 +151,7 @@ pub proof fn a_gain_of_one_changes_no_value(vector: Vector, index: Size) {
 
   (block, code) = (vector.blocks[index / vector.format.block_size], vector.code(index))
   numbers = exact.multiples(vector.numbers(), exact.of_float(1.0))
-  exact.exponent_rises(-52, 52)
   prove exact.of_float(1.0) == two_to(0)
-  exact.product_adds_exponents(block.mantissa(code), block.exponent, 1, 0)
   prove numbers[index] == block.number(code)
   entry_is_allowed(vector.times(1.0), numbers, index)
   rules.close_point_is_allowed(rules.Points.of_block(block), code, numbers[index])
@@ -264,7 +260,6 @@ proof fn own_number_has_no_error(vector: Vector, index: Size) {
 
   claim points.error(vector.numbers()[index]) == 0
 
-  vector.code_is_in_range(index)
   rules.close_point_is_allowed(points, vector.code(index), vector.numbers()[index])
 }
 

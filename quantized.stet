@@ -333,7 +333,6 @@ pub fn Vector.save(self) -> List<u8> {
 
   var bytes = @header().write()
   for i, block in @blocks {
-    invariant bytes.size >= header_size
     invariant bytes == layout.of_header(@header()) + layout.of_blocks(@blocks[..i])
 
     block.write(edit bytes)

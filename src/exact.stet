@@ -133,7 +133,6 @@ proof fn highest_scales(counts: [Int], step: Int, numbers: [Int]) {
   last = counts.size - 1
   if last < 0 { return }
   highest_scales(counts[..last], step, numbers[..last])
-  scaling_keeps_order(highest(counts[..last]), counts[last], step)
 }
 
 pub proof fn squares_keep_order(small: Int, large: Int) {

@@ -126,10 +126,7 @@ pub inline fn Gain.product(self, block: Block, code: u16) -> Value {
   is_exact = kept * (1 << max_dropped_bits) == whole
   rounded = if is_exact or kept % 2 != 0 { kept } else { kept + 1 }
   proof {
-    prove block.number(code) == block.mantissa(code) * two_to(block.exponent)
-    prove units.is_rounded(rounded, 1 << max_dropped_bits, whole)
     padding_rounds_alike(block.mantissa(code), @mantissa, @dropped_bits(), rounded)
-    mantissa_is_wide(block, code)
     exact.product_adds_exponents(block.mantissa(code), block.exponent, @mantissa, @exponent)
     rounded_product_is_precise(
       block.mantissa(code),

@@ -158,7 +158,6 @@ pub inline fn Grid.code(self, value: Value) -> u16 {
   is_tie = @excess(@saturate(value), code) == -(@step() / 2)
   oddness = (u64(code) ^ u64(@zero_point)) & 1
   prove oddness <= 1 and @step() % 2 == 0
-  prove 2 * @excess(@saturate(value), code).abs() <= @step()
   prove if is_tie { code >= 1 and @low() < value < @high() }
 
   // The claims show that this never wraps, and a guard here would double the cost of `encode`.
@@ -187,12 +186,7 @@ inline fn Grid.code_with_ties_up(self, value: Value) -> u32 {
 
   raised = u64(@saturate(value) - @low() + @step() / 2)
   code = divide(u32(raised >> @shift), @multiplier)
-  proof {
-    mul_monotonic(code * @multiplier, raised >> @shift, 1 << @shift)
-    mul_monotonic((raised >> @shift) + 1, (code + 1) * @multiplier, 1 << @shift)
-    prove code * @step() <= raised < (code + 1) * @step()
-  }
-
+  proof mul_monotonic(code * @multiplier, raised >> @shift, 1 << @shift)
   code
 }
 

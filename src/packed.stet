@@ -163,14 +163,11 @@ pub simd fn Packed.extremes(self, start: Size, count: Size, first: u16) -> (u16,
 
   // Unpacking is fastest from a multiple of 8.
   for from in start - start % 8..start + count by unpacked.size {
-    invariant @has_extremes(start, max(from, start), first, low, high)
-
     (skipped, size) = (max(start - from, 0), min(unpacked.size, start + count - from))
     @unpack(from, edit unpacked[..size])
     for i, code in unpacked[skipped..size] {
       invariant @has_extremes(start, from + skipped + i, first, low, high)
 
-      prove code == @code(from + skipped + i)
       (low, high) = (min(low, code), max(high, code))
     }
   }
@@ -237,8 +234,6 @@ inline fn unpack_from_words(bytes: [u8], bits: Bits, edit codes: [u16]) {
     bit = 4 * i * bits
     word = bytes.load_le64(bit >> 3) >> (bit & 7)
     for k in 0..4 {
-      invariant every j in 0..4 * i + k { codes[j] == code_at(bytes, bits, j) }
-
       proof code_is_in_word(bytes, bits, 4 * i + k, bit, k * bits)
       codes[4 * i + k] = u16.wrap(word >> (k * bits)) & mask
     }

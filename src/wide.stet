@@ -93,6 +93,7 @@ simd fn WideBlock.push_aligned_sums(edit self, coarse: Run, fine: Run, gap: Int,
   claim @holds(old @numbers.list + sums)
 
   for i, code in coarse.codes {
+    // Each sum so far is exact, in the fine run's units.
     invariant @has_pending(old @numbers.list, sums[..i], fine.block.exponent)
 
     proof aligned_sum_is_precise(coarse.block, code, fine.block, fine.codes[i], gap)

@@ -7,11 +7,7 @@ proof fn padding_rounds_alike(stored: i32, factor: Int, dropped: Int, rounded: I
   require 0 <= dropped <= max_dropped_bits
   require units.is_rounded(rounded, 1 << max_dropped_bits, stored * padded)
 
-  claim units.is_rounded(rounded, 1 << dropped, stored * factor) by { cases dropped }
-}
-
-proof fn mantissa_is_wide(block: Block, code: u16) {
-  claim block.mantissa(code) == 0 or block.mantissa(code).abs() > 1 << (multiplier_bits - 1)
+  claim units.is_rounded(rounded, 1 << dropped, stored * factor)
 }
 
 proof fn rounded_product_is_precise(
@@ -61,5 +57,6 @@ proof fn drift_adds_up(level: Int, drift: Int, peak: Int) {
   require level.abs() <= peak
   claim (level * drift).abs() <= drift.abs() * peak
 
+  // A product of unknowns is where a caller's search is likeliest to go astray.
   mul_monotonic(level.abs(), peak, drift.abs())
 }

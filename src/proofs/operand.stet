@@ -29,9 +29,6 @@ proof fn Operand.has_levels(self, block_index: Size, low: Int, high: Int) {
   require @codes.has_extremes(start, end, zero_point, low, high)
 
   claim exact.lowest(levels) == low - zero_point and exact.highest(levels) == high - zero_point
-
-  prove every i in start..end { levels[i - start] == @codes.code(i) - zero_point }
-  exact.lowest_is_least(levels)
 }
 
 proof fn Operand.has_ends(self, block_index: Size) {
@@ -47,13 +44,10 @@ proof fn Operand.has_ends(self, block_index: Size) {
   claim -exact.lowest(levels) <= block.zero_point
   claim exact.highest(levels) <= block.top_code - block.zero_point
 
-  prove every i in 0..levels.size { (start + i) / @format.block_size == block_index } by {
-    index_splits(block_index, i, @format.block_size)
-  }
+  prove every i in 0..levels.size { (start + i) / @format.block_size == block_index }
 
   prove every i, level in levels { level + block.zero_point == @codes.list()[start + i] }
   prove Points.of_block(block).are_sound(@format)
-  exact.lowest_is_least(levels)
   exact.ends_scale(levels, block.step(), held)
 }
 
@@ -73,7 +67,6 @@ pub proof fn Operand.kept_points_reach(
   if kept is none { return }
   (block, levels) = (@blocks[block_index], @levels(block_index))
   @has_ends(block_index)
-  exact.lowest_is_least(numbers)
   mul_monotonic(-block.zero_point, exact.lowest(levels), block.step())
   mul_monotonic(exact.highest(levels), block.top_code - block.zero_point, block.step())
 }
@@ -116,8 +109,6 @@ proof fn end_is_exact(value: Int, unit: Unit, number: Int, block: Block, level: 
   exact.exponent_rises(unit, shift)
   prove level * block.step() == point * two_to(unit)
   prove point == 2 * (level * (Int(block.multiplier) << (shift - 1)))
-  scaling_keeps_order(value - 1, point, two_to(unit))
-  scaling_keeps_order(value + 1, point, two_to(unit))
 }
 
 proof fn span_has_ends(numbers: [Int], span: Span, unit: Unit) {
@@ -156,10 +147,6 @@ proof fn max_is_rounded(a: Int, b: Int, unit_size: Int, exact_a: Int, exact_b: I
     units.is_rounded(a, unit_size, exact_a),
     units.is_rounded(b, unit_size, exact_b)
   claim units.is_rounded(max(a, b), unit_size, max(exact_a, exact_b))
-
-  scaling_keeps_order(a, b, unit_size)
-  scaling_keeps_order(a + 1, b, unit_size)
-  scaling_keeps_order(a, b + 1, unit_size)
 }
 
 proof fn limit_is_exact(numbers: [Int], value: Int, number: Int) {
@@ -190,7 +177,6 @@ proof fn shift_is_in_range(numbers: [Int], block: Block, level: Code) {
   claim 2 <= block.exponent - unit <= 29
 
   peak_has_bounds(block, level)
-  exact.lowest_is_least(numbers)
   rules.is_within_reach(numbers, exact.lowest(numbers))
   rules.is_within_reach(numbers, exact.highest(numbers))
   if block.exponent - unit > 29 {
@@ -207,8 +193,6 @@ proof fn peak_has_bounds(block: Block, level: Code) {
 
   exact.exponent_rises(block.exponent, 14)
   exact.exponent_rises(block.exponent, 31)
-  scaling_keeps_order(1 << 14, level * block.multiplier, two_to(block.exponent))
-  scaling_keeps_order(level * block.multiplier, 1 << 31, two_to(block.exponent))
 }
 
 proof fn peak_exponent_is_at_most(numbers: [Int], limit: Int) {

@@ -117,7 +117,6 @@ proof fn code_is_in_u32(bytes: [u8], bits: Bits, index: Int) {
     == (bytes.load_le32(bit >> 3) >> (bit & 7)) & ((u32(1) << bits) - 1)
 
   code_is_in_word(bytes, bits, index, bit, 0)
-  prove bytes.load_le32(bit >> 3) == u32.wrap(bytes.load_le64(bit >> 3))
   field_is_in_u32(bytes.load_le64(bit >> 3), bit & 7, bits)
 }
 

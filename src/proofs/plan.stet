@@ -15,7 +15,6 @@ pub proof fn Plan.rounds_alike(self, unit: Unit, value: Value, number: Int) {
   if @first_code == 0 and @points() == stretch { return }
   prove not stretch.clip(number)
   prove @points().at(@first_code + code) == stretch.at(code)
-  prove 2 * (number - stretch.at(code)).abs() <= @block.step()
   rules.close_point_is_allowed(@points(), @first_code + code, number)
 }
 
@@ -29,7 +28,6 @@ pub proof fn Plan.serves_between(self, unit: Unit, numbers: [Int]) {
   claim @serves(unit, numbers)
 
   exact.exponent_rises(unit, @grid.shift)
-  exact.lowest_is_least(numbers)
   prove @grid.top_code == 0 or @block.step() == @grid.points(unit).step
 }
 
@@ -39,7 +37,6 @@ proof fn point_is_in_reach(grid: Grid, unit: Unit, code: Code) {
 
   // Without these steps, the search takes half a minute.
   grid.marks_are_even(code)
-  prove grid.points(unit).at(code) == grid.point(code) * two_to(unit)
   value_is_in_reach(grid.point(code), unit)
 }
 

@@ -70,7 +70,6 @@ pub proof fn width_follows(value: Value, exponent: Exponent, number: Int) {
   claim exact.width(number) == if value == 0 { 0 } else { bits + exponent - min_exponent }
 
   if value == 0 { return }
-  prove 1 << (bits - 1) <= value.abs() < 1 << bits
 
   exact.exponent_rises(exponent, bits)
   exact.is_big_power(exponent + bits)

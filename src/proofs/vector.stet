@@ -10,10 +10,6 @@ proof fn Vector.has_run(self, block_index: Size, run: Run) {
 
   claim run.is_in_range() and run.numbers() == @numbers()[start..start + run.codes.size]
 
-  prove every i in start..start + run.codes.size { i / @format.block_size == block_index } by {
-    index_splits(block_index, i - start, @format.block_size)
-  }
-
   prove every i, code in run.codes { code == @codes.list()[start + i] }
 }
 
@@ -21,15 +17,4 @@ proof fn Vector.suits_format(self, numbers: [Int], format: Format) {
   require @rounds(numbers, @format), rules.allow_same_blocks(@format, format)
   claim rules.are_sound(@codes.list(), @blocks, format)
   claim rules.are_stored(numbers, @codes.list(), @blocks, format, @clipped)
-
-  prove every i in 0..numbers.size {
-    rules.points_for(i, @blocks, format) == rules.points_for(i, @blocks, @format)
-  }
-}
-
-internal proof fn Vector.code_is_in_range(self, index: Size) {
-  require index < @size()
-  claim @code(index) <= @blocks[index / @format.block_size].top_code
-
-  prove @code(index) == @codes.list()[index]
 }

@@ -9,7 +9,6 @@ proof fn aligned_sum_is_precise(a: Block, a_code: u16, b: Block, b_code: u16, ga
   claim is_precise(value, b.exponent, a.number(a_code) + b.number(b_code))
 
   exact.exponent_rises(b.exponent, gap)
-  prove a.number(a_code) + b.number(b_code) == value * two_to(b.exponent)
 }
 
 proof fn product_is_precise(a: Block, a_code: u16, b: Block, b_code: u16) {
@@ -18,8 +17,6 @@ proof fn product_is_precise(a: Block, a_code: u16, b: Block, b_code: u16) {
 
   claim is_precise(value, a.exponent + b.exponent, product)
 
-  prove a.number(a_code) == a.mantissa(a_code) * two_to(a.exponent)
-  prove b.number(b_code) == b.mantissa(b_code) * two_to(b.exponent)
   exact.product_adds_exponents(a.mantissa(a_code), a.exponent, b.mantissa(b_code), b.exponent)
 }
 
