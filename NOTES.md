@@ -59,6 +59,8 @@
 - A block's bound is the worst error that one of its entries may have inherited, plus the furthest
   that one was moved. For an entry that's over 2^17 steps outside the range, that distance may be
   counted up to twice over.
+- A product's entries that share a block in both operands and the result inherit one error, which is
+  worked out from each operand's largest magnitude among them. That can be twice any one entry's.
 - `:clip_outliers` may miss the best range. It may also choose a better scale that clips nothing. It
   does no search in a block that has a number of 2^1022 or more.
 - A vector may be empty, and its last block may be short.

@@ -56,7 +56,7 @@ A format's `scaling` chooses each block's range, which always includes zero.
 
 An entry is *clipped* if it's more than half a step past an end of its range. It's stored as that end. No scaling chooses a range that reaches past about 4.5e307, so larger numbers are clipped.
 
-A sum, a product or a rescaling **keeps an operand's scale and zero point** in each block whose exact results have the same lowest and highest values as that operand's block holds, counting zero among both. The operand has to have the result's width and block size, neither may have a fixed range, and the block's magnitudes have to be under 2^1022 (4.5e307). If both operands qualify, it keeps the left one's. `:clip_outliers` departs from them only where that lowers the block's squared error. So adding zeros, multiplying by exact ones or rescaling, with the result in the vector's own format, changes no stored value, however often you do it.
+A sum, a product or a rescaling **keeps an operand's scale and zero point** in each block whose exact results have the same lowest and highest values as that operand's block holds, counting zero among both. The operand has to have the result's width and block size, neither may have a fixed range, and the block's magnitudes have to be under 2^1022 (4.5e307). If both operands qualify, it keeps the left one's. `:clip_outliers` departs from them only where that lowers the block's squared error. So under that limit, if you add zeros to a vector, multiply it by exact ones or rescale it, with the result in its own format, no stored value changes, however often you do it.
 
 ## Gains and subtraction
 `a.times(gain)` puts the gain into each block's scale, as nearly as a scale can hold it, so the entries aren't rounded again. A positive gain leaves the codes and zero points alone, and a negative one subtracts each from its block's top code. A block's bound is multiplied by the gain's magnitude, and then grows by whatever the scale couldn't hold. A gain of 1 changes no stored value, and a gain of 0 gives zeros with a bound of 0.
@@ -155,7 +155,7 @@ A reader checks these in order, and the first that fails gives the reason.
 7. It has no more bytes, or they're left over.
 
 ## Speed
-On a million entries, on one core with AVX2, each entry takes about 6 ns to quantize (15 to 40 ns with `:clip_outliers`), 3 to 6 ns to add or multiply, and 0.3 to 1.4 ns in a dot product. A gain takes 0.4 to 2.5 ns, or 4 to 8 ns at 16 bits, where many blocks are rounded again. bench/main.stet measures these. Saving and loading take time and memory in proportion to the bytes, whatever size those claim.
+On a million entries, on one core with AVX2, each entry takes about 6 ns to quantize (15 to 40 ns with `:clip_outliers`), 3 to 6 ns to add or multiply, and 0.3 to 1.4 ns in a dot product. A gain takes 0.4 to 2.5 ns, or 2 to 5 ns at 16 bits, where many blocks are rounded again. bench/main.stet measures these. Saving and loading take time and memory in proportion to the bytes, whatever size those claim.
 
 ## What's proved
 These hold for every vector that `quantize`, `rescale`, `add`, `multiply` or `times` returns. An entry's *number* is what the call had to store: your float, or the exact result for the operands' stored values and any gain.
@@ -195,6 +195,8 @@ The claims are in quantized.stet and proved.stet, and src/rules.stet and src/lay
 - That `:clip_outliers` finds a better range at all. The proof would allow it never to clip.
 - That a scale is as fine as its range allows, and that a tie goes to an even number of steps.
 - That a gain other than 1 gives a block the nearest scale, and keeps or mirrors its codes, wherever it can. Without a fixed range, the proof would allow any scale that clips nothing, even one so coarse that every entry became zero.
+- That a program that uses the package releases from an empty cache, even if it says `must not panic`. test/release.sh tries one that makes every call. slow/release.sh tries each call alone, so run it after you change code or a proof.
+- The ways to subtract and to reopen a log that are shown above.
 - `byte_size`, and the index or sizes that a failure reports.
 - Which of `:damaged` and `:unknown_version` some bytes get, and the memory that loading takes.
 - That the five steps for a fixed range, as they're written above, give the package's blocks.

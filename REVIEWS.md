@@ -1,4 +1,5 @@
 # Reviews
+The bug and the cases below have all been fixed or settled. README.md and NOTES.md say what holds today.
 
 ## 2027-01-08, after gains were added
 No bug found.

@@ -6,8 +6,7 @@
 pub module
 
 // A caller's own `must not panic` accepts none of our guards, even one that our claims rule out. So
-// a fact that removes a guard has a short claim to itself. test/release.sh checks that none is
-// left.
+// a fact that removes a guard has a short claim to itself. test/release.sh checks this.
 must not panic
 
 part src/proofs/saved, src/proofs/vector
