@@ -204,4 +204,4 @@ The claims are in quantized.stet and proved.stet, and src/rules.stet and src/lay
 The tests check the rules of NOTES.md from end to end, in exact arithmetic, on chains of operations across the whole range of floats.
 
 ## What's checked at run time
-Your own code has to keep to the limits of a `Format` and a `Range`, and give `a.code(i)` an index that's in range. Where Stet can't prove that of your code, it checks, and panics if you haven't.
+Your own code has to keep to the limits of a `Format` and a `Range`, and give `a.code(i)` an index that's in range. Where Stet can't prove that of your code, it checks, and panics if you haven't. Under `must not panic` it refuses such code instead, so use `a.get(i)`, or test the size before you index a result.
