@@ -1,8 +1,8 @@
 import quantized { Format, Range, SizeMismatch, Vector, quantize }
 import random
-import ./exact { Exact, products, sums }
-import ./rules { exactly, expect_bounded, expect_clipping_pays, expect_stored }
-import ./samples { any_floats, any_format }
+import ./helpers/exact { Exact, exactly, products, sums }
+import ./helpers/rules { expect_bounded, expect_clipping_pays, expect_stored }
+import ./helpers/samples { any_floats, any_format }
 
 const bytes = Format { bits: 8, block_size: 4 }
 

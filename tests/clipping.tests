@@ -1,8 +1,9 @@
 import math
 import quantized { Format, Range, Scaling, Vector, quantize }
 import random
-import ./rules { exactly, expect_clipping_pays }
-import ./samples { any_floats }
+import ./helpers/exact { exactly }
+import ./helpers/rules { expect_clipping_pays }
+import ./helpers/samples { any_floats }
 
 test "a block only changes if that lowers its squared error" (seed: u32, size: u8) {
   var rng = random.new(seed)

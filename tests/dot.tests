@@ -1,8 +1,7 @@
 import quantized { Dot, Format, Range, SizeMismatch, Vector, quantize }
 import random
-import ./exact { Exact, products, sums }
-import ./rules { exactly }
-import ./samples { any_floats, any_format }
+import ./helpers/exact { Exact, exactly, products, sums, total }
+import ./helpers/samples { any_floats, any_format }
 
 const bytes = Format { bits: 8, block_size: 4 }
 
@@ -18,12 +17,6 @@ fn expect_dot(a: Vector, b: Vector, true_products: [Exact]) {
   overflow = Exact(F64.max_value()).plus(Exact(1.0.ldexp(970)))
   expect dot.clipped == Int(wanted.distance(Exact(0.0)).compare(overflow) >= 0)
   expect total(true_products).is_within(dot.error_bound, dot.value)
-}
-
-fn total(numbers: [Exact]) -> Exact {
-  var sum = Exact(0.0)
-  for number in numbers { sum = sum.plus(number) }
-  sum
 }
 
 test "a dot product is rounded once, and is within its bound" (seed: u32, size: u8) {

@@ -1,9 +1,9 @@
 import quantized { Block, Format, GainNotFinite, Range, Vector, load, quantize }
 import random
-import ./exact { Exact, multiples }
-import ./hostile { expect_usable }
-import ./rules { exactly, expect_bounded, expect_range, expect_rounded }
-import ./samples { any_floats, any_format, any_gain, any_vector, codes_of, expect_same, gauge }
+import ./helpers/exact { Exact, exactly, multiples }
+import ./helpers/rules { expect_bounded, expect_range, expect_rounded, expect_usable }
+import ./helpers/samples { any_floats, any_format, any_gain, any_vector, codes_of, gauge }
+import ./helpers/saved { expect_same }
 
 const bytes = Format { bits: 8, block_size: 4 }
 

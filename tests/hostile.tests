@@ -1,11 +1,10 @@
 // Bytes from a faulty or hostile writer, whose checksums are right.
-import quantized { Vector, load }
+import quantized { load }
 import random { Rng }
 import sim
-import ./exact { Exact, products, sums }
-import ./layout { BlockFields, Fields, with_checksums }
-import ./rules { exactly, expect_bounded, expect_stored }
-import ./samples { any_format, any_vector, vector_a, vector_b, vector_e }
+import ./helpers/layout { BlockFields, Fields, with_checksums }
+import ./helpers/rules { expect_usable }
+import ./helpers/samples { any_vector, vector_a, vector_b, vector_e }
 
 fn expect_damaged(fields: Fields) {
   expect load(fields.write()) fails :damaged
@@ -128,23 +127,4 @@ fn forge(edit rng: Rng, saved: [u8]) -> List<u8> {
   }
 
   with_checksums(bytes[..48], bytes[48..])
-}
-
-// The stored values are within any bound of themselves, so they stand in for the true ones.
-pub fn expect_usable(edit rng: Rng, vector: Vector) {
-  numbers = exactly(vector.to_floats())
-  format = any_format(edit rng)
-  expect_stored(vector.rescale(format), format, numbers, [vector])
-  for (outcome, wanted) in [
-    (vector.add(vector), sums(numbers, numbers)),
-    (vector.multiply(vector), products(numbers, numbers)),
-  ] {
-    expect_stored(outcome, vector.format, wanted, [vector])
-    expect_bounded(outcome, wanted)
-  }
-
-  var total = Exact(0.0)
-  for product in products(numbers, numbers) { total = total.plus(product) }
-  dot = vector.dot(vector)
-  expect total.is_within(dot.error_bound, dot.value)
 }

@@ -1,10 +1,11 @@
 // A sum, a product or a rescaling keeps an operand's scale in a block whose ends haven't moved.
 import quantized { Format, Range, Vector, load, quantize }
 import random { Rng }
-import ./exact { Exact, products, sums }
-import ./layout { BlockFields, Fields }
-import ./rules { exactly, expect_bounded, expect_clipping_pays, expect_stored, max_reach }
-import ./samples { any_format, any_gain, any_vector, codes_of, expect_same, gauge }
+import ./helpers/exact { Exact, exactly, products, sums }
+import ./helpers/layout { BlockFields, Fields }
+import ./helpers/rules { expect_bounded, expect_clipping_pays, expect_stored, max_reach }
+import ./helpers/samples { any_format, any_gain, any_vector, codes_of, gauge }
+import ./helpers/saved { expect_same }
 
 const bytes = Format { bits: 8, block_size: 4 }
 const peak = 0.9961237907409668

@@ -1,7 +1,8 @@
 import quantized { Format, LoadError, Range, Vector, load, quantize }
 import random
-import ./layout { Fields }
-import ./samples { any_vector, expect_same, gauge, vector_a, vector_b, vector_e }
+import ./helpers/layout { Fields }
+import ./helpers/samples { any_vector, gauge, vector_a, vector_b, vector_e }
+import ./helpers/saved { expect_same }
 
 test "a vector loads as it was saved" (seed: u32, size: u8) {
   var rng = random.new(seed)

@@ -1,14 +1,7 @@
-import quantized { LoadError, Loaded, Vector, load_all }
+import quantized { load_all }
 import random
-import ./samples { any_vector, expect_same, vector_a, vector_b, vector_e }
-
-pub fn end_to_end(vectors: [Vector]) -> List<u8> { vectors.flat_map(vector => vector.save()) }
-
-pub fn expect_loaded(loaded: Loaded, vectors: [Vector], stopped: LoadError?) {
-  expect loaded.vectors.size == vectors.size and loaded.stopped == stopped
-  for i, vector in vectors { expect_same(loaded.vectors[i], vector) }
-  expect loaded.bytes_used == end_to_end(vectors).size
-}
+import ./helpers/samples { any_vector, vector_a, vector_b, vector_e }
+import ./helpers/saved { end_to_end, expect_loaded }
 
 test "no bytes give no vectors and no reason" { expect_loaded(load_all([]), [], none) }
 

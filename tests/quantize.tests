@@ -1,7 +1,8 @@
 import quantized { Format, NotFinite, Range, quantize }
 import random
-import ./rules { exactly, expect_bounded, expect_stored }
-import ./samples { any_floats, any_format }
+import ./helpers/exact { exactly }
+import ./helpers/rules { expect_bounded, expect_stored }
+import ./helpers/samples { any_floats, any_format }
 
 const bytes = Format { bits: 8, block_size: 4 }
 

@@ -1,10 +1,10 @@
 // Runs the code that README.md tells its readers to copy.
 import quantized { Format, Vector, load_all, quantize }
 import random
-import ./exact { multiples, sums }
-import ./load_all as logs { end_to_end, expect_loaded }
-import ./rules { exactly, expect_bounded, max_reach }
-import ./samples { any_vector, gauge, vector_a, vector_b, vector_e }
+import ./helpers/exact { exactly, multiples, sums }
+import ./helpers/rules { expect_bounded, max_reach }
+import ./helpers/samples { any_vector, gauge, vector_a, vector_b, vector_e }
+import ./helpers/saved { end_to_end, expect_loaded }
 
 const readme: [u8] = embed "../README.md"
 const this_file: [u8] = embed "readme.tests"

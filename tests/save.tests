@@ -1,8 +1,8 @@
 import codec
 import quantized { Bits, Format, Range, quantize }
 import random
-import ./layout { Fields, fixed_block }
-import ./samples { any_floats, any_vector, vector_a }
+import ./helpers/layout { Fields, fixed_block }
+import ./helpers/samples { any_floats, any_vector, vector_a }
 
 test "a vector is saved as README.md says, in 48 bytes more than it reports" (seed: u32, size: u8) {
   var rng = random.new(seed)

@@ -1,9 +1,8 @@
 // An error bound that's far too large is still true, so these tests limit each one from above.
 import quantized { Format, Range, Vector, quantize }
 import random { Rng }
-import ./exact { Exact, multiples, products, sums }
-import ./rules { exactly }
-import ./samples { any_floats, any_format, any_gain }
+import ./helpers/exact { Exact, exactly, multiples, products, sums }
+import ./helpers/samples { any_floats, any_format, any_gain }
 
 // Bounds are worked out in floats that round up. These allow for that, in large and small floats.
 const margin = 1.0001

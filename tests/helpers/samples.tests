@@ -71,11 +71,3 @@ pub fn vector_b() -> Vector {
 pub fn vector_e() -> Vector { quantize([], Format { bits: 2, block_size: 1 }) }
 
 pub fn codes_of(vector: Vector) -> List<u16> { List.filled_by(vector.size(), i => vector.code(i)) }
-
-// Compares all that a caller can see. The saved bytes tell -0.0 from 0.0.
-pub fn expect_same(loaded: Vector, original: Vector) {
-  expect loaded.format == original.format and loaded.blocks == original.blocks
-  expect loaded.size() == original.size() and loaded.clipped == original.clipped
-  for i in 0..loaded.size() { expect loaded.code(i) == original.code(i) }
-  expect loaded.byte_size() == original.byte_size() and loaded.save() == original.save()
-}

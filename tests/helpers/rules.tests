@@ -1,6 +1,8 @@
-// The rules of NOTES.md, checked in exact arithmetic against what a caller can see of a vector.
+// The package's rules, checked in exact arithmetic against what a caller can see of a vector.
 import quantized { Block, Format, Range, Scaling, Vector }
-import ./exact { Exact }
+import random { Rng }
+import ./exact { Exact, exactly, products, sums, total }
+import ./samples { any_format }
 
 pub const max_reach = 1.0.ldexp(1022)
 const min_step = 1.0.ldexp(-1060)
@@ -144,13 +146,24 @@ pub fn expect_clipping_pays(clipped: Vector, fitted: Vector, wanted: [Exact]) {
 }
 
 fn squared_error(stored: [F64], wanted: [Exact]) -> Exact {
-  var total = Exact(0.0)
-  for i, number in wanted {
-    error = number.minus(Exact(stored[i]))
-    total = total.plus(error.times(error))
-  }
-
-  total
+  errors = List.filled_by(wanted.size, i => wanted[i].minus(Exact(stored[i])))
+  total(products(errors, errors))
 }
 
-pub fn exactly(floats: [F64]) -> List<Exact> { floats.map(float => Exact(float)) }
+// The vector keeps the rules as an operand of every call. Its stored values are within any bound of
+// themselves, so they stand in for the true ones.
+pub fn expect_usable(edit rng: Rng, vector: Vector) {
+  numbers = exactly(vector.to_floats())
+  format = any_format(edit rng)
+  expect_stored(vector.rescale(format), format, numbers, [vector])
+  for (outcome, wanted) in [
+    (vector.add(vector), sums(numbers, numbers)),
+    (vector.multiply(vector), products(numbers, numbers)),
+  ] {
+    expect_stored(outcome, vector.format, wanted, [vector])
+    expect_bounded(outcome, wanted)
+  }
+
+  dot = vector.dot(vector)
+  expect total(products(numbers, numbers)).is_within(dot.error_bound, dot.value)
+}

@@ -47,6 +47,8 @@ pub fn Exact.is_within(self, bound: F64, float: F64) -> Bool {
   bound == F64.infinity() or @distance(Exact(float)).compare(Exact(bound)) <= 0
 }
 
+pub fn exactly(floats: [F64]) -> List<Exact> { floats.map(float => Exact(float)) }
+
 pub fn sums(a: [Exact], b: [Exact]) -> List<Exact> { List.filled_by(a.size, i => a[i].plus(b[i])) }
 
 pub fn products(a: [Exact], b: [Exact]) -> List<Exact> {
@@ -55,4 +57,10 @@ pub fn products(a: [Exact], b: [Exact]) -> List<Exact> {
 
 pub fn multiples(numbers: [Exact], gain: F64) -> List<Exact> {
   numbers.map(number => number.times(Exact(gain)))
+}
+
+pub fn total(numbers: [Exact]) -> Exact {
+  var sum = Exact(0.0)
+  for number in numbers { sum = sum.plus(number) }
+  sum
 }
