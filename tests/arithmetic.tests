@@ -1,13 +1,8 @@
-import quantized { Format, Range, SizeMismatch, Vector, quantize }
+import quantized { Format, SizeMismatch, Vector, quantize }
 import random
 import ./helpers/exact { Exact, exactly, products, sums }
 import ./helpers/rules { expect_bounded, expect_clipping_pays, expect_stored }
-import ./helpers/samples { any_floats, any_format }
-
-const bytes = Format { bits: 8, block_size: 4 }
-
-// Its values are the integers from -128 to 127.
-const signed_bytes = Format { ..bytes, scaling: :fixed(Range { low: -128.0, high: 127.0 }) }
+import ./helpers/samples { any_floats, any_format, eight_bits, signed_gauge }
 
 test "rescaling keeps the rules" (seed: u32, size: u8) {
   var rng = random.new(seed)
@@ -20,8 +15,8 @@ test "rescaling keeps the rules" (seed: u32, size: u8) {
 }
 
 test "an earlier clip stays in the error bound, but isn't counted again" {
-  first = quantize([200.0, 5.0], signed_bytes)
-  second = first.rescale(signed_bytes)
+  first = quantize([200.0, 5.0], signed_gauge)
+  second = first.rescale(signed_gauge)
   expect first.clipped == 1 and second.clipped == 0
   expect second.to_floats() == [127.0, 5.0] and second.error_bound() == 73.0
 }
@@ -44,25 +39,26 @@ test "adding keeps the rules" (seed: u32, size: u8) {
 
 test "a sum or a product has the left vector's format, unless it's given another" {
   other_format = Format { bits: 5, block_size: 1, scaling: :clip_outliers }
-  a = quantize([1.0, -2.0], signed_bytes)
+  a = quantize([1.0, -2.0], signed_gauge)
   b = quantize([3.0, 4.0], other_format)
-  expect a.add(b).format == signed_bytes and a.multiply(b).format == signed_bytes
+  expect a.add(b).format == signed_gauge and a.multiply(b).format == signed_gauge
   expect b.add(a).format == other_format and b.multiply(a).format == other_format
-  expect a.add(b, bytes).format == bytes and a.multiply(b, bytes).format == bytes
+  expect a.add(b, eight_bits).format == eight_bits
+    and a.multiply(b, eight_bits).format == eight_bits
 }
 
 test "a sum saturates in a fixed range, and gets a new scale in a fitted one" {
-  a = quantize([100.0, -100.0, 127.0, -128.0], signed_bytes)
-  b = quantize([100.0, 100.0, 0.0, -1.0], signed_bytes)
+  a = quantize([100.0, -100.0, 127.0, -128.0], signed_gauge)
+  b = quantize([100.0, 100.0, 0.0, -1.0], signed_gauge)
   expect a.add(b).to_floats() == [127.0, 0.0, 127.0, -128.0]
   expect a.add(b).clipped == 2 and a.add(b).error_bound() == 73.0
-  expect a.add(a, bytes).to_floats() == [200.0, -200.0, 254.0, -256.0]
+  expect a.add(a, eight_bits).to_floats() == [200.0, -200.0, 254.0, -256.0]
 }
 
 test "a tiny addend breaks a tie" {
-  halves = quantize([2.5, 2.5, 2.5, 127.5], bytes)
+  halves = quantize([2.5, 2.5, 2.5, 127.5], eight_bits)
   tiny = 2.0.powi(-each(20, 24, 25, 40, 900))
-  sum = halves.add(quantize([tiny, 0.0, -tiny, 0.0], bytes), signed_bytes)
+  sum = halves.add(quantize([tiny, 0.0, -tiny, 0.0], eight_bits), signed_gauge)
   expect sum.to_floats() == [3.0, 2.0, 2.0, 127.0]
 }
 
@@ -72,11 +68,11 @@ test "a clipped sum's bound covers the rounding of a far smaller addend" {
   step = each(1.0, -1.0).ldexp(each(10, 16, 20))
   xs = [step, 255.0 * step]
   ys = [each(255.0, -255.0).ldexp(-each(30, 36, 40, 900)), 0.0]
-  (a, b) = (quantize(xs, bytes), quantize(ys, bytes))
+  (a, b) = (quantize(xs, eight_bits), quantize(ys, eight_bits))
 
   // Any error in the operands would hide it too.
   expect a.error_bound() == 0.0 and b.error_bound() == 0.0
-  sum = a.add(b, Format { ..signed_bytes, block_size: 1 })
+  sum = a.add(b, Format { ..signed_gauge, block_size: 1 })
   expect_bounded(sum, sums(exactly(xs), exactly(ys)))
 
   error = (xs[0] + ys[0] - sum.to_floats()[0]).abs()
@@ -84,13 +80,13 @@ test "a clipped sum's bound covers the rounding of a far smaller addend" {
 }
 
 test "a small sum survives beside a huge one that's clipped" {
-  huge = quantize([1e200, 0.0], bytes)
-  expect quantize([0.0, 5.0], signed_bytes).add(huge).to_floats() == [127.0, 5.0]
+  huge = quantize([1e200, 0.0], eight_bits)
+  expect quantize([0.0, 5.0], signed_gauge).add(huge).to_floats() == [127.0, 5.0]
 }
 
 test "a small sum survives beside huge entries that cancel" {
-  singles = Format { ..bytes, block_size: 1 }
-  sum = quantize([1e200, 255.0], singles).add(quantize([-1e200, 0.0], singles), bytes)
+  singles = Format { ..eight_bits, block_size: 1 }
+  sum = quantize([1e200, 255.0], singles).add(quantize([-1e200, 0.0], singles), eight_bits)
   expect sum.to_floats() == [0.0, 255.0]
 }
 
@@ -169,30 +165,30 @@ test "a sum, a product or a rescale clips an outlier just as quantizing does" {
   })
 
   format = Format { bits: 3, block_size: 2000, scaling: :clip_outliers }
-  outcome = step.apply(quantize(xs, signed_bytes), quantize(ys, signed_bytes), format)
+  outcome = step.apply(quantize(xs, signed_gauge), quantize(ys, signed_gauge), format)
   expect outcome.clipped >= 1 and outcome.to_floats()[7].abs() < floats[7].abs() / 2.0
   expect outcome.to_floats() == quantize(floats, format).to_floats()
   expect_stored(outcome, format, exactly(floats))
 }
 
 test "a product saturates at both ends of a fixed range" {
-  a = quantize([-128.0, 16.0, -7.0, 0.0], signed_bytes)
-  product = a.multiply(quantize([-1.0, -16.0, 9.0, 127.0], signed_bytes))
+  a = quantize([-128.0, 16.0, -7.0, 0.0], signed_gauge)
+  product = a.multiply(quantize([-1.0, -16.0, 9.0, 127.0], signed_gauge))
   expect product.to_floats() == [127.0, -128.0, -63.0, 0.0] and product.clipped == 2
 }
 
 test "a product that's too large for a float saturates, and zero times it is still zero" {
-  huge = quantize([1e300, 0.0], Format { ..bytes, scaling: each(:fit, :clip_outliers) })
+  huge = quantize([1e300, 0.0], Format { ..eight_bits, scaling: each(:fit, :clip_outliers) })
   square = huge.multiply(huge)
   expect 4e307 < square.to_floats()[0] < 5e307 and square.get(1) == 0.0
   expect square.clipped == 1 and square.error_bound() == F64.infinity()
 
-  zeros = square.multiply(quantize([0.0, 0.0], bytes))
+  zeros = square.multiply(quantize([0.0, 0.0], eight_bits))
   expect zeros.to_floats() == [0.0, 0.0] and zeros.error_bound() == 0.0
 }
 
 test "a product that's too small for a float isn't called exact" {
-  tiny = quantize([255.0.ldexp(-600)], bytes)
+  tiny = quantize([255.0.ldexp(-600)], eight_bits)
   expect tiny.error_bound() == 0.0
   expect tiny.multiply(tiny).get(0) == 0.0 and tiny.multiply(tiny).error_bound() > 0.0
 }
@@ -203,6 +199,10 @@ test "the widest codes and multipliers don't overflow" {
   expect_stored(widest.multiply(widest), format, exactly([4294836225.0, 4294836225.0]))
 }
 
-expect quantize([], bytes).multiply(quantize([1.0], bytes)) fails SizeMismatch { left: 0, right: 1 }
-expect quantize([1.0], bytes).add(quantize([], bytes)) fails SizeMismatch { left: 1, right: 0 }
+test "vectors of different sizes can't be combined" {
+  (empty, one) = (quantize([], eight_bits), quantize([1.0], eight_bits))
+  expect empty.multiply(one) fails SizeMismatch { left: 0, right: 1 }
+  expect one.add(empty) fails SizeMismatch { left: 1, right: 0 }
+}
+
 expect "{SizeMismatch { left: 1, right: 0 }}" == "the vectors have different sizes, 1 and 0"

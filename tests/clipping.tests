@@ -3,7 +3,7 @@ import quantized { Format, Range, Scaling, Vector, quantize }
 import random
 import ./helpers/exact { exactly }
 import ./helpers/rules { expect_clipping_pays }
-import ./helpers/samples { any_floats }
+import ./helpers/samples { any_floats, eight_bits }
 
 test "a block only changes if that lowers its squared error" (seed: u32, size: u8) {
   var rng = random.new(seed)
@@ -67,7 +67,7 @@ test "the search gets past limits that gain nothing" {
 
 test "an outlier is kept when clipping it would cost more than it saves" {
   floats = [0.0, 1.0, 2.0, 255.0]
-  vector = quantize(floats, Format { bits: 8, block_size: 4, scaling: :clip_outliers })
+  vector = quantize(floats, Format { ..eight_bits, scaling: :clip_outliers })
   expect vector.to_floats() == floats and vector.clipped == 0
 }
 

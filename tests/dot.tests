@@ -1,9 +1,7 @@
-import quantized { Dot, Format, Range, SizeMismatch, Vector, quantize }
+import quantized { Dot, Format, SizeMismatch, Vector, quantize }
 import random
 import ./helpers/exact { Exact, exactly, products, sums, total }
-import ./helpers/samples { any_floats, any_format }
-
-const bytes = Format { bits: 8, block_size: 4 }
+import ./helpers/samples { any_floats, any_format, eight_bits, gauge }
 
 fn expect_dot(a: Vector, b: Vector, true_products: [Exact]) {
   dot = a.dot(b)
@@ -39,7 +37,7 @@ test "a long run of the highest codes doesn't overflow" {
 
 test "the bound is tight when every entry was rounded the same way" {
   (size, block_size) = each((6, 4), (1100, 700))
-  format = Format { bits: 8, block_size, scaling: :fixed(Range { low: 0.0, high: 255.0 }) }
+  format = Format { ..gauge, block_size }
   a = quantize(List.filled(size, 10.25), format)
   dot = a.dot(quantize(List.filled(size, 20.5), format))
   error = F64(size) * (10.25 * 20.5 - 200.0)
@@ -48,7 +46,7 @@ test "the bound is tight when every entry was rounded the same way" {
 
 test "the bound counts many tiny errors that follow a large one" {
   // Each tiny error is under half of the large one's last bit, so a plain sum would drop it.
-  format = Format { bits: 8, block_size: 1, scaling: :fixed(Range { low: 0.0, high: 255.0 }) }
+  format = Format { ..gauge, block_size: 1 }
   var xs = List.filled(500, 1.0.ldexp(-30))
   xs[0] = 1.5.ldexp(24)
   ones = List.filled(xs.size, 1.0)
@@ -56,7 +54,7 @@ test "the bound counts many tiny errors that follow a large one" {
 }
 
 test "the bound for exact operands is the total's own rounding" {
-  singles = Format { ..bytes, block_size: 1 }
+  singles = Format { ..eight_bits, block_size: 1 }
   xs = [255.0, 255.0.ldexp(-each(0..70))]
   ys = [255.0, 255.0]
   (a, b) = (quantize(xs, singles), quantize(ys, singles))
@@ -65,24 +63,27 @@ test "the bound for exact operands is the total's own rounding" {
 }
 
 test "a small product survives between huge ones that cancel" {
-  singles = Format { ..bytes, block_size: 1 }
+  singles = Format { ..eight_bits, block_size: 1 }
   a = quantize([1e300, 255.0, -1e300], singles)
   expect a.dot(quantize([1e300, 255.0, 1e300], singles)).value == 65025.0
 }
 
 test "a dot product that's too large for a float saturates and is counted" {
   sign = each(1.0, -1.0)
-  dot = quantize([1e200], bytes).dot(quantize([sign * 1e200], bytes))
+  dot = quantize([1e200], eight_bits).dot(quantize([sign * 1e200], eight_bits))
   expect dot == Dot { value: sign * F64.max_value(), error_bound: F64.infinity(), clipped: 1 }
 }
 
 test "a dot product that's too small for a float isn't called exact" {
-  tiny = quantize([255.0.ldexp(-600)], bytes)
+  tiny = quantize([255.0.ldexp(-600)], eight_bits)
   expect tiny.error_bound() == 0.0
   expect tiny.dot(tiny).value == 0.0 and tiny.dot(tiny).error_bound > 0.0
 }
 
-expect quantize([], bytes).dot(quantize([], bytes))
+expect quantize([], eight_bits).dot(quantize([], eight_bits))
   == Dot { value: 0.0, error_bound: 0.0, clipped: 0 }
 
-expect quantize([1.0], bytes).dot(quantize([], bytes)) fails SizeMismatch { left: 1, right: 0 }
+expect quantize([1.0], eight_bits).dot(quantize([], eight_bits)) fails SizeMismatch {
+  left: 1,
+  right: 0,
+}

@@ -1,14 +1,16 @@
-import quantized { Block, Format, GainNotFinite, Range, Vector, load, quantize }
+import quantized { Block, Format, GainNotFinite, Vector, load, quantize }
 import random
 import ./helpers/exact { Exact, exactly, multiples }
 import ./helpers/rules { expect_bounded, expect_range, expect_rounded, expect_usable }
-import ./helpers/samples { any_floats, any_format, any_gain, any_vector, codes_of, gauge }
+import ./helpers/samples {
+  any_floats, any_format, any_gain, any_vector, codes_of, eight_bits, gauge, signed_gauge,
+}
 import ./helpers/saved { expect_same }
 
-const bytes = Format { bits: 8, block_size: 4 }
-
 // It holds [10, 0, 255, 20, -30, 480], with scales of 1 and 2, and bounds of 0.5 and 0.
-fn readings() -> Vector { quantize([10.25, 0.0, 255.0, 20.5, -30.0, 480.0], bytes) }
+fn readings() -> Vector {
+  quantize([10.25, 0.0, 255.0, 20.5, -30.0, 480.0], eight_bits)
+}
 
 fn zero_points_of(vector: Vector) -> List<u16> { vector.blocks.map(block => block.zero_point) }
 
@@ -68,19 +70,19 @@ test "an outlier that was clipped stays in the bound, and isn't counted again" {
 }
 
 test "a gain that isn't finite fails, even for an empty vector" {
-  vector = each(readings(), quantize([], bytes))
+  vector = each(readings(), quantize([], eight_bits))
   expect vector.times(each(F64.nan(), F64.infinity(), -F64.infinity())) fails GainNotFinite {}
 }
 
 expect "{GainNotFinite {}}" == "the gain isn't finite"
 
 test "an empty vector stays empty, in the same format" {
-  format = each(bytes, gauge, Format { ..bytes, scaling: :clip_outliers })
+  format = each(eight_bits, gauge, Format { ..eight_bits, scaling: :clip_outliers })
   expect_same(quantize([], format).times(2.0), quantize([], format))
 }
 
 test "a gain of zero gives exact zeros, even after an infinite bound" {
-  huge = quantize([1e300; 6], bytes)
+  huge = quantize([1e300; 6], eight_bits)
   vector = each(readings(), huge.multiply(huge), huge.rescale(gauge))
   zeros = vector.times(each(0.0, -0.0))
   expect zeros.to_floats().map(float => float.bits()) == [0; 6]
@@ -100,8 +102,7 @@ test "a fixed range keeps its scale, and clips what a gain takes outside it" {
 }
 
 test "a gain's last bit breaks a tie" {
-  format = Format { ..bytes, scaling: :fixed(Range { low: -128.0, high: 127.0 }) }
-  vector = quantize([5.0, 7.0, -5.0, -7.0], format)
+  vector = quantize([5.0, 7.0, -5.0, -7.0], signed_gauge)
   expect vector.times(F64.from_bits(0.5.bits() + 1)).to_floats() == [3.0, 4.0, -3.0, -4.0]
   expect vector.times(F64.from_bits(0.5.bits() - 1)).to_floats() == [2.0, 3.0, -2.0, -3.0]
 }
@@ -129,7 +130,7 @@ test "a scale is the nearest one, at a tie and around a power of two" {
 
 test "a block that a gain takes out of reach saturates, and the others keep their codes" {
   sign = each(1.0, -1.0)
-  vector = quantize([3e307, 0.0, 0.5, 0.25], Format { ..bytes, block_size: 2 })
+  vector = quantize([3e307, 0.0, 0.5, 0.25], Format { ..eight_bits, block_size: 2 })
   expect vector.times(2.0 * sign).get(0) == 2.0 * sign * vector.to_floats()[0]
 
   gain = sign * each(4.0, F64.max_value().ldexp(-2))
@@ -140,7 +141,8 @@ test "a block that a gain takes out of reach saturates, and the others keep thei
 
 test "the most extreme gains keep the rules" {
   size = each(F64.from_bits(1 << 22), 1.0, F64.max_value())
-  vector = quantize([size, 0.0, -size, size / 3.0, 0.0], Format { ..bytes, bits: each(2, 8, 16) })
+  vector =
+    quantize([size, 0.0, -size, size / 3.0, 0.0], Format { ..eight_bits, bits: each(2, 8, 16) })
   gain = each(F64.from_bits(1), 1.0.ldexp(-1060), 1.0.ldexp(-1059), 0.5, F64.max_value())
   expect_follows_model(vector, gain * each(1.0, -1.0))
 }

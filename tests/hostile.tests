@@ -4,7 +4,7 @@ import random { Rng }
 import sim
 import ./helpers/layout { BlockFields, Fields, with_checksums }
 import ./helpers/rules { expect_usable }
-import ./helpers/samples { any_vector, vector_a, vector_b, vector_e }
+import ./helpers/samples { any_vector, empty_vector, gauge_readings, two_bit_signs }
 
 fn expect_damaged(fields: Fields) {
   expect load(fields.write()) fails :damaged
@@ -18,41 +18,41 @@ fn Fields.with_second(self, block: BlockFields) -> Fields {
 }
 
 test "a vector with one thing wrong is damaged" {
-  b = Fields.of(vector_b())
-  block = b.blocks[1]
-  expect load(b.with_second(block).write()).to_floats() == vector_b().to_floats()
+  signs = Fields.of(two_bit_signs())
+  block = signs.blocks[1]
+  expect load(signs.with_second(block).write()).to_floats() == two_bit_signs().to_floats()
   expect_damaged(
     each(
-      Fields { ..b, codes: [2, 0, 3] },
-      b.with_second(BlockFields { ..block, zero_point: each(0, 3) }),
-      b.with_second(BlockFields { ..block, top_code: each(1, 3) }),
-      b.with_second(BlockFields { ..block, exponent: block.exponent + 1 }),
-      b.with_second(BlockFields { ..block, multiplier: block.multiplier + 1 }),
-      b.with_second(BlockFields { ..block, error_bound: each(F64.nan(), -1.0, -0.0) }),
-      Fields { ..b, clipped: 4 },
-      Fields { ..b, bits: 17 },
-      Fields { ..b, block_size: 0 },
-      Fields { ..b, low: 1.0, high: -1.0 },
+      Fields { ..signs, codes: [2, 0, 3] },
+      signs.with_second(BlockFields { ..block, zero_point: each(0, 3) }),
+      signs.with_second(BlockFields { ..block, top_code: each(1, 3) }),
+      signs.with_second(BlockFields { ..block, exponent: block.exponent + 1 }),
+      signs.with_second(BlockFields { ..block, multiplier: block.multiplier + 1 }),
+      signs.with_second(BlockFields { ..block, error_bound: each(F64.nan(), -1.0, -0.0) }),
+      Fields { ..signs, clipped: 4 },
+      Fields { ..signs, bits: 17 },
+      Fields { ..signs, block_size: 0 },
+      Fields { ..signs, low: 1.0, high: -1.0 },
 
       // A fourth code sets a bit that should be spare.
-      Fields { ..b, codes: [2, 0, 2, 1] },
+      Fields { ..signs, codes: [2, 0, 2, 1] },
     )
   )
 }
 
 test "an impossible header is damaged, even with no entries" {
-  e = Fields.of(vector_e())
+  empty = Fields.of(empty_vector())
   expect_damaged(
     each(
-      Fields { ..e, bits: each(0, 1, 17, 255) },
-      Fields { ..e, scaling: 3 },
-      Fields { ..e, block_size: each(0, 1 << 63) },
-      Fields { ..e, size: each((1 << 56) + 1, 1 << 63, u64.max_value()) },
-      Fields { ..e, clipped: each(1, 1 << 63) },
-      Fields { ..e, scaling: each(0, 1), low: -0.0 },
-      Fields { ..e, scaling: each(0, 1), high: 1.0 },
-      Fields { ..e, scaling: 2, low: each(1.0, F64.nan(), -F64.infinity()), high: 1.0 },
-      Fields { ..e, scaling: 2, low: -0.0, high: each(0.0, F64.nan(), F64.infinity()) },
+      Fields { ..empty, bits: each(0, 1, 17, 255) },
+      Fields { ..empty, scaling: 3 },
+      Fields { ..empty, block_size: each(0, 1 << 63) },
+      Fields { ..empty, size: each((1 << 56) + 1, 1 << 63, u64.max_value()) },
+      Fields { ..empty, clipped: each(1, 1 << 63) },
+      Fields { ..empty, scaling: each(0, 1), low: -0.0 },
+      Fields { ..empty, scaling: each(0, 1), high: 1.0 },
+      Fields { ..empty, scaling: 2, low: each(1.0, F64.nan(), -F64.infinity()), high: 1.0 },
+      Fields { ..empty, scaling: 2, low: -0.0, high: each(0.0, F64.nan(), F64.infinity()) },
     )
   )
 }
@@ -100,7 +100,7 @@ test "a block at the limits loads, and its bound is taken as given" {
 }
 
 test "a huge size takes no memory" {
-  bytes = Fields { ..Fields.of(vector_a()), size: each(1 << 40, 1 << 56) }.write()
+  bytes = Fields { ..Fields.of(gauge_readings()), size: each(1 << 40, 1 << 56) }.write()
   expect load(bytes) fails :cut_short
   expect sim.bytes_allocated(() => {
     _ = load(bytes) catch _ {}

@@ -4,14 +4,13 @@ import random { Rng }
 import ./helpers/exact { Exact, exactly, products, sums }
 import ./helpers/layout { BlockFields, Fields }
 import ./helpers/rules { expect_bounded, expect_clipping_pays, expect_stored, max_reach }
-import ./helpers/samples { any_format, any_gain, any_vector, codes_of, gauge }
+import ./helpers/samples { any_format, any_gain, any_vector, codes_of, eight_bits, gauge }
 import ./helpers/saved { expect_same }
 
-const bytes = Format { bits: 8, block_size: 4 }
 const peak = 0.9961237907409668
 
 // Its top code is unused, so a range that was fitted to its stored values would be narrower.
-fn signal(format: Format = bytes) -> Vector { quantize([-1.0, 1.0, 0.5], format) }
+fn signal(format: Format = eight_bits) -> Vector { quantize([-1.0, 1.0, 0.5], format) }
 
 fn expect_signal(vector: Vector) {
   expect vector.to_floats() == [-peak, peak, 0.501983642578125]
@@ -34,7 +33,7 @@ fn NoChange.apply(self, vector: Vector, zeros_format: Format) -> Vector {
 }
 
 test "adding zeros, multiplying by ones or rescaling doesn't shrink a signal" {
-  format = Format { ..bytes, scaling: each(:fit, :clip_outliers) }
+  format = Format { ..eight_bits, scaling: each(:fit, :clip_outliers) }
   step = each(NoChange.all)
   var vector = signal(format)
   for _ in 0..100 { vector = step.apply(vector, format) }
@@ -43,7 +42,7 @@ test "adding zeros, multiplying by ones or rescaling doesn't shrink a signal" {
 }
 
 test "adding to one entry leaves the others alone" {
-  (up, down) = (quantize([0.0, 0.0, 0.25], bytes), quantize([0.0, 0.0, -0.25], bytes))
+  (up, down) = (quantize([0.0, 0.0, 0.25], eight_bits), quantize([0.0, 0.0, -0.25], eight_bits))
   expect signal().add(up).to_floats() == [-peak, peak, 0.7529754638671875]
   expect codes_of(signal().add(up)) == [0, 254, 223]
 
@@ -63,7 +62,7 @@ test "rescaling keeps a block of 2 bits, with either scaling" {
 test "a block with new ends or another width is fitted again" {
   expect signal().add(signal()).to_floats()
     == [-1.9844961166381836, 1.9844961166381836, 1.00006103515625]
-  expect signal().rescale(Format { ..bytes, bits: 4 }).to_floats()
+  expect signal().rescale(Format { ..eight_bits, bits: 4 }).to_floats()
     == [-0.9297409057617188, 0.9297409057617188, 0.531280517578125]
 }
 
@@ -119,12 +118,12 @@ test "a block is kept at the smallest and largest scales, however few of its cod
 
 test "a block with a magnitude of 2^1022 is fitted again" {
   // The step is 2^1015, and the zero point is 100.
-  var fields = Fields.of(quantize([-100.0, 155.0], bytes).times(1.0.ldexp(1015)))
+  var fields = Fields.of(quantize([-100.0, 155.0], eight_bits).times(1.0.ldexp(1015)))
   level = each(127, 128, 129)
   fields.codes = [100, u16(100 + level)]
   vector = load(fields.write()).times(each(1.0, -1.0))
-  wanted = if level < 128 { vector } else { quantize(vector.to_floats(), bytes) }
-  expect_same(vector.rescale(bytes), wanted)
+  wanted = if level < 128 { vector } else { quantize(vector.to_floats(), eight_bits) }
+  expect_same(vector.rescale(eight_bits), wanted)
 }
 
 test "the left operand's scale is kept if both qualify" {
@@ -135,14 +134,18 @@ test "the left operand's scale is kept if both qualify" {
 
 test "an end that moves by any amount is a new end" {
   nudge = each(1.0, -1.0).ldexp(-each(20, 44, 45, 60, 900))
-  other = quantize(each([nudge, 0.0, 0.0], [0.0, nudge, 0.0]), bytes)
+  other = quantize(each([nudge, 0.0, 0.0], [0.0, nudge, 0.0]), eight_bits)
   expect signal().add(other).blocks[0].scale() < signal().blocks[0].scale()
-  expect_signal(signal().add(quantize([0.0, 0.0, nudge], bytes)))
+  expect_signal(signal().add(quantize([0.0, 0.0, nudge], eight_bits)))
 }
 
 test "another block size or a fixed range gets its own scale" {
-  fixed = Format { ..bytes, scaling: :fixed(Range { low: -2.0, high: 2.0 }) }
-  (from, to) = each((bytes, Format { ..bytes, block_size: 5 }), (bytes, fixed), (fixed, bytes))
+  fixed = Format { ..eight_bits, scaling: :fixed(Range { low: -2.0, high: 2.0 }) }
+  (from, to) = each(
+    (eight_bits, Format { ..eight_bits, block_size: 5 }),
+    (eight_bits, fixed),
+    (fixed, eight_bits),
+  )
   vector = signal(from)
   expect vector.rescale(to).to_floats() == quantize(vector.to_floats(), to).to_floats()
 }

@@ -1,7 +1,7 @@
 import quantized { Format, LoadError, Range, Vector, load, quantize }
 import random
 import ./helpers/layout { Fields }
-import ./helpers/samples { any_vector, gauge, vector_a, vector_b, vector_e }
+import ./helpers/samples { any_vector, empty_vector, gauge, gauge_readings, two_bit_signs }
 import ./helpers/saved { expect_same }
 
 test "a vector loads as it was saved" (seed: u32, size: u8) {
@@ -24,22 +24,23 @@ test "the widest and narrowest ranges load as they were saved" {
 }
 
 test "a loaded vector keeps its bounds and its count, and works as the original does" {
-  a = load(vector_a().save())
-  expect a.to_floats() == [10.0, 0.0, 255.0, 0.0, 20.0] and a.clipped == 2
-  expect a.blocks.map(block => block.error_bound) == [45.0, 0.5]
+  loaded = load(gauge_readings().save())
+  expect loaded.to_floats() == [10.0, 0.0, 255.0, 0.0, 20.0] and loaded.clipped == 2
+  expect loaded.blocks.map(block => block.error_bound) == [45.0, 0.5]
 
   other = quantize([1.0, 2.0, 3.0, 4.0, 5.0], gauge)
-  expect a.add(other).to_floats() == [11.0, 2.0, 255.0, 4.0, 25.0] and a.add(other).clipped == 1
-  expect a.dot(other).value == 875.0
+  expect loaded.add(other).to_floats() == [11.0, 2.0, 255.0, 4.0, 25.0]
+    and loaded.add(other).clipped == 1
+  expect loaded.dot(other).value == 875.0
 }
 
 test "an empty vector, unused codes and an infinite bound load as they were saved" {
-  expect_same(load(vector_e().save()), vector_e())
+  expect_same(load(empty_vector().save()), empty_vector())
 
-  b = load(vector_b().save())
-  expect_same(b, vector_b())
-  expect [b.code(0), b.code(1), b.code(2)] == [2, 0, 2] and b.clipped == 1
-  expect b.blocks.all(block => block.zero_point == 1 and block.top_code == 2)
+  signs = load(two_bit_signs().save())
+  expect_same(signs, two_bit_signs())
+  expect [signs.code(0), signs.code(1), signs.code(2)] == [2, 0, 2] and signs.clipped == 1
+  expect signs.blocks.all(block => block.zero_point == 1 and block.top_code == 2)
 
   huge = quantize([1e308, -1e308, 0.0], Format { bits: 16, block_size: Int.max_value() })
   square = load(huge.multiply(huge).save())
@@ -48,14 +49,14 @@ test "an empty vector, unused codes and an infinite bound load as they were save
 }
 
 test "every shorter beginning is cut short, and anything more is left over" {
-  bytes = each(vector_a(), vector_b(), vector_e()).save()
+  bytes = each(gauge_readings(), two_bit_signs(), empty_vector()).save()
   for size in 0..bytes.size { expect load(bytes[..size]) fails :cut_short }
   expect load(bytes + [0]) fails :left_over
   expect load(bytes + bytes) fails :left_over
 }
 
 test "a changed byte is damage, unless it's the version" {
-  var bytes = each(vector_a(), vector_b(), vector_e()).save()
+  var bytes = each(gauge_readings(), two_bit_signs(), empty_vector()).save()
   for at in 0..bytes.size {
     reason: LoadError = if at == 5 { :unknown_version } else { :damaged }
     for change in 1..=255 {
@@ -67,7 +68,7 @@ test "a changed byte is damage, unless it's the version" {
 }
 
 test "another version is unknown, however short it is" {
-  bytes = Fields { ..Fields.of(vector_a()), version: each(0, 2) }.write()
+  bytes = Fields { ..Fields.of(gauge_readings()), version: each(0, 2) }.write()
   for size in 6..=bytes.size { expect load(bytes[..size]) fails :unknown_version }
 }
 

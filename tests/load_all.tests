@@ -1,19 +1,19 @@
 import quantized { load_all }
 import random
-import ./helpers/samples { any_vector, vector_a, vector_b, vector_e }
+import ./helpers/samples { any_vector, empty_vector, gauge_readings, two_bit_signs }
 import ./helpers/saved { end_to_end, expect_loaded }
 
 test "no bytes give no vectors and no reason" { expect_loaded(load_all([]), [], none) }
 
 test "a log loads up to its first vector that's cut short or changed" {
-  vectors = [vector_a(), vector_e(), vector_b()]
+  vectors = [gauge_readings(), empty_vector(), two_bit_signs()]
   var bytes = end_to_end(vectors)
   expect_loaded(load_all(bytes), vectors, none)
   expect_loaded(load_all(bytes[..bytes.size - 1]), vectors[..2], :cut_short)
   expect_loaded(load_all(bytes + [0]), vectors, :damaged)
 
-  at = each(0..vector_e().save().size)
-  bytes[vector_a().save().size + at] ^= each(1, 0x80)
+  at = each(0..empty_vector().save().size)
+  bytes[gauge_readings().save().size + at] ^= each(1, 0x80)
   expect_loaded(load_all(bytes), vectors[..1], if at == 5 { :unknown_version } else { :damaged })
 }
 

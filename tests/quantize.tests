@@ -2,9 +2,7 @@ import quantized { Format, NotFinite, Range, quantize }
 import random
 import ./helpers/exact { exactly }
 import ./helpers/rules { expect_bounded, expect_stored }
-import ./helpers/samples { any_floats, any_format }
-
-const bytes = Format { bits: 8, block_size: 4 }
+import ./helpers/samples { any_floats, any_format, eight_bits, gauge }
 
 test "quantizing keeps the rules" (seed: u32, size: u8) {
   var rng = random.new(seed)
@@ -26,7 +24,7 @@ test "any floats are either stored or refused" (floats: List<F64>, format: Forma
 
 test "each block gets its own scale and zero point" {
   floats = [0.0, 17.0, 255.0, 3.0, -25.0, 38.75, 0.25]
-  vector = quantize(floats, bytes)
+  vector = quantize(floats, eight_bits)
   expect vector.blocks.map(block => (block.scale(), Int(block.zero_point)))
     == [(1.0, 0), (0.25, 100)]
   expect vector.to_floats() == floats and vector.error_bound() == 0.0
@@ -34,7 +32,7 @@ test "each block gets its own scale and zero point" {
 }
 
 test "an empty vector has no blocks and no error" {
-  vector = quantize([], bytes)
+  vector = quantize([], eight_bits)
   expect vector.to_floats() == [] and vector.blocks.is_empty() and vector.error_bound() == 0.0
 }
 
@@ -50,13 +48,13 @@ test "the largest floats saturate and are counted" {
 test "a fixed range clips a spike of any size, and leaves its neighbors alone" {
   spike = each(300.0, 1e6, 1e9, 1e300)
   floats = [spike, 7.0, -spike, 255.4]
-  vector = quantize(floats, Format { ..bytes, scaling: :fixed(Range { low: 0.0, high: 255.0 }) })
+  vector = quantize(floats, gauge)
   expect vector.to_floats() == [255.0, 7.0, 0.0, 255.0] and vector.clipped == 2
   expect spike <= vector.error_bound() <= 2.0 * spike
 }
 
 test "a fixed range is widened to include zero" {
-  format = Format { ..bytes, scaling: :fixed(Range { low: -255.0, high: -100.0 }) }
+  format = Format { ..eight_bits, scaling: :fixed(Range { low: -255.0, high: -100.0 }) }
   vector = quantize([0.0, -50.0, -255.0], format)
   expect vector.to_floats() == [0.0, -50.0, -255.0] and vector.clipped == 0
 }
@@ -71,12 +69,12 @@ test "16-bit entries saturate at the top of a fixed range, and are counted" {
 }
 
 test "negative zero comes back as zero" {
-  vector = quantize([-0.0, each(-1.0, -0.0, 1.0)], bytes)
+  vector = quantize([-0.0, each(-1.0, -0.0, 1.0)], eight_bits)
   expect vector.to_floats()[0].bits() == 0 and vector.get(0).map(float => float.bits()) == 0
 }
 
 test "the smallest float rounds to zero, and the bound says so" {
-  vector = quantize([F64.from_bits(1)], bytes)
+  vector = quantize([F64.from_bits(1)], eight_bits)
   expect vector.get(0) == 0.0 and vector.error_bound() > 0.0
 }
 
@@ -85,5 +83,5 @@ test "4-bit entries take half a byte each, and a block takes 16 bytes" {
   expect vector.byte_size() == 512 + 8 + 8 * 16
 }
 
-expect quantize([1.0, F64.nan()], bytes) fails NotFinite { index: 1 }
+expect quantize([1.0, F64.nan()], eight_bits) fails NotFinite { index: 1 }
 expect "{NotFinite { index: 3 }}" == "the number at index 3 isn't finite"

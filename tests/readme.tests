@@ -3,7 +3,9 @@ import quantized { Format, Vector, load_all, quantize }
 import random
 import ./helpers/exact { exactly, multiples, sums }
 import ./helpers/rules { expect_bounded, max_reach }
-import ./helpers/samples { any_vector, gauge, vector_a, vector_b, vector_e }
+import ./helpers/samples {
+  any_vector, eight_bits, empty_vector, gauge, gauge_readings, two_bit_signs,
+}
 import ./helpers/saved { end_to_end, expect_loaded }
 
 const readme: [u8] = embed "../README.md"
@@ -30,14 +32,14 @@ fn reopen(edit bytes: List<u8>) -> List<List<u8>> {
 }
 
 test "the README's way to reopen a log" {
-  var bytes = vector_a().save() + vector_b().save()[..60]
+  var bytes = gauge_readings().save() + two_bit_signs().save()[..60]
   _ = reopen(edit bytes)
-  bytes.extend(vector_e().save())
-  expect_loaded(load_all(bytes), [vector_a(), vector_e()], none)
+  bytes.extend(empty_vector().save())
+  expect_loaded(load_all(bytes), [gauge_readings(), empty_vector()], none)
 }
 
 test "the vectors that a torn write hides are set aside" {
-  small = quantize([1.0, 2.0, 3.0], Format { bits: 8, block_size: 4 })
+  small = quantize([1.0, 2.0, 3.0], eight_bits)
   large = quantize(List.filled_by(1000, i => F64(i)), Format { bits: 8, block_size: 64 })
   expect small.save().size == 75 and large.save().size == 1312
 
@@ -74,7 +76,7 @@ fn subtract(a: Vector, b: Vector) -> Vector {
 }
 
 test "the README's way to subtract a vector that has a fixed range" {
-  a = quantize([255.0, 20.0, 0.0], Format { bits: 8, block_size: 4 })
+  a = quantize([255.0, 20.0, 0.0], eight_bits)
   difference = subtract(a, quantize([55.0, 75.0, 0.0], gauge))
   expect_bounded(difference, exactly([200.0, -55.0, 0.0]))
   expect difference.error_bound() < 0.02

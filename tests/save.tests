@@ -2,7 +2,7 @@ import codec
 import quantized { Bits, Format, Range, quantize }
 import random
 import ./helpers/layout { Fields, fixed_block }
-import ./helpers/samples { any_floats, any_vector, vector_a }
+import ./helpers/samples { any_floats, any_vector, gauge_readings }
 
 test "a vector is saved as README.md says, in 48 bytes more than it reports" (seed: u32, size: u8) {
   var rng = random.new(seed)
@@ -31,8 +31,8 @@ test "a fixed range gets the block that README.md says" (range: Range, seed: u32
 
 // Python's struct and zlib wrote these bytes, from README.md.
 test "the layout, worked by hand" {
-  expect vector_a().byte_size() == 45 and vector_a().save().size <= 101
-  expect codec.hex(vector_a().save())
+  expect gauge_readings().byte_size() == 45 and gauge_readings().save().size <= 101
+  expect codec.hex(gauge_readings().save())
     == [
       "5155414e54010802",                                  // QUANT, version 1, 8 bits, fixed
       "040000000000000005000000000000000200000000000000",  // In blocks of 4, 5 entries, 2 clipped

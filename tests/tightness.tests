@@ -1,8 +1,8 @@
 // An error bound that's far too large is still true, so these tests limit each one from above.
-import quantized { Format, Range, Vector, quantize }
-import random { Rng }
+import quantized { Format, Vector, quantize }
+import random
 import ./helpers/exact { Exact, exactly, multiples, products, sums }
-import ./helpers/samples { any_floats, any_format, any_gain }
+import ./helpers/samples { any_floats, any_format, any_gain, any_quantized, gauge }
 
 // Bounds are worked out in floats that round up. These allow for that, in large and small floats.
 const margin = 1.0001
@@ -42,11 +42,6 @@ fn product_error(x: F64, x_error: F64, y: F64, y_error: F64) -> F64 {
   x * y_error + y * x_error + x_error * y_error
 }
 
-fn any_vector(edit rng: Rng, size: Size) -> Vector {
-  floats = any_floats(edit rng, size)
-  quantize(floats, any_format(edit rng))
-}
-
 test "the bounds of quantizing and rescaling are tight" (seed: u32, size: u8) {
   var rng = random.new(seed)
   floats = any_floats(edit rng, size % 64)
@@ -57,16 +52,16 @@ test "the bounds of quantizing and rescaling are tight" (seed: u32, size: u8) {
 
 test "a sum's bound is tight" (seed: u32, size: u8) {
   var rng = random.new(seed)
-  a = any_vector(edit rng, size % 64)
-  b = any_vector(edit rng, a.size())
+  a = any_quantized(edit rng, size % 64)
+  b = any_quantized(edit rng, a.size())
   wanted = sums(exactly(a.to_floats()), exactly(b.to_floats()))
   expect_tight(a.add(b, any_format(edit rng)), wanted, i => bound_at(a, i) + bound_at(b, i))
 }
 
 test "a product's bound is tight" (seed: u32, size: u8) {
   var rng = random.new(seed)
-  a = any_vector(edit rng, size % 64)
-  b = any_vector(edit rng, a.size())
+  a = any_quantized(edit rng, size % 64)
+  b = any_quantized(edit rng, a.size())
   (xs, ys) = (a.to_floats(), b.to_floats())
   product = a.multiply(b, any_format(edit rng))
   block_sizes = [a.format.block_size, b.format.block_size, product.format.block_size]
@@ -85,15 +80,14 @@ test "a product's bound is tight" (seed: u32, size: u8) {
 
 test "a gain's bound is tight" (seed: u32, size: u8) {
   var rng = random.new(seed)
-  a = any_vector(edit rng, size % 64)
+  a = any_quantized(edit rng, size % 64)
   gain = any_gain(edit rng)
   wanted = multiples(exactly(a.to_floats()), gain)
   expect_tight(a.times(gain), wanted, i => bound_at(a, i) * gain.abs())
 }
 
 test "a sum's or a product's bound is its real error, when both operands were rounded down" {
-  format = Format { bits: 8, block_size: 4, scaling: :fixed(Range { low: 0.0, high: 255.0 }) }
-  (a, b) = (quantize([10.25], format), quantize([20.5], format))
+  (a, b) = (quantize([10.25], gauge), quantize([20.5], gauge))
   expect 0.75 <= a.add(b).error_bound() < 0.75 + 1e-12
   expect 10.125 <= a.multiply(b).error_bound() < 10.125 + 1e-12
 }
@@ -101,8 +95,7 @@ test "a sum's or a product's bound is its real error, when both operands were ro
 type Position = Int where 0 <= it < 1200
 
 test "one entry's error sets a long vector's bounds, wherever it is" (at: Position) {
-  range = Range { low: 0.0, high: 255.0 }
-  format = Format { bits: 8, block_size: each(1, 700), scaling: :fixed(range) }
+  format = Format { ..gauge, block_size: each(1, 700) }
   var xs = List.filled(1200, 1.0), ys = List.filled(1200, 1.0)
   (xs[at], ys[at]) = (10.25, 20.5)
   (a, b) = (quantize(xs, format), quantize(ys, format))
@@ -113,8 +106,8 @@ test "one entry's error sets a long vector's bounds, wherever it is" (at: Positi
 
 test "a dot product's bound is tight" (seed: u32, size: u8) {
   var rng = random.new(seed)
-  a = any_vector(edit rng, size % 64)
-  b = any_vector(edit rng, a.size())
+  a = any_quantized(edit rng, size % 64)
+  b = any_quantized(edit rng, a.size())
   (xs, ys) = (a.to_floats(), b.to_floats())
   dot = a.dot(b)
   var limit = dot.value.abs() * (F64.epsilon() / 2.0) + least_margin

@@ -1,6 +1,7 @@
 // A writer that follows README.md, and shares no code with the package's. It writes whatever it's
 // given, with checksums that are right.
 import quantized { Range, Vector }
+import ./samples { codes_of }
 
 pub data BlockFields {
   multiplier: u16,
@@ -36,7 +37,7 @@ pub fn Fields.of(vector: Vector) -> Fields {
       top_code: block.top_code,
       error_bound: block.error_bound,
     }),
-    codes: List.filled_by(vector.size(), i => vector.code(i)),
+    codes: codes_of(vector),
   }
 
   match vector.format.scaling {

@@ -1,16 +1,42 @@
-// Random inputs that lean toward what's hard: ties, zeros, outliers and the ends of F64's range.
+// Formats and vectors that several tests use, and random inputs that lean toward what's hard: ties,
+// zeros, outliers and the ends of F64's range.
 import quantized { Format, Range, Scaling, Vector, quantize }
 import random { Rng }
 
-// A product has larger and smaller numbers than any floats, and may have an infinite bound.
+pub const eight_bits = Format { bits: 8, block_size: 4 }
+
+// These hold the whole numbers in their ranges exactly.
+pub const gauge = Format { ..eight_bits, scaling: :fixed(Range { low: 0.0, high: 255.0 }) }
+pub const signed_gauge = Format { ..gauge, scaling: :fixed(Range { low: -128.0, high: 127.0 }) }
+
+// It has two blocks with different bounds, and two entries that were clipped.
+pub fn gauge_readings() -> Vector { quantize([10.25, 0.0, 300.0, -3.0, 20.5], gauge) }
+
+// Its range leaves the highest code unused, and its codes end partway through a byte.
+pub fn two_bit_signs() -> Vector {
+  range = Range { low: -1.0, high: 1.0 }
+  quantize([1.0, -1.0, 5.0], Format { bits: 2, block_size: 2, scaling: :fixed(range) })
+}
+
+pub fn empty_vector() -> Vector { quantize([], Format { bits: 2, block_size: 1 }) }
+
+pub fn codes_of(vector: Vector) -> List<u16> { List.filled_by(vector.size(), i => vector.code(i)) }
+
+// It may be a sum or a product. A product has larger and smaller numbers than any floats, and may
+// have an infinite bound.
 pub fn any_vector(edit rng: Rng, size: Size) -> Vector {
-  vector = quantize(any_floats(edit rng, size), any_format(edit rng))
-  other = quantize(any_floats(edit rng, size), any_format(edit rng))
+  vector = any_quantized(edit rng, size)
+  other = any_quantized(edit rng, size)
   match rng.below(4) {
     0 => vector.add(other)
     1 => vector.multiply(other)
     else => vector
   }
+}
+
+// It comes straight from floats, so it has inherited no error.
+pub fn any_quantized(edit rng: Rng, size: Size) -> Vector {
+  quantize(any_floats(edit rng, size), any_format(edit rng))
 }
 
 pub fn any_format(edit rng: Rng) -> Format {
@@ -53,21 +79,3 @@ fn any_exponent(edit rng: Rng) -> Int {
     else => rng.below(5) - 2
   }
 }
-
-// The vectors that the cases for saving and loading call A, B and E.
-pub const gauge = Format {
-  bits: 8,
-  block_size: 4,
-  scaling: :fixed(Range { low: 0.0, high: 255.0 }),
-}
-
-pub fn vector_a() -> Vector { quantize([10.25, 0.0, 300.0, -3.0, 20.5], gauge) }
-
-pub fn vector_b() -> Vector {
-  range = Range { low: -1.0, high: 1.0 }
-  quantize([1.0, -1.0, 5.0], Format { bits: 2, block_size: 2, scaling: :fixed(range) })
-}
-
-pub fn vector_e() -> Vector { quantize([], Format { bits: 2, block_size: 1 }) }
-
-pub fn codes_of(vector: Vector) -> List<u16> { List.filled_by(vector.size(), i => vector.code(i)) }
