@@ -66,6 +66,23 @@ test "a block with new ends or another width is fitted again" {
     == [-0.9297409057617188, 0.9297409057617188, 0.531280517578125]
 }
 
+test "one sum can keep one block and fit the next again" {
+  a = quantize([-1.0, 1.0, 0.5, 0.0, -1.0, 1.0, 0.5], eight_bits)
+  sum = a.add(quantize([0.0, 0.0, 0.0, 0.0, -1.0, 1.0, 0.5], eight_bits))
+  expect codes_of(sum) == [0, 254, 191, 127, 0, 254, 191] and sum.clipped == 0
+  expect sum.blocks.map(block => (block.scale(), Int(block.zero_point)))
+    == [(0.007843494415283203, 127), (0.015625953674316406, 127)]
+}
+
+test "a scale that came from a gain is kept, even after it's saved and loaded" {
+  tripled = signal().times(-3.0)
+  expect codes_of(tripled) == [255, 1, 64] and tripled.blocks[0].zero_point == 128
+  expect tripled.blocks[0].scale() == 0.023530960083007812
+
+  sum = load(tripled.save()).add(quantize([0.0, 0.0, 0.0], eight_bits))
+  expect sum.save() == tripled.save()
+}
+
 test "a call that changes no number changes no stored value" (seed: u32, size: u8) {
   var rng = random.new(seed)
   var vector = any_vector(edit rng, size % 64)
