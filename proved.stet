@@ -1,5 +1,7 @@
-// What a caller can rely on, and what must never happen to their numbers. Each of these is about a
-// vector that `rounds` or `stores` some exact numbers, as the operations claim of their results.
+// What a caller can rely on, and what must never happen to their numbers or their saved bytes.
+//
+// The first laws are about a vector that `rounds` or `stores` some exact numbers, as the operations
+// claim of their results. Then come the calls that change no value, and then saving and loading.
 import ./quantized { Format, Range, Vector, end_to_end, load, load_all, quantize }
 import ./src/exact { squared, two_to }
 import ./src/operand { Operand }
@@ -60,7 +62,7 @@ pub proof fn fitting_clips_nothing(vector: Vector, numbers: [Int], operands: [Op
     not points_for(i, vector.blocks, vector.format).clip(number)
   } by {
     start = i / size * size
-    rules.unclipped_points_reach(
+    rules.points_of_fit_reach(
       numbers[start..min(start + size, numbers.size)],
       i / size,
       vector.format,
@@ -243,8 +245,8 @@ proof fn block_is_kept(before: Vector, after: Vector, operands: [Operand], block
   chosen = rules.Points.of_block(after.blocks[block])
   prove chosen.suit(held, block, format, operands) and points.are_sound(format)
   if format.scaling is :fixed(_) { return }
-  prove rules.kept(held, block, format, operands[0]) == some(points)
-  prove rules.unclipped(held, block, format, operands) == points
+  prove rules.kept_from(held, block, format, operands[0]) == some(points)
+  prove rules.chosen_by_fit(held, block, format, operands) == points
   prove every i, number in held { points.error(number) == 0 } by {
     index_splits(block, i, format.block_size)
     own_number_has_no_error(before, start + i)

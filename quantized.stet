@@ -37,7 +37,9 @@ pub type BlockSize = formats.BlockSize
 pub type Format = formats.Format
 
 // How each block's range is chosen. A range always includes zero.
-// - `:fit` reaches from the block's lowest entry to its highest.
+// - `:fit` reaches from the block's lowest entry to its highest. Where a sum, a product or a
+//   rescaling leaves those as an operand's block had them, it keeps that block's scale and zero
+//   point instead. README.md says which operands qualify.
 // - `:clip_outliers` narrows that range, but only where it lowers the block's squared error.
 // - `:fixed(range)` gives every block the same range, and clips what's outside it.
 pub type Scaling = formats.Scaling

@@ -5,19 +5,19 @@ import ./exact { squared }
 import ./grid { Grid, Span, Value, max_end }
 import ./packed { Bits }
 
-// Returns a grid with less squared error than `fitted` has, if it finds one.
-pub fn better_grid(values: [Value], span: Span, bits: Bits, fitted: Grid) -> Grid? {
+// Returns a grid with less squared error than `fit`, the one that `:fit` chose, if it finds one.
+pub fn better_grid(values: [Value], span: Span, bits: Bits, fit: Grid) -> Grid? {
   proved require span.is_at_limit() or span.includes(values)
   claim if result is some(better) {
     better.top_code == (1 << bits) - 1
       and span.includes(values)
-      and most_squared_error(values, better) < least_squared_error(values, fitted)
+      and most_squared_error(values, better) < least_squared_error(values, fit)
   }
 
   // The errors of numbers that no range can hold aren't known well enough to compare.
   if span.is_at_limit() { return none }
   proposed = Grid.covering(search(values, span, bits), bits)
-  if proposed != fitted and is_surely_better(values, proposed, fitted) { proposed } else { none }
+  if proposed != fit and is_surely_better(values, proposed, fit) { proposed } else { none }
 }
 
 // The squared error of the numbers that the values stand for is between these two.
@@ -29,19 +29,19 @@ pub spec fn most_squared_error(values: [Value], grid: Grid) -> Int {
   values.sum(value => squared(grid.error(value) + (value & 1)))
 }
 
-fn is_surely_better(values: [Value], proposed: Grid, fitted: Grid) -> Bool {
+fn is_surely_better(values: [Value], proposed: Grid, fit: Grid) -> Bool {
   claim if result {
-    most_squared_error(values, proposed) < least_squared_error(values, fitted)
+    most_squared_error(values, proposed) < least_squared_error(values, fit)
   }
 
   var gain: i128 = 0
   for i, value in values {
     invariant gain
-      <= least_squared_error(values[..i], fitted) - most_squared_error(values[..i], proposed)
+      <= least_squared_error(values[..i], fit) - most_squared_error(values[..i], proposed)
 
-    more = least_gain(fitted.error(value), proposed.error(value), (value & 1) == 1)
+    more = least_gain(fit.error(value), proposed.error(value), (value & 1) == 1)
 
-    // This takes a block of over 2^38 entries, and then the fitted grid is the safe choice.
+    // This takes a block of over 2^38 entries, and then the grid of `:fit` is the safe choice.
     gain = gain.checked_add(more) else return false
   }
 
@@ -77,12 +77,12 @@ type Search { values: [Value], bits: Bits, dropped_bits: DroppedBits, span: Span
 fn search(values: [Value], span: Span, bits: Bits) -> Span {
   proved require span.includes(values)
 
-  fitted = Grid.covering(span, bits)
+  covering = Grid.covering(span, bits)
   peak = max(-span.low, span.high)
 
   // No error is larger than the peak, since zero is on every grid.
   dropped_bits = max(peak.bit_width() - kept_bits(values.size), 0)
-  estimate = estimate_squared_error(values, fitted, dropped_bits)
+  estimate = estimate_squared_error(values, covering, dropped_bits)
   var best = Search { values, bits, dropped_bits, span, estimate }
   best.cut_down(span, peak)
 

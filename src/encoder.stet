@@ -6,7 +6,7 @@ import ./clipping
 import ./exact { Numbers, squared, two_to }
 import ./format { Format, Range }
 import ./gain { Gain }
-import ./grid { Code, Grid, Span, Value, max_end, max_reach, max_value, range_bits }
+import ./grid { Code, Grid, Span, Value, beyond_any_grid, max_end, max_value, range_bits }
 import ./operand { Operand }
 import ./packed { Bits }
 import ./plan { Plan }
@@ -164,7 +164,7 @@ spec fn Encoder.is_ready(self, numbers: [Int], unit: Int) -> Bool {
     numbers
   }
 
-  unit == rules.fitted_unit(ends) and units.stand_for(@values, unit, numbers)
+  unit == rules.working_unit(ends) and units.stand_for(@values, unit, numbers)
 }
 
 // A fixed range ignores the block's peak, or one huge entry would cost the others their precision.
@@ -184,25 +184,25 @@ fn Encoder.choose_plan(self, numbers: ProofOnly<Numbers>, unit: Unit) -> Plan {
     return Plan(Grid.within(span_of_range(range, unit), @format.bits), unit)
   }
 
-  proof span_is_fitted(@values, unit, numbers.list)
+  proof spans_agree(@values, unit, numbers.list)
   span = span_of(@values)
-  fitted = @fitted_plan(numbers, span, unit)
-  if @format.scaling is :fit { return fitted }
+  fit = @plan_for_fit(numbers, span, unit)
+  if @format.scaling is :fit { return fit }
 
-  better = clipping.better_grid(@values, span, @format.bits, fitted.grid) else return fitted
-  proof is_really_better(better, fitted, unit, @values, numbers.list)
+  better = clipping.better_grid(@values, span, @format.bits, fit.grid) else return fit
+  proof is_really_better(better, fit, unit, @values, numbers.list)
   Plan(better, unit)
 }
 
-inline fn Encoder.fitted_plan(self, numbers: ProofOnly<Numbers>, span: Span, unit: Unit) -> Plan {
-  spec unclipped = rules.unclipped(numbers.list, @blocks.size, @format, @operands)
+inline fn Encoder.plan_for_fit(self, numbers: ProofOnly<Numbers>, span: Span, unit: Unit) -> Plan {
+  spec fit = rules.chosen_by_fit(numbers.list, @blocks.size, @format, @operands)
 
   proved require rules.have_span(numbers.list, span, unit), @format.scaling is not :fixed(_)
-  claim result.points() == unclipped
+  claim result.points() == fit
   claim result.serves(unit, numbers.list) and result.points().are_sound(@format)
 
   for i, operand in @operands {
-    invariant unclipped == rules.unclipped(numbers.list, @blocks.size, @format, @operands[i..])
+    invariant fit == rules.chosen_by_fit(numbers.list, @blocks.size, @format, @operands[i..])
 
     if operand.kept_plan(numbers, @blocks.size, @format, span, unit) is some(kept) { return kept }
   }
@@ -255,7 +255,7 @@ fn Encoder.push_values(
     block_is_stored(plan, unit, @values, more.list)
     if @format.scaling is :fit and rules.can_be_fitted(more.list) {
       prove every i, number in more.list { not plan.points().clip(number) } by {
-        rules.unclipped_points_reach(more.list, old @blocks.size, @format, @operands, i)
+        rules.points_of_fit_reach(more.list, old @blocks.size, @format, @operands, i)
       }
 
       prove loss.clipped == 0
@@ -295,16 +295,16 @@ pub fn fixed_grid(range: Range, bits: Bits) -> (Grid, Unit) {
 fn span_of_range(range: Range, unit: Unit) -> Span {
   spec numbers = exact.of_floats([range.low, range.high])
 
-  claim result == rules.fitted_span(numbers.map(number => units.in_units(number, unit)))
+  claim result == rules.span_around(numbers.map(number => units.in_units(number, unit)))
 
   ends: [Value; 2] = [units.from_float(range.low, unit), units.from_float(range.high, unit)]
-  proof span_is_fitted(ends, unit, numbers)
+  proof spans_agree(ends, unit, numbers)
   span_of(ends)
 }
 
 // Only a number of over 2^1022 is past max_end. It's left outside the span, so it saturates.
 simd fn span_of(values: [Value]) -> Span {
-  claim result == rules.fitted_span(values)
+  claim result == rules.span_around(values)
   claim result.is_at_limit() or result.includes(values)
 
   var low = 0, high = 0

@@ -67,7 +67,7 @@ pub inline fn Gain.scaled_block(self, run: Run) -> Block? {
   largest_error = (step - exact_step).abs() * run.peak_level()
   prove soundness.is_in_reach(run.block) == Points.of_block(run.block).are_in_reach()
   if 2 * largest_error > step { return none }
-  if not min_float_exponent <= unit + shift < soundness.max_reach_exponent { return none }
+  if not min_float_exponent <= unit + shift < soundness.out_of_reach_exponent { return none }
 
   block = Block {
     multiplier: u16(multiplier),

@@ -10,7 +10,7 @@ pub const range_bits = 44
 pub const max_end = 1 << range_bits
 
 // A grid may end some way past its span, but it clips every number that's this large.
-pub const max_reach = 2 * max_end
+pub const beyond_any_grid = 2 * max_end
 
 // Two 16-bit levels and two multipliers of this width have a product that fits in a Value.
 pub const multiplier_bits = 15
@@ -55,7 +55,7 @@ pub type Grid {
   pub readonly top_code: Code,
 } where zero_point <= top_code
   claim (2 * max(@zero_point, @top_code - @zero_point) + 1) * (@multiplier << @shift)
-    < 2 * max_reach
+    < 2 * beyond_any_grid
 
 // Returns the finest grid that's as long as the span. It's slid by up to half a step, to put a
 // point on zero.
@@ -130,11 +130,11 @@ pub spec fn Grid.points(self, unit: Int) -> Points {
   Points { step: @step() * two_to(unit), zero_point: @zero_point, top_code: @top_code }
 }
 
-// A point and the ties on each side of it are all even, and within max_reach.
+// A point and the ties on each side of it are all even, and short of `beyond_any_grid`.
 pub proof fn Grid.marks_are_even(self, code: Code) {
   require code <= @top_code
   claim @step() % 4 == 0 and @point(code) % 2 == 0
-  claim @point(code).abs() + @step() / 2 < max_reach
+  claim @point(code).abs() + @step() / 2 < beyond_any_grid
 }
 
 // A value is clipped if it's further past an end than rounding could account for.

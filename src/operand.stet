@@ -38,7 +38,7 @@ pub inline fn Operand.kept_plan(
   span: Span,
   unit: Unit,
 ) -> Plan? {
-  spec kept = rules.kept(numbers.list, block_index, format, self)
+  spec kept = rules.kept_from(numbers.list, block_index, format, self)
 
   proved require rules.have_span(numbers.list, span, unit), format.scaling is not :fixed(_)
   claim if result is some(plan) { kept == some(plan.points()) } else { kept is none }

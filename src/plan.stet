@@ -3,7 +3,7 @@ part proofs/plan
 
 import ./block { Block }
 import ./exact { two_to }
-import ./grid { Code, Grid, Value, max_reach, range_bits }
+import ./grid { Code, Grid, Value, beyond_any_grid, range_bits }
 import ./rules { Points }
 import ./units { Unit }
 

@@ -63,20 +63,25 @@ pub spec fn can_be_fitted(numbers: [Int]) -> Bool {
 
 // The points that `:fit` chooses for a block of these numbers. They're those of the first operand
 // that qualifies, if any does.
-pub spec fn unclipped(
+pub spec fn chosen_by_fit(
   numbers: [Int],
   block_index: Int,
   format: Format,
   operands: [Operand],
 ) -> Points {
   opaque
-  if operands.size == 0 { return fitted(numbers, format.bits) }
-  kept(numbers, block_index, format, operands[0])
-    else unclipped(numbers, block_index, format, operands[1..])
+  if operands.size == 0 { return fitted_afresh(numbers, format.bits) }
+  kept_from(numbers, block_index, format, operands[0])
+    else chosen_by_fit(numbers, block_index, format, operands[1..])
 }
 
 // The points of the operand's block, if a result's block of these numbers may keep them.
-pub spec fn kept(numbers: [Int], block_index: Int, format: Format, operand: Operand) -> Points? {
+pub spec fn kept_from(
+  numbers: [Int],
+  block_index: Int,
+  format: Format,
+  operand: Operand,
+) -> Points? {
   opaque
   if operand.format.bits != format.bits or operand.format.block_size != format.block_size {
     return none
@@ -97,32 +102,34 @@ pub spec fn kept(numbers: [Int], block_index: Int, format: Format, operand: Oper
 }
 
 // The points that are fitted afresh to a block of these numbers.
-pub spec fn fitted(numbers: [Int], bits: Bits) -> Points {
+pub spec fn fitted_afresh(numbers: [Int], bits: Bits) -> Points {
   opaque
-  unit = fitted_unit(numbers)
-  Grid.covering(fitted_span(numbers.map(number => units.in_units(number, unit))), bits).points(unit)
+  unit = working_unit(numbers)
+  Grid.covering(span_around(numbers.map(number => units.in_units(number, unit))), bits).points(unit)
 }
 
 // The points that `:fixed` chooses for a range with these ends.
 pub spec fn fixed(ends: [Int], bits: Bits) -> Points {
   opaque
-  unit = fitted_unit(ends)
-  Grid.within(fitted_span(ends.map(end => units.in_units(end, unit))), bits).points(unit)
+  unit = working_unit(ends)
+  Grid.within(span_around(ends.map(end => units.in_units(end, unit))), bits).points(unit)
 }
 
-pub spec fn fitted_unit(numbers: [Int]) -> Int {
+// A block of these numbers, or a fixed range with these ends, is rounded in units of 2^this.
+pub spec fn working_unit(numbers: [Int]) -> Int {
   min(max(exact.peak_exponent(numbers) - range_bits, units.min_unit), units.max_unit)
 }
 
-pub spec fn fitted_span(values: [Int]) -> Span {
+// The shortest span that has these values, as far as any span goes.
+pub spec fn span_around(values: [Int]) -> Span {
   Span { low: max(exact.lowest(values), -max_end), high: min(exact.highest(values), max_end) }
 }
 
 // Fitting these numbers works in this unit, and gives them this span.
 pub spec fn have_span(numbers: [Int], span: Span, unit: Int) -> Bool {
   opaque
-  unit == fitted_unit(numbers)
-    and span == fitted_span(numbers.map(number => units.in_units(number, unit)))
+  unit == working_unit(numbers)
+    and span == span_around(numbers.map(number => units.in_units(number, unit)))
 }
 
 // The format allows these points for a block of these numbers.
@@ -134,7 +141,7 @@ pub spec fn Points.suit(
   operands: [Operand],
 ) -> Bool {
   opaque
-  fit = unclipped(numbers, block_index, format, operands)
+  fit = chosen_by_fit(numbers, block_index, format, operands)
   match format.scaling {
     :fit => self == fit
     :clip_outliers => @top_code == fit.top_code

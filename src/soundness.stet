@@ -11,7 +11,7 @@ import ./rules { Points }
 import ./units { Unit }
 
 // A range may end some way past 2^1022, but never reaches 2^1023. So each code is a finite float.
-pub const max_reach_exponent = units.max_unit + range_bits + 1
+pub const out_of_reach_exponent = units.max_unit + range_bits + 1
 
 pub fn check(format: Format, blocks: [Block], codes: Packed) -> Bool {
   proved require codes.bits == format.bits
@@ -42,7 +42,7 @@ pub fn is_in_reach(block: Block) -> Bool {
   if block.zero_point > block.top_code { return false }
   reach = Int(max(-block.mantissa(0), block.mantissa(block.top_code)))
   proof width_decides_reach(reach, block.exponent)
-  reach == 0 or reach.bit_width() + block.exponent <= max_reach_exponent
+  reach == 0 or reach.bit_width() + block.exponent <= out_of_reach_exponent
 }
 
 fn has_grid(block: Block, grid: Grid, unit: Unit) -> Bool {

@@ -6,7 +6,7 @@
 part proofs/units
 
 import ./exact { Exponent, min_exponent, min_float_exponent, two_to }
-import ./grid { Value, max_reach, max_value, min_step_bits, range_bits }
+import ./grid { Value, beyond_any_grid, max_value, min_step_bits, range_bits }
 
 const fraction_bits = 52
 
@@ -53,10 +53,10 @@ pub spec fn in_units(number: Int, unit: Int) -> Int {
 // same end of every grid.
 pub spec fn stands_for(value: Int, unit: Int, number: Int) -> Bool {
   opaque
-  reach = max_reach * two_to(unit)
+  limit = beyond_any_grid * two_to(unit)
   is_rounded(value, two_to(unit), number)
-    or (value >= max_reach and number >= reach)
-    or (value <= -max_reach and number <= -reach)
+    or (value >= beyond_any_grid and number >= limit)
+    or (value <= -beyond_any_grid and number <= -limit)
 }
 
 pub spec fn stand_for(values: [Int], unit: Int, numbers: [Int]) -> Bool {

@@ -169,14 +169,14 @@ fn expect_follows_model(vector: Vector, gain: F64) {
   for index, codes in codes_of(vector).chunks(format.block_size).list() {
     (before, after) = (vector.blocks[index], outcome.blocks[index])
     start = index * format.block_size
-    if not is_fixed and scale_that_keeps(before, codes, gain) is some(scale) {
+    if not is_fixed and scale_that_absorbs(before, codes, gain) is some(scale) {
       expect Exact(after.scale()).compare(scale) == 0 and after.top_code == before.top_code
-      expect after.zero_point == kept_code(before, before.zero_point, gain)
+      expect after.zero_point == code_after_gain(before, before.zero_point, gain)
       for i, code in codes {
-        expect outcome.code(start + i) == kept_code(before, code, gain)
+        expect outcome.code(start + i) == code_after_gain(before, code, gain)
 
         // The model found it within half a step, and it's kept even at a tie.
-        wanted[start + i] = Exact(after.value(kept_code(before, code, gain)))
+        wanted[start + i] = Exact(after.value(code_after_gain(before, code, gain)))
       }
     } else {
       scaled_as = if is_fixed { format } else { Format { ..format, scaling: :fit } }
@@ -187,12 +187,12 @@ fn expect_follows_model(vector: Vector, gain: F64) {
   expect_rounded(outcome, wanted)
 }
 
-fn kept_code(block: Block, code: u16, gain: F64) -> u16 {
+fn code_after_gain(block: Block, code: u16, gain: F64) -> u16 {
   if gain < 0.0 { block.top_code - code } else { code }
 }
 
 // The nearest scale, if it's one that could be loaded and leaves each entry within half a step.
-fn scale_that_keeps(block: Block, codes: [u16], gain: F64) -> Exact? {
+fn scale_that_absorbs(block: Block, codes: [u16], gain: F64) -> Exact? {
   ideal = Exact(block.scale()).times(Exact(gain.abs()))
   (gain_fraction, gain_exponent) = gain.abs().frexp()
   (fraction, exponent) = (gain_fraction * F64(block.multiplier)).frexp()

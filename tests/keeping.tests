@@ -3,7 +3,7 @@ import quantized { Format, Range, Vector, load, quantize }
 import random { Rng }
 import ./helpers/exact { Exact, exactly, products, sums }
 import ./helpers/layout { BlockFields, Fields }
-import ./helpers/rules { expect_bounded, expect_clipping_pays, expect_stored, max_reach }
+import ./helpers/rules { expect_bounded, expect_clipping_pays, expect_stored, max_range_end }
 import ./helpers/samples { any_format, any_gain, any_vector, codes_of, eight_bits, gauge }
 import ./helpers/saved { expect_same }
 
@@ -94,7 +94,7 @@ test "a call that changes no number changes no stored value" (seed: u32, size: u
 fn expect_unchanged(before: Vector, after: Vector) {
   floats = after.to_floats()
   for i, held in before.to_floats().chunks(before.format.block_size).list() {
-    if held.all(float => float.abs() < max_reach) {
+    if held.all(float => float.abs() < max_range_end) {
       expect floats[i * before.format.block_size..][..held.size] == held
     }
   }

@@ -2,7 +2,7 @@
 import quantized { Format, Vector, load_all, quantize }
 import random
 import ./helpers/exact { exactly, multiples, sums }
-import ./helpers/rules { expect_bounded, max_reach }
+import ./helpers/rules { expect_bounded, max_range_end }
 import ./helpers/samples {
   any_vector, eight_bits, empty_vector, gauge, gauge_readings, two_bit_signs,
 }
@@ -99,7 +99,7 @@ test "a difference is right whatever scaling either vector has" (seed: u32, size
   // A bound covers clipping too. So unless a difference may be too large for any range, it also has
   // to be within a few steps of 16 bits.
   peak = (a.to_floats() + b.to_floats()).map(float => float.abs()).max() else 0.0
-  if peak > max_reach / 4.0 { return }
+  if peak > max_range_end / 4.0 { return }
   expect difference.clipped == 0
   for i, float in difference.to_floats() {
     expect wanted[i].is_within(peak.ldexp(-14) + 1.0.ldexp(-1059), float)

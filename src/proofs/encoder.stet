@@ -36,22 +36,22 @@ proof fn squared_error_is_between(grid: Grid, unit: Unit, values: [Value], numbe
   }
 }
 
-proof fn is_really_better(better: Grid, fitted: Plan, unit: Unit, values: [Value], numbers: [Int]) {
+proof fn is_really_better(better: Grid, fit: Plan, unit: Unit, values: [Value], numbers: [Int]) {
   spec most = clipping.most_squared_error(values, better)
-  spec least = clipping.least_squared_error(values, fitted.grid)
+  spec least = clipping.least_squared_error(values, fit.grid)
 
-  require units.stand_for(values, unit, numbers), fitted.serves(unit, numbers)
+  require units.stand_for(values, unit, numbers), fit.serves(unit, numbers)
   require most < least, every value in values { value.abs() <= max_end }
 
-  claim better.points(unit).squared_error(numbers) < fitted.points().squared_error(numbers)
+  claim better.points(unit).squared_error(numbers) < fit.points().squared_error(numbers)
 
   squared_error_is_between(better, unit, values, numbers)
-  squared_error_is_between(fitted.grid, unit, values, numbers)
+  squared_error_is_between(fit.grid, unit, values, numbers)
   scaling_keeps_order(most, least, squared(two_to(unit)))
   prove every i, number in numbers {
-    fitted.points().error(number) == fitted.grid.points(unit).error(number)
+    fit.points().error(number) == fit.grid.points(unit).error(number)
   } by {
-    fitted.rounds_alike(unit, values[i], number)
+    fit.rounds_alike(unit, values[i], number)
   }
 }
 
@@ -108,12 +108,12 @@ proof fn one_more_block_is_stored(
     == more.count(number => points.clip(number))
 }
 
-proof fn span_is_fitted(values: [Int], unit: Int, numbers: [Int]) {
+proof fn spans_agree(values: [Int], unit: Int, numbers: [Int]) {
   spec rounded = numbers.map(number => units.in_units(number, unit))
 
   require units.stand_for(values, unit, numbers)
 
-  claim rules.fitted_span(values) == rules.fitted_span(rounded)
+  claim rules.span_around(values) == rules.span_around(rounded)
 
   prove every i, value in values {
     min(max(value, -max_end), max_end) == min(max(rounded[i], -max_end), max_end)

@@ -58,7 +58,7 @@ pub proof fn Operand.kept_points_reach(
   format: Format,
   index: Int,
 ) {
-  spec kept = rules.kept(numbers, block_index, format, self)
+  spec kept = rules.kept_from(numbers, block_index, format, self)
 
   require 0 <= index < numbers.size
 
@@ -150,7 +150,7 @@ proof fn max_is_rounded(a: Int, b: Int, unit_size: Int, exact_a: Int, exact_b: I
 }
 
 proof fn limit_is_exact(numbers: [Int], value: Int, number: Int) {
-  spec unit = rules.fitted_unit(numbers)
+  spec unit = rules.working_unit(numbers)
 
   require exact.lowest(numbers) <= number <= exact.highest(numbers)
   require units.is_rounded(value, two_to(unit), number)
@@ -159,7 +159,7 @@ proof fn limit_is_exact(numbers: [Int], value: Int, number: Int) {
 
   prove (value.abs() < max_end) == (number.abs() < max_end * two_to(unit))
   if number.abs() < two_to(1022) {
-    rules.is_within_reach(numbers, number)
+    rules.is_inside_longest_span(numbers, number)
   } else {
     exact.exponent_rises(unit, grid.range_bits)
     exact.exponent_rises(unit + grid.range_bits, units.max_unit - unit)
@@ -168,7 +168,7 @@ proof fn limit_is_exact(numbers: [Int], value: Int, number: Int) {
 
 // A stored mantissa has 15 to 31 bits, and working units give the peak 44 unless it's tiny.
 proof fn shift_is_in_range(numbers: [Int], block: Block, level: Code) {
-  spec unit = rules.fitted_unit(numbers)
+  spec unit = rules.working_unit(numbers)
   spec peak = level * block.step()
 
   require rules.can_be_fitted(numbers), level > 0
@@ -177,8 +177,8 @@ proof fn shift_is_in_range(numbers: [Int], block: Block, level: Code) {
   claim 2 <= block.exponent - unit <= 29
 
   peak_has_bounds(block, level)
-  rules.is_within_reach(numbers, exact.lowest(numbers))
-  rules.is_within_reach(numbers, exact.highest(numbers))
+  rules.is_inside_longest_span(numbers, exact.lowest(numbers))
+  rules.is_inside_longest_span(numbers, exact.highest(numbers))
   if block.exponent - unit > 29 {
     exact.exponent_rises(unit, grid.range_bits)
     exact.exponent_rises(unit + grid.range_bits, block.exponent - unit - 30)

@@ -41,7 +41,7 @@ proof fn point_is_in_reach(grid: Grid, unit: Unit, code: Code) {
 }
 
 proof fn value_is_in_reach(value: Int, unit: Unit) {
-  require value.abs() < max_reach
+  require value.abs() < beyond_any_grid
   claim (value * two_to(unit)).abs() < two_to(1023)
 
   exact.exponent_rises(unit, range_bits + 1)

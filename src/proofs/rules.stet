@@ -53,7 +53,7 @@ pub proof fn close_point_is_allowed(points: Points, code: Int, number: Int) {
 }
 
 // The points of `:fit` reach all of a block's numbers, unless one is too large for any range.
-pub proof fn unclipped_points_reach(
+pub proof fn points_of_fit_reach(
   numbers: [Int],
   block_index: Int,
   format: Format,
@@ -61,26 +61,26 @@ pub proof fn unclipped_points_reach(
   index: Int,
 ) {
   require 0 <= index < numbers.size, can_be_fitted(numbers)
-  claim not unclipped(numbers, block_index, format, operands).clip(numbers[index])
+  claim not chosen_by_fit(numbers, block_index, format, operands).clip(numbers[index])
 
   if operands.size == 0 {
-    fitted_points_reach(numbers, format.bits, index)
+    fresh_points_reach(numbers, format.bits, index)
   } else {
     operands[0].kept_points_reach(numbers, block_index, format, index)
-    unclipped_points_reach(numbers, block_index, format, operands[1..], index)
+    points_of_fit_reach(numbers, block_index, format, operands[1..], index)
   }
 }
 
-proof fn fitted_points_reach(numbers: [Int], bits: Bits, index: Int) {
+proof fn fresh_points_reach(numbers: [Int], bits: Bits, index: Int) {
   require 0 <= index < numbers.size
   require every number in numbers { number.abs() < two_to(units.max_unit + range_bits) }
-  claim not fitted(numbers, bits).clip(numbers[index])
+  claim not fitted_afresh(numbers, bits).clip(numbers[index])
 
-  unit = fitted_unit(numbers)
+  unit = working_unit(numbers)
   values = numbers.map(number => units.in_units(number, unit))
-  is_within_reach(numbers, numbers[index])
+  is_inside_longest_span(numbers, numbers[index])
   prove values[index].abs() < max_end
-  code_is_allowed(Grid.covering(fitted_span(values), bits), unit, values[index], numbers[index])
+  code_is_allowed(Grid.covering(span_around(values), bits), unit, values[index], numbers[index])
 }
 
 // A fixed range's points stop within half a step of its ends, and clip nothing between those.
@@ -95,8 +95,8 @@ pub proof fn fixed_points_keep_to(ends: [Int], bits: Bits, number: Int) {
     not points.clip(number)
   }
 
-  unit = fitted_unit(ends)
-  grid = Grid.within(fitted_span(ends.map(end => units.in_units(end, unit))), bits)
+  unit = working_unit(ends)
+  grid = Grid.within(span_around(ends.map(end => units.in_units(end, unit))), bits)
   half_step = grid.step() / 2
   grid.marks_are_even(0)
   prove points == grid.points(unit)
@@ -105,7 +105,7 @@ pub proof fn fixed_points_keep_to(ends: [Int], bits: Bits, number: Int) {
   ends_are_on_same_side(ends, unit, grid.low() + half_step)
   ends_are_on_same_side(ends, unit, grid.high() - half_step)
   if low <= number <= high and number.abs() < two_to(units.max_unit + range_bits) {
-    is_within_reach(ends, number)
+    is_inside_longest_span(ends, number)
     is_inside_span(ends, unit, number, grid.low() - half_step, grid.high() + half_step)
   }
 }
@@ -115,7 +115,7 @@ proof fn ends_are_on_same_side(numbers: [Int], unit: Int, mark: Int) {
   spec values = numbers.map(number => units.in_units(number, unit))
   spec exact_mark = mark * two_to(unit)
 
-  require mark % 2 == 0, mark.abs() < grid.max_reach
+  require mark % 2 == 0, mark.abs() < grid.beyond_any_grid
 
   claim (exact.highest(numbers) - exact_mark).sign() == (exact.highest(values) - mark).sign()
   claim (exact.lowest(numbers) - exact_mark).sign() == (exact.lowest(values) - mark).sign()
@@ -126,12 +126,12 @@ proof fn ends_are_on_same_side(numbers: [Int], unit: Int, mark: Int) {
 
 // Even marks around the numbers' span are around any number between them that a span can reach.
 proof fn is_inside_span(numbers: [Int], unit: Int, number: Int, below: Int, above: Int) {
-  spec span = fitted_span(numbers.map(other => units.in_units(other, unit)))
+  spec span = span_around(numbers.map(other => units.in_units(other, unit)))
 
   require exact.lowest(numbers) <= number <= exact.highest(numbers)
   require number.abs() < max_end * two_to(unit)
-  require below % 2 == 0, -grid.max_reach < below <= span.low
-  require above % 2 == 0, span.high <= above < grid.max_reach
+  require below % 2 == 0, -grid.beyond_any_grid < below <= span.low
+  require above % 2 == 0, span.high <= above < grid.beyond_any_grid
 
   claim below * two_to(unit) <= number <= above * two_to(unit)
 
@@ -143,12 +143,12 @@ proof fn is_inside_span(numbers: [Int], unit: Int, number: Int, below: Int, abov
 }
 
 // A number that's between these, and isn't too large for any range, is inside their longest span.
-pub proof fn is_within_reach(numbers: [Int], number: Int) {
+pub proof fn is_inside_longest_span(numbers: [Int], number: Int) {
   require exact.lowest(numbers) <= number <= exact.highest(numbers)
   require number.abs() < two_to(units.max_unit + range_bits)
-  claim number.abs() < max_end * two_to(fitted_unit(numbers))
+  claim number.abs() < max_end * two_to(working_unit(numbers))
 
-  unit = fitted_unit(numbers)
+  unit = working_unit(numbers)
   peak = min(exact.peak_exponent(numbers), units.max_unit + range_bits)
   prove every i in 0..numbers.size { numbers[i].abs() < two_to(exact.peak_exponent(numbers)) } by {
     is_under_the_peak(numbers, i)

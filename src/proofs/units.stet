@@ -56,7 +56,7 @@ proof fn scaled_up_stands_for(value: Int, ratio: Int, unit: Int, number: Int) {
 
 // A value compares with an even mark just as its number does.
 pub proof fn is_on_same_side(value: Int, unit: Int, number: Int, mark: Int) {
-  require stands_for(value, unit, number), mark % 2 == 0, mark.abs() < max_reach
+  require stands_for(value, unit, number), mark % 2 == 0, mark.abs() < beyond_any_grid
   claim (number < mark * two_to(unit)) == (value < mark)
   claim (number > mark * two_to(unit)) == (value > mark)
 }
@@ -79,8 +79,8 @@ pub proof fn width_follows(value: Value, exponent: Exponent, number: Int) {
 // Any value that stands for a number gives a span the same end as `in_units` does.
 pub proof fn is_same_end(value: Int, unit: Int, number: Int) {
   require stands_for(value, unit, number)
-  claim min(max(value, -max_reach), max_reach)
-    == min(max(in_units(number, unit), -max_reach), max_reach)
+  claim min(max(value, -beyond_any_grid), beyond_any_grid)
+    == min(max(in_units(number, unit), -beyond_any_grid), beyond_any_grid)
 }
 
 proof fn larger_float_is_wider(small: F64, large: F64) {

@@ -4,7 +4,8 @@ import random { Rng }
 import ./exact { Exact, exactly, products, sums, total }
 import ./samples { any_format }
 
-pub const max_reach = 1.0.ldexp(1022)
+// No scaling chooses a range whose ends are further from zero than this.
+pub const max_range_end = 1.0.ldexp(1022)
 const min_step = 1.0.ldexp(-1060)
 
 // `wanted` has the numbers that the vector's last operation had to store in `format`.
@@ -38,7 +39,7 @@ fn qualifies(operand: Vector, format: Format, block_index: Size, numbers: [Exact
   (held_low, held_high) = ends(exactly(held))
   low.compare(held_low) == 0
     and high.compare(held_high) == 0
-    and held.all(float => float.abs() < max_reach)
+    and held.all(float => float.abs() < max_range_end)
 }
 
 fn have_same_points(a: Block, b: Block) -> Bool {
@@ -79,7 +80,7 @@ fn ends(numbers: [Exact]) -> (Exact, Exact) {
     high = high.max(number)
   }
 
-  (low.max(Exact(-max_reach)), high.min(Exact(max_reach)))
+  (low.max(Exact(-max_range_end)), high.min(Exact(max_range_end)))
 }
 
 pub fn expect_rounded(vector: Vector, wanted: [Exact]) {
@@ -117,7 +118,7 @@ fn expect_in_range(stored: Exact, range: Range, step: F64) {
 }
 
 fn may_clip(scaling: Scaling, number: Exact) -> Bool {
-  if not number.is_within(max_reach, 0.0) { return true }
+  if not number.is_within(max_range_end, 0.0) { return true }
   match scaling {
     :fit => false
     :clip_outliers => true
