@@ -1,19 +1,18 @@
-// Builds a vector a block at a time. It's the only code that chooses ranges or rounds entries.
+// Builds a vector a block at a time.
 part proofs/encoder
 
 import ./block { Block }
-import ./clipping
-import ./exact { Numbers, squared, two_to }
-import ./format { Format, Range }
+import ./draft { Draft }
+import ./exact { Numbers }
+import ./format { Format }
 import ./gain { Gain }
-import ./grid { Code, Grid, Span, Value, beyond_any_grid, max_end, max_value, range_bits }
+import ./grid { Value }
 import ./operand { Operand }
-import ./packed { Bits }
 import ./plan { Plan }
 import ./reader { Run }
 import ./rules { Points, points_for }
+import ./scaler { Scaler }
 import ./units { Unit }
-import ./upper
 import ./wide { WideBlock }
 
 pub type Encoder {
@@ -24,9 +23,8 @@ pub type Encoder {
 
   // The vectors whose scales a block may keep. The first that qualifies is chosen.
   pub readonly operands: [Operand],
-
-  // The current block, in working units. It's kept here so that its memory is reused.
-  values: List<Value> = [],
+  scaler: Scaler,
+  draft: Draft,
 
   // The exact numbers that it has been given.
   pub readonly numbers: ProofOnly<Numbers> = proof_only(Numbers([])),
@@ -34,6 +32,7 @@ pub type Encoder {
   // Whether a block got its scale from a gain, and not from the format's scaling.
   pub readonly has_kept_codes: ProofOnly<Bool> = proof_only(false),
 } where clipped <= codes.size <= blocks.size * format.block_size
+  claim identical(@scaler.format, @format) and @draft.fixed_unit == @scaler.fixed_unit()
   claim (@blocks.size - 1) * @format.block_size < @codes.size
   claim every code in @codes { code < 1 << @format.bits }
   claim every block in @blocks { block.zero_point < 1 << @format.bits }
@@ -52,7 +51,8 @@ spec fn Encoder.accepts(self, size: Int) -> Bool {
 pub fn Encoder.new(format: Format, size: Size, operands: [Operand] = []) -> Encoder {
   claim result.format.block_size == format.block_size
 
-  var encoder = Encoder { format, operands }
+  scaler = Scaler(format)
+  var encoder = Encoder { format, operands, scaler, draft: Draft(scaler.fixed_unit()) }
   encoder.codes.reserve_exact(size)
   encoder.blocks.reserve_exact(size.ceil_div(format.block_size))
   encoder
@@ -64,11 +64,8 @@ pub fn Encoder.push_floats(edit self, floats: [F64]) {
   proved require @accepts(floats.size), every float in floats { float.is_finite() }
   claim @numbers.list == old @numbers.list + exact.of_floats(floats)
 
-  peak_exponent = units.peak_exponent(floats)
-  unit = @unit_for(peak_exponent)
-  @resize_values(floats.size)
-  units.from_floats(floats, unit, edit @values)
-  @push_values(proof_only(Numbers(exact.of_floats(floats))), unit, peak_exponent, 0.0)
+  @draft.set_floats(floats)
+  @push_draft()
 }
 
 pub fn Encoder.push_wide(edit self, wide: WideBlock) {
@@ -77,11 +74,8 @@ pub fn Encoder.push_wide(edit self, wide: WideBlock) {
   claim @numbers.list == old @numbers.list + wide.numbers.list
   claim @blocks.size == old @blocks.size + 1
 
-  peak_exponent = wide.peak_exponent()
-  unit = @unit_for(peak_exponent)
-  @resize_values(wide.size())
-  wide.to_units(unit, edit @values)
-  @push_values(wide.numbers, unit, peak_exponent, wide.error_bound)
+  @draft.set_wide(wide)
+  @push_draft()
 }
 
 // Adds a block times a gain. `wide` is only passed in so that its memory is reused.
@@ -156,106 +150,37 @@ simd fn Encoder.push_scaled(edit self, run: Run, gain: Gain) -> Bool {
   true
 }
 
-// The working unit and the current values are the right ones for a block of these numbers.
-spec fn Encoder.is_ready(self, numbers: [Int], unit: Int) -> Bool {
-  ends = if @format.scaling is :fixed(range) {
-    exact.of_floats([range.low, range.high])
-  } else {
-    numbers
-  }
+fn Encoder.push_draft(edit self) {
+  spec more = (old @draft).numbers.list
 
-  unit == rules.working_unit(ends) and units.stand_for(@values, unit, numbers)
-}
+  require @draft.values.size <= @format.block_size
+  proved require @accepts(@draft.values.size), @scaler.accepts(@draft)
+  claim @numbers.list == old @numbers.list + more and @blocks.size == old @blocks.size + 1
 
-// A fixed range ignores the block's peak, or one huge entry would cost the others their precision.
-fn Encoder.unit_for(self, peak_exponent: Int) -> Unit {
-  units.for_peak(match @format.scaling {
-    :fit | :clip_outliers => peak_exponent
-    :fixed(range) => units.peak_exponent([range.low, range.high])
-  })
-}
-
-fn Encoder.choose_plan(self, numbers: ProofOnly<Numbers>, unit: Unit) -> Plan {
-  proved require @is_ready(numbers.list, unit)
-  claim result.points().suit(numbers.list, @blocks.size, @format, @operands)
-  claim result.serves(unit, numbers.list) and result.points().are_sound(@format)
-
-  if @format.scaling is :fixed(range) {
-    return Plan(Grid.within(span_of_range(range, unit), @format.bits), unit)
-  }
-
-  proof spans_agree(@values, unit, numbers.list)
-  span = span_of(@values)
-  fit = @plan_for_fit(numbers, span, unit)
-  if @format.scaling is :fit { return fit }
-
-  better = clipping.better_grid(@values, span, @format.bits, fit.grid) else return fit
-  proof is_really_better(better, fit, unit, @values, numbers.list)
-  Plan(better, unit)
-}
-
-inline fn Encoder.plan_for_fit(self, numbers: ProofOnly<Numbers>, span: Span, unit: Unit) -> Plan {
-  spec fit = rules.chosen_by_fit(numbers.list, @blocks.size, @format, @operands)
-
-  proved require rules.have_span(numbers.list, span, unit), @format.scaling is not :fixed(_)
-  claim result.points() == fit
-  claim result.serves(unit, numbers.list) and result.points().are_sound(@format)
-
-  for i, operand in @operands {
-    invariant fit == rules.chosen_by_fit(numbers.list, @blocks.size, @format, @operands[i..])
-
-    if operand.kept_plan(numbers, @blocks.size, @format, span, unit) is some(kept) { return kept }
-  }
-
-  Plan(Grid.covering(span, @format.bits), unit)
-}
-
-fn Encoder.resize_values(edit self, size: Size) {
-  claim @values.size == size
-
-  @values.truncate(size)
-  @values.grow_to(size, 0)
-}
-
-// Stores the current block, whose exact numbers are `more`. They're all under 2^peak_exponent.
-fn Encoder.push_values(
-  edit self,
-  more: ProofOnly<Numbers>,
-  unit: Unit,
-  peak_exponent: Int,
-  earlier_error: F64,
-) {
-  require @values.size <= @format.block_size
-  proved require @accepts(@values.size), @is_ready(more.list, unit)
-  claim @numbers.list == old @numbers.list + more.list and @blocks.size == old @blocks.size + 1
-
-  plan = @choose_plan(more, unit)
+  plan = @scaler.choose_plan(@draft, @blocks.size, @operands)
   start = @codes.size
-  @codes.grow_by(@values.size, 0)
-  loss = plan.grid.encode(@values, plan.first_code, edit @codes[start..])
+  @codes.grow_by(@draft.values.size, 0)
+  loss = plan.grid.encode(@draft.values, plan.first_code, edit @codes[start..])
   @clipped += loss.clipped
-  @blocks.push(Block {
-    ..plan.block,
-    error_bound: upper.sum(earlier_error, error_bound(loss.largest_error, unit, peak_exponent)),
-  })
+  @blocks.push(Block { ..plan.block, error_bound: @draft.error_bound(loss.largest_error) })
 
-  @numbers = proof_only(Numbers(@numbers.list + more.list))
+  @numbers = proof_only(Numbers(@numbers.list + more))
   proof {
     block = @blocks[@blocks.size - 1]
     prove Points.of_block(block) == plan.points()
     prove @codes == old @codes + @codes[start..]
     prove plan.block.zero_point <= plan.block.top_code < 1 << @format.bits
-    prove plan.reaches(unit, more.list[0])
+    prove plan.reaches(@draft.unit, more[0])
     prove plan.first_code + plan.grid.top_code <= plan.block.top_code
     prove every code in @codes[start..] { code <= plan.block.top_code }
     if not @has_kept_codes {
-      one_more_block_is_scaled(old @numbers.list, old @blocks, @format, @operands, more.list, block)
+      one_more_block_is_scaled(old @numbers.list, old @blocks, @format, @operands, more, block)
     }
 
-    block_is_stored(plan, unit, @values, more.list)
-    if @format.scaling is :fit and rules.can_be_fitted(more.list) {
-      prove every i, number in more.list { not plan.points().clip(number) } by {
-        rules.points_of_fit_reach(more.list, old @blocks.size, @format, @operands, i)
+    block_is_stored(plan, @draft.unit, @draft.values, more)
+    if @format.scaling is :fit and rules.can_be_fitted(more) {
+      prove every i, number in more { not plan.points().clip(number) } by {
+        rules.points_of_fit_reach(more, old @blocks.size, @format, @operands, i)
       }
 
       prove loss.clipped == 0
@@ -267,51 +192,9 @@ fn Encoder.push_values(
       old @blocks,
       @format,
       old @clipped,
-      more.list,
+      more,
       @codes[start..],
       block,
     )
   }
-}
-
-// Allows for what the numbers lost on their way to working units.
-fn error_bound(largest_error: Int, unit: Unit, peak_exponent: Int) -> F64 {
-  // Such a value may have saturated. But clipping moves a number toward zero, so its peak will do.
-  if largest_error > max_value / 2 { return upper.scaled(1, peak_exponent) }
-
-  // An odd error comes from a value that may have been rounded, by less than a unit.
-  upper.scaled(largest_error.round_up(2), unit)
-}
-
-// The grid that every block with this fixed range gets, and its working unit.
-pub fn fixed_grid(range: Range, bits: Bits) -> (Grid, Unit) {
-  claim result.0.points(result.1) == rules.fixed(exact.of_floats([range.low, range.high]), bits)
-  claim result.0.top_code < 1 << bits
-
-  unit = units.for_peak(units.peak_exponent([range.low, range.high]))
-  (Grid.within(span_of_range(range, unit), bits), unit)
-}
-
-fn span_of_range(range: Range, unit: Unit) -> Span {
-  spec numbers = exact.of_floats([range.low, range.high])
-
-  claim result == rules.span_around(numbers.map(number => units.in_units(number, unit)))
-
-  ends: [Value; 2] = [units.from_float(range.low, unit), units.from_float(range.high, unit)]
-  proof spans_agree(ends, unit, numbers)
-  span_of(ends)
-}
-
-// Only a number of over 2^1022 is past max_end. It's left outside the span, so it saturates.
-simd fn span_of(values: [Value]) -> Span {
-  claim result == rules.span_around(values)
-  claim result.is_at_limit() or result.includes(values)
-
-  var low = 0, high = 0
-  for value in values {
-    low = min(low, value)
-    high = max(high, value)
-  }
-
-  Span { low: max(low, -max_end), high: min(high, max_end) }
 }

@@ -2,13 +2,13 @@
 part proofs/soundness
 
 import ./block { Block }
-import ./encoder { fixed_grid }
 import ./exact { two_to }
 import ./format { Format, Range }
-import ./grid { Grid, range_bits }
+import ./grid { range_bits }
 import ./packed { Bits, Packed }
 import ./rules { Points }
-import ./units { Unit }
+import ./scaler { FixedGrid }
+import ./units
 
 // A range may end some way past 2^1022, but never reaches 2^1023. So each code is a finite float.
 pub const out_of_reach_exponent = units.max_unit + range_bits + 1
@@ -24,15 +24,15 @@ pub fn check(format: Format, blocks: [Block], codes: Packed) -> Bool {
     return blocks.all(block => block.top_code == full_top_code)
   }
 
-  (fixed, unit) = fixed_grid(range, format.bits)
+  fixed = FixedGrid(range, format.bits)
   prove every block in blocks {
-    has_grid(block, fixed, unit) == (Points.of_block(block) == fixed.points(unit))
+    has_grid(block, fixed) == (Points.of_block(block) == fixed.points())
   } by {
-    same_points_have_same_scale(block, fixed, unit)
+    same_points_have_same_scale(block, fixed)
   }
 
-  if not blocks.all(block => has_grid(block, fixed, unit)) { return false }
-  codes.are_at_most(fixed.top_code)
+  if not blocks.all(block => has_grid(block, fixed)) { return false }
+  codes.are_at_most(fixed.grid.top_code)
 }
 
 // The block's range includes zero, and doesn't reach too far from it.
@@ -45,9 +45,9 @@ pub fn is_in_reach(block: Block) -> Bool {
   reach == 0 or reach.bit_width() + block.exponent <= out_of_reach_exponent
 }
 
-fn has_grid(block: Block, grid: Grid, unit: Unit) -> Bool {
-  block.multiplier == grid.multiplier
-    and block.exponent == unit + grid.shift
-    and block.zero_point == grid.zero_point
-    and block.top_code == grid.top_code
+fn has_grid(block: Block, fixed: FixedGrid) -> Bool {
+  block.multiplier == fixed.grid.multiplier
+    and block.exponent == fixed.unit + fixed.grid.shift
+    and block.zero_point == fixed.grid.zero_point
+    and block.top_code == fixed.grid.top_code
 }

@@ -19,9 +19,10 @@ proof fn width_decides_reach(mantissa: Size, exponent: Int) {
 }
 
 // A multiplier's range is one power of two, so there's just one way to write a step.
-proof fn same_points_have_same_scale(block: Block, grid: Grid, unit: Unit) {
-  claim has_grid(block, grid, unit) == (Points.of_block(block) == grid.points(unit))
+proof fn same_points_have_same_scale(block: Block, fixed: FixedGrid) {
+  claim has_grid(block, fixed) == (Points.of_block(block) == fixed.points())
 
+  (grid, unit) = (fixed.grid, fixed.unit)
   exponent = unit + grid.shift
   exact.exponent_rises(unit, grid.shift)
   if exponent < block.exponent {

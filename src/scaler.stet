@@ -1,0 +1,113 @@
+// Chooses the range that a block is rounded to, as its format's scaling says.
+//
+// It asks src/operand.stet whether an operand's scale can be kept, and src/clipping.stet whether
+// outliers are worth clipping. A block whose scale absorbs a gain isn't rounded, and needs no
+// range.
+part proofs/scaler
+
+import ./clipping
+import ./draft { Draft }
+import ./exact { squared, two_to }
+import ./format { Format, Range }
+import ./grid { Grid, Span, Value, max_end }
+import ./operand { Operand }
+import ./packed { Bits }
+import ./plan { Plan }
+import ./rules { Points }
+import ./units { Unit }
+
+// What every block with a fixed range is rounded to.
+pub data FixedGrid { grid: Grid, unit: Unit }
+
+pub spec fn FixedGrid.points(self) -> Points { @grid.points(@unit) }
+
+pub fn FixedGrid.new(range: Range, bits: Bits) -> FixedGrid {
+  spec numbers = exact.of_floats([range.low, range.high])
+
+  claim result.points() == rules.fixed(numbers, bits)
+  claim result.grid.top_code < 1 << bits
+
+  unit = units.for_peak(units.peak_exponent([range.low, range.high]))
+  ends: [Value; 2] = [units.from_float(range.low, unit), units.from_float(range.high, unit)]
+  proof spans_agree(ends, unit, numbers)
+  FixedGrid { grid: Grid.within(span_of(ends), bits), unit }
+}
+
+pub type Scaler { pub readonly format: Format, fixed: FixedGrid? }
+  claim (@fixed is none) == (@format.scaling is not :fixed(_))
+  claim if @fixed is some(fixed) { fixed.points().are_sound(@format) }
+
+pub inline fn Scaler.new(format: Format) -> Scaler {
+  fixed: FixedGrid? = if format.scaling is :fixed(range) {
+    FixedGrid(range, format.bits)
+  } else {
+    none
+  }
+
+  Scaler { format, fixed }
+}
+
+pub inline fn Scaler.fixed_unit(self) -> Unit? { @fixed?.unit }
+
+// The draft holds a block in the unit that this scaler's ranges are in.
+pub spec fn Scaler.accepts(self, draft: Draft) -> Bool {
+  draft.fixed_unit == @fixed_unit() and draft.holds(draft.numbers.list)
+}
+
+// Chooses for a block of floats, or of a result that's worked out from these operands.
+pub fn Scaler.choose_plan(self, draft: Draft, block_index: Size, operands: [Operand]) -> Plan {
+  proved require @accepts(draft)
+  claim result.points().suit(draft.numbers.list, block_index, @format, operands)
+  claim result.serves(draft.unit, draft.numbers.list) and result.points().are_sound(@format)
+
+  if @fixed is some(fixed) { return Plan(fixed.grid, fixed.unit) }
+
+  proof spans_agree(draft.values, draft.unit, draft.numbers.list)
+  span = span_of(draft.values)
+  fit = @plan_for_fit(draft, span, block_index, operands)
+  if @format.scaling is :fit { return fit }
+
+  better = clipping.better_grid(draft.values, span, @format.bits, fit.grid) else return fit
+  proof is_really_better(better, fit, draft.unit, draft.values, draft.numbers.list)
+  Plan(better, draft.unit)
+}
+
+// Keeps the scale of the first operand that qualifies, or else fits the span afresh.
+inline fn Scaler.plan_for_fit(
+  self,
+  draft: Draft,
+  span: Span,
+  block_index: Size,
+  operands: [Operand],
+) -> Plan {
+  spec numbers = draft.numbers.list
+  spec chosen = rules.chosen_by_fit(numbers, block_index, @format, operands)
+
+  proved require rules.have_span(numbers, span, draft.unit), @format.scaling is not :fixed(_)
+  claim result.points() == chosen
+  claim result.serves(draft.unit, numbers) and result.points().are_sound(@format)
+
+  for i, operand in operands {
+    invariant chosen == rules.chosen_by_fit(numbers, block_index, @format, operands[i..])
+
+    if operand.kept_plan(draft.numbers, block_index, @format, span, draft.unit) is some(kept) {
+      return kept
+    }
+  }
+
+  Plan(Grid.covering(span, @format.bits), draft.unit)
+}
+
+// Only a number of over 2^1022 is past max_end. It's left outside the span, so it saturates.
+simd fn span_of(values: [Value]) -> Span {
+  claim result == rules.span_around(values)
+  claim result.is_at_limit() or result.includes(values)
+
+  var low = 0, high = 0
+  for value in values {
+    low = min(low, value)
+    high = max(high, value)
+  }
+
+  Span { low: max(low, -max_end), high: min(high, max_end) }
+}
