@@ -9,21 +9,24 @@ pub module
 // a fact that removes a guard has a short claim to itself. test/release.sh checks this.
 must not panic
 
-part src/proofs/saved, src/proofs/vector
+part src/proofs/saved
 
 import ./src/block { bytes_per_block, read_blocks }
 import ./src/dot_product
+import ./src/draft { Draft }
 import ./src/encoder { Encoder }
 import ./src/exact
 import ./src/format as formats
 import ./src/gain { Gain }
 import ./src/header { Header, checksum_size, header_size, last_checksum }
 import ./src/layout
+import ./src/multiples
 import ./src/operand { Operand }
 import ./src/operation { Operation }
 import ./src/packed { Packed }
-import ./src/reader { Reader, Run, have_blocks, stored_numbers }
+import ./src/reader { Reader, have_blocks, stored_numbers }
 import ./src/rules
+import ./src/scaler { Scaler }
 import ./src/soundness
 import ./src/wide { WideBlock }
 
@@ -91,7 +94,7 @@ pub type Vector {
   // How many entries were clipped by the operation that made this vector. Those were more than half
   // a step past an end of their block's range, and were stored as that end.
   pub readonly clipped: Size,
-  codes: Packed,
+  internal readonly codes: Packed,
 } where clipped <= codes.size <= blocks.size * format.block_size
   claim have_blocks(@codes, @blocks, @format.block_size)
   claim @codes.bits == @format.bits and rules.are_sound(@codes.list(), @blocks, @format)
@@ -135,12 +138,14 @@ pub fn quantize(floats: [F64], format: Format) -> Vector fails NotFinite {
   claim terminates
 
   if floats.find_where(float => not float.is_finite()) is some(index) { fail NotFinite { index } }
-  var encoder = Encoder(format, floats.size)
+  scaler = Scaler(format)
+  var encoder = Encoder(format, floats.size), draft = Draft(scaler.fixed_unit())
   for start in 0..floats.size by format.block_size {
     invariant start == encoder.blocks.size * format.block_size
-    invariant encoder.numbers.list == exact.of_floats(floats[..start])
+    invariant encoder.numbers.list == exact.of_floats(floats[..start]) and encoder.is_scaled([])
 
-    encoder.push_floats(floats[start..].first_items(format.block_size))
+    draft.set_floats(floats[start..].first_items(format.block_size))
+    encoder.push_rounded(draft, scaler.choose_plan(draft, encoder.blocks.size, []))
   }
 
   finish(encoder)
@@ -149,8 +154,7 @@ pub fn quantize(floats: [F64], format: Format) -> Vector fails NotFinite {
 fn finish(take encoder: Encoder) -> Vector {
   claim result.format.block_size == encoder.format.block_size
   claim result.rounds(encoder.numbers.list, encoder.format)
-  claim encoder.has_kept_codes
-    or result.stores_from(encoder.numbers.list, encoder.format, encoder.operands)
+  claim identical(result.blocks, encoder.blocks) and result.clipped == encoder.clipped
 
   proof encoder.is_sound()
   codes = Packed(encoder.codes, encoder.format.bits)
@@ -268,45 +272,7 @@ pub fn Vector.times(self, gain: F64) -> Vector fails GainNotFinite {
   claim terminates
 
   if not gain.is_finite() { fail GainNotFinite {} }
-
-  // A gain makes no new outliers, so there's no search for any.
-  scaling: Scaling = if @format.scaling is :clip_outliers { :fit } else { @format.scaling }
-  var encoder = Encoder(Format { ..@format, scaling }, @size())
-  @encode_multiples(Gain(gain), edit encoder)
-  multiples = finish(encoder)
-  proof multiples.suits_format(numbers, @format)
-  Vector { ..multiples, format: @format }
-}
-
-fn Vector.encode_multiples(self, gain: Gain, edit encoder: Encoder) {
-  spec numbers = exact.multiples(@numbers(), gain.number())
-
-  require encoder.format.block_size == @format.block_size
-  proved require encoder.blocks.size == 0, rules.allow_same_blocks(@format, encoder.format)
-  claim encoder.numbers.list == numbers
-  claim if gain.is_one() { rules.have_same_points(encoder.blocks, @blocks) }
-
-  var codes = List.filled(min(@format.block_size, @size()), u16(0)), wide = WideBlock()
-  for start in 0..@size() by @format.block_size {
-    invariant start == encoder.blocks.size * @format.block_size
-    invariant encoder.numbers.list == numbers[..start]
-    invariant codes.size == min(@format.block_size, @size())
-    invariant if gain.is_one() {
-      rules.have_same_points(encoder.blocks, @blocks[..encoder.blocks.size])
-    }
-
-    codes.truncate(@size() - start)
-    @codes.unpack(start, edit codes)
-    run = Run { block: @blocks[start / @format.block_size], codes }
-    proof {
-      index_splits(encoder.blocks.size, 0, @format.block_size)
-      @has_run(encoder.blocks.size, run)
-      prove rules.Points.of_block(run.block).are_sound(encoder.format)
-      prove exact.multiples(run.numbers(), gain.number()) == numbers[start..start + codes.size]
-    }
-
-    encoder.push_multiples(run, gain, edit wide)
-  }
+  finish(multiples.encode(self, Gain(gain)))
 }
 
 // Adds up the products of the entries exactly, in integers, and rounds the total to a float.
@@ -488,14 +454,17 @@ fn compute(take operation: Operation, operands: [Operand], size: Size, format: F
   claim terminates
 
   spec numbers = operation.remaining()
-  var encoder = Encoder(format, size, operands), wide = WideBlock()
+  scaler = Scaler(format)
+  var encoder = Encoder(format, size), draft = Draft(scaler.fixed_unit()), wide = WideBlock()
   for start in 0..size by format.block_size {
     invariant operation.remaining() == numbers[start..] and encoder.numbers.list == numbers[..start]
     invariant start == encoder.blocks.size * format.block_size
     invariant operation.unread() == size - start
+    invariant encoder.is_scaled(operands)
 
     operation.fill(edit wide, min(format.block_size, size - start))
-    encoder.push_wide(wide)
+    draft.set_wide(wide)
+    encoder.push_rounded(draft, scaler.choose_plan(draft, encoder.blocks.size, operands))
   }
 
   finish(encoder)

@@ -41,9 +41,10 @@ pub inline fn Gain.times_bound(self, bound: F64) -> F64 {
   if @magnitude == 1.0 { bound } else { upper.product(bound, @magnitude) }
 }
 
-// Returns the block in which the run's codes, after `Gain.code`, stand for their products. It's
-// none if no block can have the scale for that, or if an entry would be over half a step off.
-pub inline fn Gain.scaled_block(self, run: Run) -> Block? {
+// Returns the run's block with the gain in its scale. There its codes, after `Gain.code`, stand for
+// their products with no new rounding. It's none if no block can have that scale, or if an entry
+// would be over half a step off.
+pub inline fn Gain.absorbed_in_scale(self, run: Run) -> Block? {
   proved require run.is_in_range()
   claim if result is some(block) {
     Points.of_block(block).are_in_reach() and block.top_code == run.block.top_code
@@ -87,7 +88,7 @@ pub inline fn Gain.scaled_block(self, run: Run) -> Block? {
   if soundness.is_in_reach(block) { block } else { none }
 }
 
-// The code, kept or mirrored in the new block, is within half a step of its exact product.
+// The code, as it is or mirrored in the new block, is within half a step of its exact product.
 pub spec fn Gain.is_close(self, before: Block, after: Block, code: Int) -> Bool {
   stored = after.number(if @mantissa < 0 { before.top_code - code } else { code })
   2 * (exact.product(before.number(code), @number()) - stored).abs() <= after.step()

@@ -29,6 +29,10 @@ pub spec fn Points.clip(self, number: Int) -> Bool {
   2 * (@at(0) - number) > @step or 2 * (number - @at(@top_code)) > @step
 }
 
+pub spec fn Points.clip_none(self, numbers: [Int]) -> Bool {
+  every number in numbers { not @clip(number) }
+}
+
 // How far a number is from the nearest point.
 pub spec fn Points.error(self, number: Int) -> Int {
   opaque
@@ -202,14 +206,6 @@ pub spec fn Points.are_sound(self, format: Format) -> Bool {
     :fit | :clip_outliers => @top_code == (1 << format.bits) - 1
     :fixed(range) => self == fixed(exact.of_floats([range.low, range.high]), format.bits)
   }
-}
-
-// They're the same format, unless one fits and the other clips outliers.
-pub spec fn allow_same_blocks(a: Format, b: Format) -> Bool {
-  a.bits == b.bits
-    and a.block_size == b.block_size
-    and (identical(a.scaling, b.scaling)
-      or (a.scaling is not :fixed(_) and b.scaling is not :fixed(_)))
 }
 
 // There are just enough blocks, each is sound, and no code is over its block's top code.

@@ -1,8 +1,8 @@
 // Chooses the range that a block is rounded to, as its format's scaling says.
 //
 // It asks src/operand.stet whether an operand's scale can be kept, and src/clipping.stet whether
-// outliers are worth clipping. A block whose scale absorbs a gain isn't rounded, and needs no
-// range.
+// outliers are worth clipping. A block whose scale absorbs a gain isn't rounded, and
+// gets its range from src/gain.stet.
 part proofs/scaler
 
 import ./clipping
@@ -70,6 +70,21 @@ pub fn Scaler.choose_plan(self, draft: Draft, block_index: Size, operands: [Oper
   better = clipping.better_grid(draft.values, span, @format.bits, fit.grid) else return fit
   proof is_really_better(better, fit, draft.unit, draft.values, draft.numbers.list)
   Plan(better, draft.unit)
+}
+
+// Chooses for a block that a gain has to round again. A gain makes no new outliers, so there's no
+// search for any.
+pub fn Scaler.plan_for_multiples(self, draft: Draft) -> Plan {
+  spec numbers = draft.numbers.list
+
+  proved require @accepts(draft)
+  claim result.serves(draft.unit, numbers) and result.points().are_sound(@format)
+  claim if @format.scaling is not :fixed(_) and rules.can_be_fitted(numbers) {
+    result.points().clip_none(numbers)
+  }
+
+  if @fixed is some(fixed) { return Plan(fixed.grid, fixed.unit) }
+  Plan(Grid.covering(span_of(draft.values), @format.bits), draft.unit)
 }
 
 // Keeps the scale of the first operand that qualifies, or else fits the span afresh.

@@ -1,20 +1,35 @@
-// Why what's true of one block in working units is true of the whole vector in exact numbers.
+// Why what's true of each block is true of the whole vector.
 part of encoder
 
-proof fn block_is_stored(plan: Plan, unit: Unit, values: [Value], numbers: [Int]) {
-  spec (points, grid) = (plan.points(), plan.grid)
+// The encoder's claims still hold with one more block, if its codes are right for its numbers.
+proof fn one_more_block_fits(before: Encoder, codes: [Int], block: Block, more: [Int]) {
+  spec (points, start) = (Points.of_block(block), before.codes.size)
+  spec clipped = before.clipped + more.count(number => points.clip(number))
 
-  require units.stand_for(values, unit, numbers), plan.serves(unit, numbers)
+  require before.accepts(more.size), points.are_sound(before.format)
+  require codes.size == start + more.size, codes[..start] == before.codes
+  require every i, number in more { points.allow(codes[start + i], number) }
 
-  claim every i, number in numbers { points.allow(plan.first_code + grid.code(values[i]), number) }
-  claim values.count(value => grid.clips(value)) == numbers.count(number => points.clip(number))
+  claim every code in codes { code < 1 << before.format.bits }
+  claim rules.are_stored(
+    before.numbers.list + more,
+    codes,
+    before.blocks + [block],
+    before.format,
+    clipped,
+  )
 
-  prove every i, number in numbers {
-    points.allow(plan.first_code + grid.code(values[i]), number)
-      and points.clip(number) == grid.clips(values[i])
-  } by {
-    plan.rounds_alike(unit, values[i], number)
-  }
+  prove codes == before.codes + codes[start..]
+  one_more_block_is_stored(
+    before.numbers.list,
+    before.codes,
+    before.blocks,
+    before.format,
+    before.clipped,
+    more,
+    codes[start..],
+    block,
+  )
 }
 
 proof fn one_more_block_is_stored(
@@ -52,20 +67,6 @@ proof fn one_more_block_is_stored(
   prove every i in numbers.size..all.size { points_for(i, grown, format) == points }
   prove range_list(numbers.size, all.size).count(i => points_for(i, grown, format).clip(all[i]))
     == more.count(number => points.clip(number))
-}
-
-proof fn one_more_block_is_scaled(
-  numbers: [Int],
-  blocks: [Block],
-  format: Format,
-  operands: [Operand],
-  more: [Int],
-  block: Block,
-) {
-  require rules.are_scaled(numbers, blocks, format, operands)
-  require numbers.size == blocks.size * format.block_size, 1 <= more.size <= format.block_size
-  require Points.of_block(block).suit(more, blocks.size, format, operands)
-  claim rules.are_scaled(numbers + more, blocks + [block], format, operands)
 }
 
 pub proof fn Encoder.is_sound(self) { claim rules.are_sound(@codes, @blocks, @format) }

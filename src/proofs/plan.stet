@@ -18,6 +18,22 @@ pub proof fn Plan.rounds_alike(self, unit: Unit, value: Value, number: Int) {
   rules.close_point_is_allowed(@points(), @first_code + code, number)
 }
 
+pub proof fn Plan.rounds_all_alike(self, unit: Unit, values: [Value], numbers: [Int]) {
+  spec (points, grid) = (@points(), @grid)
+
+  require units.stand_for(values, unit, numbers), @serves(unit, numbers)
+
+  claim every i, number in numbers { points.allow(@first_code + grid.code(values[i]), number) }
+  claim values.count(value => grid.clips(value)) == numbers.count(number => points.clip(number))
+
+  prove every i, number in numbers {
+    points.allow(@first_code + grid.code(values[i]), number)
+      and points.clip(number) == grid.clips(values[i])
+  } by {
+    @rounds_alike(unit, values[i], number)
+  }
+}
+
 pub proof fn Plan.serves_between(self, unit: Unit, numbers: [Int]) {
   require @block.zero_point == @first_code + @grid.zero_point
   require @first_code + @grid.top_code <= @block.top_code
