@@ -4,7 +4,6 @@
 // claim of their results. Then come the calls that change no value, and then saving and loading.
 import ./quantized { Format, Range, Vector, end_to_end, load, load_all, quantize }
 import ./src/exact { squared, two_to }
-import ./src/operand { Operand }
 import ./src/rules { points_for }
 
 pub proof fn zero_is_exact(floats: [F64], format: Format, index: Size) {
@@ -52,7 +51,7 @@ pub proof fn clipped_counts_all_that_moved_over_half_a_step(vector: Vector, numb
   }
 }
 
-pub proof fn fitting_clips_nothing(vector: Vector, numbers: [Int], operands: [Operand]) {
+pub proof fn fitting_clips_nothing(vector: Vector, numbers: [Int], operands: [Vector]) {
   require vector.stores_from(numbers, vector.format, operands), vector.format.scaling is :fit
   require every number in numbers { number.abs() < two_to(1022) }
   claim vector.clipped == 0
@@ -76,7 +75,7 @@ pub proof fn fitting_clips_nothing(vector: Vector, numbers: [Int], operands: [Op
 pub proof fn a_fixed_range_is_kept(
   vector: Vector,
   numbers: [Int],
-  operands: [Operand],
+  operands: [Vector],
   range: Range,
   index: Size,
 ) {
@@ -103,7 +102,7 @@ pub proof fn clipping_outliers_only_helps(
   clipped: Vector,
   fitted: Vector,
   numbers: [Int],
-  operands: [Operand],
+  operands: [Vector],
   format: Format,
   block: Size,
 ) {
@@ -127,7 +126,7 @@ pub proof fn adding_zeros_changes_no_value(vector: Vector, zeros: Vector) {
   require every number in zeros.numbers() { number == 0 }
   claim if vector.add(zeros) returns sum { sum.numbers() == vector.numbers() }
 
-  first_operand_is_kept(vector, vector.add(zeros), [vector.operand(), zeros.operand()])
+  first_operand_is_kept(vector, vector.add(zeros), [vector, zeros])
 }
 
 pub proof fn multiplying_by_ones_changes_no_value(vector: Vector, ones: Vector) {
@@ -137,14 +136,14 @@ pub proof fn multiplying_by_ones_changes_no_value(vector: Vector, ones: Vector) 
 
   prove exact.products(vector.numbers(), ones.numbers()) == vector.numbers()
 
-  first_operand_is_kept(vector, vector.multiply(ones), [vector.operand(), ones.operand()])
+  first_operand_is_kept(vector, vector.multiply(ones), [vector, ones])
 }
 
 pub proof fn rescaling_to_its_own_format_changes_no_value(vector: Vector) {
   require rules.can_be_fitted(vector.numbers())
   claim vector.rescale(vector.format).numbers() == vector.numbers()
 
-  first_operand_is_kept(vector, vector.rescale(vector.format), [vector.operand()])
+  first_operand_is_kept(vector, vector.rescale(vector.format), [vector])
 }
 
 pub proof fn a_gain_of_one_changes_no_value(vector: Vector, index: Size) {
@@ -215,11 +214,11 @@ proof fn entry_is_allowed(vector: Vector, numbers: [Int], index: Size) {
   claim vector.numbers()[index] == points.at(vector.code(index))
 }
 
-proof fn first_operand_is_kept(before: Vector, after: Vector, operands: [Operand]) {
+proof fn first_operand_is_kept(before: Vector, after: Vector, operands: [Vector]) {
   spec numbers = before.numbers()
 
   require rules.can_be_fitted(numbers), after.stores_from(numbers, before.format, operands)
-  require operands.size > 0, identical(operands[0], before.operand())
+  require operands.size > 0, identical(operands[0], before)
 
   claim after.numbers() == numbers
 
@@ -230,12 +229,12 @@ proof fn first_operand_is_kept(before: Vector, after: Vector, operands: [Operand
   }
 }
 
-proof fn block_is_kept(before: Vector, after: Vector, operands: [Operand], block: Size) {
+proof fn block_is_kept(before: Vector, after: Vector, operands: [Vector], block: Size) {
   spec (numbers, format) = (before.numbers(), before.format)
   spec points = rules.Points.of_block(before.blocks[block])
 
   require rules.can_be_fitted(numbers), after.stores_from(numbers, format, operands)
-  require operands.size > 0, identical(operands[0], before.operand())
+  require operands.size > 0, identical(operands[0], before)
   require block < before.blocks.size, block < after.blocks.size
 
   claim rules.Points.of_block(after.blocks[block]) == points

@@ -21,10 +21,9 @@ import ./src/gain { Gain }
 import ./src/header { Header, checksum_size, header_size, last_checksum }
 import ./src/layout
 import ./src/multiples
-import ./src/operand { Operand }
 import ./src/operation { Operation }
 import ./src/packed { Packed }
-import ./src/reader { Reader, have_blocks, stored_numbers }
+import ./src/reader { Reader }
 import ./src/rules
 import ./src/scaler { Scaler }
 import ./src/soundness
@@ -96,11 +95,12 @@ pub type Vector {
   pub readonly clipped: Size,
   internal readonly codes: Packed,
 } where clipped <= codes.size <= blocks.size * format.block_size
-  claim have_blocks(@codes, @blocks, @format.block_size)
   claim @codes.bits == @format.bits and rules.are_sound(@codes.list(), @blocks, @format)
 
 // The stored values, as exact numbers.
-pub spec fn Vector.numbers(self) -> [Int] { stored_numbers(@codes, @blocks, @format.block_size) }
+pub spec fn Vector.numbers(self) -> [Int] {
+  rules.stored_numbers(@codes, @blocks, @format.block_size)
+}
 
 // The vector has this format, and stores these exact numbers as src/rules.stet says that it must.
 pub spec fn Vector.stores(self, numbers: [Int], format: Format) -> Bool {
@@ -112,7 +112,7 @@ internal spec fn Vector.stores_from(
   self,
   numbers: [Int],
   format: Format,
-  operands: [Operand],
+  operands: [Vector],
 ) -> Bool {
   @rounds(numbers, format) and rules.are_scaled(numbers, @blocks, format, operands)
 }
@@ -181,7 +181,7 @@ pub simd fn Vector.to_floats(self) -> List<F64> {
   claim result.size == @size()
   claim terminates
 
-  var floats = List<F64>(), entries = @reader()
+  var floats = List<F64>(), entries = Reader(self)
   floats.reserve(@size())
   while floats.size < @size() {
     size = entries.available()
@@ -206,10 +206,10 @@ pub fn Vector.byte_size(self) -> Int { @codes.byte_size() + @blocks.size * bytes
 
 // Stores the same numbers with another width, block size or scaling.
 pub fn Vector.rescale(self, format: Format) -> Vector {
-  claim result.stores_from(@numbers(), format, [@operand()])
+  claim result.stores_from(@numbers(), format, [self])
   claim terminates
 
-  compute(:rescale(@reader()), [@operand()], @size(), format)
+  compute(:rescale(Reader(self)), format)
 }
 
 // Adds entry by entry. The two vectors may have any formats. The result has this vector's, unless
@@ -217,21 +217,13 @@ pub fn Vector.rescale(self, format: Format) -> Vector {
 pub fn Vector.add(self, other: Vector, format: Format? = none) -> Vector fails SizeMismatch {
   claim fails == (@size() != other.size())
   claim if succeeds {
-    result.stores_from(exact.sums(@numbers(), other.numbers()), format else @format, [
-      @operand(),
-      other.operand(),
-    ])
+    result.stores_from(exact.sums(@numbers(), other.numbers()), format else @format, [self, other])
   }
 
   claim terminates
 
   @check_size(other)
-  compute(
-    :add(@reader(), other.reader()),
-    [@operand(), other.operand()],
-    @size(),
-    format else @format,
-  )
+  compute(:add(Reader(self), Reader(other)), format else @format)
 }
 
 // Multiplies entry by entry. The result's format is chosen as in `add`.
@@ -239,20 +231,15 @@ pub fn Vector.multiply(self, other: Vector, format: Format? = none) -> Vector fa
   claim fails == (@size() != other.size())
   claim if succeeds {
     result.stores_from(exact.products(@numbers(), other.numbers()), format else @format, [
-      @operand(),
-      other.operand(),
+      self,
+      other,
     ])
   }
 
   claim terminates
 
   @check_size(other)
-  compute(
-    :multiply(@reader(), other.reader()),
-    [@operand(), other.operand()],
-    @size(),
-    format else @format,
-  )
+  compute(:multiply(Reader(self), Reader(other)), format else @format)
 }
 
 // Multiplies every entry by the gain. That goes into each block's scale where it can, and elsewhere
@@ -288,7 +275,7 @@ pub fn Vector.dot(self, other: Vector) -> Dot fails SizeMismatch {
   }
 
   @check_size(other)
-  var left = @reader(), right = other.reader()
+  var left = Reader(self), right = Reader(other)
   (total, error_bound) = dot_product.add_up(edit left, edit right, @size())
   dot_product.rounded(total, error_bound)
 }
@@ -447,29 +434,24 @@ fn Vector.check_size(self, other: Vector) {
   if @size() != other.size() { fail SizeMismatch { left: @size(), right: other.size() } }
 }
 
-// Builds the result of an operation on vectors of `size` entries.
-fn compute(take operation: Operation, operands: [Operand], size: Size, format: Format) -> Vector {
-  require operation.unread() == size
-  claim result.stores_from(operation.remaining(), format, operands)
+// Builds the result of an operation.
+fn compute(take operation: Operation, format: Format) -> Vector {
+  claim result.stores_from(operation.remaining(), format, operation.operands())
   claim terminates
 
-  spec numbers = operation.remaining()
-  scaler = Scaler(format)
+  spec (numbers, operands) = (operation.remaining(), operation.operands())
+  (size, scaler) = (operation.unread(), Scaler(format))
   var encoder = Encoder(format, size), draft = Draft(scaler.fixed_unit()), wide = WideBlock()
   for start in 0..size by format.block_size {
     invariant operation.remaining() == numbers[start..] and encoder.numbers.list == numbers[..start]
     invariant start == encoder.blocks.size * format.block_size
     invariant operation.unread() == size - start
-    invariant encoder.is_scaled(operands)
+    invariant identical(operation.operands(), operands) and encoder.is_scaled(operands)
 
     operation.fill(edit wide, min(format.block_size, size - start))
     draft.set_wide(wide)
-    encoder.push_rounded(draft, scaler.choose_plan(draft, encoder.blocks.size, operands))
+    encoder.push_rounded(draft, operation.choose_plan(scaler, draft, encoder.blocks.size))
   }
 
   finish(encoder)
 }
-
-inline fn Vector.reader(self) -> Reader { Reader(@codes, @blocks, @format.block_size) }
-
-internal inline fn Vector.operand(self) -> Operand { Operand(@format, @blocks, @codes) }

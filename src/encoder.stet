@@ -1,11 +1,11 @@
 // Builds a vector a block at a time. Its callers choose each block's range.
 part proofs/encoder
 
+import /quantized { Vector }
 import ./block { Block }
 import ./draft { Draft }
 import ./exact { Numbers }
 import ./format { Format }
-import ./operand { Operand }
 import ./plan { Plan }
 import ./rules { Points, points_for }
 
@@ -39,7 +39,7 @@ pub spec fn Encoder.extends(self, before: Encoder, numbers: [Int], points: Point
 }
 
 // Each block has the range that the format's scaling gives it, in a result of these operands.
-pub spec fn Encoder.is_scaled(self, operands: [Operand]) -> Bool {
+pub spec fn Encoder.is_scaled(self, operands: [Vector]) -> Bool {
   rules.are_scaled(@numbers.list, @blocks, @format, operands)
 }
 

@@ -1,9 +1,34 @@
 // Works out a result's entries from its operands', a run at a time.
+import /quantized { Vector }
+import ./draft { Draft }
 import ./exact
+import ./plan { Plan }
 import ./reader { Reader, RunSize, read_pair }
+import ./scaler { Scaler }
 import ./wide { WideBlock }
 
 pub type Operation = rescale(Reader) | add(Reader, Reader) | multiply(Reader, Reader)
+
+// The vectors that it reads, with the left one first.
+pub spec fn Operation.operands(self) -> [Vector] {
+  match self {
+    :rescale(entries) => [entries.vector]
+    :add(left, right) | :multiply(left, right) => [left.vector, right.vector]
+  }
+}
+
+// Chooses the range for a block of the result, which may keep an operand's.
+pub inline fn Operation.choose_plan(self, scaler: Scaler, draft: Draft, block_index: Size) -> Plan {
+  proved require scaler.accepts(draft)
+  claim result.points().suit(draft.numbers.list, block_index, scaler.format, @operands())
+  claim result.serves(draft.unit, draft.numbers.list) and result.points().are_sound(scaler.format)
+
+  match self {
+    :rescale(entries) => scaler.choose_plan(draft, block_index, [entries.vector])
+    :add(left, right) | :multiply(left, right) =>
+      scaler.choose_plan(draft, block_index, [left.vector, right.vector])
+  }
+}
 
 // The exact results that haven't been worked out yet.
 pub spec fn Operation.remaining(self) -> [Int] {
@@ -30,6 +55,7 @@ pub inline fn Operation.fill(edit self, edit wide: WideBlock, count: Size) {
   claim wide.size() == count
   claim @unread() == old @unread() - count
   claim wide.holds(numbers[..count]) and @remaining() == numbers[count..]
+  claim identical(@operands(), (old self).operands())
 
   wide.clear()
   var done = 0
@@ -37,6 +63,7 @@ pub inline fn Operation.fill(edit self, edit wide: WideBlock, count: Size) {
     invariant done == wide.size() and done <= count
     invariant @unread() == old @unread() - done
     invariant wide.holds(numbers[..done]) and @remaining() == numbers[done..]
+    invariant identical(@operands(), (old self).operands())
 
     done += @push_more(edit wide, count - done)
   }
@@ -48,6 +75,7 @@ inline fn Operation.push_more(edit self, edit wide: WideBlock, room: Size) -> Ru
   proved require wide.is_complete()
   claim result <= room and @unread() == old @unread() - result
   claim wide.size() == old wide.size() + result
+  claim identical(@operands(), (old self).operands())
   claim @remaining() == (old self).remaining()[result..]
   claim wide.holds(old wide.numbers.list + (old self).remaining()[..result])
 

@@ -1,4 +1,5 @@
 // Reads a vector from start to end, in runs of entries that share a block.
+import /quantized { Vector }
 import ./block { Block }
 import ./format { BlockSize }
 import ./packed { Bits, Packed }
@@ -40,91 +41,67 @@ pub inline fn Run.peak_level(self) -> u32 {
   peak
 }
 
-// Every code has a block, whose zero point is a code too.
-pub spec fn have_blocks(codes: Packed, blocks: [Block], block_size: BlockSize) -> Bool {
-  codes.size <= blocks.size * block_size
-    and every block in blocks { block.zero_point < 1 << codes.bits }
-}
-
-// The exact numbers that the codes stand for.
-pub spec fn stored_numbers(codes: Packed, blocks: [Block], block_size: BlockSize) -> [Int] {
-  opaque
-
-  require codes.size <= blocks.size * block_size
-  claim result.size == codes.size
-  claim every i, number in result { number == blocks[i / block_size].number(codes.code(i)) }
-
-  range_list(0, codes.size).map(i => blocks[i / block_size].number(codes.code(i)))
-}
-
 pub type Reader {
-  codes: read Packed,
-  blocks: [Block],
-  block_size: BlockSize,
+  pub readonly vector: read Vector,
   position: Size = 0,
   block_index: Size = 0,
   left_in_block: BlockSize,
   unpacked: [u16; max_run] = [0; max_run],
 }
-  where position <= codes.size <= blocks.size * block_size
-    and left_in_block <= block_size
-    and position + left_in_block == (block_index + 1) * block_size
-  claim have_blocks(@codes, @blocks, @block_size)
-  claim is_unpacked(@codes, @position - @position % max_run, @unpacked)
+  where position <= vector.codes.size
+    and left_in_block <= vector.format.block_size
+    and position + left_in_block == (block_index + 1) * vector.format.block_size
+  claim is_unpacked(@vector.codes, @position - @position % max_run, @unpacked)
 
 spec fn is_unpacked(codes: Packed, start: Int, unpacked: [u16; max_run]) -> Bool {
   every i in 0..min(max_run, codes.size - start) { unpacked[i] == codes.code(start + i) }
 }
 
 // The exact numbers that haven't been read yet.
-pub spec fn Reader.remaining(self) -> [Int] {
-  stored_numbers(@codes, @blocks, @block_size)[@position..]
-}
+pub spec fn Reader.remaining(self) -> [Int] { @vector.numbers()[@position..] }
 
-pub inline fn Reader.new(codes: Packed, blocks: [Block], block_size: BlockSize) -> Reader {
-  require codes.size <= blocks.size * block_size
-  proved require have_blocks(codes, blocks, block_size)
-  claim result.remaining() == stored_numbers(codes, blocks, block_size)
+pub inline fn Reader.new(vector: Vector) -> Reader {
+  claim identical(result.vector, vector) and result.remaining() == vector.numbers()
 
-  var reader = Reader { codes, blocks, block_size, left_in_block: block_size }
-  unpack(codes, 0, edit reader.unpacked)
+  var reader = Reader { vector, left_in_block: vector.format.block_size }
+  unpack(vector.codes, 0, edit reader.unpacked)
   reader
 }
 
-pub inline fn Reader.bits(self) -> Bits { @codes.bits }
+pub inline fn Reader.bits(self) -> Bits { @vector.codes.bits }
 
-pub inline fn Reader.unread(self) -> Size { @codes.size - @position }
+pub inline fn Reader.unread(self) -> Size { @vector.codes.size - @position }
 
 // The size of the longest run that could be read next.
 pub inline fn Reader.available(self) -> RunSize {
-  require @position < @codes.size
+  require @position < @vector.codes.size
 
-  min(min(@left_in_block, @codes.size - @position), max_run - @position % max_run)
+  min(min(@left_in_block, @vector.codes.size - @position), max_run - @position % max_run)
 }
 
 pub inline fn Reader.peek(self, size: Size) -> Run {
-  require @position < @codes.size, size <= @available()
+  require @position < @vector.codes.size, size <= @available()
   claim result.numbers() == @remaining()[..size]
   claim result.codes.size == size and result.fits(@bits())
 
   // The whole run is in the current block.
-  prove every i in @position..@position + size { i / @block_size == @block_index }
-  Run { block: @blocks[@block_index], codes: @unpacked[@position % max_run..][..size] }
+  prove every i in @position..@position + size { i / @vector.format.block_size == @block_index }
+  Run { block: @vector.blocks[@block_index], codes: @unpacked[@position % max_run..][..size] }
 }
 
 pub inline fn Reader.skip(edit self, size: Size) {
-  require @position < @codes.size, size <= @available()
-  claim @remaining() == (old self).remaining()[size..] and @bits() == (old self).bits()
+  require @position < @vector.codes.size, size <= @available()
+  claim @remaining() == (old self).remaining()[size..] and identical(@vector, old @vector)
 
   @position += size
   if size < @left_in_block {
     @left_in_block -= size
   } else {
     @block_index += 1
-    @left_in_block = @block_size
+    @left_in_block = @vector.format.block_size
   }
 
-  if @position % max_run == 0 { unpack(@codes, @position, edit @unpacked) }
+  if @position % max_run == 0 { unpack(@vector.codes, @position, edit @unpacked) }
 }
 
 inline fn unpack(codes: Packed, start: Size, edit unpacked: [u16; max_run]) {

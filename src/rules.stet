@@ -2,13 +2,25 @@
 part proofs/rules
 
 import big
+import /quantized { Vector }
 import ./block { Block }
 import ./exact { two_to }
-import ./format { Format }
+import ./format { BlockSize, Format }
 import ./grid { Grid, Span, max_end, range_bits }
-import ./operand { Operand }
-import ./packed { Bits }
+import ./keeping
+import ./packed { Bits, Packed }
 import ./units
+
+// The exact numbers that the codes stand for.
+pub spec fn stored_numbers(codes: Packed, blocks: [Block], block_size: BlockSize) -> [Int] {
+  opaque
+
+  require codes.size <= blocks.size * block_size
+  claim result.size == codes.size
+  claim every i, number in result { number == blocks[i / block_size].number(codes.code(i)) }
+
+  range_list(0, codes.size).map(i => blocks[i / block_size].number(codes.code(i)))
+}
 
 // The numbers that a block's codes stand for.
 pub spec data Points { step: Int, zero_point: Int, top_code: Int }
@@ -71,7 +83,7 @@ pub spec fn chosen_by_fit(
   numbers: [Int],
   block_index: Int,
   format: Format,
-  operands: [Operand],
+  operands: [Vector],
 ) -> Points {
   opaque
   if operands.size == 0 { return fitted_afresh(numbers, format.bits) }
@@ -84,7 +96,7 @@ pub spec fn kept_from(
   numbers: [Int],
   block_index: Int,
   format: Format,
-  operand: Operand,
+  operand: Vector,
 ) -> Points? {
   opaque
   if operand.format.bits != format.bits or operand.format.block_size != format.block_size {
@@ -142,7 +154,7 @@ pub spec fn Points.suit(
   numbers: [Int],
   block_index: Int,
   format: Format,
-  operands: [Operand],
+  operands: [Vector],
 ) -> Bool {
   opaque
   fit = chosen_by_fit(numbers, block_index, format, operands)
@@ -159,7 +171,7 @@ pub spec fn are_scaled(
   numbers: [Int],
   blocks: [Block],
   format: Format,
-  operands: [Operand],
+  operands: [Vector],
 ) -> Bool {
   opaque
   every i, block in blocks {

@@ -1,16 +1,17 @@
 // Chooses the range that a block is rounded to, as its format's scaling says.
 //
-// It asks src/operand.stet whether an operand's scale can be kept, and src/clipping.stet whether
+// It asks src/keeping.stet whether an operand's scale can be kept, and src/clipping.stet whether
 // outliers are worth clipping. A block whose scale absorbs a gain isn't rounded, and
 // gets its range from src/gain.stet.
 part proofs/scaler
 
+import /quantized { Vector }
 import ./clipping
 import ./draft { Draft }
 import ./exact { squared, two_to }
 import ./format { Format, Range }
 import ./grid { Grid, Span, Value, max_end }
-import ./operand { Operand }
+import ./keeping
 import ./packed { Bits }
 import ./plan { Plan }
 import ./rules { Points }
@@ -55,7 +56,7 @@ pub spec fn Scaler.accepts(self, draft: Draft) -> Bool {
 }
 
 // Chooses for a block of floats, or of a result that's worked out from these operands.
-pub fn Scaler.choose_plan(self, draft: Draft, block_index: Size, operands: [Operand]) -> Plan {
+pub fn Scaler.choose_plan(self, draft: Draft, block_index: Size, operands: [read Vector]) -> Plan {
   proved require @accepts(draft)
   claim result.points().suit(draft.numbers.list, block_index, @format, operands)
   claim result.serves(draft.unit, draft.numbers.list) and result.points().are_sound(@format)
@@ -93,7 +94,7 @@ inline fn Scaler.plan_for_fit(
   draft: Draft,
   span: Span,
   block_index: Size,
-  operands: [Operand],
+  operands: [read Vector],
 ) -> Plan {
   spec numbers = draft.numbers.list
   spec chosen = rules.chosen_by_fit(numbers, block_index, @format, operands)
@@ -105,7 +106,8 @@ inline fn Scaler.plan_for_fit(
   for i, operand in operands {
     invariant chosen == rules.chosen_by_fit(numbers, block_index, @format, operands[i..])
 
-    if operand.kept_plan(draft.numbers, block_index, @format, span, draft.unit) is some(kept) {
+    if keeping.kept_plan(operand, draft.numbers, block_index, @format, span, draft.unit)
+        is some(kept) {
       return kept
     }
   }

@@ -57,7 +57,7 @@ pub proof fn points_of_fit_reach(
   numbers: [Int],
   block_index: Int,
   format: Format,
-  operands: [Operand],
+  operands: [Vector],
   index: Int,
 ) {
   require 0 <= index < numbers.size, can_be_fitted(numbers)
@@ -66,7 +66,7 @@ pub proof fn points_of_fit_reach(
   if operands.size == 0 {
     fresh_points_reach(numbers, format.bits, index)
   } else {
-    operands[0].kept_points_reach(numbers, block_index, format, index)
+    keeping.kept_points_reach(operands[0], numbers, block_index, format, index)
     points_of_fit_reach(numbers, block_index, format, operands[1..], index)
   }
 }

@@ -1,72 +1,72 @@
 // Why comparing a block's ends in working units is comparing them exactly.
-part of operand
+part of keeping
 
 // How many steps each of a block's entries is from zero.
-spec fn Operand.levels(self, block_index: Int) -> [Int] {
+spec fn levels_of(operand: Vector, block_index: Int) -> [Int] {
   opaque
 
-  spec start = block_index * @format.block_size
+  spec start = block_index * operand.format.block_size
 
-  require 0 <= block_index < @blocks.size, start < @codes.size
+  require 0 <= block_index < operand.blocks.size, start < operand.codes.size
 
-  claim result.size == min(@format.block_size, @codes.size - start)
+  claim result.size == min(operand.format.block_size, operand.codes.size - start)
   claim every i, level in result {
-    level == @codes.code(start + i) - @blocks[block_index].zero_point
+    level == operand.codes.code(start + i) - operand.blocks[block_index].zero_point
   }
 
-  first = block_index * @format.block_size
-  indexes = range_list(first, min(first + @format.block_size, @codes.size))
-  indexes.map(i => @codes.code(i) - @blocks[block_index].zero_point)
+  first = block_index * operand.format.block_size
+  indexes = range_list(first, min(first + operand.format.block_size, operand.codes.size))
+  indexes.map(i => operand.codes.code(i) - operand.blocks[block_index].zero_point)
 }
 
-proof fn Operand.has_levels(self, block_index: Size, low: Int, high: Int) {
-  spec start = block_index * @format.block_size
-  spec end = min(start + @format.block_size, @codes.size)
-  spec zero_point = @blocks[block_index].zero_point
-  spec levels = @levels(block_index)
+proof fn extremes_give_levels(operand: Vector, block_index: Size, low: Int, high: Int) {
+  spec start = block_index * operand.format.block_size
+  spec end = min(start + operand.format.block_size, operand.codes.size)
+  spec zero_point = operand.blocks[block_index].zero_point
+  spec levels = levels_of(operand, block_index)
 
-  require block_index < @blocks.size, start < @codes.size
-  require @codes.has_extremes(start, end, zero_point, low, high)
+  require block_index < operand.blocks.size, start < operand.codes.size
+  require operand.codes.has_extremes(start, end, zero_point, low, high)
 
   claim exact.lowest(levels) == low - zero_point and exact.highest(levels) == high - zero_point
 }
 
-proof fn Operand.has_ends(self, block_index: Size) {
-  spec start = block_index * @format.block_size
-  spec held = @numbers()[start..min(start + @format.block_size, @codes.size)]
-  spec block = @blocks[block_index]
-  spec levels = @levels(block_index)
+proof fn levels_give_ends(operand: Vector, block_index: Size) {
+  spec start = block_index * operand.format.block_size
+  spec held = operand.numbers()[start..min(start + operand.format.block_size, operand.codes.size)]
+  spec block = operand.blocks[block_index]
+  spec levels = levels_of(operand, block_index)
 
-  require block_index < @blocks.size, start < @codes.size
+  require block_index < operand.blocks.size, start < operand.codes.size
 
   claim exact.lowest(held) == exact.lowest(levels) * block.step()
   claim exact.highest(held) == exact.highest(levels) * block.step()
   claim -exact.lowest(levels) <= block.zero_point
   claim exact.highest(levels) <= block.top_code - block.zero_point
 
-  prove every i in 0..levels.size { (start + i) / @format.block_size == block_index }
+  prove every i in 0..levels.size { (start + i) / operand.format.block_size == block_index }
 
-  prove every i, level in levels { level + block.zero_point == @codes.list()[start + i] }
-  prove Points.of_block(block).are_sound(@format)
+  prove every i, level in levels { level + block.zero_point == operand.codes.list()[start + i] }
+  prove Points.of_block(block).are_sound(operand.format)
   exact.ends_scale(levels, block.step(), held)
 }
 
-pub proof fn Operand.kept_points_reach(
-  self,
+pub proof fn kept_points_reach(
+  operand: Vector,
   numbers: [Int],
   block_index: Int,
   format: Format,
   index: Int,
 ) {
-  spec kept = rules.kept_from(numbers, block_index, format, self)
+  spec kept = rules.kept_from(numbers, block_index, format, operand)
 
   require 0 <= index < numbers.size
 
   claim if kept is some(points) { not points.clip(numbers[index]) }
 
   if kept is none { return }
-  (block, levels) = (@blocks[block_index], @levels(block_index))
-  @has_ends(block_index)
+  (block, levels) = (operand.blocks[block_index], levels_of(operand, block_index))
+  levels_give_ends(operand, block_index)
   mul_monotonic(-block.zero_point, exact.lowest(levels), block.step())
   mul_monotonic(exact.highest(levels), block.top_code - block.zero_point, block.step())
 }
