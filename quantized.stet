@@ -151,7 +151,7 @@ pub fn quantize(floats: [F64], format: Format) -> Vector fails NotFinite {
   finish(encoder)
 }
 
-fn finish(take encoder: Encoder) -> Vector {
+inline fn finish(take encoder: Encoder) -> Vector {
   claim result.format.block_size == encoder.format.block_size
   claim result.rounds(encoder.numbers.list, encoder.format)
   claim identical(result.blocks, encoder.blocks) and result.clipped == encoder.clipped

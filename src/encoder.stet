@@ -44,7 +44,7 @@ pub spec fn Encoder.is_scaled(self, operands: [Vector]) -> Bool {
 }
 
 // Makes room for just `size` entries, since the vector keeps any that `blocks` has to spare.
-pub fn Encoder.new(format: Format, size: Size) -> Encoder {
+pub inline fn Encoder.new(format: Format, size: Size) -> Encoder {
   claim result.format.block_size == format.block_size
 
   var encoder = Encoder { format }
@@ -54,7 +54,7 @@ pub fn Encoder.new(format: Format, size: Size) -> Encoder {
 }
 
 // Adds a block by rounding the draft's values, as the plan says.
-pub fn Encoder.push_rounded(edit self, draft: Draft, plan: Plan) {
+pub inline fn Encoder.push_rounded(edit self, draft: Draft, plan: Plan) {
   spec numbers = draft.numbers.list
 
   require draft.values.size <= @format.block_size

@@ -22,7 +22,7 @@ pub data FixedGrid { grid: Grid, unit: Unit }
 
 pub spec fn FixedGrid.points(self) -> Points { @grid.points(@unit) }
 
-pub fn FixedGrid.new(range: Range, bits: Bits) -> FixedGrid {
+pub inline fn FixedGrid.new(range: Range, bits: Bits) -> FixedGrid {
   spec numbers = exact.of_floats([range.low, range.high])
 
   claim result.points() == rules.fixed(numbers, bits)
@@ -56,7 +56,12 @@ pub spec fn Scaler.accepts(self, draft: Draft) -> Bool {
 }
 
 // Chooses for a block of floats, or of a result that's worked out from these operands.
-pub fn Scaler.choose_plan(self, draft: Draft, block_index: Size, operands: [read Vector]) -> Plan {
+pub inline fn Scaler.choose_plan(
+  self,
+  draft: Draft,
+  block_index: Size,
+  operands: [read Vector],
+) -> Plan {
   proved require @accepts(draft)
   claim result.points().suit(draft.numbers.list, block_index, @format, operands)
   claim result.serves(draft.unit, draft.numbers.list) and result.points().are_sound(@format)
