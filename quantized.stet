@@ -145,7 +145,9 @@ pub fn quantize(floats: [F64], format: Format) -> Vector fails NotFinite {
     invariant encoder.numbers.list == exact.of_floats(floats[..start]) and encoder.is_scaled([])
 
     draft.set_floats(floats[start..].first_items(format.block_size))
+    spec before = encoder
     encoder.push_rounded(draft, scaler.choose_plan(draft, encoder.blocks.size, []))
+    proof encoder.stays_scaled(before, draft.numbers.list, [])
   }
 
   finish(encoder)
@@ -259,7 +261,9 @@ pub fn Vector.times(self, gain: F64) -> Vector fails GainNotFinite {
   claim terminates
 
   if not gain.is_finite() { fail GainNotFinite {} }
-  finish(multiples.encode(self, Gain(gain)))
+  encoder = multiples.encode(self, Gain(gain))
+  proof encoder.fixed_range_is_scaled()
+  finish(encoder)
 }
 
 // Adds up the products of the entries exactly, in integers, and rounds the total to a float.
@@ -450,7 +454,9 @@ fn compute(take operation: Operation, format: Format) -> Vector {
 
     operation.fill(edit wide, min(format.block_size, size - start))
     draft.set_wide(wide)
+    spec before = encoder
     encoder.push_rounded(draft, operation.choose_plan(scaler, draft, encoder.blocks.size))
+    proof encoder.stays_scaled(before, draft.numbers.list, operands)
   }
 
   finish(encoder)

@@ -29,6 +29,14 @@ pub inline fn Block.mantissa(self, code: u16) -> i32 { @level(code) * i32(@multi
 
 pub inline fn Block.value(self, code: u16) -> F64 { F64(@level(code)) * @scale() }
 
+// A mirrored code is as far below the top code as it was above 0.
+pub inline fn Block.mirror_if(self, is_mirrored: Bool, code: u16) -> u16 {
+  proved require code <= @top_code
+
+  // Callers prove that this never wraps.
+  if is_mirrored { @top_code -% code } else { code }
+}
+
 // `scale` and `value`, as exact numbers.
 pub spec fn Block.step(self) -> Int { @multiplier * two_to(@exponent) }
 

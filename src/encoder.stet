@@ -1,7 +1,7 @@
 // Builds a vector a block at a time. Its callers choose each block's range.
 part proofs/encoder
 
-import /quantized { Vector }
+import ../quantized { Vector }
 import ./block { Block }
 import ./draft { Draft }
 import ./exact { Numbers }
@@ -74,26 +74,29 @@ pub inline fn Encoder.push_rounded(edit self, draft: Draft, plan: Plan) {
   proof one_more_block_fits(old self, @codes, block, numbers)
 }
 
-// Adds a block whose codes need no rounding, since `recode` gives each from an earlier one.
+// Adds a block whose codes are already right for its numbers, as they are or mirrored.
 pub inline fn Encoder.push_unrounded(
   edit self,
   block: Block,
+  codes: [u16],
+  are_mirrored: Bool,
   numbers: ProofOnly<Numbers>,
-  earlier_codes: [u16],
-  recode: fn(u16) -> u16,
 ) {
   spec points = Points.of_block(block)
+  spec more = numbers.list
 
-  require earlier_codes.size <= @format.block_size
-  proved require @accepts(earlier_codes.size), points.are_sound(@format)
-  proved require earlier_codes.size == numbers.list.size
-  proved require every i, code in earlier_codes { points.allow(recode(code), numbers.list[i]) }
-  proved require points.clip_none(numbers.list)
-  claim @extends(old self, numbers.list, points)
+  require codes.size <= @format.block_size
+  proved require @accepts(codes.size), points.are_sound(@format), points.clip_none(more)
+  proved require codes.size == more.size, every code in codes { code <= block.top_code }
+  proved require every i, code in codes {
+    points.allow(block.mirror_if(are_mirrored, code), more[i])
+  }
+
+  claim @extends(old self, more, points)
 
   @blocks.push(block)
-  for code in earlier_codes { @codes.push(recode(code)) }
+  for code in codes { @codes.push(block.mirror_if(are_mirrored, code)) }
 
-  @numbers = proof_only(Numbers(@numbers.list + numbers.list))
-  proof one_more_block_fits(old self, @codes, block, numbers.list)
+  @numbers = proof_only(Numbers(@numbers.list + more))
+  proof one_more_block_fits(old self, @codes, block, more)
 }

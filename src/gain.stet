@@ -36,14 +36,17 @@ pub spec fn Gain.number(self) -> Int { @mantissa * two_to(@exponent) }
 
 pub spec fn Gain.is_one(self) -> Bool { @mantissa == 1 << 52 and @exponent == -52 }
 
+// A negative gain mirrors a block's codes and its zero point.
+pub inline fn Gain.mirrors(self) -> Bool { @mantissa < 0 }
+
 // What an error of at most `bound` can become.
 pub inline fn Gain.times_bound(self, bound: F64) -> F64 {
   if @magnitude == 1.0 { bound } else { upper.product(bound, @magnitude) }
 }
 
-// Returns the run's block with the gain in its scale. There its codes, after `Gain.code`, stand for
-// their products with no new rounding. It's none if no block can have that scale, or if an entry
-// would be over half a step off.
+// Returns the run's block with the gain in its scale. There its codes, mirrored if the gain is
+// negative, stand for their products with no new rounding. It's none if no block can have that
+// scale, or if an entry would be over half a step off.
 pub inline fn Gain.absorbed_in_scale(self, run: Run) -> Block? {
   proved require run.is_in_range()
   claim if result is some(block) {
@@ -73,7 +76,7 @@ pub inline fn Gain.absorbed_in_scale(self, run: Run) -> Block? {
   block = Block {
     multiplier: u16(multiplier),
     exponent: i16(unit + shift),
-    zero_point: @code(run.block, run.block.zero_point),
+    zero_point: run.block.mirror_if(@mirrors(), run.block.zero_point),
     top_code: run.block.top_code,
     error_bound: upper.sum(
       @times_bound(run.block.error_bound),
@@ -92,14 +95,6 @@ pub inline fn Gain.absorbed_in_scale(self, run: Run) -> Block? {
 pub spec fn Gain.is_close(self, before: Block, after: Block, code: Int) -> Bool {
   stored = after.number(if @mantissa < 0 { before.top_code - code } else { code })
   2 * (exact.product(before.number(code), @number()) - stored).abs() <= after.step()
-}
-
-// A negative gain mirrors a block's codes.
-pub inline fn Gain.code(self, block: Block, code: u16) -> u16 {
-  proved require code <= block.top_code
-
-  // Callers prove that this never wraps.
-  if @mantissa < 0 { block.top_code -% code } else { code }
 }
 
 // Rounds to a multiplier times 2^shift. A tie goes up, since a larger step allows a larger error.

@@ -4,7 +4,7 @@
 part proofs/keeping
 
 import big
-import /quantized { Vector }
+import ../quantized { Vector }
 import ./block { Block }
 import ./exact { Numbers, two_to }
 import ./format { Format }

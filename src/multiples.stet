@@ -2,7 +2,7 @@
 // entries are rounded again.
 part proofs/multiples
 
-import /quantized { Vector }
+import ../quantized { Vector }
 import ./draft { Draft }
 import ./encoder { Encoder }
 import ./exact { Numbers }
@@ -36,12 +36,13 @@ pub simd fn encode(vector: Vector, gain: Gain) -> Encoder {
     codes.truncate(size - start)
     vector.codes.unpack(start, edit codes)
     run = Run { block: vector.blocks[start / format.block_size], codes }
-    spec products = Numbers(exact.multiples(run.numbers(), gain.number()))
     proof run_is_block(vector, encoder.blocks.size, run, gain)
 
     // A fixed range decides its own scale.
     if format.scaling is not :fixed(_) and gain.absorbed_in_scale(run) is some(block) {
-      encoder.push_unrounded(block, proof_only(products), codes, code => gain.code(run.block, code))
+      spec products = Numbers(exact.multiples(run.numbers(), gain.number()))
+      proof gain.codes_are_allowed(run, block)
+      encoder.push_unrounded(block, codes, gain.mirrors(), proof_only(products))
     } else {
       wide.clear()
       wide.push_multiples(run, gain)

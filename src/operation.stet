@@ -1,5 +1,5 @@
 // Works out a result's entries from its operands', a run at a time.
-import /quantized { Vector }
+import ../quantized { Vector }
 import ./draft { Draft }
 import ./exact
 import ./plan { Plan }

@@ -1,5 +1,5 @@
 // Reads a vector from start to end, in runs of entries that share a block.
-import /quantized { Vector }
+import ../quantized { Vector }
 import ./block { Block }
 import ./format { BlockSize }
 import ./packed { Bits, Packed }

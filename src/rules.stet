@@ -2,7 +2,7 @@
 part proofs/rules
 
 import big
-import /quantized { Vector }
+import ../quantized { Vector }
 import ./block { Block }
 import ./exact { two_to }
 import ./format { BlockSize, Format }

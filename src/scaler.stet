@@ -5,7 +5,7 @@
 // gets its range from src/gain.stet.
 part proofs/scaler
 
-import /quantized { Vector }
+import ../quantized { Vector }
 import ./clipping
 import ./draft { Draft }
 import ./exact { squared, two_to }
@@ -22,21 +22,25 @@ pub data FixedGrid { grid: Grid, unit: Unit }
 
 pub spec fn FixedGrid.points(self) -> Points { @grid.points(@unit) }
 
-pub inline fn FixedGrid.new(range: Range, bits: Bits) -> FixedGrid {
-  spec numbers = exact.of_floats([range.low, range.high])
+pub spec fn FixedGrid.is_for(self, range: Range, bits: Bits) -> Bool {
+  @points() == rules.fixed(exact.of_floats([range.low, range.high]), bits)
+    and @grid.top_code < 1 << bits
+}
 
-  claim result.points() == rules.fixed(numbers, bits)
-  claim result.grid.top_code < 1 << bits
+pub inline fn FixedGrid.new(range: Range, bits: Bits) -> FixedGrid {
+  claim result.is_for(range, bits)
 
   unit = units.for_peak(units.peak_exponent([range.low, range.high]))
   ends: [Value; 2] = [units.from_float(range.low, unit), units.from_float(range.high, unit)]
-  proof spans_agree(ends, unit, numbers)
+  proof spans_agree(ends, unit, exact.of_floats([range.low, range.high]))
   FixedGrid { grid: Grid.within(span_of(ends), bits), unit }
 }
 
 pub type Scaler { pub readonly format: Format, fixed: FixedGrid? }
-  claim (@fixed is none) == (@format.scaling is not :fixed(_))
-  claim if @fixed is some(fixed) { fixed.points().are_sound(@format) }
+  claim match @format.scaling {
+    :fit | :clip_outliers => @fixed is none
+    :fixed(range) => @fixed is some(fixed) and fixed.is_for(range, @format.bits)
+  }
 
 pub inline fn Scaler.new(format: Format) -> Scaler {
   fixed: FixedGrid? = if format.scaling is :fixed(range) {
@@ -90,6 +94,8 @@ pub fn Scaler.plan_for_multiples(self, draft: Draft) -> Plan {
   }
 
   if @fixed is some(fixed) { return Plan(fixed.grid, fixed.unit) }
+
+  proof fresh_grid_clips_none(draft.values, draft.unit, numbers, @format.bits)
   Plan(Grid.covering(span_of(draft.values), @format.bits), draft.unit)
 }
 

@@ -69,4 +69,46 @@ proof fn one_more_block_is_stored(
     == more.count(number => points.clip(number))
 }
 
+pub proof fn Encoder.stays_scaled(self, before: Encoder, more: [Int], operands: [Vector]) {
+  spec points = Points.of_block(@blocks[before.blocks.size])
+
+  require identical(@format, before.format), before.blocks.size < @blocks.size
+  require before.accepts(more.size), before.is_scaled(operands), @extends(before, more, points)
+  require points.suit(more, before.blocks.size, @format, operands)
+
+  claim @is_scaled(operands)
+
+  prove identical(@blocks, before.blocks + [@blocks[before.blocks.size]])
+  one_more_block_is_scaled(
+    before.numbers.list,
+    before.blocks,
+    @format,
+    operands,
+    more,
+    @blocks[before.blocks.size],
+  )
+}
+
+proof fn one_more_block_is_scaled(
+  numbers: [Int],
+  blocks: [Block],
+  format: Format,
+  operands: [Vector],
+  more: [Int],
+  block: Block,
+) {
+  require rules.are_scaled(numbers, blocks, format, operands)
+  require numbers.size == blocks.size * format.block_size, 1 <= more.size <= format.block_size
+  require Points.of_block(block).suit(more, blocks.size, format, operands)
+  claim rules.are_scaled(numbers + more, blocks + [block], format, operands)
+}
+
 pub proof fn Encoder.is_sound(self) { claim rules.are_sound(@codes, @blocks, @format) }
+
+// A fixed range allows only one scale, so any sound block has it.
+pub proof fn Encoder.fixed_range_is_scaled(self) {
+  claim if @format.scaling is :fixed(_) { @is_scaled([]) }
+
+  prove @numbers.list.size == @codes.size
+  prove every i in 0..@blocks.size { i * @format.block_size < @codes.size }
+}

@@ -38,7 +38,8 @@ proof fn Gain.stays_close(self, before: Block, after: Block, code: Int, step: In
   spec drift = step - before.multiplier * @mantissa.abs()
 
   require after.exponent >= unit, step == after.multiplier * (1 << (after.exponent - unit))
-  require before.zero_point <= before.top_code, after.zero_point == @code(before, before.zero_point)
+  require before.zero_point <= before.top_code,
+    after.zero_point == before.mirror_if(@mirrors(), before.zero_point)
   require level.abs() <= peak, 2 * (drift.abs() * peak) <= step
 
   claim @is_close(before, after, code)
@@ -59,4 +60,23 @@ proof fn drift_adds_up(level: Int, drift: Int, peak: Int) {
 
   // A product of unknowns is where a caller's search is likeliest to go astray.
   mul_monotonic(level.abs(), peak, drift.abs())
+}
+
+pub proof fn Gain.codes_are_allowed(self, run: Run, after: Block) {
+  spec points = Points.of_block(after)
+  spec products = exact.multiples(run.numbers(), @number())
+
+  require run.is_in_range(), after.top_code == run.block.top_code
+  require every code in run.codes { @is_close(run.block, after, code) }
+
+  claim every i, code in run.codes { points.allow(after.mirror_if(@mirrors(), code), products[i]) }
+  claim points.clip_none(products)
+
+  prove every i, code in run.codes {
+    points.allow(after.mirror_if(@mirrors(), code), products[i]) and not points.clip(products[i])
+  } by {
+    prove @is_close(run.block, after, code)
+    prove products[i] == exact.product(run.block.number(code), @number())
+    rules.close_point_is_allowed(points, after.mirror_if(@mirrors(), code), products[i])
+  }
 }

@@ -71,7 +71,7 @@ pub proof fn points_of_fit_reach(
   }
 }
 
-proof fn fresh_points_reach(numbers: [Int], bits: Bits, index: Int) {
+pub proof fn fresh_points_reach(numbers: [Int], bits: Bits, index: Int) {
   require 0 <= index < numbers.size
   require every number in numbers { number.abs() < two_to(units.max_unit + range_bits) }
   claim not fitted_afresh(numbers, bits).clip(numbers[index])

@@ -68,3 +68,18 @@ proof fn spans_agree(values: [Int], unit: Int, numbers: [Int]) {
     units.is_same_end(value, unit, numbers[i])
   }
 }
+
+proof fn fresh_grid_clips_none(values: [Int], unit: Int, numbers: [Int], bits: Bits) {
+  spec points = Grid.covering(rules.span_around(values), bits).points(unit)
+
+  require units.stand_for(values, unit, numbers), unit == rules.working_unit(numbers)
+
+  claim if rules.can_be_fitted(numbers) { points.clip_none(numbers) }
+
+  if not rules.can_be_fitted(numbers) { return }
+  spans_agree(values, unit, numbers)
+  prove points == rules.fitted_afresh(numbers, bits)
+  prove every i, number in numbers { not points.clip(number) } by {
+    rules.fresh_points_reach(numbers, bits, i)
+  }
+}
