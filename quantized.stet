@@ -6,7 +6,8 @@
 pub module
 
 // A caller's own `must not panic` accepts none of our guards, even one that our claims rule out. So
-// a fact that removes a guard has a short claim to itself. test/release.sh checks this.
+// a fact that removes a guard has a short claim to itself, with a comment that says so.
+// test/release.sh checks that none is missing.
 must not panic
 
 part src/proofs/saved
@@ -154,9 +155,7 @@ pub fn quantize(floats: [F64], format: Format) -> Vector fails NotFinite {
 }
 
 inline fn finish(take encoder: Encoder) -> Vector {
-  claim result.format.block_size == encoder.format.block_size
   claim result.rounds(encoder.numbers.list, encoder.format)
-  claim identical(result.blocks, encoder.blocks) and result.clipped == encoder.clipped
 
   proof encoder.is_sound()
   codes = Packed(encoder.codes, encoder.format.bits)
@@ -400,6 +399,7 @@ pub fn load_all(bytes: [u8]) -> Loaded {
 
 // Returns the vector at the start of `bytes`, and how many of them it took.
 fn load_first(bytes: [u8]) -> (Vector, Size) fails LoadError {
+  // A caller's release needs the size in a claim of its own.
   claim if succeeds { 0 < result.1 <= bytes.size }
   claim if succeeds {
     result.0.saved() == bytes[..result.1] and result.0.has_valid_bounds()
@@ -449,8 +449,10 @@ fn compute(take operation: Operation, format: Format) -> Vector {
   for start in 0..size by format.block_size {
     invariant operation.remaining() == numbers[start..] and encoder.numbers.list == numbers[..start]
     invariant start == encoder.blocks.size * format.block_size
-    invariant operation.unread() == size - start
     invariant identical(operation.operands(), operands) and encoder.is_scaled(operands)
+
+    // A caller's release needs the size in an invariant of its own.
+    invariant operation.unread() == size - start
 
     operation.fill(edit wide, min(format.block_size, size - start))
     draft.set_wide(wide)

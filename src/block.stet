@@ -52,7 +52,6 @@ pub spec fn have_valid_bounds(blocks: [Block]) -> Bool {
 }
 
 pub fn Block.write(self, edit bytes: List<u8>) {
-  claim bytes.size == old bytes.size + bytes_per_block
   claim bytes == old bytes + layout.of_block(self)
 
   bytes.put_le16(@multiplier)
@@ -65,6 +64,8 @@ pub fn Block.write(self, edit bytes: List<u8>) {
 // Undoes `write` for each of some blocks.
 pub fn read_blocks(bytes: [u8]) -> List<Block>? {
   proved require bytes.size % bytes_per_block == 0
+
+  // A caller's release needs the size in a claim of its own.
   claim if result is some(blocks) { blocks.size == bytes.size / bytes_per_block }
   claim if result is some(blocks) {
     layout.of_blocks(blocks) == bytes and have_valid_bounds(blocks)

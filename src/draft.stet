@@ -34,7 +34,6 @@ pub spec fn Draft.holds(self, numbers: [Int]) -> Bool {
 
 pub inline fn Draft.set_floats(edit self, floats: [F64]) {
   proved require every float in floats { float.is_finite() }
-  claim @values.size == floats.size
   claim @holds(exact.of_floats(floats))
 
   @start_block(floats.size, units.peak_exponent(floats), 0.0)
@@ -44,7 +43,6 @@ pub inline fn Draft.set_floats(edit self, floats: [F64]) {
 
 pub inline fn Draft.set_wide(edit self, wide: WideBlock) {
   proved require wide.is_complete()
-  claim @values.size == wide.size()
   claim @holds(wide.numbers.list)
 
   @start_block(wide.size(), wide.peak_exponent(), wide.error_bound)

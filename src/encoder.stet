@@ -20,7 +20,6 @@ pub type Encoder {
 } where clipped <= codes.size <= blocks.size * format.block_size
   claim (@blocks.size - 1) * @format.block_size < @codes.size
   claim every code in @codes { code < 1 << @format.bits }
-  claim every block in @blocks { block.zero_point < 1 << @format.bits }
   claim every block in @blocks { Points.of_block(block).are_sound(@format) }
   claim rules.are_stored(@numbers.list, @codes, @blocks, @format, @clipped)
 
@@ -45,8 +44,6 @@ pub spec fn Encoder.is_scaled(self, operands: [Vector]) -> Bool {
 
 // Makes room for just `size` entries, since the vector keeps any that `blocks` has to spare.
 pub inline fn Encoder.new(format: Format, size: Size) -> Encoder {
-  claim result.format.block_size == format.block_size
-
   var encoder = Encoder { format }
   encoder.codes.reserve_exact(size)
   encoder.blocks.reserve_exact(size.ceil_div(format.block_size))

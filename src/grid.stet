@@ -208,6 +208,8 @@ pub simd fn Grid.encode(self, values: [Value], first_code: u16, edit codes: [u16
   require codes.size == values.size, first_code + @top_code <= 0xffff
   claim every i, value in values { codes[i] == first_code + @code(value) }
   claim every value in values { @error(value) <= result.largest_error }
+
+  // A caller's release needs this limit in a claim of its own.
   claim result.clipped <= values.size
   claim result.clipped == values.count(value => @clips(value))
 

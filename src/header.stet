@@ -41,6 +41,7 @@ pub fn Header.saved_size(self) -> Int { @codes_end() + checksum_size }
 
 // Starts the bytes of a vector, with room for the rest of them.
 pub fn Header.write(self) -> List<u8> {
+  // A caller's release needs the size in a claim of its own.
   claim result.size == header_size
   claim result == layout.of_header(self)
 

@@ -52,14 +52,13 @@ pub inline fn Operation.fill(edit self, edit wide: WideBlock, count: Size) {
   spec numbers = (old self).remaining()
 
   require count <= @unread()
-  claim wide.size() == count
-  claim @unread() == old @unread() - count
   claim wide.holds(numbers[..count]) and @remaining() == numbers[count..]
   claim identical(@operands(), (old self).operands())
 
   wide.clear()
   var done = 0
   while done < count {
+    // A caller's release needs these sizes in invariants of their own.
     invariant done == wide.size() and done <= count
     invariant @unread() == old @unread() - done
     invariant wide.holds(numbers[..done]) and @remaining() == numbers[done..]
@@ -74,7 +73,6 @@ inline fn Operation.push_more(edit self, edit wide: WideBlock, room: Size) -> Ru
   require 1 <= room <= @unread()
   proved require wide.is_complete()
   claim result <= room and @unread() == old @unread() - result
-  claim wide.size() == old wide.size() + result
   claim identical(@operands(), (old self).operands())
   claim @remaining() == (old self).remaining()[result..]
   claim wide.holds(old wide.numbers.list + (old self).remaining()[..result])

@@ -50,6 +50,7 @@ pub fn WideBlock.new() -> WideBlock { WideBlock {} }
 pub fn WideBlock.size(self) -> Size { @values.size }
 
 pub fn WideBlock.clear(edit self) {
+  // A caller's release needs the size in a claim of its own.
   claim @size() == 0
   claim @holds([])
 
@@ -61,6 +62,8 @@ pub fn WideBlock.clear(edit self) {
 
 pub simd fn WideBlock.push_run(edit self, run: Run) {
   proved require @is_complete()
+
+  // A caller's release needs the size in a claim of its own.
   claim @size() == old @size() + run.codes.size
   claim @holds(old @numbers.list + run.numbers())
 
@@ -71,6 +74,8 @@ pub simd fn WideBlock.push_run(edit self, run: Run) {
 pub fn WideBlock.push_sums(edit self, a: Run, b: Run) {
   require a.codes.size == b.codes.size
   proved require @is_complete()
+
+  // A caller's release needs the size in a claim of its own.
   claim @size() == old @size() + a.codes.size
   claim @holds(old @numbers.list + exact.sums(a.numbers(), b.numbers()))
 
@@ -89,6 +94,8 @@ simd fn WideBlock.push_aligned_sums(edit self, coarse: Run, fine: Run, gap: Int,
 
   require coarse.codes.size == fine.codes.size, 0 <= gap <= max_alignment
   proved require @is_complete(), gap == coarse.block.exponent - fine.block.exponent
+
+  // A caller's release needs the size in a claim of its own.
   claim @size() == old @size() + coarse.codes.size
   claim @holds(old @numbers.list + sums)
 
@@ -111,6 +118,8 @@ fn WideBlock.push_distant_sums(edit self, coarse: Run, fine: Run, error_bound: F
   require coarse.codes.size == fine.codes.size
   require coarse.block.exponent - fine.block.exponent > max_alignment
   proved require @is_complete()
+
+  // A caller's release needs the size in a claim of its own.
   claim @size() == old @size() + coarse.codes.size
   claim @holds(old @numbers.list + sums)
 
@@ -147,6 +156,8 @@ pub simd fn WideBlock.push_products(edit self, a: Run, b: Run) {
 
   require a.codes.size == b.codes.size
   proved require @is_complete()
+
+  // A caller's release needs the size in a claim of its own.
   claim @size() == old @size() + a.codes.size
   claim @holds(old @numbers.list + products)
 
@@ -166,13 +177,14 @@ pub fn WideBlock.push_multiples(edit self, run: Run, gain: Gain) {
   spec multiples = exact.multiples(run.numbers(), gain.number())
 
   proved require @is_complete()
+
+  // A caller's release needs the size in a claim of its own.
   claim @size() == old @size() + run.codes.size
   claim @holds(old @numbers.list + multiples)
 
   exponent = gain.product_exponent(run.block)
   var may_be_rounded = false
   for i, code in run.codes {
-    invariant @values.size == old @values.size + i
     invariant @has_pending(old @numbers.list, multiples[..i], exponent)
 
     value = gain.product(run.block, code)
