@@ -1,33 +1,130 @@
 # quantized
-A Stet package that stores floats as integers of 2 to 16 bits, with a scale and a zero point for each block. Vectors with different scales, widths and block sizes can be added, multiplied and dotted. The entries are computed and rescaled by integer multipliers and shifts, and each result has an error bound and a count of clipped entries. A vector can be multiplied by a gain, or saved as bytes and loaded back just as it was.
+This Stet package saves memory by storing lists of floats as small integers. It's meant for sensor buffers, similarity indexes and other data that doesn't need all 64 bits of a float. At 8 bits an entry, in blocks of 64, a long vector takes about a sixth of the memory that its floats would.
 
-Add it to your project with `stet add PATH_TO_THIS_FOLDER local/quantized`. Your program may say `must not panic`, whichever calls it makes.
+You can add, multiply and dot the stored vectors without turning them back into floats, since that work is done with integer multipliers and shifts. You can also multiply one by a gain, or save it as bytes and load it back just as it was. Every result tells you how far it may be from the exact answer, and how many of its entries didn't fit.
+
+## Getting started
+Add the package to your project with `stet add PATH_TO_THIS_FOLDER local/quantized`. Put this in src/main.stet, and run it with `stet run src/main.stet`.
 
 ```stet
-import local/quantized { Format, Range, quantize }
+import local/quantized { Format, Range, load, quantize }
 
 fn main() {
-  a = quantize([0.5, -1.25, 0.0, 3.0], Format { bits: 8, block_size: 64 })
-  b = quantize([100.0, 20.0, 0.0, -45.0], Format { bits: 12, block_size: 2 })
+  // Store a sensor's readings in 8 bits each, with a scale for every 64 of them.
+  readings = List.filled_by(1000, i => 20.0 + 5.0 * (F64(i) / 50.0).sin())
+  stored = quantize(readings, Format { bits: 8, block_size: 64 })
+  Console.print("{readings.size * 8} bytes of floats now take {stored.byte_size()}.")
 
-  // This prints "100.6 ± 0.25". A result has the format of the vector on the left...
-  sum = a.add(b)
-  Console.print("{sum.to_floats()[0].to_fixed(1)} ± {sum.error_bound().to_fixed(2)}")
+  // Vectors of different formats can be combined. The result has the left one's format.
+  drift = quantize(List.filled(1000, 0.25), Format { bits: 4, block_size: 100 })
+  sum = stored.add(drift)
+  first = sum.to_floats()[0]
+  Console.print("The first sum is {first.to_fixed(2)} ± {sum.error_bound().to_fixed(2)}.")
 
-  // ...unless you give it another. This prints "[50, -25, 0, -128], 1 clipped".
-  range = Range { low: -128.0, high: 127.0 }
-  product = a.multiply(b, Format { bits: 8, block_size: 64, scaling: :fixed(range) })
-  Console.print("{product.to_floats()}, {product.clipped} clipped")
+  // You can give a result another format. This one clips whatever is over 24.
+  gauge = Format { bits: 8, block_size: 64, scaling: :fixed(Range { low: 0.0, high: 24.0 }) }
+  Console.print("{stored.add(drift, gauge).clipped} sums are too high for the gauge.")
 
-  // This prints "-110.01 ± 0.03".
-  dot = a.dot(b)
-  Console.print("{dot.value.to_fixed(2)} ± {dot.error_bound.to_fixed(2)}")
+  // A dot product is what a similarity index compares vectors by.
+  dot = stored.dot(drift)
+  Console.print("The dot product is {dot.value.to_fixed(1)} ± {dot.error_bound.to_fixed(1)}.")
+
+  loaded = load(stored.save())
+  Console.print("Saving and loading changed nothing: {loaded.to_floats() == stored.to_floats()}.")
 }
 ```
 
-demo/main.stet is a longer example. Build it with `stet build demo/main.stet -o tmp/demo`.
+It prints this.
+
+```text
+8000 bytes of floats now take 1264.
+The first sum is 20.21 ± 0.09.
+228 sums are too high for the gauge.
+The dot product is 5036.8 ± 10.8.
+Saving and loading changed nothing: true.
+```
+
+demo/main.stet is a longer example, which mixes two sensors and searches an index. Build it with `stet build demo/main.stet -o tmp/demo`.
+
+## Choosing a format
+A vector is split into *blocks*, and each entry is stored as an integer *code*. Each block has a *scale*, which is the *step* from one code's value to the next, and a *zero point*, which is the code that stands for zero. A `Format` says how those are chosen.
+
+- `bits` is the width of a code, from 2 to 16. Each extra bit about halves the step, and so the error.
+- `block_size` is how many entries share a scale. Smaller blocks follow your data more closely, but each block takes 16 bytes.
+- `scaling` chooses each block's range, which always includes zero. The table gives its three choices.
+
+| Scaling | The range |
+|-|-|
+| `:fit`, the default | It reaches from the block's lowest entry to its highest, or is [kept from an operand](#keeping-an-operands-scale). |
+| `:clip_outliers` | It's narrower than that, where this lowers the block's squared error. That helps most with few bits and large blocks, and it can raise the error bound. |
+| `:fixed(range)` | It's the same for every block. Its ends may move by up to half a step, so that zero has a code. That can leave the highest codes unused. |
+
+An entry is *clipped* if it's more than half a step past an end of its range. It's stored as that end, and counted. No scaling chooses a range that reaches past about 4.5e307, so larger numbers are clipped.
+
+## Limits to know about
+In each of these cases the error bound is still right, so look at it whenever accuracy matters.
+
+- **A running total in few bits can lose every small addition.** Each sum is rounded, so an addition of under half a step vanishes. If you add [0, 1] to [1000, 0] a thousand times at 8 bits, you get [1000.02, 0], with none clipped and a bound of about 1000. Keep a total in 16 bits, which here gives [1000.01, 1007.05] with a bound of about 7. If that isn't enough, keep it in floats and quantize it at the end.
+- **Fitted symmetric data comes back shrunk.** There's an even number of codes and one of them is zero, so the range can't be centered, and both ends of the data fall about half a step from a code. At 2 bits, [-1, 0, 1] comes back as [-0.667, 0, 0.667], and 256 entries of 1 and -1 have a dot product with themselves of 113.8 instead of 256. Fix a range that has a code for each whole number, such as -2 to 1 at 2 bits, or -128 to 127 at 8. Those hold whole numbers exactly.
+- **A gain that's very near 1 does nothing, however often it's applied.** A scale has only 15 bits, so the nearest one may be the one that the block already has. After a thousand gains of 1.00001, [0, 100, 255] is still [0, 100, 255], with a bound of about 2.6. Multiply such gains together as floats, and apply their product once.
+- **Multiplying by exact ones can round a vector if the ones are on the left.** When [either operand's scale could be kept](#keeping-an-operands-scale), the left one's is. If `ones` has a scale of 1 and `a` holds [0, 0.75, 1], then `ones.multiply(a)` is [0, 1, 1], with a bound of 0.25. That takes ones that are stored exactly without a fixed range, as loaded ones may be, and a block of `a` that reaches from 0 to exactly 1. Write `a.multiply(ones)`, which changes no stored value.
+- **A fixed range stays fixed, so subtracting can lose a negative difference.** Subtract in the way that's [shown below](#gains-and-subtraction).
+
+## What's proved
+Stet's prover has shown, for every input, that entries are rounded to the nearest step and never wrap, that clipping is counted exactly, that saved bytes are checked as they're loaded, and that nothing panics. It hasn't shown that the steps are small or that the error bounds hold, which are [only tested](#whats-only-tested). Here is exactly what it covers.
+
+These hold for every vector that `quantize`, `rescale`, `add`, `multiply` or `times` returns. An entry's *number* is what the call had to store: your float, or the exact result for the operands' stored values and any gain.
+- The vector has the format that you asked for, and an entry for each number.
+- Zero is stored as exactly zero.
+- Each entry is the nearest value that its block can hold, so a number past an end is stored as that end. Nothing wraps: no number changes to the opposite sign, and no two in a block swap order.
+- `clipped` is exactly the count of entries that moved by more than half a step.
+- `:fit` clips nothing, if the numbers are all smaller than 2^1022.
+- `:fit` keeps an operand's scale and zero point in each block that [qualifies](#keeping-an-operands-scale), and the left one's if both do. It gives any other block of a sum, a product or a rescaling the ones that `quantize` would choose for its numbers.
+- `:fixed` gives every block the same scale and zero point. It stores nothing more than half a step outside your range, widened to include zero, and clips nothing inside it that's smaller than 2^1022.
+- With `:clip_outliers`, each block either has the scale and zero point that `:fit` gives it, or has less squared error. That leaves out `times`, which follows the rule for `:fit` instead.
+
+**How large a step is, and so how accurate a result is, is only tested.** So are the error bounds. Each rule above is about one call. One that moves a block's lowest or highest value may choose another scale and round all its entries again, and those moves can add up.
+
+It's also proved that:
+- `a.add(zeros)`, `a.multiply(ones)` and `a.rescale(a.format)` change no stored value, with any scaling, if the ones are stored exactly and all of `a`'s magnitudes are under 2^1022. Having the zeros on the left is only tested.
+- A gain of 1 changes no stored value, scale or zero point.
+- `dot` always gets its answer by rounding a total that's exactly the sum of the stored values' products.
+- `quantize` and `times` fail exactly when a float isn't finite, and `add`, `multiply` and `dot` fail exactly when the sizes differ.
+- All those calls end, as do `rescale`, `save`, `load` and `load_all`. Nothing in the package panics, whatever bytes it's given, if there's enough memory.
+
+Of saving and loading, it's proved that:
+- `save` gives [the layout below](#the-saved-layout), in 48 bytes more than `byte_size()`.
+- A saved vector loads as an identical one. If more bytes follow it, they're left over.
+- Whatever loads is saved again as the same bytes.
+- Whatever loads is sound. No zero point or code is over its top code, the top code suits the width, no code stands for 2^1023 or more, a fixed range has its own scale, no bound is negative or NaN, and no more entries are clipped than there are. So the rules above still hold when you compute with it.
+- Every shorter beginning of a saved vector is cut short. With any one byte changed, a saved vector is damaged or an unknown version.
+- `load_all` gives every vector before the first that can't be loaded, the bytes that they took, and the reason that `load` would give for the rest. So a log that's cut at any byte gives exactly the vectors that were written whole.
+
+The proofs that a saved vector loads, alone or from a log, assume that none of its error bounds is negative or NaN. That no operation makes such a bound is only tested.
+
+The claims are in quantized.stet and proved.stet, and src/rules.stet and src/layout.stet define their terms. They cover the whole way from a float's bits to the packed codes, and assume the claims of Stet's own libraries. They stop at the exact value that a code stands for, `(code - zero_point) * multiplier * 2^exponent`.
+
+## What's only tested
+These are checked by tests, and not by proofs.
+- Turning a code's exact value into a float, in `get`, `to_floats` and `scale`, and rounding a dot product's total to one, which includes its saturation and its `clipped`.
+- All the error bounds, both that they hold and that they're no looser than they need be.
+- That `:clip_outliers` finds a better range at all. The proof would allow it never to clip.
+- That a scale is as fine as its range allows, and that a tie goes to an even number of steps.
+- That a gain other than 1 gives a block the nearest scale, and keeps or mirrors its codes, wherever it can. Without a fixed range, the proof would allow any scale that clips nothing, even one so coarse that every entry became zero.
+- That a program that uses the package releases from an empty cache, even if it says `must not panic`. test/release.sh tries one that makes every call. slow/release.sh tries each call alone, so run it after you change code or a proof.
+- The example and the limits above, and the ways to subtract and to reopen a log that are shown below.
+- `byte_size`, and the index or sizes that a failure reports.
+- Which of `:damaged` and `:unknown_version` some bytes get, and the memory that loading takes.
+- That the five steps for a fixed range, as they're written below, give the package's blocks.
+
+The tests check the rules of NOTES.md from end to end, in exact arithmetic, on chains of operations across the whole range of floats.
+
+## What's checked at run time
+Your own code has to keep to the limits of a `Format` and a `Range`, and give `a.code(i)` an index that's in range. Where Stet can't prove that of your code, it checks, and panics if you haven't. Your program may say `must not panic`, whichever calls it makes. Stet then refuses such code instead, so use `a.get(i)`, or test the size before you index a result.
 
 ## Calls
+The rest of this page is the reference.
+
 | Call | What it gives |
 |-|-|
 | `quantize(floats, format)` | A vector. It fails with `NotFinite` for a NaN or an infinity. |
@@ -46,17 +143,12 @@ demo/main.stet is a longer example. Build it with `stet build demo/main.stet -o 
 
 `add`, `multiply` and `dot` fail with `SizeMismatch` if the two vectors have different sizes.
 
-A format's `scaling` chooses each block's range, which always includes zero.
+A sum or a product is rounded once, from the exact result for the stored values. `:clip_outliers` measures its squared error against that result too.
 
-| Scaling | The range |
-|-|-|
-| `:fit`, the default | Reaches from the block's lowest entry to its highest, or is kept from an operand, as below. |
-| `:clip_outliers` | Is narrower than that, where this lowers the block's squared error. It helps most with few bits and large blocks, and it can raise the error bound. |
-| `:fixed(range)` | Is the same for every block. Its ends may move by up to half a step, so that zero has a code. That can leave the highest codes unused. |
+## Keeping an operand's scale
+A sum, a product or a rescaling **keeps an operand's scale and zero point** in each block whose exact results have the same lowest and highest values as that operand's block holds, counting zero among both. The operand has to have the result's width and block size, neither may have a fixed range, and the block's magnitudes have to be under 2^1022 (4.5e307). If both operands qualify, it keeps the left one's. `:clip_outliers` departs from them only where that lowers the block's squared error.
 
-An entry is *clipped* if it's more than half a step past an end of its range. It's stored as that end. No scaling chooses a range that reaches past about 4.5e307, so larger numbers are clipped.
-
-A sum, a product or a rescaling **keeps an operand's scale and zero point** in each block whose exact results have the same lowest and highest values as that operand's block holds, counting zero among both. The operand has to have the result's width and block size, neither may have a fixed range, and the block's magnitudes have to be under 2^1022 (4.5e307). If both operands qualify, it keeps the left one's. `:clip_outliers` departs from them only where that lowers the block's squared error. So under that limit, if you add zeros to a vector, multiply it by exact ones or rescale it, with the result in its own format, no stored value changes, however often you do it.
+So under that limit, if you add zeros to a vector, multiply it by exact ones or rescale it, with the result in its own format, no stored value changes, however often you do it. Multiplying means `a.multiply(ones)`. With the ones on the left, their scale may be the one that's kept.
 
 ## Gains and subtraction
 `a.times(gain)` puts the gain into each block's scale, as nearly as a scale can hold it, so the entries aren't rounded again. A positive gain leaves the codes and zero points alone, and a negative one subtracts each from its block's top code. A block's bound is multiplied by the gain's magnitude, and then grows by whatever the scale couldn't hold. A gain of 1 changes no stored value, and a gain of 0 gives zeros with a bound of 0.
@@ -156,52 +248,3 @@ A reader checks these in order, and the first that fails gives the reason.
 
 ## Speed
 On a million entries, on one core with AVX2, each entry takes about 6 ns to quantize (15 to 40 ns with `:clip_outliers`), 3 to 6 ns to add or multiply, and 0.3 to 1.4 ns in a dot product. A gain takes 0.4 to 2.5 ns, or 2 to 5 ns at 16 bits, where many blocks are rounded again. bench/main.stet measures these. Saving and loading take time and memory in proportion to the bytes, whatever size those claim.
-
-## What's proved
-These hold for every vector that `quantize`, `rescale`, `add`, `multiply` or `times` returns. An entry's *number* is what the call had to store: your float, or the exact result for the operands' stored values and any gain.
-- The vector has the format that you asked for, and an entry for each number.
-- Zero is stored as exactly zero.
-- Each entry is the nearest value that its block can hold, so a number past an end is stored as that end. Nothing wraps: no number changes to the opposite sign, and no two in a block swap order.
-- `clipped` is exactly the count of entries that moved by more than half a step.
-- `:fit` clips nothing, if the numbers are all smaller than 2^1022.
-- `:fit` keeps an operand's scale and zero point in each block that qualifies, and the left one's if both do. It gives any other block of a sum, a product or a rescaling the ones that `quantize` would choose for its numbers.
-- `:fixed` gives every block the same scale and zero point. It stores nothing more than half a step outside your range, widened to include zero, and clips nothing inside it that's smaller than 2^1022.
-- With `:clip_outliers`, each block either has the scale and zero point that `:fit` gives it, or has less squared error. That leaves out `times`, which follows the rule for `:fit` instead.
-
-**How large a step is, and so how accurate a result is, is only tested.** So are the error bounds. Each rule above is about one call. One that moves a block's lowest or highest value may choose another scale and round all its entries again, and those moves can add up.
-
-It's also proved that:
-- `a.add(zeros)`, `a.multiply(ones)` and `a.rescale(a.format)` change no stored value, with any scaling, if the ones are stored exactly and all of `a`'s magnitudes are under 2^1022. Having the zeros on the left is only tested.
-- A gain of 1 changes no stored value, scale or zero point.
-- `dot` always gets its answer by rounding a total that's exactly the sum of the stored values' products.
-- `quantize` and `times` fail exactly when a float isn't finite, and `add`, `multiply` and `dot` fail exactly when the sizes differ.
-- All those calls end, as do `rescale`, `save`, `load` and `load_all`. Nothing in the package panics, whatever bytes it's given, if there's enough memory.
-
-Of saving and loading, it's proved that:
-- `save` gives the layout above, in 48 bytes more than `byte_size()`.
-- A saved vector loads as an identical one. If more bytes follow it, they're left over.
-- Whatever loads is saved again as the same bytes.
-- Whatever loads is sound. No zero point or code is over its top code, the top code suits the width, no code stands for 2^1023 or more, a fixed range has its own scale, no bound is negative or NaN, and no more entries are clipped than there are. So the rules above still hold when you compute with it.
-- Every shorter beginning of a saved vector is cut short. With any one byte changed, a saved vector is damaged or an unknown version.
-- `load_all` gives every vector before the first that can't be loaded, the bytes that they took, and the reason that `load` would give for the rest. So a log that's cut at any byte gives exactly the vectors that were written whole.
-
-The proofs that a saved vector loads, alone or from a log, assume that none of its error bounds is negative or NaN. That no operation makes such a bound is only tested.
-
-The claims are in quantized.stet and proved.stet, and src/rules.stet and src/layout.stet define their terms. They cover the whole way from a float's bits to the packed codes, and assume the claims of Stet's own libraries. They stop at the exact value that a code stands for, `(code - zero_point) * multiplier * 2^exponent`.
-
-## What's only tested
-- Turning a code's exact value into a float, in `get`, `to_floats` and `scale`, and rounding a dot product's total to one, which includes its saturation and its `clipped`.
-- All the error bounds, both that they hold and that they're no looser than they need be.
-- That `:clip_outliers` finds a better range at all. The proof would allow it never to clip.
-- That a scale is as fine as its range allows, and that a tie goes to an even number of steps.
-- That a gain other than 1 gives a block the nearest scale, and keeps or mirrors its codes, wherever it can. Without a fixed range, the proof would allow any scale that clips nothing, even one so coarse that every entry became zero.
-- That a program that uses the package releases from an empty cache, even if it says `must not panic`. test/release.sh tries one that makes every call. slow/release.sh tries each call alone, so run it after you change code or a proof.
-- The ways to subtract and to reopen a log that are shown above.
-- `byte_size`, and the index or sizes that a failure reports.
-- Which of `:damaged` and `:unknown_version` some bytes get, and the memory that loading takes.
-- That the five steps for a fixed range, as they're written above, give the package's blocks.
-
-The tests check the rules of NOTES.md from end to end, in exact arithmetic, on chains of operations across the whole range of floats.
-
-## What's checked at run time
-Your own code has to keep to the limits of a `Format` and a `Range`, and give `a.code(i)` an index that's in range. Where Stet can't prove that of your code, it checks, and panics if you haven't. Under `must not panic` it refuses such code instead, so use `a.get(i)`, or test the size before you index a result.
