@@ -62,7 +62,6 @@ pub inline fn Operation.fill(edit self, edit wide: WideBlock, count: Size) {
     invariant done == wide.size() and done <= count
     invariant @unread() == old @unread() - done
     invariant wide.holds(numbers[..done]) and @remaining() == numbers[done..]
-    invariant identical(@operands(), (old self).operands())
 
     done += @push_more(edit wide, count - done)
   }

@@ -19,7 +19,6 @@ proof fn one_more_block_fits(before: Encoder, codes: [Int], block: Block, more: 
     clipped,
   )
 
-  prove codes == before.codes + codes[start..]
   one_more_block_is_stored(
     before.numbers.list,
     before.codes,
@@ -78,7 +77,6 @@ pub proof fn Encoder.stays_scaled(self, before: Encoder, more: [Int], operands: 
 
   claim @is_scaled(operands)
 
-  prove identical(@blocks, before.blocks + [@blocks[before.blocks.size]])
   one_more_block_is_scaled(
     before.numbers.list,
     before.blocks,
@@ -108,7 +106,4 @@ pub proof fn Encoder.is_sound(self) { claim rules.are_sound(@codes, @blocks, @fo
 // A fixed range allows only one scale, so any sound block has it.
 pub proof fn Encoder.fixed_range_is_scaled(self) {
   claim if @format.scaling is :fixed(_) { @is_scaled([]) }
-
-  prove @numbers.list.size == @codes.size
-  prove every i in 0..@blocks.size { i * @format.block_size < @codes.size }
 }

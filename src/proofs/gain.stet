@@ -75,8 +75,6 @@ pub proof fn Gain.codes_are_allowed(self, run: Run, after: Block) {
   prove every i, code in run.codes {
     points.allow(after.mirror_if(@mirrors(), code), products[i]) and not points.clip(products[i])
   } by {
-    prove @is_close(run.block, after, code)
-    prove products[i] == exact.product(run.block.number(code), @number())
     rules.close_point_is_allowed(points, after.mirror_if(@mirrors(), code), products[i])
   }
 }

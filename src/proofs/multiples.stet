@@ -15,7 +15,5 @@ proof fn run_is_block(vector: Vector, block_index: Size, run: Run, gain: Gain) {
   claim exact.multiples(run.numbers(), gain.number())
     == exact.multiples(vector.numbers(), gain.number())[start..end]
 
-  index_splits(block_index, 0, vector.format.block_size)
   prove every i, code in run.codes { code == vector.codes.list()[start + i] }
-  prove run.numbers() == vector.numbers()[start..end]
 }
