@@ -1,8 +1,8 @@
 // Chooses the range that a block is rounded to, as its format's scaling says.
 //
 // It asks src/keeping.stet whether an operand's scale can be kept, and src/clipping.stet whether
-// outliers are worth clipping. A block whose scale absorbs a gain isn't rounded, and
-// gets its range from src/gain.stet.
+// outliers are worth clipping. A block whose scale absorbs a gain isn't rounded, and gets its
+// range from src/gain.stet.
 part proofs/scaler
 
 import ../quantized { Vector }
